@@ -1,0 +1,29 @@
+# Notes
+
+## Open questions about the spec
+- **Is every overlap of destinations a conflict?** We say no. Two moves conflict only if they give
+  one byte different origins, so a move that's listed twice is accepted.
+- **May one use of scratch save more than one byte?** We say yes. When no byte can be copied
+  directly, one step saves a range, up to the size of the scratch area. Moving a 4-byte field from
+  the front of a block to its end then takes 3 steps, where saving one byte could take a step for
+  each byte of the block. A scratch size of 1 gives the smallest byte count.
+- **Can a byte be "safely copied directly" if the value that it overwrites has a duplicate?** We say
+  yes. A cycle is broken through a duplicate that the moves have already made, without scratch, even
+  if that takes more steps.
+
+## Rules that must always hold
+1. Running a plan gives the same bytes as copying from an untouched snapshot.
+2. A byte outside all destinations never changes, not even for a moment.
+3. Moves that want different things in the same byte are refused.
+4. Scratch is used only when no remaining byte can be safely copied directly, and never more of it
+   than I offered.
+5. The byte count is exactly what a run writes, whatever the memory holds.
+6. The checker accepts a plan only if every byte ends up coming from where I asked.
+
+## Other rules
+- A copy of a range onto itself costs nothing, but it conflicts with any move that would change it.
+- A move of no bytes does nothing, but it still has to lie within the memory.
+- A constant conflicts with any copy to the same byte, since the memory's contents aren't known.
+- If there are several faults, a move that's out of bounds is reported before a conflict.
+- The order in which moves are listed doesn't affect the plan.
+- A run accepts a larger memory or scratch area than the plan needs, and leaves the rest alone.
