@@ -1,0 +1,127 @@
+// A fixed sequence of steps, what it costs, and how it runs.
+
+import codec
+import ./moves { Constant, Transfer }
+
+// Each step reads all of its source before it writes, as memmove does.
+pub type Step =
+  | direct(Transfer)   // From memory to memory.
+  | save(Transfer)     // From memory to scratch.
+  | restore(Transfer)  // From scratch to memory.
+  | write(Constant)
+
+// Returns how many bytes the step writes.
+pub fn Step.size(self) -> Size {
+  match self {
+    :direct(transfer) | :save(transfer) | :restore(transfer) => transfer.size
+    :write(constant) => constant.bytes.size
+  }
+}
+
+// Returns how large the memory has to be for this step.
+fn Step.memory_end(self) -> Int {
+  match self {
+    :direct(transfer) => max(transfer.from, transfer.to) + transfer.size
+    :save(transfer) => transfer.from + transfer.size
+    :restore(transfer) => transfer.to + transfer.size
+    :write(constant) => constant.to + constant.bytes.size
+  }
+}
+
+// Returns how large the scratch area has to be for this step.
+fn Step.scratch_end(self) -> Int {
+  match self {
+    :save(transfer) => transfer.to + transfer.size
+    :restore(transfer) => transfer.from + transfer.size
+    :direct(_) | :write(_) => 0
+  }
+}
+
+fn Step.fits(self, memory_size: Int, scratch_size: Int) -> Bool {
+  @memory_end() <= memory_size and @scratch_end() <= scratch_size
+}
+
+Step is Shown {
+  fn text(self) -> Text {
+    match self {
+      :direct(t) => "copy {span(t.from, t.size)} to {span(t.to, t.size)}"
+      :save(t) => "save {span(t.from, t.size)} to scratch {span(t.to, t.size)}"
+      :restore(t) => "restore scratch {span(t.from, t.size)} to {span(t.to, t.size)}"
+      :write(c) => "write {codec.hex(c.bytes)} to {span(c.to, c.bytes.size)}"
+    }
+  }
+}
+
+fn span(start: Size, size: Size) -> Text { "{start}..{start + size}" }
+
+pub type Plan {
+  pub readonly steps: List<Step>,
+  pub readonly memory_size: Size,
+  pub readonly scratch_size: Size,  // What the steps use, which may be less than was offered.
+  pub readonly byte_count: Int,     // The bytes that one run writes, to memory and to scratch.
+}
+  claim every step in @steps { step.fits(@memory_size, @scratch_size) }
+  claim @byte_count == @steps.sum(step => step.size())
+
+// The step at this index reaches past the end of the memory or the scratch area.
+pub data StepOutOfBounds { index: Size }
+
+StepOutOfBounds is Shown {
+  fn text(self) -> Text {
+    "step {@index} reaches outside the memory or the scratch area"
+  }
+}
+
+// Makes a plan from steps that were stored or written by hand. It only checks their bounds.
+pub fn Plan.from_steps(take steps: List<Step>, memory_size: Size, scratch_size: Size) -> Plan
+    fails StepOutOfBounds {
+  claim succeeds == (old steps).all(step => step.fits(memory_size, scratch_size))
+  claim if succeeds {
+    result.steps == old steps and result.memory_size == memory_size
+  }
+
+  claim if succeeds { result.scratch_size <= scratch_size }
+
+  var scratch_used: Size = 0, byte_count = 0
+  for index, step in steps {
+    if not step.fits(memory_size, scratch_size) { fail StepOutOfBounds { index } }
+    scratch_used = max(scratch_used, step.scratch_end())
+    byte_count += step.size()
+  }
+
+  Plan { steps, memory_size, scratch_size: scratch_used, byte_count }
+}
+
+// Which area was too small for a run, and how many bytes it needs.
+pub type TooSmall = memory(Size) | scratch(Size)
+
+TooSmall is Shown {
+  fn text(self) -> Text {
+    match self {
+      :memory(size) => "the plan needs {size.with_noun("byte", "bytes")} of memory"
+      :scratch(size) => "the plan needs {size.with_noun("byte", "bytes")} of scratch"
+    }
+  }
+}
+
+// Rearranges the memory in place. If either area is too small, it fails before it changes anything.
+pub fn Plan.run(self, edit memory: [u8], edit scratch: [u8]) fails TooSmall {
+  claim never allocates
+  claim never panics
+  claim terminates
+  claim fails == (memory.size < @memory_size or scratch.size < @scratch_size)
+  claim if fails { memory == old memory and scratch == old scratch }
+
+  if memory.size < @memory_size { fail :memory(@memory_size) }
+  if scratch.size < @scratch_size { fail :scratch(@scratch_size) }
+  for step in @steps { step.run(edit memory, edit scratch) }
+}
+
+fn Step.run(self, edit memory: [u8], edit scratch: [u8]) {
+  match self {
+    :direct(t) => memory.copy_items(t.from, t.to, t.size)
+    :save(t) => scratch[t.to..t.to + t.size].copy_from(memory[t.from..t.from + t.size])
+    :restore(t) => memory[t.to..t.to + t.size].copy_from(scratch[t.from..t.from + t.size])
+    :write(c) => memory[c.to..c.to + c.bytes.size].copy_from(c.bytes)
+  }
+}
