@@ -6,6 +6,7 @@ pub module
 import ./src/moves
 import ./src/plans
 
+pub type Move = moves.Move
 pub type Transfer = moves.Transfer
 pub type Constant = moves.Constant
 
@@ -13,3 +14,7 @@ pub type Plan = plans.Plan
 pub type Step = plans.Step
 pub type StepOutOfBounds = plans.StepOutOfBounds
 pub type TooSmall = plans.TooSmall
+
+pub type Origin = moves.Origin
+pub type Flaw = plans.Flaw
+pub type WrongOrigin = plans.WrongOrigin

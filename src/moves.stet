@@ -5,3 +5,58 @@ pub data Transfer { from: Size, to: Size, size: Size }
 
 // These bytes go to `to`.
 pub data Constant { to: Size, bytes: List<u8> }
+
+// One of a set of moves that all happen at once, so that every source means the old bytes.
+pub type Move = transfer(Transfer) | constant(Constant)
+
+pub fn Move.range(from: Size, to: Size, size: Size) -> Move {
+  :transfer(Transfer { from, to, size })
+}
+
+pub fn Move.bytes(to: Size, take bytes: List<u8>) -> Move { :constant(Constant { to, bytes }) }
+
+// Returns the first address that the move writes.
+pub fn Move.start(self) -> Size {
+  match self {
+    :transfer(transfer) => transfer.to
+    :constant(constant) => constant.to
+  }
+}
+
+// Returns the address after the last one that the move writes.
+pub fn Move.end(self) -> Int {
+  match self {
+    :transfer(transfer) => transfer.to + transfer.size
+    :constant(constant) => constant.to + constant.bytes.size
+  }
+}
+
+pub fn Move.fits(self, memory_size: Size) -> Bool {
+  match self {
+    :transfer(transfer) => max(transfer.from, transfer.to) + transfer.size <= memory_size
+    :constant(constant) => constant.to + constant.bytes.size <= memory_size
+  }
+}
+
+// Where a byte's value comes from. An address means what was there before the run.
+pub type Origin = memory(Int) | scratch(Int) | constant(u8)
+
+Origin is Shown {
+  fn text(self) -> Text {
+    match self {
+      :memory(address) => "old byte {address}"
+      :scratch(address) => "leftover scratch byte {address}"
+      :constant(byte) => "the constant {byte.hex(2)}"
+    }
+  }
+}
+
+// Returns what the move puts at an address in its destination.
+pub fn Move.origin_at(self, address: Int) -> Origin {
+  require @start() <= address < @end()
+
+  match self {
+    :transfer(transfer) => :memory(transfer.from + (address - transfer.to))
+    :constant(constant) => :constant(constant.bytes[address - constant.to])
+  }
+}

@@ -1,7 +1,9 @@
 // A fixed sequence of steps, what it costs, and how it runs.
 
+part checker
+
 import codec
-import ./moves { Constant, Transfer }
+import ./moves { Constant, Move, Origin, Transfer }
 
 // Each step reads all of its source before it writes, as memmove does.
 pub type Step =

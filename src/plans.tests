@@ -46,3 +46,58 @@ expect rotation().map(step => "{step}") == [
 ]
 
 expect "{TooSmall.scratch(1)}" == "the plan needs 1 byte of scratch"
+
+fn direct(from: Size, to: Size, size: Size) -> Step { :direct(Transfer { from, to, size }) }
+
+fn wrong_origin(address: Int, wanted: Origin, found: Origin) -> Flaw {
+  :wrong_origin(WrongOrigin { address, wanted, found })
+}
+
+test "a trace follows bytes through scratch" {
+  expect Plan.from_steps(rotation(), 7, 2).trace()
+    == [:constant('*'), :memory(3), :memory(4), :memory(5), :memory(0), :memory(1), :memory(6)]
+}
+
+test "the checker accepts a plan for its own moves, and for no others" {
+  plan = Plan.from_steps(rotation(), 6, 2)
+  copies = [Move.range(3, 1, 3), Move.range(0, 4, 2)]
+  plan.check([Move.bytes(0, ['*']), copies[0], copies[1]])
+
+  expect plan.check(copies) fails :stray_write(0)
+  expect plan.check([Move.range(5, 0, 2)]) fails :move_out_of_bounds(0)
+  expect plan.check([Move.bytes(0, ['+']), copies[0], copies[1]]) fails wrong_origin(
+    0,
+    :constant('+'),
+    :constant('*'),
+  )
+}
+
+test "the checker finds a source that was overwritten too early" {
+  plan = Plan.from_steps([direct(0, 1, 1), direct(1, 0, 1)], 2, 0)
+  expect plan.check([Move.range(0, 1, 1), Move.range(1, 0, 1)]) fails wrong_origin(
+    0,
+    :memory(1),
+    :memory(0),
+  )
+}
+
+test "the checker finds a move that was left out" {
+  expect Plan.from_steps([], 2, 0).check([Move.range(0, 1, 1)]) fails wrong_origin(
+    1,
+    :memory(0),
+    :memory(1),
+  )
+}
+
+test "the checker finds a byte that's restored without having been saved" {
+  plan = Plan.from_steps([:restore(Transfer { from: 0, to: 1, size: 1 })], 2, 1)
+  expect plan.check([Move.range(0, 1, 1)]) fails wrong_origin(1, :memory(0), :scratch(0))
+}
+
+test "the checker refuses a write outside the destinations, even one that's undone" {
+  plan = Plan.from_steps([direct(0, 1, 1), direct(2, 0, 1), direct(1, 0, 1)], 3, 0)
+  expect plan.check([Move.range(0, 1, 1)]) fails :stray_write(0)
+}
+
+expect "{wrong_origin(4, :constant(7), :memory(2))}"
+  == "byte 4 gets old byte 2, but should get the constant 07"
