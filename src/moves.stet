@@ -3,6 +3,9 @@
 // The `size` bytes that start at `from` go to `to`. The two ranges may overlap.
 pub data Transfer { from: Size, to: Size, size: Size }
 
+// Returns how far the bytes travel, which is negative if they go to lower addresses.
+pub fn Transfer.shift(self) -> Int { @to - @from }
+
 // These bytes go to `to`.
 pub data Constant { to: Size, bytes: List<u8> }
 
