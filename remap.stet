@@ -3,18 +3,29 @@
 
 pub module
 
-import ./src/moves
+import ./src/merge
+import ./src/moves as requests
 import ./src/plans
+import ./src/schedule
 
-pub type Move = moves.Move
-pub type Transfer = moves.Transfer
-pub type Constant = moves.Constant
+pub type Move = requests.Move
+pub type Transfer = requests.Transfer
+pub type Constant = requests.Constant
+
+pub type Refusal = merge.Refusal
+pub type Conflict = merge.Conflict
 
 pub type Plan = plans.Plan
 pub type Step = plans.Step
 pub type StepOutOfBounds = plans.StepOutOfBounds
 pub type TooSmall = plans.TooSmall
 
-pub type Origin = moves.Origin
+pub type Origin = requests.Origin
 pub type Flaw = plans.Flaw
 pub type WrongOrigin = plans.WrongOrigin
+
+// Plans the moves for a memory of `memory_size` bytes.
+pub fn plan(moves: [Move], memory_size: Size) -> Plan fails Refusal {
+  steps = schedule.schedule(merge.merge(moves, memory_size))
+  Plan.from_steps(steps, memory_size, 0) catch _ { panic("the planner stays in bounds") }
+}

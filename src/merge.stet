@@ -6,6 +6,7 @@ import ./moves { Constant, Move, Transfer }
 pub type Refusal =
   | out_of_bounds(Size)  // The move at this index reaches past the end of the memory.
   | conflict(Conflict)
+  | needs_scratch  // The moves form a cycle, and no scratch was offered.
 
 // The moves at these two indexes want different things at this address.
 pub data Conflict { first: Size, second: Size, address: Int }
@@ -15,6 +16,7 @@ Refusal is Shown {
     match self {
       :out_of_bounds(index) => "move {index} reaches past the end of the memory"
       :conflict(c) => "moves {c.first} and {c.second} want different things in byte {c.address}"
+      :needs_scratch => "the moves form a cycle, which needs at least 1 byte of scratch"
     }
   }
 }

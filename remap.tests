@@ -1,0 +1,43 @@
+// Worked examples, with the exact steps that each should take.
+
+fn steps_for(moves: [Move], memory_size: Size) -> List<Text> {
+  planned = plan(moves, memory_size)
+  planned.check(moves)
+  planned.steps.map(step => "{step}")
+}
+
+expect steps_for([], 0).is_empty()
+expect steps_for([Move.range(2, 2, 4)], 8).is_empty()
+
+test "a range that slides over itself takes one step, in either direction" {
+  expect steps_for([Move.range(1, 0, 99)], 100) == ["copy 1..100 to 0..99"]
+  expect steps_for([Move.range(0, 1, 99)], 100) == ["copy 0..99 to 1..100"]
+}
+
+test "a range is read before it's overwritten" {
+  expect steps_for([Move.bytes(0, [7, 7]), Move.range(0, 2, 2), Move.range(2, 5, 2)], 7)
+    == ["copy 2..4 to 5..7", "copy 0..2 to 2..4", "write 0707 to 0..2"]
+}
+
+test "ranges that block each other are split, if their bytes form no cycle" {
+  expect steps_for([Move.range(6, 0, 4), Move.range(2, 4, 4)], 10)
+    == ["copy 6..8 to 0..2", "copy 2..6 to 4..8", "copy 8..10 to 2..4"]
+}
+
+test "a long slide waits for its gap to open fully" {
+  // Bytes 96..98 are free at once, but 98..100 are read by a range that has to be split first.
+  moves = [Move.range(0, 4, 96), Move.range(98, 106, 4), Move.range(104, 100, 4)]
+  expect steps_for(moves, 110) == [
+    "copy 106..108 to 102..104",
+    "copy 98..102 to 106..110",
+    "copy 0..96 to 4..100",
+    "copy 104..106 to 100..102",
+  ]
+}
+
+test "the cost of planning doesn't depend on the ranges' sizes" {
+  huge = plan([Move.range(1, 0, 1 << 50), Move.range(0, 1 << 51, 1 << 50)], 1 << 52)
+  expect huge.steps.size == 2 and huge.byte_count == 1 << 51
+}
+
+expect plan([Move.range(0, 1, 1), Move.range(1, 0, 1)], 2) fails :needs_scratch

@@ -1,0 +1,193 @@
+// Tracks the bytes that have yet to be copied, and chooses which can safely go next. It works on
+// ranges, so its cost depends on how often they're split and not on their sizes.
+
+import sorted { SortedMap }
+import ./moves { Transfer }
+
+// A part of one transfer's destination that hasn't been written, and whose bytes all have the same
+// readers. A reader is an unfinished copy that needs the byte's old value.
+data Cell {
+  start: Int,
+  end: Int,
+  owner: Size,  // The index of the transfer that writes it.
+  other_readers: Int = 0,
+  is_read_by_owner: Bool = false,
+}
+
+fn Cell.size(self) -> Int { @end - @start }
+
+fn Cell.is_free(self) -> Bool { @other_readers == 0 and not @is_read_by_owner }
+
+// A part of the transfer at index `owner`.
+pub data Piece { owner: Size, transfer: Transfer }
+
+pub type Pending {
+  transfers: List<Transfer>,
+  cells: SortedMap<Int, Cell>,  // The key is the cell's end.
+
+  // For each transfer, how many reads of its destination other transfers have yet to make.
+  waits: List<Int>,
+
+  // These are the candidates, best first. One that has since been written is skipped.
+  free_transfers: Deque<Size> = Deque(),
+  free_cells: Deque<Int> = Deque(),
+  narrow_cells: Deque<Int> = Deque(),
+}
+
+// The transfers' destinations have to be disjoint, and each has to move at least one byte.
+pub fn Pending.new(transfers: [Transfer]) -> Pending {
+  var pending = Pending {
+    transfers: copy transfers,
+    cells: SortedMap(),
+    waits: List.filled(transfers.size, 0),
+  }
+
+  for owner, t in transfers { pending.put(Cell { start: t.to, end: t.to + t.size, owner }) }
+  for reader, t in transfers { pending.add_reader(reader, t.from, t.from + t.size) }
+  for owner, wait in pending.waits {
+    if wait == 0 { pending.free_transfers.push_back(owner) }
+  }
+
+  for (end, cell) in pending.cells.pairs() {
+    if cell.is_free() { pending.free_cells.push_back(end) }
+  }
+
+  pending
+}
+
+pub fn Pending.is_empty(self) -> Bool { @cells.is_empty() }
+
+// Removes and returns a piece that's safe to copy in one step. Returns none if every byte that's
+// left has a reader. The caller has to release the piece's source before it asks again.
+pub fn Pending.take_next(edit self) -> Piece? {
+  run = try @next_run()
+  var at = run.start
+  while at < run.end {
+    at = (@cell_after(at) else panic("a run is made of cells")).end
+    _ = @cells.remove(at)
+  }
+
+  from = run.start - @transfers[run.owner].shift()
+  Piece { owner: run.owner, transfer: Transfer { from, to: run.start, size: run.size() } }
+}
+
+// Records that a transfer no longer needs the old bytes in this range.
+pub fn Pending.release(edit self, reader: Size, start: Int, end: Int) {
+  @split_at(start)
+  @split_at(end)
+  @cells.update_range(start + 1, end + 1, (_, edit cell) => {
+    if cell.owner == reader {
+      cell.is_read_by_owner = false
+    } else {
+      cell.other_readers -= 1
+      @waits[cell.owner] -= cell.size()
+      if @waits[cell.owner] == 0 { @free_transfers.push_back(cell.owner) }
+    }
+
+    if cell.is_free() { @free_cells.push_back(cell.end) }
+  })
+}
+
+fn Pending.add_reader(edit self, reader: Size, start: Int, end: Int) {
+  @split_at(start)
+  @split_at(end)
+  @cells.update_range(start + 1, end + 1, (_, edit cell) => {
+    if cell.owner == reader {
+      cell.is_read_by_owner = true
+    } else {
+      cell.other_readers += 1
+      @waits[cell.owner] += cell.size()
+    }
+  })
+}
+
+fn Pending.next_run(edit self) -> Cell? {
+  // A transfer is only split when there's none that can be finished.
+  while @free_transfers.first() is some(owner) {
+    if @leading_cell(owner) is some(cell) { return @grown(cell) }
+    _ = @free_transfers.pop_front()
+  }
+
+  // A transfer that slides over itself can creep forward through any gap, at a step for each gap's
+  // width. So a gap that's narrower than the slide waits, in case other work widens it.
+  while @free_cells.pop_front() is some(end) {
+    run = @grown(@cells.get(end) else continue)
+    transfer = @transfers[run.owner]
+    if not (run.size() < transfer.shift().abs() < transfer.size) { return run }
+    @narrow_cells.push_back(end)
+  }
+
+  while @narrow_cells.pop_front() is some(end) {
+    if @cells.get(end) is some(cell) { return @grown(cell) }
+  }
+
+  none
+}
+
+// Returns the cell that a transfer has to write first: its lowest if the bytes travel down, and its
+// highest if they travel up. No other cell of the transfer reads it.
+fn Pending.leading_cell(self, owner: Size) -> Cell? {
+  t = @transfers[owner]
+  cell = try if t.shift() < 0 { @cell_after(t.to) } else { @cell_before(t.to + t.size) }
+  if cell.owner == owner { cell } else { none }
+}
+
+// Returns the longest range around a free cell that one step can write.
+fn Pending.grown(self, cell: Cell) -> Cell {
+  shift = @transfers[cell.owner].shift()
+
+  // The side that the bytes travel toward goes first, since it reads the other side.
+  if shift < 0 {
+    @grown_up(@grown_down(cell, shift), shift)
+  } else {
+    @grown_down(@grown_up(cell, shift), shift)
+  }
+}
+
+fn Pending.grown_up(self, take run: Cell, shift: Int) -> Cell {
+  for (_, next) in @cells.iter().greater_than(run.end).pairs() {
+    if next.start != run.end or not run.can_take(next, next.start + shift) { break }
+    run.end = next.end
+  }
+
+  run
+}
+
+fn Pending.grown_down(self, take run: Cell, shift: Int) -> Cell {
+  for (_, next) in @cells.iter().at_most(run.start).descending().pairs() {
+    if next.end != run.start or not run.can_take(next, next.end - 1 + shift) { break }
+    run.start = next.start
+  }
+
+  run
+}
+
+// Whether a run can grow over the cell beside it, whose nearest byte the owner would copy to
+// `reader`. A step reads before it writes, so a reader that's inside the run is no obstacle.
+fn Cell.can_take(self, next: Cell, reader: Int) -> Bool {
+  next.owner == @owner
+    and next.other_readers == 0
+    and (not next.is_read_by_owner or @start <= reader < @end)
+}
+
+// Returns the first cell that has a byte at or above the address.
+fn Pending.cell_after(self, address: Int) -> Cell? {
+  for (_, cell) in @cells.iter().greater_than(address).pairs() { return cell }
+  none
+}
+
+// Returns the last cell that lies wholly below the address.
+fn Pending.cell_before(self, address: Int) -> Cell? {
+  for (_, cell) in @cells.iter().at_most(address).descending().pairs() { return cell }
+  none
+}
+
+fn Pending.split_at(edit self, address: Int) {
+  cell = @cell_after(address) else return
+  if cell.start < address {
+    @put(Cell { ..cell, end: address })
+    @put(Cell { ..cell, start: address })
+  }
+}
+
+fn Pending.put(edit self, cell: Cell) { _ = @cells.put(cell.end, cell) }

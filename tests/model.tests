@@ -1,0 +1,160 @@
+// Compares the package with a slow model of SPEC.md that works a byte at a time. The model calls
+// none of the package's code, including its checker.
+
+import random
+import remap { Move, Plan, Step }
+
+// A value is modeled by a label, which is an old byte's address, or negative for a constant.
+fn constant_label(byte: u8) -> Int { -1 - Int(byte) }
+
+// Returns the label that each destination should get, or none if two moves disagree.
+fn wanted_labels(moves: [Move]) -> Map<Int, Int>? {
+  var wanted = Map<Int, Int>()
+  for move in moves {
+    pairs = match move {
+      :transfer(t) => List.filled_by(t.size, i => (t.to + i, t.from + i))
+      :constant(c) => List.filled_by(c.bytes.size, i => (c.to + i, constant_label(c.bytes[i])))
+    }
+
+    for (address, label) in pairs {
+      if wanted.get_or_insert(address, label) != label { return none }
+    }
+  }
+
+  wanted
+}
+
+// Whether following some byte's sources leads back to it.
+fn has_cycle(wanted: Map<Int, Int>) -> Bool {
+  wanted.any((start, source) => {
+    var at = source
+    for _ in 0..wanted.size {
+      if at == start { break }
+      at = wanted.get(at) else return false
+    }
+
+    at == start and source != start
+  })
+}
+
+fn expect_snapshot_result(plan: Plan, wanted: Map<Int, Int>, size: Size) {
+  snapshot = List.filled_by(size, address => u8(address + 10))
+  var expected = copy snapshot
+  for address, label in wanted {
+    expected[address] = if label < 0 { u8(-1 - label) } else { snapshot[label] }
+  }
+
+  var memory = copy snapshot, scratch = List.filled(plan.scratch_size, u8(255))
+  plan.run(edit memory, edit scratch)
+  expect memory == expected
+}
+
+// Follows the steps on labels, and expects each to keep the rules.
+fn expect_sound_steps(plan: Plan, wanted: Map<Int, Int>, size: Size) {
+  var memory = List.filled_by(size, address => address), written = 0
+  for step in plan.steps {
+    (to, labels) = match step {
+      :direct(t) => (t.to, copy memory[t.from..t.from + t.size])
+      :write(c) => (c.to, c.bytes.map(constant_label))
+      :save(_) | :restore(_) => panic("no scratch was offered")
+    }
+
+    expect not labels.is_empty()
+    written += labels.size
+
+    // Only destinations are written, and each just once, with its final value.
+    for offset, label in labels {
+      expect wanted.get(to + offset) == label and memory[to + offset] != label
+      memory[to + offset] = label
+    }
+  }
+
+  expect plan.byte_count == written
+}
+
+fn expect_agreement(moves: [Move], size: Size) {
+  wanted = wanted_labels(moves) else {
+    expect remap.plan(moves, size) fails :conflict(_)
+    return
+  }
+
+  if has_cycle(wanted) {
+    expect remap.plan(moves, size) fails :needs_scratch
+    return
+  }
+
+  plan = remap.plan(moves, size)
+  expect_snapshot_result(plan, wanted, size)
+  expect_sound_steps(plan, wanted, size)
+  expect remap.plan(moves.reversed(), size).steps == plan.steps
+  plan.check(moves)
+}
+
+test "every way to fill five bytes agrees with the model" {
+  set_time_limit(120s)
+
+  // Each byte is copied from one of the five, or is a constant, or is left out.
+  for code in 0..7.pow(5) {
+    var moves = List<Move>()
+    for to in 0..5 {
+      choice = code / 7.pow(to) % 7
+      if choice < 5 { moves.push(Move.range(choice, to, 1)) }
+      if choice == 5 { moves.push(Move.bytes(to, [u8(to)])) }
+    }
+
+    expect_agreement(moves, 5)
+  }
+}
+
+type Small = Int where 0 <= it <= 8
+type Request = range(Small, Small, Small) | bytes(Small, Bool, Bool)
+
+test "moves that may collide agree with the model" (requests: List<Request>) {
+  moves = requests.map(request => match request {
+    :range(from, to, size) => Move.range(from, to, size)
+    :bytes(to, a, b) => Move.bytes(to, [u8(Int(a)), u8(Int(b))])
+  })
+
+  for count in 0..=min(moves.size, 4) { expect_agreement(moves[..count], 16) }
+  expect_agreement(moves, 16)
+}
+
+// Cuts a memory into fields and shuffles them. Then about `noise` in ten of the fields are changed
+// to be left out, to be constants, or to come from anywhere.
+fn random_layout(edit rng: random.Rng, size: Size, noise: Int) -> List<Move> {
+  var fields = List<(Int, Int)>(), from = 0
+  longest = 1 + rng.below(size)
+  while from < size {
+    field_size = 1 + rng.below(min(longest, size - from))
+    fields.push((from, field_size))
+    from += field_size
+  }
+
+  rng.shuffle(edit fields)
+  var moves = List<Move>(), to = 0
+  for (source, field_size) in fields {
+    if rng.below(10) >= noise {
+      moves.push(Move.range(source, to, field_size))
+    } else {
+      match rng.below(5) {
+        0 => {}
+        1 => moves.push(Move.bytes(to, List.filled_by(field_size, i => u8(i % 10))))
+        else => moves.push(Move.range(rng.below(size - field_size + 1), to, field_size))
+      }
+    }
+
+    to += field_size
+  }
+
+  moves
+}
+
+test "shuffled layouts agree with the model" {
+  set_time_limit(120s)
+  var rng = random.new(1)
+  for round in 0..4000 {
+    size = 1 + rng.below(64)
+    noise = [0, 1, 3, 10][round % 4]
+    expect_agreement(random_layout(edit rng, size, noise), size)
+  }
+}
