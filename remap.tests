@@ -41,3 +41,19 @@ test "the cost of planning doesn't depend on the ranges' sizes" {
 }
 
 expect plan([Move.range(0, 1, 1), Move.range(1, 0, 1)], 2) fails :needs_scratch
+
+test "a cycle is broken through a duplicate, with no scratch" {
+  expect steps_for([Move.range(0, 4, 4), Move.range(4, 0, 4), Move.range(0, 8, 4)], 12)
+    == ["copy 0..4 to 8..12", "copy 4..8 to 0..4", "copy 8..12 to 4..8"]
+}
+
+test "a duplicate of one byte frees its whole cycle" {
+  moves = [Move.range(0, 1, 5), Move.range(5, 0, 1), Move.range(2, 7, 1)]
+  expect steps_for(moves, 8) == [
+    "copy 2..3 to 7..8",
+    "copy 0..2 to 1..3",
+    "copy 5..6 to 0..1",
+    "copy 3..5 to 4..6",
+    "copy 7..8 to 3..4",
+  ]
+}

@@ -71,7 +71,7 @@ pub fn Pending.take_next(edit self) -> Piece? {
   Piece { owner: run.owner, transfer: Transfer { from, to: run.start, size: run.size() } }
 }
 
-// Records that a transfer no longer needs the old bytes in this range.
+// Records that a transfer no longer needs the old bytes in this range, which weren't rescued.
 pub fn Pending.release(edit self, reader: Size, start: Int, end: Int) {
   @split_at(start)
   @split_at(end)
@@ -86,6 +86,28 @@ pub fn Pending.release(edit self, reader: Size, start: Int, end: Int) {
 
     if cell.is_free() { @free_cells.push_back(cell.end) }
   })
+}
+
+// Records that the old bytes in this range can be read somewhere else, so that they may now be
+// overwritten. Returns the start and the end of each part that still had a reader.
+pub fn Pending.rescue(edit self, start: Int, end: Int) -> List<(Int, Int)> {
+  var rescued = List<(Int, Int)>()
+  @split_at(start)
+  @split_at(end)
+  @cells.update_range(start + 1, end + 1, (_, edit cell) => {
+    if cell.is_free() { return }
+    if cell.other_readers > 0 {
+      @waits[cell.owner] -= cell.other_readers * cell.size()
+      if @waits[cell.owner] == 0 { @free_transfers.push_back(cell.owner) }
+    }
+
+    cell.other_readers = 0
+    cell.is_read_by_owner = false
+    @free_cells.push_back(cell.end)
+    rescued.push((cell.start, cell.end))
+  })
+
+  rescued
 }
 
 fn Pending.add_reader(edit self, reader: Size, start: Int, end: Int) {

@@ -24,16 +24,20 @@ fn wanted_labels(moves: [Move]) -> Map<Int, Int>? {
   wanted
 }
 
-// Whether following some byte's sources leads back to it.
-fn has_cycle(wanted: Map<Int, Int>) -> Bool {
+// Whether some byte's sources lead back to it, with none of them also wanted elsewhere.
+fn has_closed_cycle(wanted: Map<Int, Int>) -> Bool {
+  var demand = Map<Int, Int>()
+  for _, label in wanted { demand.increment(label) }
+
   wanted.any((start, source) => {
     var at = source
     for _ in 0..wanted.size {
-      if at == start { break }
+      if demand.get(at) != 1 { return false }
+      if at == start { return source != start }
       at = wanted.get(at) else return false
     }
 
-    at == start and source != start
+    false
   })
 }
 
@@ -78,7 +82,7 @@ fn expect_agreement(moves: [Move], size: Size) {
     return
   }
 
-  if has_cycle(wanted) {
+  if has_closed_cycle(wanted) {
     expect remap.plan(moves, size) fails :needs_scratch
     return
   }
