@@ -24,8 +24,13 @@ pub type Origin = requests.Origin
 pub type Flaw = plans.Flaw
 pub type WrongOrigin = plans.WrongOrigin
 
-// Plans the moves for a memory of `memory_size` bytes.
-pub fn plan(moves: [Move], memory_size: Size) -> Plan fails Refusal {
-  steps = schedule.schedule(merge.merge(moves, memory_size))
-  Plan.from_steps(steps, memory_size, 0) catch _ { panic("the planner stays in bounds") }
+// Plans the moves for a memory of `memory_size` bytes, using at most `scratch_size` bytes of
+// scratch. One byte is always enough, and more can save steps.
+pub fn plan(moves: [Move], memory_size: Size, scratch_size: Size) -> Plan fails Refusal {
+  claim if succeeds {
+    result.memory_size == memory_size and result.scratch_size <= scratch_size
+  }
+
+  steps = schedule.schedule(merge.merge(moves, memory_size), scratch_size)
+  Plan.from_steps(steps, memory_size, scratch_size) catch _ { panic("the planner stays in bounds") }
 }

@@ -1,7 +1,7 @@
 // Worked examples, with the exact steps that each should take.
 
-fn steps_for(moves: [Move], memory_size: Size) -> List<Text> {
-  planned = plan(moves, memory_size)
+fn steps_for(moves: [Move], memory_size: Size, scratch_size: Size = 16) -> List<Text> {
+  planned = plan(moves, memory_size, scratch_size)
   planned.check(moves)
   planned.steps.map(step => "{step}")
 }
@@ -36,11 +36,11 @@ test "a long slide waits for its gap to open fully" {
 }
 
 test "the cost of planning doesn't depend on the ranges' sizes" {
-  huge = plan([Move.range(1, 0, 1 << 50), Move.range(0, 1 << 51, 1 << 50)], 1 << 52)
+  huge = plan([Move.range(1, 0, 1 << 50), Move.range(0, 1 << 51, 1 << 50)], 1 << 52, 0)
   expect huge.steps.size == 2 and huge.byte_count == 1 << 51
 }
 
-expect plan([Move.range(0, 1, 1), Move.range(1, 0, 1)], 2) fails :needs_scratch
+expect plan([Move.range(0, 1, 1), Move.range(1, 0, 1)], 2, 0) fails :needs_scratch
 
 test "a cycle is broken through a duplicate, with no scratch" {
   expect steps_for([Move.range(0, 4, 4), Move.range(4, 0, 4), Move.range(0, 8, 4)], 12)
@@ -56,4 +56,48 @@ test "a duplicate of one byte frees its whole cycle" {
     "copy 3..5 to 4..6",
     "copy 7..8 to 3..4",
   ]
+}
+
+test "a swap goes through as much scratch as it's offered" {
+  swap = [Move.range(0, 3, 3), Move.range(3, 0, 3)]
+  expect steps_for(swap, 6)
+    == ["save 0..3 to scratch 0..3", "copy 3..6 to 0..3", "restore scratch 0..3 to 3..6"]
+  expect steps_for(swap, 6, 2) == [
+    "save 0..2 to scratch 0..2",
+    "copy 3..5 to 0..2",
+    "restore scratch 0..2 to 3..5",
+    "save 2..3 to scratch 0..1",
+    "copy 5..6 to 2..3",
+    "restore scratch 0..1 to 5..6",
+  ]
+}
+
+test "a rotation saves only the bytes that wrap around" {
+  expect steps_for([Move.range(4, 0, 1001), Move.range(0, 1001, 4)], 1005) == [
+    "save 0..4 to scratch 0..4",
+    "copy 4..1005 to 0..1001",
+    "restore scratch 0..4 to 1001..1005",
+  ]
+  expect steps_for([Move.range(0, 4, 1001), Move.range(1001, 0, 4)], 1005) == [
+    "save 1001..1005 to scratch 0..4",
+    "copy 0..1001 to 4..1005",
+    "restore scratch 0..4 to 0..4",
+  ]
+}
+
+test "two fields that pass the same long blocks take a few steps" {
+  moves = [
+    Move.range(4, 0, 2000),
+    Move.range(2008, 2000, 1000),
+    Move.range(0, 3000, 4),
+    Move.range(2004, 3004, 4),
+  ]
+
+  expect steps_for(moves, 3008).size == 6
+}
+
+test "everything that can be written directly comes before the first save" {
+  moves = [Move.range(0, 1, 1), Move.range(1, 0, 1), Move.bytes(2, [9]), Move.range(2, 3, 1)]
+  expect steps_for(moves, 4)[..3]
+    == ["copy 2..3 to 3..4", "write 09 to 2..3", "save 0..1 to scratch 0..1"]
 }

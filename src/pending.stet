@@ -110,6 +110,29 @@ pub fn Pending.rescue(edit self, start: Int, end: Int) -> List<(Int, Int)> {
   rescued
 }
 
+// Returns the start and the end of the bytes that a transfer has to write first, up to `limit` of
+// them, or none if it's finished. It leaves out those that the transfer would then free by itself.
+pub fn Pending.leading_bytes(self, owner: Size, limit: Size) -> (Int, Int)? {
+  var run = try @leading_cell(owner)
+  shift = @transfers[owner].shift()
+  width = min(limit, shift.abs())
+  if shift < 0 {
+    while run.size() < width and @cell_after(run.end) is some(next) {
+      if next.owner != owner or next.start != run.end { break }
+      run.end = next.end
+    }
+
+    (run.start, min(run.end, run.start + width))
+  } else {
+    while run.size() < width and @cell_before(run.start) is some(next) {
+      if next.owner != owner or next.end != run.start { break }
+      run.start = next.start
+    }
+
+    (max(run.start, run.end - width), run.end)
+  }
+}
+
 fn Pending.add_reader(edit self, reader: Size, start: Int, end: Int) {
   @split_at(start)
   @split_at(end)

@@ -24,20 +24,30 @@ fn wanted_labels(moves: [Move]) -> Map<Int, Int>? {
   wanted
 }
 
-// Whether some byte's sources lead back to it, with none of them also wanted elsewhere.
-fn has_closed_cycle(wanted: Map<Int, Int>) -> Bool {
+// Counts the cycles of two or more bytes in which no byte is also wanted elsewhere.
+fn closed_cycle_count(wanted: Map<Int, Int>) -> Int {
   var demand = Map<Int, Int>()
   for _, label in wanted { demand.increment(label) }
 
-  wanted.any((start, source) => {
+  // Each cycle is counted at its lowest address.
+  wanted.count((start, source) => {
     var at = source
     for _ in 0..wanted.size {
-      if demand.get(at) != 1 { return false }
+      if at < start or demand.get(at) != 1 { return false }
       if at == start { return source != start }
       at = wanted.get(at) else return false
     }
 
     false
+  })
+}
+
+// Whether an unfinished byte could be written now without losing a value that's still needed.
+fn can_copy_directly(memory: [Int], wanted: Map<Int, Int>) -> Bool {
+  wanted.any((address, label) => {
+    held = memory[address]
+    is_needed = wanted.any((other, needed) => needed == held and memory[other] != needed)
+    held != label and (not is_needed or memory.count(each => each == held) > 1)
   })
 }
 
@@ -56,11 +66,19 @@ fn expect_snapshot_result(plan: Plan, wanted: Map<Int, Int>, size: Size) {
 // Follows the steps on labels, and expects each to keep the rules.
 fn expect_sound_steps(plan: Plan, wanted: Map<Int, Int>, size: Size) {
   var memory = List.filled_by(size, address => address), written = 0
+  var scratch = List<Int?>.filled(plan.scratch_size, none)
   for step in plan.steps {
     (to, labels) = match step {
       :direct(t) => (t.to, copy memory[t.from..t.from + t.size])
       :write(c) => (c.to, c.bytes.map(constant_label))
-      :save(_) | :restore(_) => panic("no scratch was offered")
+      :restore(t) =>
+        (t.to, List.filled_by(t.size, i => scratch[t.from + i].take() else panic("unsaved")))
+      :save(t) => {
+        expect t.size > 0 and not can_copy_directly(memory, wanted)
+        for i in 0..t.size { scratch[t.to + i] = memory[t.from + i] }
+        written += t.size
+        continue
+      }
     }
 
     expect not labels.is_empty()
@@ -74,24 +92,33 @@ fn expect_sound_steps(plan: Plan, wanted: Map<Int, Int>, size: Size) {
   }
 
   expect plan.byte_count == written
+  expect scratch.all(byte => byte is none)  // Nothing was saved in vain.
 }
 
-fn expect_agreement(moves: [Move], size: Size) {
+fn expect_agreement(moves: [Move], size: Size, scratch_size: Size) {
   wanted = wanted_labels(moves) else {
-    expect remap.plan(moves, size) fails :conflict(_)
+    expect remap.plan(moves, size, scratch_size) fails :conflict(_)
     return
   }
 
-  if has_closed_cycle(wanted) {
-    expect remap.plan(moves, size) fails :needs_scratch
+  cycles = closed_cycle_count(wanted)
+  if cycles > 0 and scratch_size == 0 {
+    expect remap.plan(moves, size, scratch_size) fails :needs_scratch
     return
   }
 
-  plan = remap.plan(moves, size)
+  plan = remap.plan(moves, size, scratch_size)
   expect_snapshot_result(plan, wanted, size)
   expect_sound_steps(plan, wanted, size)
-  expect remap.plan(moves.reversed(), size).steps == plan.steps
+  expect plan.scratch_size <= scratch_size and (plan.scratch_size > 0) == (cycles > 0)
+  expect remap.plan(moves.reversed(), size, scratch_size).steps == plan.steps
   plan.check(moves)
+
+  // With one byte of scratch, each byte that changes is written once, and each cycle costs one
+  // more.
+  if scratch_size == 1 {
+    expect plan.byte_count == wanted.count((address, label) => address != label) + cycles
+  }
 }
 
 test "every way to fill five bytes agrees with the model" {
@@ -106,21 +133,21 @@ test "every way to fill five bytes agrees with the model" {
       if choice == 5 { moves.push(Move.bytes(to, [u8(to)])) }
     }
 
-    expect_agreement(moves, 5)
+    for scratch_size in 0..=2 { expect_agreement(moves, 5, scratch_size) }
   }
 }
 
 type Small = Int where 0 <= it <= 8
 type Request = range(Small, Small, Small) | bytes(Small, Bool, Bool)
 
-test "moves that may collide agree with the model" (requests: List<Request>) {
+test "moves that may collide agree with the model" (requests: List<Request>, scratch_size: Small) {
   moves = requests.map(request => match request {
     :range(from, to, size) => Move.range(from, to, size)
     :bytes(to, a, b) => Move.bytes(to, [u8(Int(a)), u8(Int(b))])
   })
 
-  for count in 0..=min(moves.size, 4) { expect_agreement(moves[..count], 16) }
-  expect_agreement(moves, 16)
+  for count in 0..=min(moves.size, 4) { expect_agreement(moves[..count], 16, scratch_size) }
+  expect_agreement(moves, 16, scratch_size)
 }
 
 // Cuts a memory into fields and shuffles them. Then about `noise` in ten of the fields are changed
@@ -159,6 +186,7 @@ test "shuffled layouts agree with the model" {
   for round in 0..4000 {
     size = 1 + rng.below(64)
     noise = [0, 1, 3, 10][round % 4]
-    expect_agreement(random_layout(edit rng, size, noise), size)
+    moves = random_layout(edit rng, size, noise)
+    for scratch_size in [0, 1, 2 + rng.below(6), 64] { expect_agreement(moves, size, scratch_size) }
   }
 }
