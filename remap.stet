@@ -3,6 +3,7 @@
 
 pub module
 
+import ./src/join
 import ./src/merge
 import ./src/moves as requests
 import ./src/plans
@@ -31,6 +32,6 @@ pub fn plan(moves: [Move], memory_size: Size, scratch_size: Size) -> Plan fails 
     result.memory_size == memory_size and result.scratch_size <= scratch_size
   }
 
-  steps = schedule.schedule(merge.merge(moves, memory_size), scratch_size)
+  steps = join.join_neighbors(schedule.schedule(merge.merge(moves, memory_size), scratch_size))
   Plan.from_steps(steps, memory_size, scratch_size) catch _ { panic("the planner stays in bounds") }
 }

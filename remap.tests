@@ -44,7 +44,7 @@ expect plan([Move.range(0, 1, 1), Move.range(1, 0, 1)], 2, 0) fails :needs_scrat
 
 test "a cycle is broken through a duplicate, with no scratch" {
   expect steps_for([Move.range(0, 4, 4), Move.range(4, 0, 4), Move.range(0, 8, 4)], 12)
-    == ["copy 0..4 to 8..12", "copy 4..8 to 0..4", "copy 8..12 to 4..8"]
+    == ["copy 0..4 to 8..12", "copy 4..12 to 0..8"]
 }
 
 test "a duplicate of one byte frees its whole cycle" {

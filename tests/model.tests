@@ -95,6 +95,23 @@ fn expect_sound_steps(plan: Plan, wanted: Map<Int, Int>, size: Size) {
   expect scratch.all(byte => byte is none)  // Nothing was saved in vain.
 }
 
+fn expect_nothing_left_to_join(plan: Plan) {
+  for i in 1..plan.steps.size {
+    (a, b) = match (plan.steps[i - 1], plan.steps[i]) {
+      (:direct(a), :direct(b)) if not (a.to - b.size < b.from < a.to + a.size) => (a, b)
+      (:restore(a), :restore(b)) => (a, b)
+      (:write(a), :write(b)) => {
+        expect a.to + a.bytes.size != b.to and b.to + b.bytes.size != a.to
+        continue
+      }
+      else => continue
+    }
+
+    expect (a.from + a.size, a.to + a.size) != (b.from, b.to)
+    expect (b.from + b.size, b.to + b.size) != (a.from, a.to)
+  }
+}
+
 fn expect_agreement(moves: [Move], size: Size, scratch_size: Size) {
   wanted = wanted_labels(moves) else {
     expect remap.plan(moves, size, scratch_size) fails :conflict(_)
@@ -110,6 +127,7 @@ fn expect_agreement(moves: [Move], size: Size, scratch_size: Size) {
   plan = remap.plan(moves, size, scratch_size)
   expect_snapshot_result(plan, wanted, size)
   expect_sound_steps(plan, wanted, size)
+  expect_nothing_left_to_join(plan)
   expect plan.scratch_size <= scratch_size and (plan.scratch_size > 0) == (cycles > 0)
   expect remap.plan(moves.reversed(), size, scratch_size).steps == plan.steps
   plan.check(moves)

@@ -1,0 +1,23 @@
+fn direct(from: Size, to: Size, size: Size) -> Step { :direct(Transfer { from, to, size }) }
+
+fn restore(from: Size, to: Size, size: Size) -> Step { :restore(Transfer { from, to, size }) }
+
+test "steps that touch and travel together are joined, in either order" {
+  expect join_neighbors([direct(0, 10, 2), direct(2, 12, 3)]) == [direct(0, 10, 5)]
+  expect join_neighbors([restore(2, 12, 3), restore(0, 10, 2)]) == [restore(0, 10, 5)]
+}
+
+test "a step that fills a gap joins both sides" {
+  expect join_neighbors([direct(0, 10, 1), direct(2, 12, 1), direct(1, 11, 1)])
+    == [direct(0, 10, 3)]
+}
+
+test "steps with a gap, another distance or another kind of source stay apart" {
+  steps = [direct(0, 10, 2), each(direct(3, 13, 1), direct(3, 12, 1), restore(2, 12, 1))]
+  expect join_neighbors(copy steps[..]) == steps[..]
+}
+
+test "a step that reads what the last one wrote stays apart" {
+  expect join_neighbors([direct(0, 1, 1), direct(1, 2, 1)]) == [direct(0, 1, 1), direct(1, 2, 1)]
+  expect join_neighbors([direct(1, 2, 1), direct(0, 1, 1)]) == [direct(0, 1, 2)]
+}
