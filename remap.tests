@@ -24,6 +24,11 @@ test "ranges that block each other are split, if their bytes form no cycle" {
     == ["copy 6..8 to 0..2", "copy 2..6 to 4..8", "copy 8..10 to 2..4"]
 }
 
+test "a range that only waits for such ranges stays whole" {
+  expect steps_for([Move.range(20, 0, 4), Move.range(2, 8, 4), Move.range(6, 4, 4)], 24)
+    == ["copy 4..6 to 10..12", "copy 6..10 to 4..8", "copy 2..4 to 8..10", "copy 20..24 to 0..4"]
+}
+
 test "a long slide waits for its gap to open fully" {
   // Bytes 96..98 are free at once, but 98..100 are read by a range that has to be split first.
   moves = [Move.range(0, 4, 96), Move.range(98, 106, 4), Move.range(104, 100, 4)]

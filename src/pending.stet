@@ -1,6 +1,7 @@
 // Tracks the bytes that have yet to be copied, and chooses which can safely go next. It works on
 // ranges, so its cost depends on how often they're split and not on their sizes.
 
+import graph { Graph }
 import sorted { SortedMap }
 import ./moves { Transfer }
 
@@ -27,6 +28,7 @@ pub type Pending {
 
   // For each transfer, how many reads of its destination other transfers have yet to make.
   waits: List<Int>,
+  may_split: List<Bool>,
 
   // These are the candidates, best first. One that has since been written is skipped.
   free_transfers: Deque<Size> = Deque(),
@@ -34,12 +36,14 @@ pub type Pending {
   narrow_cells: Deque<Int> = Deque(),
 }
 
-// The transfers' destinations have to be disjoint, and each has to move at least one byte.
+// The transfers' destinations have to be sorted and disjoint, and each has to move at least one
+// byte.
 pub fn Pending.new(transfers: [Transfer]) -> Pending {
   var pending = Pending {
     transfers: copy transfers,
     cells: SortedMap(),
     waits: List.filled(transfers.size, 0),
+    may_split: on_cycles(transfers),
   }
 
   for owner, t in transfers { pending.put(Cell { start: t.to, end: t.to + t.size, owner }) }
@@ -53,6 +57,22 @@ pub fn Pending.new(transfers: [Transfer]) -> Pending {
   }
 
   pending
+}
+
+// Says, for each transfer, whether it waits for a chain of others that leads back to it. Any other
+// transfer comes free as a whole, sooner or later, so it never has to be split.
+fn on_cycles(transfers: [Transfer]) -> List<Bool> {
+  reads = Graph.filled_by(transfers.size, (edit edges, reader) => {
+    t = transfers[reader]
+    first = transfers.partition_point(other => other.to + other.size <= t.from)
+    for owner in first..transfers.size {
+      if transfers[owner].to >= t.from + t.size { break }
+      if owner != reader { edges.add(owner) }
+    }
+  })
+
+  components = reads.strongly_connected_components()
+  List.filled_by(transfers.size, node => reads.is_on_cycle(components, node))
 }
 
 pub fn Pending.is_empty(self) -> Bool { @cells.is_empty() }
@@ -156,7 +176,9 @@ fn Pending.next_run(edit self) -> Cell? {
   // A transfer that slides over itself can creep forward through any gap, at a step for each gap's
   // width. So a gap that's narrower than the slide waits, in case other work widens it.
   while @free_cells.pop_front() is some(end) {
-    run = @grown(@cells.get(end) else continue)
+    cell = @cells.get(end) else continue
+    if not @may_split[cell.owner] { continue }
+    run = @grown(cell)
     transfer = @transfers[run.owner]
     if not (run.size() < transfer.shift().abs() < transfer.size) { return run }
     @narrow_cells.push_back(end)

@@ -1,6 +1,7 @@
 // Compares the package with a slow model of SPEC.md that works a byte at a time. The model calls
 // none of the package's code, including its checker.
 
+import graph
 import random
 import remap { Move, Plan, Step }
 
@@ -112,6 +113,34 @@ fn expect_nothing_left_to_join(plan: Plan) {
   }
 }
 
+// A range may only be split if it waits for a chain of others that leads back to it.
+fn expect_splits_only_on_cycles(plan: Plan, wanted: Map<Int, Int>, size: Size) {
+  // A range is a longest run of bytes that travel together, and is named by its first address.
+  var range_of = Map<Int, Int>()
+  for to in 0..size {
+    from = wanted.get(to) else continue
+    if from < 0 or from == to { continue }
+    continues = from > 0 and wanted.get(to - 1) == from - 1
+    range_of[to] = if continues { range_of.get(to - 1) else panic("no range") } else { to }
+  }
+
+  var reads = List.filled(size, Set<Int>())
+  for to, range in range_of {
+    from = wanted.get(to) else panic("no source")
+    if range_of.get(from) is some(other) and other != range { _ = reads[range].add(other) }
+  }
+
+  for step in plan.steps {
+    (:direct(t) | :restore(t)) = step else continue
+    for (inside, outside) in [(t.to, t.to - 1), (t.to + t.size - 1, t.to + t.size)] {
+      range = range_of.get(inside) else panic("a stray write")
+      if range_of.get(outside) == range {
+        expect graph.reachable(reads[range].keys(), other => reads[other].keys()).has(range)
+      }
+    }
+  }
+}
+
 fn expect_agreement(moves: [Move], size: Size, scratch_size: Size) {
   wanted = wanted_labels(moves) else {
     expect remap.plan(moves, size, scratch_size) fails :conflict(_)
@@ -128,6 +157,7 @@ fn expect_agreement(moves: [Move], size: Size, scratch_size: Size) {
   expect_snapshot_result(plan, wanted, size)
   expect_sound_steps(plan, wanted, size)
   expect_nothing_left_to_join(plan)
+  expect_splits_only_on_cycles(plan, wanted, size)
   expect plan.scratch_size <= scratch_size and (plan.scratch_size > 0) == (cycles > 0)
   expect remap.plan(moves.reversed(), size, scratch_size).steps == plan.steps
   plan.check(moves)
