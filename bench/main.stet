@@ -1,0 +1,71 @@
+// Times planning, checking and running, on large layouts of several shapes.
+
+import random
+import remap { Move }
+
+const scratch_size = 64
+
+// Shuffles fields of 1 to 16 bytes.
+fn shuffled_fields(count: Size) -> List<Move> {
+  var rng = random.new(1), fields = List<(Size, Size)>(), from = 0
+  for _ in 0..count {
+    size = 1 + rng.below(16)
+    fields.push((from, size))
+    from += size
+  }
+
+  rng.shuffle(edit fields)
+  var moves = List<Move>(), to = 0
+  for (source, size) in fields {
+    moves.push(Move.range(source, to, size))
+    to += size
+  }
+
+  moves
+}
+
+// Shuffles 4-byte words.
+fn shuffled_words(count: Size) -> List<Move> {
+  var rng = random.new(1), words = List.filled_by(count, word => word)
+  rng.shuffle(edit words)
+  List.filled_by(count, word => Move.range(4 * words[word], 4 * word, 4))
+}
+
+// Fills each 8-byte field from anywhere, so that sources overlap and repeat.
+fn scattered_reads(count: Size) -> List<Move> {
+  var rng = random.new(1)
+  List.filled_by(count, field => Move.range(rng.below(8 * count - 7), 8 * field, 8))
+}
+
+fn rotation(size: Size, distance: Size) -> List<Move> {
+  [Move.range(distance, 0, size - distance), Move.range(0, size - distance, distance)]
+}
+
+fn measure(name: Str, moves: [Move]) {
+  size = moves.map(move => move.end()).max() else 0
+  var memory = List.filled(size, u8(1)), scratch = [u8(0); scratch_size]
+
+  start = Clock.monotonic()
+  plan = remap.plan(moves, size, scratch_size)
+  planned = Clock.monotonic()
+  plan.check(moves)
+  checked = Clock.monotonic()
+  plan.run(edit memory, edit scratch)
+  ran = Clock.monotonic()
+
+  Console.print(
+    "{name}: {size} bytes of memory, {plan.steps.size} steps, {plan.byte_count} written"
+  )
+  Console.print("  plan {planned - start}, check {checked - planned}, run {ran - checked}")
+}
+
+fn main() {
+  measure("1,000 fields", shuffled_fields(1000))
+  measure("1,000 words", shuffled_words(1000))
+  measure("100,000 fields", shuffled_fields(100_000))
+  measure("1,000,000 words", shuffled_words(1_000_000))
+  measure("1,000,000 scattered reads", scattered_reads(1_000_000))
+  measure("rotate by 4", rotation(1 << 24, 4))
+  measure("swap halves", rotation(1 << 24, 1 << 23))
+  measure("rotate by nearly half", rotation((1 << 20) + 1, 1 << 19))
+}
