@@ -11,8 +11,8 @@ data Cell {
   start: Int,
   end: Int,
   owner: Size,  // The index of the transfer that writes it.
-  other_readers: Int = 0,
-  is_read_by_owner: Bool = false,
+  other_readers: Int,
+  is_read_by_owner: Bool,
 }
 
 fn Cell.size(self) -> Int { @end - @start }
@@ -28,6 +28,7 @@ pub type Pending {
 
   // For each transfer, how many reads of its destination other transfers have yet to make.
   waits: List<Int>,
+  unwritten: List<Int>,  // For each transfer, how many bytes it has left.
   may_split: List<Bool>,
 
   // These are the candidates, best first. One that has since been written is skipped.
@@ -43,20 +44,54 @@ pub fn Pending.new(transfers: [Transfer]) -> Pending {
     transfers: copy transfers,
     cells: SortedMap(),
     waits: List.filled(transfers.size, 0),
+    unwritten: transfers.map(transfer => Int(transfer.size)),
     may_split: on_cycles(transfers),
   }
 
-  for owner, t in transfers { pending.put(Cell { start: t.to, end: t.to + t.size, owner }) }
-  for reader, t in transfers { pending.add_reader(reader, t.from, t.from + t.size) }
+  pending.add_cells()
   for owner, wait in pending.waits {
     if wait == 0 { pending.free_transfers.push_back(owner) }
   }
 
-  for (end, cell) in pending.cells.pairs() {
-    if cell.is_free() { pending.free_cells.push_back(end) }
-  }
-
   pending
+}
+
+// Cuts the destinations into cells, in one sweep over the places where a source starts or ends.
+fn Pending.add_cells(edit self) {
+  var edges = List<(Int, Int)>()
+  for t in @transfers { edges.extend([(t.from, 1), (t.from + t.size, -1)]) }
+  edges.sort_by_int(((address, _)) => address)
+
+  var next = 0, readers = 0
+  for owner, t in @transfers {
+    var start: Int = t.to
+    while start < t.to + t.size {
+      while edges.get(next) is some((address, change)) and address <= start {
+        readers += change
+        next += 1
+      }
+
+      end = if edges.get(next) is some((edge, _)) {
+        min(edge, t.to + t.size)
+      } else {
+        t.to + t.size
+      }
+
+      is_read_by_owner = t.from <= start < t.from + t.size
+      cell = Cell {
+        start,
+        end,
+        owner,
+        other_readers: readers - Int(is_read_by_owner),
+        is_read_by_owner,
+      }
+
+      _ = @cells.put(end, cell)
+      @waits[owner] += cell.other_readers * cell.size()
+      if cell.is_free() { @free_cells.push_back(end) }
+      start = end
+    }
+  }
 }
 
 // Says, for each transfer, whether it waits for a chain of others that leads back to it. Any other
@@ -81,11 +116,12 @@ pub fn Pending.is_empty(self) -> Bool { @cells.is_empty() }
 // left has a reader. The caller has to release the piece's source before it asks again.
 pub fn Pending.take_next(edit self) -> Piece? {
   run = try @next_run()
-  var at = run.start
-  while at < run.end {
-    at = (@cell_after(at) else panic("a run is made of cells")).end
-    _ = @cells.remove(at)
+  var at = run.end
+  while at > run.start {
+    at = (@cells.remove(at) else panic("a run is made of cells")).start
   }
+
+  @unwritten[run.owner] -= run.size()
 
   from = run.start - @transfers[run.owner].shift()
   Piece { owner: run.owner, transfer: Transfer { from, to: run.start, size: run.size() } }
@@ -153,19 +189,6 @@ pub fn Pending.leading_bytes(self, owner: Size, limit: Size) -> (Int, Int)? {
   }
 }
 
-fn Pending.add_reader(edit self, reader: Size, start: Int, end: Int) {
-  @split_at(start)
-  @split_at(end)
-  @cells.update_range(start + 1, end + 1, (_, edit cell) => {
-    if cell.owner == reader {
-      cell.is_read_by_owner = true
-    } else {
-      cell.other_readers += 1
-      @waits[cell.owner] += cell.size()
-    }
-  })
-}
-
 fn Pending.next_run(edit self) -> Cell? {
   // A transfer is only split when there's none that can be finished.
   while @free_transfers.first() is some(owner) {
@@ -194,13 +217,14 @@ fn Pending.next_run(edit self) -> Cell? {
 // Returns the cell that a transfer has to write first: its lowest if the bytes travel down, and its
 // highest if they travel up. No other cell of the transfer reads it.
 fn Pending.leading_cell(self, owner: Size) -> Cell? {
+  if @unwritten[owner] == 0 { return none }
   t = @transfers[owner]
-  cell = try if t.shift() < 0 { @cell_after(t.to) } else { @cell_before(t.to + t.size) }
-  if cell.owner == owner { cell } else { none }
+  if t.shift() < 0 { @cell_after(t.to) } else { @cell_before(t.to + t.size) }
 }
 
 // Returns the longest range around a free cell that one step can write.
 fn Pending.grown(self, cell: Cell) -> Cell {
+  if cell.size() == @unwritten[cell.owner] { return cell }
   shift = @transfers[cell.owner].shift()
 
   // The side that the bytes travel toward goes first, since it reads the other side.
@@ -252,9 +276,7 @@ fn Pending.cell_before(self, address: Int) -> Cell? {
 fn Pending.split_at(edit self, address: Int) {
   cell = @cell_after(address) else return
   if cell.start < address {
-    @put(Cell { ..cell, end: address })
-    @put(Cell { ..cell, start: address })
+    _ = @cells.put(address, Cell { ..cell, end: address })
+    _ = @cells.put(cell.end, Cell { ..cell, start: address })
   }
 }
-
-fn Pending.put(edit self, cell: Cell) { _ = @cells.put(cell.end, cell) }
