@@ -5,14 +5,33 @@ part of plans
 
 // Returns, for each address, where the byte that a run leaves there comes from.
 pub fn Plan.trace(self) -> List<Origin> {
+  claim result.size == @memory_size
+  claim every at, origin in result { as_source(origin) == source_of(@steps, :memory(at)) }
+
   var memory = List.filled_by(@memory_size, address => Origin.memory(address))
   var scratch = List.filled_by(@scratch_size, address => Origin.scratch(address))
-  for step in @steps { step.trace(edit memory, edit scratch) }
+  for done, step in @steps {
+    invariant memory.size == @memory_size and scratch.size == @scratch_size
+    invariant every place: Source {
+      if origin_at(place, memory, scratch) is some(source) {
+        source == source_of(@steps[..done], place)
+      }
+    }
+
+    step.trace(edit memory, edit scratch)
+  }
+
   memory
 }
 
 // Moves origins in the way that `run` moves bytes.
 fn Step.trace(self, edit memory: [Origin], edit scratch: [Origin]) {
+  proved require @fits(memory.size, scratch.size)
+  claim every place: Source {
+    origin_at(place, memory, scratch)
+      == origin_at(source_before(self, place), old memory, old scratch)
+  }
+
   match self {
     :direct(t) => memory.copy_items(t.from, t.to, t.size)
     :save(t) => scratch[t.to..t.to + t.size].copy_from(memory[t.from..t.from + t.size])
@@ -42,6 +61,10 @@ Flaw is Shown {
 // Succeeds if a run carries out these moves, whatever the memory and the scratch area hold, and
 // writes nowhere else in the memory. It needs 17 bytes for each byte of the plan's memory.
 pub fn Plan.check(self, moves: [Move]) fails Flaw {
+  claim succeeds
+    == ((every move in moves { move.fits(@memory_size) and carries_out(@steps, move) })
+      and writes_only_destinations(@steps, moves))
+
   if moves.find_where(move => not move.fits(@memory_size)) is some(index) {
     fail :move_out_of_bounds(index)
   }
@@ -54,12 +77,30 @@ pub fn Plan.check(self, moves: [Move]) fails Flaw {
 }
 
 fn Plan.find_stray_write(self, moves: [Move]) -> Int? {
-  var is_destination = List.filled(@memory_size, false)
-  for move in moves { is_destination[move.start()..move.end()].fill(true) }
+  proved require every move in moves { move.fits(@memory_size) }
+  claim (result is none) == writes_only_destinations(@steps, moves)
 
-  for step in @steps {
+  var is_destination = List.filled(@memory_size, false)
+  for done, move in moves {
+    invariant is_destination.size == @memory_size
+    invariant every at, flag in is_destination {
+      flag == any earlier in moves[..done] { covers(earlier, at) }
+    }
+
+    is_destination[move.start()..move.end()].fill(true)
+  }
+
+  for done, step in @steps {
+    invariant every earlier in @steps[..done] {
+      every at: Int {
+        if writes_to(earlier, at) { 0 <= at < @memory_size and is_destination[at] }
+      }
+    }
+
     (start, end) = step.written()
     for address in start..end {
+      invariant every at in start..address { is_destination[at] }
+
       if not is_destination[address] { return address }
     }
   }
@@ -77,6 +118,11 @@ fn Step.written(self) -> (Int, Int) {
 }
 
 fn find_wrong_origin(origins: [Origin], move: Move) -> WrongOrigin? {
+  proved require move.fits(origins.size)
+  claim (result is none) == every at in 0..origins.size {
+    if covers(move, at) { as_source(origins[at]) == wanted_source(move, at) }
+  }
+
   for address in move.start()..move.end() {
     wanted = move.origin_at(address)
     found = origins[address]

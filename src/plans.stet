@@ -1,6 +1,6 @@
 // A fixed sequence of steps, what it costs, and how it runs.
 
-part checker
+part checker, meaning
 
 import codec
 import ./moves { Constant, Move, Origin, Transfer }
@@ -113,13 +113,40 @@ pub fn Plan.run(self, edit memory: [u8], edit scratch: [u8]) fails TooSmall {
   claim terminates
   claim fails == (memory.size < @memory_size or scratch.size < @scratch_size)
   claim if fails { memory == old memory and scratch == old scratch }
+  claim if succeeds {
+    every at in 0..memory.size {
+      memory[at] == byte_at(source_of(@steps, :memory(at)), old memory, old scratch)
+    }
+  }
+
+  claim every at in 0..memory.size {
+    memory[at] == (old memory)[at] or any step in @steps { writes_to(step, at) }
+  }
 
   if memory.size < @memory_size { fail :memory(@memory_size) }
   if scratch.size < @scratch_size { fail :scratch(@scratch_size) }
-  for step in @steps { step.run(edit memory, edit scratch) }
+  for done, step in @steps {
+    invariant every place: Source {
+      byte_at(place, memory, scratch)
+        == byte_at(source_of(@steps[..done], place), old memory, old scratch)
+    }
+
+    invariant every at in 0..memory.size {
+      memory[at] == (old memory)[at] or any earlier in @steps[..done] { writes_to(earlier, at) }
+    }
+
+    step.run(edit memory, edit scratch)
+  }
 }
 
 fn Step.run(self, edit memory: [u8], edit scratch: [u8]) {
+  proved require @fits(memory.size, scratch.size)
+  claim every place: Source {
+    byte_at(place, memory, scratch) == byte_at(source_before(self, place), old memory, old scratch)
+  }
+
+  claim every at in 0..memory.size { memory[at] == (old memory)[at] or writes_to(self, at) }
+
   match self {
     :direct(t) => memory.copy_items(t.from, t.to, t.size)
     :save(t) => scratch[t.to..t.to + t.size].copy_from(memory[t.from..t.from + t.size])

@@ -1,0 +1,91 @@
+// What a list of steps means. The claims about running and checking a plan are written in these
+// terms, which are never compiled.
+
+part of plans
+
+// An Origin whose address has no limit.
+pub spec type Source = memory(Int) | scratch(Int) | constant(u8)
+
+pub spec fn as_source(origin: Origin) -> Source {
+  match origin {
+    :memory(address) => :memory(address)
+    :scratch(address) => :scratch(address)
+    :constant(byte) => :constant(byte)
+  }
+}
+
+// Where the byte that's at `place` after a step was just before it.
+pub spec fn source_before(step: Step, place: Source) -> Source {
+  match (step, place) {
+    (:direct(t), :memory(at)) if t.to <= at < t.to + t.size => :memory(at - t.to + t.from)
+    (:save(t), :scratch(at)) if t.to <= at < t.to + t.size => :memory(at - t.to + t.from)
+    (:restore(t), :memory(at)) if t.to <= at < t.to + t.size => :scratch(at - t.to + t.from)
+    (:write(c), :memory(at)) if c.to <= at < c.to + c.bytes.size => :constant(c.bytes[at - c.to])
+    else => place
+  }
+}
+
+// Where the byte that's at `place` after all the steps was before the first.
+pub spec fn source_of(steps: [Step], place: Source) -> Source {
+  claim if place is :constant(_) { result == place }
+
+  last = steps.last() else return place
+  source_of(steps[..steps.size - 1], source_before(last, place))
+}
+
+// The byte that's at a place, or none if there's no such place.
+pub spec fn byte_at(place: Source, memory: [u8], scratch: [u8]) -> u8? {
+  match place {
+    :memory(at) => if 0 <= at < memory.size { memory[at] } else { none }
+    :scratch(at) => if 0 <= at < scratch.size { scratch[at] } else { none }
+    :constant(byte) => byte
+  }
+}
+
+// The same, in the areas of origins that a trace keeps.
+spec fn origin_at(place: Source, memory: [Origin], scratch: [Origin]) -> Source? {
+  match place {
+    :memory(at) => if 0 <= at < memory.size { as_source(memory[at]) } else { none }
+    :scratch(at) => if 0 <= at < scratch.size { as_source(scratch[at]) } else { none }
+    :constant(_) => place
+  }
+}
+
+pub spec fn writes_to(step: Step, at: Int) -> Bool {
+  match step {
+    :direct(t) | :restore(t) => t.to <= at < t.to + t.size
+    :write(c) => c.to <= at < c.to + c.bytes.size
+    :save(_) => false
+  }
+}
+
+pub spec fn covers(move: Move, at: Int) -> Bool {
+  match move {
+    :transfer(t) => t.to <= at < t.to + t.size
+    :constant(c) => c.to <= at < c.to + c.bytes.size
+  }
+}
+
+// Where a move wants a byte of its destination to come from.
+pub spec fn wanted_source(move: Move, at: Int) -> Source {
+  match move {
+    :transfer(t) => :memory(at - t.to + t.from)
+    :constant(c) => :constant(c.bytes.get(at - c.to) else 0)
+  }
+}
+
+pub spec fn carries_out(steps: [Step], move: Move) -> Bool {
+  every at: Int {
+    if covers(move, at) { source_of(steps, :memory(at)) == wanted_source(move, at) }
+  }
+}
+
+pub spec fn writes_only_destinations(steps: [Step], moves: [Move]) -> Bool {
+  every step in steps {
+    every at: Int {
+      if writes_to(step, at) {
+        any move in moves { covers(move, at) }
+      }
+    }
+  }
+}
