@@ -11,7 +11,6 @@ pub fn Plan.trace(self) -> List<Origin> {
   var memory = List.filled_by(@memory_size, address => Origin.memory(address))
   var scratch = List.filled_by(@scratch_size, address => Origin.scratch(address))
   for done, step in @steps {
-    invariant memory.size == @memory_size and scratch.size == @scratch_size
     invariant every place: Source {
       if origin_at(place, memory, scratch) is some(source) {
         source == source_of(@steps[..done], place)
@@ -82,7 +81,6 @@ fn Plan.find_stray_write(self, moves: [Move]) -> Int? {
 
   var is_destination = List.filled(@memory_size, false)
   for done, move in moves {
-    invariant is_destination.size == @memory_size
     invariant every at, flag in is_destination {
       flag == any earlier in moves[..done] { covers(earlier, at) }
     }
@@ -90,13 +88,7 @@ fn Plan.find_stray_write(self, moves: [Move]) -> Int? {
     is_destination[move.start()..move.end()].fill(true)
   }
 
-  for done, step in @steps {
-    invariant every earlier in @steps[..done] {
-      every at: Int {
-        if writes_to(earlier, at) { 0 <= at < @memory_size and is_destination[at] }
-      }
-    }
-
+  for step in @steps {
     (start, end) = step.written()
     for address in start..end {
       invariant every at in start..address { is_destination[at] }

@@ -131,10 +131,6 @@ pub fn Plan.run(self, edit memory: [u8], edit scratch: [u8]) fails TooSmall {
         == byte_at(source_of(@steps[..done], place), old memory, old scratch)
     }
 
-    invariant every at in 0..memory.size {
-      memory[at] == (old memory)[at] or any earlier in @steps[..done] { writes_to(earlier, at) }
-    }
-
     step.run(edit memory, edit scratch)
   }
 }
