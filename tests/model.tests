@@ -200,9 +200,8 @@ test "moves that may collide agree with the model" (requests: List<Request>, scr
 
 // Cuts a memory into fields and shuffles them. Then about `noise` in ten of the fields are changed
 // to be left out, to be constants, or to come from anywhere.
-fn random_layout(edit rng: random.Rng, size: Size, noise: Int) -> List<Move> {
+fn random_layout(edit rng: random.Rng, size: Size, noise: Int, longest: Int) -> List<Move> {
   var fields = List<(Int, Int)>(), from = 0
-  longest = 1 + rng.below(size)
   while from < size {
     field_size = 1 + rng.below(min(longest, size - from))
     fields.push((from, field_size))
@@ -234,7 +233,30 @@ test "shuffled layouts agree with the model" {
   for round in 0..4000 {
     size = 1 + rng.below(64)
     noise = [0, 1, 3, 10][round % 4]
-    moves = random_layout(edit rng, size, noise)
+    longest = 1 + rng.below(size)
+    moves = random_layout(edit rng, size, noise, longest)
     for scratch_size in [0, 1, 2 + rng.below(6), 64] { expect_agreement(moves, size, scratch_size) }
   }
+}
+
+// These are too large for the model's steps, so they're compared with a snapshot directly.
+test "large layouts give the same bytes as a snapshot" {
+  set_time_limit(120s)
+  var rng = random.new(2)
+  size = 200_000
+  snapshot = List.filled_by(size, _ => u8(rng.below(256)))
+  moves = random_layout(edit rng, size, each(0, 1, 10), longest: each(16, 5000))
+  var expected = copy snapshot
+  for move in moves {
+    match move {
+      :transfer(t) => for i in 0..t.size { expected[t.to + i] = snapshot[t.from + i] }
+      :constant(c) => for i, byte in c.bytes { expected[c.to + i] = byte }
+    }
+  }
+
+  plan = remap.plan(moves, size, 32)
+  var memory = copy snapshot, scratch = [u8(0); 32]
+  plan.run(edit memory, edit scratch)
+  expect memory == expected
+  plan.check(moves)
 }
