@@ -58,7 +58,7 @@ Flaw is Shown {
 }
 
 // Succeeds if a run carries out these moves, whatever the memory and the scratch area hold, and
-// writes nowhere else in the memory. It needs 17 bytes for each byte of the plan's memory.
+// writes nowhere else in the memory. It needs 16 bytes for each byte of the plan's memory.
 pub fn Plan.check(self, moves: [Move]) fails Flaw {
   claim succeeds
     == ((every move in moves { move.fits(@memory_size) and carries_out(@steps, move) })
