@@ -19,6 +19,7 @@ pub type Conflict = merge.Conflict
 pub type Plan = plans.Plan
 pub type Step = plans.Step
 pub type StepOutOfBounds = plans.StepOutOfBounds
+pub type TooManyBytes = plans.TooManyBytes
 pub type TooSmall = plans.TooSmall
 
 pub type Origin = requests.Origin

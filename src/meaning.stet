@@ -59,6 +59,8 @@ pub spec fn writes_to(step: Step, at: Int) -> Bool {
   }
 }
 
+pub spec fn bytes_written(steps: [Step]) -> Int { steps.sum(step => step.size()) }
+
 pub spec fn covers(move: Move, at: Int) -> Bool {
   match move {
     :transfer(t) => t.to <= at < t.to + t.size

@@ -63,7 +63,7 @@ pub type Plan {
   pub readonly byte_count: Int,     // The bytes that one run writes, to memory and to scratch.
 }
   claim every step in @steps { step.fits(@memory_size, @scratch_size) }
-  claim @byte_count == @steps.sum(step => step.size())
+  claim @byte_count == bytes_written(@steps)
 
 // The step at this index reaches past the end of the memory or the scratch area.
 pub data StepOutOfBounds { index: Size }
@@ -74,21 +74,43 @@ StepOutOfBounds is Shown {
   }
 }
 
-// Makes a plan from steps that were stored or written by hand. It only checks their bounds.
+// A run of the steps would write more bytes than an Int can count.
+pub data TooManyBytes {}
+
+TooManyBytes is Shown {
+  fn text(self) -> Text { "the steps write more than {Int.max_value()} bytes" }
+}
+
+// Makes a plan from steps that were stored or written by hand. It only checks their bounds, and
+// then that their bytes can be counted.
 pub fn Plan.from_steps(take steps: List<Step>, memory_size: Size, scratch_size: Size) -> Plan
-    fails StepOutOfBounds {
-  claim succeeds == (old steps).all(step => step.fits(memory_size, scratch_size))
+    fails StepOutOfBounds | TooManyBytes {
+  spec all_fit = every step in old steps { step.fits(memory_size, scratch_size) }
+
+  claim never panics
+  claim terminates
+  claim succeeds == (all_fit and bytes_written(steps) <= Int.max_value())
+  claim if fails TooManyBytes(_) { all_fit }
+  claim if fails StepOutOfBounds(e) {
+    e.index < steps.size and not steps[e.index].fits(memory_size, scratch_size)
+  }
+
   claim if succeeds {
     result.steps == old steps and result.memory_size == memory_size
   }
 
   claim if succeeds { result.scratch_size <= scratch_size }
 
+  if steps.find_where(step => not step.fits(memory_size, scratch_size)) is some(index) {
+    fail StepOutOfBounds { index }
+  }
+
   var scratch_used: Size = 0, byte_count = 0
-  for index, step in steps {
-    if not step.fits(memory_size, scratch_size) { fail StepOutOfBounds { index } }
+  for done, step in steps {
+    invariant byte_count == bytes_written(steps[..done])
+
     scratch_used = max(scratch_used, step.scratch_end())
-    byte_count += step.size()
+    byte_count = byte_count.checked_add(step.size()) else fail TooManyBytes {}
   }
 
   Plan { steps, memory_size, scratch_size: scratch_used, byte_count }

@@ -38,6 +38,16 @@ test "steps that reach outside either area are refused" {
   expect Plan.from_steps(rotation(), 6, 1) fails StepOutOfBounds { index: 0 }
 }
 
+test "steps whose bytes can't be counted are refused" {
+  all = direct(0, 0, 1 << 56)
+  expect Plan.from_steps(List.filled(each(128, 129), all), 1 << 56, 0) fails TooManyBytes {}
+
+  most = List.filled(127, all) + [direct(0, 1, (1 << 56) - 1)]
+  expect Plan.from_steps(most, 1 << 56, 0).byte_count == Int.max_value()
+}
+
+expect "{TooManyBytes {}}" == "the steps write more than 9223372036854775807 bytes"
+
 expect rotation().map(step => "{step}") == [
   "save 0..2 to scratch 0..2",
   "copy 2..6 to 0..4",
