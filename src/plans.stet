@@ -63,6 +63,8 @@ pub type Plan {
   pub readonly byte_count: Int,     // The bytes that one run writes, to memory and to scratch.
 }
   claim every step in @steps { step.fits(@memory_size, @scratch_size) }
+  // It asks for no more scratch than some step reaches.
+  claim @scratch_size == 0 or any step in @steps { step.scratch_end() == @scratch_size }
   claim @byte_count == bytes_written(@steps)
 
 // The step at this index reaches past the end of the memory or the scratch area.
@@ -108,6 +110,7 @@ pub fn Plan.from_steps(take steps: List<Step>, memory_size: Size, scratch_size: 
   var scratch_used: Size = 0, byte_count = 0
   for done, step in steps {
     invariant byte_count == bytes_written(steps[..done])
+    invariant scratch_used == 0 or any other in steps { other.scratch_end() == scratch_used }
 
     scratch_used = max(scratch_used, step.scratch_end())
     byte_count = byte_count.checked_add(step.size()) else fail TooManyBytes {}
@@ -144,6 +147,8 @@ pub fn Plan.run(self, edit memory: [u8], edit scratch: [u8]) fails TooSmall {
   claim every at in 0..memory.size {
     memory[at] == (old memory)[at] or any step in @steps { writes_to(step, at) }
   }
+
+  claim every at in @scratch_size..scratch.size { scratch[at] == (old scratch)[at] }
 
   if memory.size < @memory_size { fail :memory(@memory_size) }
   if scratch.size < @scratch_size { fail :scratch(@scratch_size) }
