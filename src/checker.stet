@@ -3,40 +3,77 @@
 
 part of plans
 
+// Where each byte came from, partway through a run.
+data Tracer {
+  memory: List<Origin>,
+  scratch: List<Origin>,
+
+  // Handwritten steps may use a few bytes at a huge scratch address. So the list above is no longer
+  // than the memory, and this has the bytes that have been saved beyond it.
+  far_scratch: Map<Int, Origin> = Map(),
+}
+
 // Returns, for each address, where the byte that a run leaves there comes from.
 pub fn Plan.trace(self) -> List<Origin> {
+  claim terminates
   claim result.size == @memory_size
   claim every at, origin in result { as_source(origin) == source_of(@steps, :memory(at)) }
 
-  var memory = List.filled_by(@memory_size, address => Origin.memory(address))
-  var scratch = List.filled_by(@scratch_size, address => Origin.scratch(address))
-  for done, step in @steps {
-    invariant every place: Source {
-      if origin_at(place, memory, scratch) is some(source) {
-        source == source_of(@steps[..done], place)
-      }
-    }
-
-    step.trace(edit memory, edit scratch)
+  var tracer = Tracer {
+    memory: List.filled_by(@memory_size, address => Origin.memory(address)),
+    scratch: List.filled_by(min(@scratch_size, @memory_size), address => Origin.scratch(address)),
   }
 
-  memory
+  for done, step in @steps {
+    invariant tracer.memory.size == @memory_size
+    invariant every place: Source { tracer.source_at(place) == source_of(@steps[..done], place) }
+
+    tracer.follow(step)
+  }
+
+  tracer.memory
 }
 
 // Moves origins in the way that `run` moves bytes.
-fn Step.trace(self, edit memory: [Origin], edit scratch: [Origin]) {
-  proved require @fits(memory.size, scratch.size)
+fn Tracer.follow(edit self, step: Step) {
+  proved require step.memory_end() <= @memory.size
+  claim @memory.size == old @memory.size
   claim every place: Source {
-    origin_at(place, memory, scratch)
-      == origin_at(source_before(self, place), old memory, old scratch)
+    @source_at(place) == (old self).source_at(source_before(step, place))
   }
 
-  match self {
-    :direct(t) => memory.copy_items(t.from, t.to, t.size)
-    :save(t) => scratch[t.to..t.to + t.size].copy_from(memory[t.from..t.from + t.size])
-    :restore(t) => memory[t.to..t.to + t.size].copy_from(scratch[t.from..t.from + t.size])
-    :write(c) => for offset, byte in c.bytes { memory[c.to + offset] = :constant(byte) }
+  match step {
+    :direct(t) => @memory.copy_items(t.from, t.to, t.size)
+    :save(t) if t.to + t.size <= @scratch.size =>
+      @scratch[t.to..t.to + t.size].copy_from(@memory[t.from..t.from + t.size])
+    :restore(t) if t.from + t.size <= @scratch.size =>
+      @memory[t.to..t.to + t.size].copy_from(@scratch[t.from..t.from + t.size])
+    :save(t) => @save_far(t)
+    :restore(t) => for i in 0..t.size { @memory[t.to + i] = @saved_at(t.from + i) }
+    :write(c) => for offset, byte in c.bytes { @memory[c.to + offset] = :constant(byte) }
   }
+}
+
+fn Tracer.save_far(edit self, t: Transfer) {
+  proved require t.from + t.size <= @memory.size
+
+  for address in t.to..t.to + t.size {
+    invariant every at: Int {
+      @saved_at(at)
+        == if t.to <= at < address { @memory[at - t.shift()] } else { (old self).saved_at(at) }
+    }
+
+    origin = @memory[address - t.shift()]
+    if address < @scratch.size {
+      @scratch[address] = origin
+    } else {
+      @far_scratch[address] = origin
+    }
+  }
+}
+
+fn Tracer.saved_at(self, address: Int) -> Origin {
+  @scratch.get(address) else @far_scratch.get(address) else :scratch(address)
 }
 
 // Why a plan doesn't carry out a set of moves.
@@ -58,7 +95,8 @@ Flaw is Shown {
 }
 
 // Succeeds if a run carries out these moves, whatever the memory and the scratch area hold, and
-// writes nowhere else in the memory. It needs 16 bytes for each byte of the plan's memory.
+// writes nowhere else in the memory. It needs 16 bytes for each byte of the plan's memory, as
+// much again at most for scratch, and a Map's entry for each byte that's saved further out.
 pub fn Plan.check(self, moves: [Move]) fails Flaw {
   claim succeeds
     == ((every move in moves { move.fits(@memory_size) and carries_out(@steps, move) })

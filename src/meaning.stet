@@ -42,12 +42,12 @@ pub spec fn byte_at(place: Source, memory: [u8], scratch: [u8]) -> u8? {
   }
 }
 
-// The same, in the areas of origins that a trace keeps.
-spec fn origin_at(place: Source, memory: [Origin], scratch: [Origin]) -> Source? {
+// Where a trace says that the byte at a place came from.
+spec fn Tracer.source_at(self, place: Source) -> Source {
   match place {
-    :memory(at) => if 0 <= at < memory.size { as_source(memory[at]) } else { none }
-    :scratch(at) => if 0 <= at < scratch.size { as_source(scratch[at]) } else { none }
-    :constant(_) => place
+    :memory(at) if 0 <= at < @memory.size => as_source(@memory[at])
+    :scratch(at) if 0 <= at <= Int.max_value() => as_source(@saved_at(at))
+    else => place
   }
 }
 

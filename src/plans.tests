@@ -68,6 +68,18 @@ test "a trace follows bytes through scratch" {
     == [:constant('*'), :memory(3), :memory(4), :memory(5), :memory(0), :memory(1), :memory(6)]
 }
 
+test "a trace follows bytes through scratch that's beyond the memory's size" {
+  far: Size = each(1, 2, 1 << 40, (1 << 56) - 2)
+  save = Step.save(Transfer { from: 0, to: far, size: 2 })
+  restores: List<Step> = [
+    :restore(Transfer { from: far, to: 1, size: 1 }),
+    :restore(Transfer { from: far + 1, to: 0, size: 1 }),
+  ]
+
+  Plan.from_steps([save] + restores, 2, far + 2).check([Move.range(0, 1, 1), Move.range(1, 0, 1)])
+  expect Plan.from_steps(restores, 2, far + 2).trace() == [:scratch(far + 1), :scratch(far)]
+}
+
 test "the checker accepts a plan for its own moves, and for no others" {
   plan = Plan.from_steps(rotation(), 6, 2)
   copies = [Move.range(3, 1, 3), Move.range(0, 4, 2)]
