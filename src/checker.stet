@@ -98,9 +98,22 @@ Flaw is Shown {
 // writes nowhere else in the memory. It needs 16 bytes for each byte of the plan's memory, as
 // much again at most for scratch, and a Map's entry for each byte that's saved further out.
 pub fn Plan.check(self, moves: [Move]) fails Flaw {
+  claim terminates
   claim succeeds
     == ((every move in moves { move.fits(@memory_size) and carries_out(@steps, move) })
       and writes_only_destinations(@steps, moves))
+
+  // What a flaw says is true.
+  claim if fails :move_out_of_bounds(index) {
+    index < moves.size and not moves[index].fits(@memory_size)
+  }
+
+  claim if fails :stray_write(address) { is_stray_write(@steps, moves, address) }
+  claim if fails :wrong_origin(wrong) {
+    is_wanted(moves, wrong.address, as_source(wrong.wanted))
+      and as_source(wrong.found) == source_of(@steps, :memory(wrong.address))
+      and wrong.found != wrong.wanted
+  }
 
   if moves.find_where(move => not move.fits(@memory_size)) is some(index) {
     fail :move_out_of_bounds(index)
@@ -116,6 +129,7 @@ pub fn Plan.check(self, moves: [Move]) fails Flaw {
 fn Plan.find_stray_write(self, moves: [Move]) -> Int? {
   proved require every move in moves { move.fits(@memory_size) }
   claim (result is none) == writes_only_destinations(@steps, moves)
+  claim if result is some(address) { is_stray_write(@steps, moves, address) }
 
   var is_destination = List.filled(@memory_size, false)
   for done, move in moves {
@@ -151,6 +165,13 @@ fn find_wrong_origin(origins: [Origin], move: Move) -> WrongOrigin? {
   proved require move.fits(origins.size)
   claim (result is none) == every at in 0..origins.size {
     if covers(move, at) { as_source(origins[at]) == wanted_source(move, at) }
+  }
+
+  claim if result is some(wrong) {
+    covers(move, wrong.address)
+      and as_source(wrong.wanted) == wanted_source(move, wrong.address)
+      and wrong.found == origins[wrong.address]
+      and wrong.found != wrong.wanted
   }
 
   for address in move.start()..move.end() {

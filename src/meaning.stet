@@ -76,6 +76,19 @@ pub spec fn wanted_source(move: Move, at: Int) -> Source {
   }
 }
 
+// Whether some move wants the byte at this address to come from this source.
+pub spec fn is_wanted(moves: [Move], at: Int, source: Source) -> Bool {
+  any move in moves { covers(move, at) and wanted_source(move, at) == source }
+}
+
+pub spec fn is_covered(moves: [Move], at: Int) -> Bool {
+  any move in moves { covers(move, at) }
+}
+
+spec fn is_stray_write(steps: [Step], moves: [Move], at: Int) -> Bool {
+  (any step in steps { writes_to(step, at) }) and not is_covered(moves, at)
+}
+
 pub spec fn carries_out(steps: [Step], move: Move) -> Bool {
   every at: Int {
     if covers(move, at) { source_of(steps, :memory(at)) == wanted_source(move, at) }
