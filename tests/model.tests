@@ -3,26 +3,49 @@
 
 import graph
 import random
-import remap { Move, Plan, Step }
+import remap { Move, Plan, Step, Transfer }
 
 // A value is modeled by a label, which is an old byte's address, or negative for a constant.
 fn constant_label(byte: u8) -> Int { -1 - Int(byte) }
+
+// Returns each address that a move writes, with the label that it puts there.
+fn labels_of(move: Move) -> List<(Int, Int)> {
+  match move {
+    :transfer(t) => List.filled_by(t.size, i => (t.to + i, t.from + i))
+    :constant(c) => List.filled_by(c.bytes.size, i => (c.to + i, constant_label(c.bytes[i])))
+  }
+}
 
 // Returns the label that each destination should get, or none if two moves disagree.
 fn wanted_labels(moves: [Move]) -> Map<Int, Int>? {
   var wanted = Map<Int, Int>()
   for move in moves {
-    pairs = match move {
-      :transfer(t) => List.filled_by(t.size, i => (t.to + i, t.from + i))
-      :constant(c) => List.filled_by(c.bytes.size, i => (c.to + i, constant_label(c.bytes[i])))
-    }
-
-    for (address, label) in pairs {
+    for (address, label) in labels_of(move) {
       if wanted.get_or_insert(address, label) != label { return none }
     }
   }
 
   wanted
+}
+
+fn is_outside(move: Move, size: Size) -> Bool {
+  match move {
+    :transfer(t) => t.from + t.size > size or t.to + t.size > size
+    :constant(c) => c.to + c.bytes.size > size
+  }
+}
+
+fn expect_true_conflict(moves: [Move], size: Size, scratch_size: Size) {
+  _ = remap.plan(moves, size, scratch_size) catch :conflict(conflict) {
+    first = Map.of_pairs(labels_of(moves[conflict.first]))
+    second = Map.of_pairs(labels_of(moves[conflict.second]))
+    expect conflict.first < conflict.second
+    expect first.has(conflict.address) and second.has(conflict.address)
+    expect first.get(conflict.address) != second.get(conflict.address)
+    return
+  }
+
+  panic("conflicting moves were accepted")
 }
 
 // Counts the cycles of two or more bytes in which no byte is also wanted elsewhere.
@@ -45,10 +68,18 @@ fn closed_cycle_count(wanted: Map<Int, Int>) -> Int {
 
 // Whether an unfinished byte could be written now without losing a value that's still needed.
 fn can_copy_directly(memory: [Int], wanted: Map<Int, Int>) -> Bool {
+  var copies = List.filled(memory.size, 0), is_needed = List.filled(memory.size, false)
+  for label in memory {
+    if label >= 0 { copies[label] += 1 }
+  }
+
+  for address, label in wanted {
+    if label >= 0 and memory[address] != label { is_needed[label] = true }
+  }
+
   wanted.any((address, label) => {
     held = memory[address]
-    is_needed = wanted.any((other, needed) => needed == held and memory[other] != needed)
-    held != label and (not is_needed or memory.count(each => each == held) > 1)
+    held != label and (not is_needed[held] or copies[held] > 1)
   })
 }
 
@@ -142,8 +173,13 @@ fn expect_splits_only_on_cycles(plan: Plan, wanted: Map<Int, Int>, size: Size) {
 }
 
 fn expect_agreement(moves: [Move], size: Size, scratch_size: Size) {
+  if moves.find_where(move => is_outside(move, size)) is some(index) {
+    expect remap.plan(moves, size, scratch_size) fails remap.Refusal.out_of_bounds(index)
+    return
+  }
+
   wanted = wanted_labels(moves) else {
-    expect remap.plan(moves, size, scratch_size) fails :conflict(_)
+    expect_true_conflict(moves, size, scratch_size)
     return
   }
 
@@ -194,8 +230,11 @@ test "moves that may collide agree with the model" (requests: List<Request>, scr
     :bytes(to, a, b) => Move.bytes(to, [u8(Int(a)), u8(Int(b))])
   })
 
-  for count in 0..=min(moves.size, 4) { expect_agreement(moves[..count], 16, scratch_size) }
-  expect_agreement(moves, 16, scratch_size)
+  // Every move fits in 16 bytes, and fewer fit in each smaller memory.
+  for size in 0..=16 {
+    for count in 0..=min(moves.size, 4) { expect_agreement(moves[..count], size, scratch_size) }
+    expect_agreement(moves, size, scratch_size)
+  }
 }
 
 // Cuts a memory into fields and shuffles them. Then about `noise` in ten of the fields are changed
@@ -239,8 +278,44 @@ test "shuffled layouts agree with the model" {
   }
 }
 
-// These are too large for the model's steps, so they're compared with a snapshot directly.
-test "large layouts give the same bytes as a snapshot" {
+test "a layout with one more move, which may collide or not fit, agrees with the model" {
+  var rng = random.new(3)
+  for _ in 0..2000 {
+    size = 1 + rng.below(64)
+    var moves = random_layout(edit rng, size, noise: 5, longest: 8)
+    others = random_layout(edit rng, size + rng.below(3), noise: 5, longest: 8)
+    moves.push(rng.choice(others) else continue)
+    rng.shuffle(edit moves)
+    expect_agreement(moves, size, 4)
+  }
+}
+
+fn scaled(t: Transfer, factor: Size) -> Transfer {
+  Transfer { from: t.from * factor, to: t.to * factor, size: t.size * factor }
+}
+
+test "a layout that's scaled up to the largest memory takes the same steps" {
+  var rng = random.new(4)
+  factor = 1 << 50
+  for round in 0..500 {
+    transfers = random_layout(edit rng, 64, noise: round % 11, longest: 1 + rng.below(64))
+      .filter_map(move => if move is :transfer(t) { t } else { none })
+    scratch_size = 1 + rng.below(8)
+    small = remap.plan(transfers.map(t => Move.transfer(t)), 64, scratch_size)
+    moves = transfers.map(t => Move.transfer(scaled(t, factor)))
+    expected = small.steps.map(step => match step {
+      :direct(t) => Step.direct(scaled(t, factor))
+      :save(t) => Step.save(scaled(t, factor))
+      :restore(t) => Step.restore(scaled(t, factor))
+      :write(_) => panic("there are no constants")
+    })
+
+    expect remap.plan(moves, 64 * factor, scratch_size * factor).steps == expected
+  }
+}
+
+// These are too large for the model's searches for cycles, so those are left out.
+test "large layouts give the same bytes as a snapshot, and use scratch as a last resort" {
   set_time_limit(120s)
   var rng = random.new(2)
   size = 200_000
@@ -259,4 +334,5 @@ test "large layouts give the same bytes as a snapshot" {
   plan.run(edit memory, edit scratch)
   expect memory == expected
   plan.check(moves)
+  expect_sound_steps(plan, wanted_labels(moves) else panic("a layout has no conflict"), size)
 }
