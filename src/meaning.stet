@@ -85,6 +85,28 @@ pub spec fn is_covered(moves: [Move], at: Int) -> Bool {
   any move in moves { covers(move, at) }
 }
 
+pub spec fn disagree_at(a: Move, b: Move, at: Int) -> Bool {
+  covers(a, at) and covers(b, at) and wanted_source(a, at) != wanted_source(b, at)
+}
+
+pub spec fn all_agree(moves: [Move]) -> Bool {
+  every a in moves {
+    every b in moves {
+      every at: Int { not disagree_at(a, b, at) }
+    }
+  }
+}
+
+// Where the byte at an address should come from in the end, if the moves all agree.
+pub spec fn goal(moves: [Move], at: Int) -> Source {
+  opaque
+
+  claim if is_covered(moves, at) { is_wanted(moves, at, result) } else { result == :memory(at) }
+
+  index = moves.find_where(move => covers(move, at)) else return :memory(at)
+  wanted_source(moves[index], at)
+}
+
 spec fn is_stray_write(steps: [Step], moves: [Move], at: Int) -> Bool {
   (any step in steps { writes_to(step, at) }) and not is_covered(moves, at)
 }

@@ -1,6 +1,9 @@
 // Checks the caller's moves, and merges them into as few as possible, with disjoint destinations.
 
 import ./moves { Constant, Move, Transfer }
+import ./plans {
+  Source, all_agree, covers, disagree_at, goal, is_covered, is_wanted, wanted_source,
+}
 
 // Why a set of moves has no plan.
 pub type Refusal =
@@ -24,9 +27,135 @@ Refusal is Shown {
 // Each list is in order of destination, and has no move that's empty or that changes nothing.
 pub data Merged { transfers: List<Transfer> = [], constants: List<Constant> = [] }
 
+// Each transfer moves at least one byte within the memory, and their destinations are in order.
+pub spec fn are_tidy(transfers: [Transfer], memory_size: Int) -> Bool {
+  (every t in transfers {
+    t.size > 0 and t.from != t.to and max(t.from, t.to) + t.size <= memory_size
+  })
+    and every j in 0..transfers.size {
+      every i in 0..j { transfers[i].to + transfers[i].size <= transfers[j].to }
+    }
+}
+
+// The transfers only do what the moves ask for.
+pub spec fn are_asked_for(transfers: [Transfer], moves: [Move]) -> Bool {
+  every t in transfers {
+    every at: Int {
+      if t.writes(at) {
+        is_covered(moves, at) and goal(moves, at) == :memory(at - t.shift())
+      }
+    }
+  }
+}
+
+// The merged moves do what these ask for, and no more.
+pub spec fn Merged.stands_for(self, moves: [Move], memory_size: Int) -> Bool {
+  are_tidy(@transfers, memory_size)
+    and are_asked_for(@transfers, moves)
+    and (every c in @constants { c.to + c.bytes.size <= memory_size })
+    and (every j in 0..@constants.size {
+      every i in 0..j {
+        @constants[i].to + @constants[i].bytes.size <= @constants[j].to
+      }
+    })
+    and (every c in @constants {
+      every at: Int {
+        if c.writes(at) {
+          is_covered(moves, at) and goal(moves, at) == :constant(c.bytes[at - c.to])
+        }
+      }
+    })
+    and every at: Int { goal(moves, at) == :memory(at) or @writes(at) }
+}
+
+pub spec fn Merged.writes(self, at: Int) -> Bool {
+  (any t in @transfers { t.writes(at) }) or any c in @constants { c.writes(at) }
+}
+
+// No move is empty or out of bounds, and their destinations are in order.
+spec fn are_in_order(moves: [Move], memory_size: Size) -> Bool {
+  (every move in moves { move.start() < move.end() and move.fits(memory_size) })
+    and every j in 0..moves.size {
+      every i in 0..j { moves[i].end() <= moves[j].start() }
+    }
+}
+
+// All that the move wants, one of `moves` wants too.
+spec fn is_among(move: Move, moves: [Move]) -> Bool {
+  every at: Int {
+    if covers(move, at) { is_wanted(moves, at, wanted_source(move, at)) }
+  }
+}
+
+pub spec fn Conflict.is_in(self, moves: [Move]) -> Bool {
+  @first < @second < moves.size and disagree_at(moves[@first], moves[@second], @address)
+}
+
 pub fn merge(moves: [Move], memory_size: Size) -> Merged fails Refusal {
+  spec all_fit = every move in moves { move.fits(memory_size) }
+
+  claim never panics
+  claim terminates
+  claim never fails :needs_scratch
+  claim if fails :out_of_bounds(index) { index < moves.size and not moves[index].fits(memory_size) }
+  claim if fails :conflict(conflict) { all_fit and conflict.is_in(moves) }
+  claim if succeeds {
+    all_fit and all_agree(moves) and result.stands_for(moves, memory_size)
+  }
+
   if moves.find_where(move => not move.fits(memory_size)) is some(index) {
     fail :out_of_bounds(index)
+  }
+
+  // In this order, a move can only overlap the last of those that have been kept.
+  order = order_by_start(moves)
+  var kept = List<Move>()
+  for done, (_, index) in order {
+    invariant are_in_order(kept, memory_size)
+    invariant every i in done..order.size {
+      kept.size == 0 or kept[kept.size - 1].start() <= order[i].0
+    }
+
+    invariant every at: Int {
+      every source: Source {
+        is_wanted(kept, at, source) == any i in 0..done { wants(moves[order[i].1], at, source) }
+      }
+    }
+
+    if keep(edit kept, moves[index], memory_size) is some(address) {
+      fail :conflict(conflict_at(moves, index, address))
+    }
+  }
+
+  proof same_wants_give_same_goals(kept, moves, memory_size)
+  separate(kept, memory_size)
+}
+
+spec fn wants(move: Move, at: Int, source: Source) -> Bool {
+  covers(move, at) and wanted_source(move, at) == source
+}
+
+proof fn same_wants_give_same_goals(kept: [Move], moves: [Move], memory_size: Size) {
+  require are_in_order(kept, memory_size)
+  require every move in kept { is_among(move, moves) }
+  require every move in moves { is_among(move, kept) }
+  claim all_agree(moves)
+  claim every at: Int { goal(kept, at) == goal(moves, at) }
+  claim every at: Int { is_covered(kept, at) == is_covered(moves, at) }
+}
+
+// Returns the start and the index of each move that isn't empty.
+fn order_by_start(moves: [Move]) -> List<(Size, Size)> {
+  claim every (start, index) in result {
+    index < moves.size and start == moves[index].start() and start < moves[index].end()
+  }
+
+  claim every index, move in moves {
+    move.start() == move.end() or any pair in result { pair.1 == index }
+  }
+
+  claim every j in 0..result.size {
+    every i in 0..j { result[i].0 <= result[j].0 }
   }
 
   var order = List<(Size, Size)>()
@@ -35,24 +164,81 @@ pub fn merge(moves: [Move], memory_size: Size) -> Merged fails Refusal {
   }
 
   order.sort_by_int(((start, _)) => start)
+  order
+}
 
-  // In this order, a move can only overlap the last of those that have been kept.
-  var kept = List<Move>()
-  for (_, index) in order {
-    move = moves[index]
-    if edit kept.last() is some(last) and move.start() <= last.end() {
-      if first_disagreement(last, move) is some(address) {
-        fail :conflict(conflict_at(moves, index, address))
-      }
-
-      if absorb(edit last, move) { continue }
+// Adds a move to those that are kept, or else returns an address where it disagrees with them.
+fn keep(edit kept: List<Move>, move: Move, _memory_size: Size) -> Int? {
+  proved require are_in_order(kept, _memory_size)
+  proved require move.start() < move.end() and move.fits(_memory_size)
+  proved require kept.size == 0 or kept[kept.size - 1].start() <= move.start()
+  claim if result is some(at) {
+    covers(move, at) and any source: Source {
+      is_wanted(old kept, at, source) and source != wanted_source(move, at)
     }
+  }
 
-    kept.push(move)
+  claim if result is none {
+    are_in_order(kept, _memory_size) and kept.size <= old kept.size + 1
+  }
+
+  claim if result is none {
+    kept.size > 0 and kept[kept.size - 1].start() <= move.start()
+  }
+
+  claim if result is none {
+    every at: Int {
+      every source: Source {
+        is_wanted(kept, at, source) == (is_wanted(old kept, at, source) or wants(move, at, source))
+      }
+    }
+  }
+
+  if edit kept.last() is some(last) and move.start() <= last.end() {
+    if first_disagreement(last, move) is some(address) { return address }
+    if absorb(edit last, move) { return none }
+  }
+
+  kept.push(move)
+  none
+}
+
+// Sorts the moves by their kind, and drops those that change nothing.
+fn separate(take kept: List<Move>, _memory_size: Size) -> Merged {
+  proved require are_in_order(kept, _memory_size)
+  claim result.stands_for(kept, _memory_size)
+
+  spec moves = kept
+  prove every move in moves {
+    every at: Int {
+      if covers(move, at) { goal(moves, at) == wanted_source(move, at) }
+    }
   }
 
   var merged = Merged {}
-  for move in take kept {
+  for done, move in take kept {
+    invariant every t in merged.transfers {
+      t.from != t.to and any i in 0..done { moves[i] == :transfer(t) }
+    }
+
+    invariant every c in merged.constants {
+      any i in 0..done { moves[i] == :constant(c) }
+    }
+
+    invariant are_tidy(merged.transfers, _memory_size)
+    invariant every j in 0..merged.constants.size {
+      every i in 0..j {
+        merged.constants[i].to + merged.constants[i].bytes.size <= merged.constants[j].to
+      }
+    }
+
+    invariant every i in 0..done {
+      match moves[i] {
+        :transfer(t) => t.from == t.to or merged.transfers.has(t)
+        :constant(c) => merged.constants.has(c)
+      }
+    }
+
     match take move {
       :transfer(transfer) => if transfer.from != transfer.to { merged.transfers.push(transfer) }
       :constant(constant) => merged.constants.push(constant)
@@ -63,6 +249,12 @@ pub fn merge(moves: [Move], memory_size: Size) -> Merged fails Refusal {
 }
 
 fn first_disagreement(lower: Move, upper: Move) -> Int? {
+  proved require lower.start() <= upper.start()
+  claim if result is some(at) { disagree_at(lower, upper, at) }
+  claim if result is none {
+    every at: Int { not disagree_at(lower, upper, at) }
+  }
+
   for address in upper.start()..min(lower.end(), upper.end()) {
     if lower.origin_at(address) != upper.origin_at(address) { return address }
 
@@ -75,6 +267,10 @@ fn first_disagreement(lower: Move, upper: Move) -> Int? {
 
 // Finds which of the caller's moves, now merged with others, disagrees with the one at `index`.
 fn conflict_at(moves: [Move], index: Size, address: Int) -> Conflict {
+  proved require index < moves.size
+    and any move in moves { disagree_at(move, moves[index], address) }
+  claim result.is_in(moves)
+
   wanted = moves[index].origin_at(address)
   other = moves.find_where(move => {
     move.start() <= address < move.end() and move.origin_at(address) != wanted
@@ -86,6 +282,23 @@ fn conflict_at(moves: [Move], index: Size, address: Int) -> Conflict {
 // Extends `lower` to cover `upper`, which touches it or overlaps it in agreement. Returns false if
 // one move can't do the work of both.
 fn absorb(edit lower: Move, upper: Move) -> Bool {
+  proved require lower.start() <= upper.start() <= lower.end() and upper.start() < upper.end()
+  proved require every at: Int { not disagree_at(lower, upper, at) }
+  claim if not result { lower == old lower and lower.end() == upper.start() }
+  claim lower.start() == (old lower).start()
+  claim every size: Size {
+    if (old lower).fits(size) and upper.fits(size) { lower.fits(size) }
+  }
+
+  claim if result {
+    every at: Int {
+      every source: Source {
+        wants(lower, at, source) == (wants(old lower, at, source) or wants(upper, at, source))
+      }
+    }
+  }
+
+  prove not disagree_at(lower, upper, upper.start())
   extra = max(upper.end() - lower.end(), 0)
   if edit lower is :transfer(a) and upper is :transfer(b) and a.shift() == b.shift() {
     a.size += extra
