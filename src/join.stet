@@ -1,27 +1,102 @@
 // Joins neighboring steps that one step can do.
 
 import ./moves { Transfer }
-import ./plans { Step }
+import ./plans {
+  Request, Source, Step, bytes_written, have_same_effect, is_deadlocked, source_before, source_of,
+  writes_to,
+}
 
 pub fn join_neighbors(take steps: List<Step>) -> List<Step> {
+  spec all = old steps
+
+  require every step in steps { step.is_addressable() }
+  claim never panics
+  claim terminates
+  claim have_same_effect(result, all) and bytes_written(result) == bytes_written(all)
+  claim every request: Request {
+    if request.is_kept_by(all) { request.is_kept_by(result) }
+  }
+
   var kept = List<Step>()
   kept.reserve(steps.size)
-  for step in take steps {
-    // A step that has grown may now touch the one before it too.
-    var latest = step
-    while kept.last() is some(previous) and joined_steps(previous, latest) is some(both) {
-      latest = both
-      _ = kept.pop()
+  for done, step in take steps {
+    invariant kept.size <= done and bytes_written(kept) == bytes_written(all[..done])
+    invariant have_same_effect(kept, all[..done])
+    invariant every other in kept { other.is_addressable() }
+    invariant every request: Request {
+      if request.is_kept_by(all) { request.is_kept_by(kept) }
     }
 
-    kept.push(latest)
+    prove every request: Request {
+      if is_deadlocked(all[..done], request.moves) { is_deadlocked(kept, request.moves) }
+    } by {
+      same_effect_keeps_deadlock(all[..done], kept, request)
+    }
+
+    push_joined(edit kept, step)
   }
 
   kept
 }
 
+proof fn same_effect_keeps_deadlock(a: [Step], b: [Step], request: Request) {
+  require have_same_effect(b, a), is_deadlocked(a, request.moves)
+  claim is_deadlocked(b, request.moves)
+}
+
+// Adds a step, and joins it to those before it for as long as it can.
+fn push_joined(edit kept: List<Step>, take step: Step) {
+  spec apart = old kept + [old step]
+
+  proved require step.is_addressable() and every other in kept { other.is_addressable() }
+  claim every other in kept { other.is_addressable() }
+  claim kept.size <= apart.size and bytes_written(kept) == bytes_written(apart)
+  claim have_same_effect(kept, apart)
+  claim every request: Request {
+    if request.accepts(old kept, step) { request.is_kept_by(kept) }
+  }
+
+  // A step that has grown may now touch the one before it too.
+  var latest = step
+  while kept.last() is some(previous) and joined_steps(previous, latest) is some(both) {
+    invariant latest.is_addressable() and every other in kept { other.is_addressable() }
+    invariant kept.size < apart.size and bytes_written(kept) + latest.size() == bytes_written(apart)
+    invariant every place: Source {
+      source_of(kept, source_before(latest, place)) == source_of(apart, place)
+    }
+
+    invariant every request: Request {
+      if request.accepts(old kept, old step) { request.accepts(kept, latest) }
+    }
+
+    decreases kept.size
+
+    latest = both
+    _ = kept.pop()
+  }
+
+  kept.push(latest)
+}
+
 // Constants have been merged already, and no save follows another.
 fn joined_steps(first: Step, second: Step) -> Step? {
+  proved require first.is_addressable() and second.is_addressable()
+  claim if result is some(both) {
+    both is not :save(_) and both.is_addressable() and both.size() == first.size() + second.size()
+  }
+
+  claim if result is some(both) {
+    every place: Source {
+      source_before(both, place) == source_before(first, source_before(second, place))
+    }
+  }
+
+  claim if result is some(both) {
+    every request: Request {
+      if request.allows(first) and request.allows(second) { request.allows(both) }
+    }
+  }
+
   if first is :restore(a) and second is :restore(b) { return :restore(try joined(a, b)) }
 
   // A second step that reads a duplicate from the first would get the old bytes if they were one.

@@ -126,3 +126,54 @@ pub spec fn writes_only_destinations(steps: [Step], moves: [Move]) -> Bool {
     }
   }
 }
+
+// Whether a byte that isn't finished after these steps has to get this source's value.
+pub spec fn is_needed(steps: [Step], moves: [Move], source: Source) -> Bool {
+  any at: Int {
+    goal(moves, at) == source and source_of(steps, :memory(at)) != source
+  }
+}
+
+// After these steps, no byte can safely be written: each unfinished one holds the memory's only
+// copy of a value that's still needed.
+pub spec fn is_deadlocked(steps: [Step], moves: [Move]) -> Bool {
+  opaque
+
+  every at: Int {
+    held = source_of(steps, :memory(at))
+    if held != goal(moves, at) {
+      is_needed(steps, moves, held)
+        and every other: Int { other == at or source_of(steps, :memory(other)) != held }
+    }
+  }
+}
+
+pub spec fn saves_as_last_resort(steps: [Step], moves: [Move]) -> Bool {
+  every index, step in steps {
+    if step is :save(_) { is_deadlocked(steps[..index], moves) }
+  }
+}
+
+pub spec fn have_same_effect(a: [Step], b: [Step]) -> Bool {
+  every place: Source { source_of(a, place) == source_of(b, place) }
+}
+
+// What the caller asked the planner for.
+pub spec data Request { moves: List<Move>, memory_size: Size, scratch_size: Size }
+
+// Whether a step stays within both areas, and writes only to destinations.
+pub spec fn Request.allows(self, step: Step) -> Bool {
+  step.fits(@memory_size, @scratch_size) and every at: Int {
+    if writes_to(step, at) { is_covered(@moves, at) }
+  }
+}
+
+// The rules that the planner keeps at every step.
+pub spec fn Request.is_kept_by(self, steps: [Step]) -> Bool {
+  (every step in steps { @allows(step) }) and saves_as_last_resort(steps, @moves)
+}
+
+// The steps keep the rules, and will still do so with `next` after them.
+pub spec fn Request.accepts(self, steps: [Step], next: Step) -> Bool {
+  @is_kept_by(steps) and @allows(next) and (next is not :save(_) or is_deadlocked(steps, @moves))
+}

@@ -6,14 +6,14 @@ pub data Transfer { from: Size, to: Size, size: Size }
 // Returns how far the bytes travel, which is negative if they go to lower addresses.
 pub fn Transfer.shift(self) -> Int { @to - @from }
 
-pub spec fn Transfer.reads(self, at: Int) -> Bool { @from <= at < @from + @size }
+internal spec fn Transfer.reads(self, at: Int) -> Bool { @from <= at < @from + @size }
 
-pub spec fn Transfer.writes(self, at: Int) -> Bool { @to <= at < @to + @size }
+internal spec fn Transfer.writes(self, at: Int) -> Bool { @to <= at < @to + @size }
 
 // These bytes go to `to`.
 pub data Constant { to: Size, bytes: List<u8> }
 
-pub spec fn Constant.writes(self, at: Int) -> Bool { @to <= at < @to + @bytes.size }
+internal spec fn Constant.writes(self, at: Int) -> Bool { @to <= at < @to + @bytes.size }
 
 // One of a set of moves that all happen at once, so that every source means the old bytes.
 pub type Move = transfer(Transfer) | constant(Constant)

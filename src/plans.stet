@@ -43,6 +43,9 @@ fn Step.fits(self, memory_size: Int, scratch_size: Int) -> Bool {
   @memory_end() <= memory_size and @scratch_end() <= scratch_size
 }
 
+// Whether the step fits in areas of the largest Size.
+internal fn Step.is_addressable(self) -> Bool { @fits(1 << 56, 1 << 56) }
+
 Step is Shown {
   fn text(self) -> Text {
     match self {
