@@ -1,0 +1,23 @@
+fn cell(start: Size, end: Size, other_readers: Size = 1) -> Cell {
+  Cell { start, end, owner: 0, other_readers, is_read_by_owner: false }
+}
+
+test "cells are found from either side, until they're removed" {
+  var cells = Cells()
+  cells.add(cell(6, 9))
+  cells.add(cell(2, 4))
+  expect cells.first_from(3) == cell(2, 4) and cells.first_from(4) == cell(6, 9)
+  expect cells.last_below(8) == cell(2, 4) and cells.last_below(9) == cell(6, 9)
+  expect cells.first_from(9) is none and cells.last_below(3) is none
+
+  expect cells.remove(4) == cell(2, 4) and cells.remove(9) == cell(6, 9)
+  expect cells.is_empty()
+}
+
+test "replacing the middle of a cell leaves its two ends" {
+  var cells = Cells()
+  cells.add(cell(0, 9))
+  cells.replace_part(cell(0, 9), cell(3, 5, other_readers: 0))
+  expect [3, 4, 5, 9].filter_map(end => cells.ending_at(end))
+    == [cell(0, 3), cell(3, 5, other_readers: 0), cell(5, 9)]
+}
