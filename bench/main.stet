@@ -37,6 +37,11 @@ fn scattered_reads(count: Size) -> List<Move> {
   List.filled_by(count, field => Move.range(rng.below(8 * count - 7), 8 * field, 8))
 }
 
+// Shuffles words, and also makes many copies of them all, so that each word has many readers.
+fn copied_words(count: Size, copies: Size) -> List<Move> {
+  shuffled_words(count) + List.filled_by(copies, i => Move.range(0, 4 * count * (i + 1), 4 * count))
+}
+
 fn rotation(size: Size, distance: Size) -> List<Move> {
   [Move.range(distance, 0, size - distance), Move.range(0, size - distance, distance)]
 }
@@ -65,6 +70,7 @@ fn main() {
   measure("100,000 fields", shuffled_fields(100_000))
   measure("1,000,000 words", shuffled_words(1_000_000))
   measure("1,000,000 scattered reads", scattered_reads(1_000_000))
+  measure("1,000 copies of 1,000 words", copied_words(1000, 1000))
   measure("rotate by 4", rotation(1 << 24, 4))
   measure("swap halves", rotation(1 << 24, 1 << 23))
   measure("rotate by nearly half", rotation((1 << 20) + 1, 1 << 19))
