@@ -17,26 +17,38 @@ pub fn Cell.size(self) -> Int { @end - @start }
 
 pub fn Cell.is_free(self) -> Bool { @other_readers == 0 and not @is_read_by_owner }
 
+// Returns the part of the cell that's in this range.
+pub fn Cell.within(self, start: Size, end: Size) -> Cell {
+  Cell { ..self, start: max(@start, start), end: min(@end, end) }
+}
+
 pub spec fn Cell.has(self, at: Int) -> Bool { @start <= at < @end }
 
-pub type Cells { by_end: SortedMap<Int, Cell> }
-  claim is_orderly(@by_end)
+// Whether the cell lies within this range, and will still wait for another transfer once `reader`
+// is done with it.
+pub fn Cell.outlasts(self, reader: Size, start: Size, end: Size) -> Bool {
+  start <= @start and @end <= end and @owner != reader and @other_readers > 1
+}
+
+// The map only has each cell's index, so that a loop can edit the cells as it walks over the map.
+// SortedMap's own `update_range` isn't proved.
+pub type Cells { by_end: SortedMap<Int, Size>, slots: List<Cell> = [] }
+  claim is_orderly(@by_end, @slots)
 
 // No cell is empty, and no two overlap.
-spec fn is_orderly(by_end: SortedMap<Int, Cell>) -> Bool {
+spec fn is_orderly(by_end: SortedMap<Int, Size>, slots: [Cell]) -> Bool {
   opaque
-
   entries = by_end.entries()
   by_end.is_valid()
-    and (every a in entries { a.value.start < a.value.end and a.key == a.value.end })
+    and (every a in entries { a.value < slots.size })
+    and (every a in entries { slots[a.value].start < a.key and a.key == slots[a.value].end })
     and every a in entries {
-      every b in entries { a.key >= b.key or a.key <= b.value.start }
+      every b in entries { a.key >= b.key or a.key <= slots[b.value].start }
     }
 }
 
-spec fn cell_in(by_end: SortedMap<Int, Cell>, at: Int) -> Cell? {
-  index = by_end.entries().find_where(entry => entry.value.has(at)) else return none
-  by_end.entries()[index].value
+spec fn Cells.slot_has(self, slot: Size, at: Int) -> Bool {
+  slot < @slots.size and @slots[slot].has(at)
 }
 
 // The cell that has this byte.
@@ -45,7 +57,8 @@ pub spec fn Cells.at(self, at: Int) -> Cell? {
 
   claim if result is some(cell) { cell.has(at) }
 
-  cell_in(@by_end, at)
+  index = @by_end.entries().find_where(entry => @slot_has(entry.value, at)) else return none
+  @slots[@by_end.entries()[index].value]
 }
 
 pub spec fn Cells.has(self, at: Int) -> Bool { @at(at) is not none }
@@ -60,12 +73,32 @@ proof fn entries_are_the_cells(cells: Cells) {
   spec entries = cells.by_end.entries()
 
   claim cells.by_end.is_valid()
-  claim every entry in entries { entry.key == entry.value.end and cells.holds(entry.value) }
+  claim every entry in entries {
+    entry.value < cells.slots.size
+      and entry.key == cells.slots[entry.value].end
+      and cells.holds(cells.slots[entry.value])
+  }
+
   claim every at: Int {
     if cells.at(at) is some(cell) {
-      any entry in entries { entry.value == cell }
+      any entry in entries { cells.slots.get(entry.value) == cell }
     }
   }
+}
+
+// No cell has bytes on both sides of this address.
+pub spec fn Cells.is_boundary(self, address: Int) -> Bool {
+  every at: Int {
+    if @at(at) is some(cell) { not (cell.start < address < cell.end) }
+  }
+}
+
+pub proof fn Cells.is_whole_at(self, at: Int) {
+  claim if @at(at) is some(cell) {
+    @holds(cell) and @is_boundary(cell.start) and @is_boundary(cell.end)
+  }
+
+  entries_are_the_cells(self)
 }
 
 pub fn Cells.new() -> Cells {
@@ -90,7 +123,7 @@ pub fn Cells.ending_at(self, end: Size) -> Cell? {
   }
 
   proof entries_are_the_cells(self)
-  @by_end.get(end)
+  @slots[try @by_end.get(end)]
 }
 
 // Returns the first cell that has a byte at or above the address.
@@ -103,7 +136,36 @@ pub fn Cells.first_from(self, address: Size) -> Cell? {
   proof entries_are_the_cells(self)
   var above = @by_end.iter().greater_than(address)
   proof above.is_ascending_when_valid()
-  above.next()?.value
+  @slots[(try above.next()).value]
+}
+
+// Returns the first cell that has a byte in this range and still has a reader.
+pub fn Cells.first_needed(self, start: Size, end: Size) -> Cell? {
+  claim if result is some(cell) {
+    @holds(cell) and not cell.is_free() and start < cell.end and cell.start < end
+  }
+
+  claim every at in start..end {
+    if @at(at) is some(other) and not other.is_free() { result is some(cell) and cell.start <= at }
+  }
+
+  proof entries_are_the_cells(self)
+  above = @by_end.iter().greater_than(start)
+  proof above.is_ascending_when_valid()
+  spec walk = above.entries()
+  for entry in above {
+    spec done = walk.size - _rest.entries().size
+
+    invariant _rest.is_valid() and not _rest.is_reversed()
+    invariant 0 <= done and _rest.entries() == walk[done..]
+    invariant every i in 0..done { @slots[walk[i].value].is_free() }
+
+    cell = @slots[entry.value]
+    if cell.start >= end { return none }
+    if not cell.is_free() { return cell }
+  }
+
+  none
 }
 
 // Returns the last cell that lies wholly below the address.
@@ -116,7 +178,7 @@ pub fn Cells.last_below(self, address: Size) -> Cell? {
   proof entries_are_the_cells(self)
   var below = @by_end.iter().at_most(address).descending()
   proof below.is_ascending_when_valid()
-  below.next()?.value
+  @slots[(try below.next()).value]
 }
 
 pub fn Cells.add(edit self, cell: Cell) {
@@ -127,7 +189,8 @@ pub fn Cells.add(edit self, cell: Cell) {
 
   proof entries_are_the_cells(self)
   prove not @has(cell.start)
-  _ = @by_end.put(cell.end, cell)
+  _ = @by_end.put(cell.end, @slots.size)
+  @slots.push(cell)
   proof entries_are_the_cells(self)
 }
 
@@ -140,7 +203,7 @@ pub fn Cells.remove(edit self, end: Size) -> Cell {
   }
 
   proof entries_are_the_cells(self)
-  removed = @by_end.remove(end) else never
+  removed = @slots[@by_end.remove(end) else never]
   proof entries_are_the_cells(self)
   removed
 }
@@ -163,7 +226,7 @@ pub fn Cells.replace_part(edit self, whole: Cell, part: Cell) {
 
   proof entries_are_the_cells(self)
   last = if part.end < whole.end { Cell { ..whole, start: part.end } } else { part }
-  _ = @by_end.put(whole.end, last)
+  @slots[@by_end.get(whole.end) else never] = last
   proof entries_are_the_cells(self)
   prove every at: Int {
     @at(at) == if last.has(at) { last } else if whole.has(at) { none } else { (old self).at(at) }
@@ -171,4 +234,61 @@ pub fn Cells.replace_part(edit self, whole: Cell, part: Cell) {
 
   if part.end < whole.end { @add(part) }
   if whole.start < part.start { @add(Cell { ..whole, end: part.start }) }
+}
+
+// Takes a reader from `first` and each cell after it, until it meets one that doesn't outlast that
+// reader. Returns where it stopped. It searches the map just once, however many cells there are.
+pub fn Cells.drop_reader(edit self, first: Cell, reader: Size, end: Size) -> Size {
+  proved require @holds(first) and first.outlasts(reader, first.start, end)
+  claim first.start < result <= end
+  claim @lost_reader(old self, reader, first.start, result)
+
+  proof entries_are_the_cells(self)
+  var reached = first.start
+  above = @by_end.iter().greater_than(reached)
+  proof above.is_ascending_when_valid()
+  spec walk = above.entries()
+  for entry in above {
+    spec done = walk.size - _rest.entries().size
+
+    invariant _rest.is_valid() and not _rest.is_reversed()
+    invariant 0 <= done and _rest.entries() == walk[done..]
+    invariant reached <= end and reached == if done == 0 { first.start } else { walk[done - 1].key }
+    invariant @slots.size == old @slots.size
+    invariant every e in @by_end.entries() {
+      was = (old @slots)[e.value]
+      if first.start < e.key <= reached {
+        was.outlasts(reader, first.start, end)
+          and @slots[e.value] == Cell { ..was, other_readers: was.other_readers - 1 }
+      } else {
+        @slots[e.value] == was
+      }
+    }
+
+    prove entry == walk[done] and reached < entry.key and @by_end.entries().has(entry)
+    prove every e in @by_end.entries() {
+      if reached < e.key <= entry.key or e.value == entry.value { e == entry }
+    }
+
+    prove @slots[entry.value] == (old @slots)[entry.value]
+    edit cell = @slots[entry.value]
+    if not cell.outlasts(reader, first.start, end) { break }
+    cell.other_readers -= 1
+    reached = cell.end
+  }
+
+  proof entries_are_the_cells(self)
+  reached
+}
+
+// The cells in this range have one reader fewer than before, and the rest are the same.
+pub spec fn Cells.lost_reader(self, before: Cells, reader: Size, start: Size, end: Size) -> Bool {
+  every at: Int {
+    if start <= at < end and before.at(at) is some(was) {
+      was.outlasts(reader, start, end)
+        and @at(at) == Cell { ..was, other_readers: was.other_readers - 1 }
+    } else {
+      @at(at) == before.at(at)
+    }
+  }
 }

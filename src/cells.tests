@@ -21,3 +21,11 @@ test "replacing the middle of a cell leaves its two ends" {
   expect [3, 4, 5, 9].filter_map(end => cells.ending_at(end))
     == [cell(0, 3), cell(3, 5, other_readers: 0), cell(5, 9)]
 }
+
+test "a reader is dropped across gaps, up to the first cell that has no other" {
+  var cells = Cells()
+  for added in [cell(0, 2, 2), cell(3, 5, 3), cell(5, 6, 1), cell(6, 8, 2)] { cells.add(added) }
+  expect cells.drop_reader(cell(0, 2, 2), reader: 1, end: 8) == 5
+  expect [2, 5, 6, 8].filter_map(end => cells.ending_at(end))
+    == [cell(0, 2, 1), cell(3, 5, 2), cell(5, 6, 1), cell(6, 8, 2)]
+}

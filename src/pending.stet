@@ -1,50 +1,92 @@
 // Tracks the bytes that have yet to be copied, and chooses which can safely go next. It works on
 // ranges, so its cost depends on how often they're split and not on their sizes.
 
+part proofs/pending
+
 import graph { Graph }
-import sorted { SortedMap }
+import ./cells { Cell, Cells }
+import ./merge { are_tidy }
 import ./moves { Transfer }
-
-// A part of one transfer's destination that hasn't been written, and whose bytes all have the same
-// readers. A reader is an unfinished copy that needs the byte's old value.
-data Cell {
-  start: Int,
-  end: Int,
-  owner: Size,  // The index of the transfer that writes it.
-  other_readers: Int,
-  is_read_by_owner: Bool,
-}
-
-fn Cell.size(self) -> Int { @end - @start }
-
-fn Cell.is_free(self) -> Bool { @other_readers == 0 and not @is_read_by_owner }
+import ./sweep { Sweep, reader_count }
 
 // A part of the transfer at index `owner`.
 pub data Piece { owner: Size, transfer: Transfer }
 
 pub type Pending {
-  transfers: List<Transfer>,
-  cells: SortedMap<Int, Cell>,  // The key is the cell's end.
+  pub readonly transfers: List<Transfer>,
+  cells: Cells,
 
-  // For each transfer, how many reads of its destination other transfers have yet to make.
+  // For each transfer, how many bytes of its destination other transfers have yet to read.
   waits: List<Int>,
   unwritten: List<Int>,  // For each transfer, how many bytes it has left.
   may_split: List<Bool>,
 
   // These are the candidates, best first. One that has since been written is skipped.
   free_transfers: Deque<Size> = Deque(),
-  free_cells: Deque<Int> = Deque(),
-  narrow_cells: Deque<Int> = Deque(),
+  free_cells: Deque<Size> = Deque(),
+  narrow_cells: Deque<Size> = Deque(),
+  held_cells: Deque<Size> = Deque(),
+}
+  claim are_tidy(@transfers, 1 << 56) and @may_split.size == @transfers.size
+  claim @waits.size == @transfers.size and @unwritten.size == @transfers.size
+  claim are_owned(@cells, @transfers)
+  claim are_tallies(@unwritten, @cells, @transfers, 0)
+    and are_tallies(@waits, @cells, @transfers, 1)
+  claim every owner in @free_transfers.items() { @waits.get(owner) == 0 }
+  claim are_free(@free_cells.items(), @cells)
+  claim are_free(@narrow_cells.items(), @cells) and are_free(@held_cells.items(), @cells)
+
+// Whether this byte has yet to be written.
+pub spec fn Pending.has(self, at: Int) -> Bool { @cells.has(at) }
+
+pub spec fn Pending.other_readers(self, at: Int) -> Int { @cells.at(at)?.other_readers else 0 }
+
+pub spec fn Pending.is_read_by_owner(self, at: Int) -> Bool {
+  @cells.at(at)?.is_read_by_owner else false
 }
 
-// The transfers' destinations have to be sorted and disjoint, and each has to move at least one
-// byte.
+// Whether this byte is recorded as having a reader.
+pub spec fn Pending.is_blocked(self, at: Int) -> Bool {
+  @other_readers(at) > 0 or @is_read_by_owner(at)
+}
+
+pub spec fn Pending.is_same_at(self, before: Pending, at: Int) -> Bool {
+  @has(at) == before.has(at)
+    and @other_readers(at) == before.other_readers(at)
+    and @is_read_by_owner(at) == before.is_read_by_owner(at)
+}
+
+pub spec fn Pending.still_reads(self, t: Transfer, at: Int) -> Bool {
+  t.reads(at) and @has(at + t.shift())
+}
+
+// Whether the readers that are recorded for this byte are the real ones.
+pub spec fn Pending.has_true_readers(self, at: Int) -> Bool {
+  opaque
+
+  @other_readers(at) == @transfers.count(t => @still_reads(t, at) and not t.writes(at))
+    and @is_read_by_owner(at) == any t in @transfers { @still_reads(t, at) and t.writes(at) }
+}
+
+// Whether every free cell is in a queue. That's only false while a run is being taken.
+pub spec fn Pending.is_ready(self) -> Bool { @queues_all_but(0) }
+
 pub fn Pending.new(transfers: [Transfer]) -> Pending {
+  proved require are_tidy(transfers, 1 << 56)
+  claim result.transfers == transfers and result.is_ready()
+  claim every at: Int {
+    result.has(at) == any t in transfers { t.writes(at) }
+  }
+
+  claim every at: Int {
+    if result.has(at) { result.has_true_readers(at) }
+  }
+
   var pending = Pending {
     transfers: copy transfers,
-    cells: SortedMap(),
+    cells: Cells(),
     waits: List.filled(transfers.size, 0),
-    unwritten: transfers.map(transfer => Int(transfer.size)),
+    unwritten: List.filled(transfers.size, 0),
     may_split: on_cycles(transfers),
   }
 
@@ -53,50 +95,71 @@ pub fn Pending.new(transfers: [Transfer]) -> Pending {
     if wait == 0 { pending.free_transfers.push_back(owner) }
   }
 
+  proof first_readers_are_true(pending)
   pending
 }
 
 // Cuts the destinations into cells, in one sweep over the places where a source starts or ends.
 fn Pending.add_cells(edit self) {
-  var edges = List<(Int, Int)>()
-  for t in @transfers { edges.extend([(t.from, 1), (t.from + t.size, -1)]) }
-  edges.sort_by_int(((address, _)) => address)
+  proved require @is_ready() and @is_filled_below(0) and @free_transfers.items().is_empty()
+  claim @is_ready() and @is_filled_below(1 << 56)
 
-  var next = 0, readers = 0
-  for owner, t in @transfers {
-    var start: Int = t.to
+  var sweep = Sweep(@transfers)
+  for owner in 0..@transfers.size {
+    spec reached = if owner == 0 {
+      0
+    } else {
+      @transfers[owner - 1].to + @transfers[owner - 1].size
+    }
+
+    invariant @is_ready() and @is_filled_below(reached)
+    invariant sweep.transfers == @transfers and sweep.can_reach(reached)
+
+    t = @transfers[owner]
+    var start = t.to
     while start < t.to + t.size {
-      while edges.get(next) is some((address, change)) and address <= start {
-        readers += change
-        next += 1
-      }
+      invariant t.to <= start <= t.to + t.size and @is_ready() and @is_filled_below(start)
+      invariant sweep.transfers == @transfers and sweep.can_reach(start)
+      decreases t.to + t.size - start
 
-      end = if edges.get(next) is some((edge, _)) {
-        min(edge, t.to + t.size)
-      } else {
-        t.to + t.size
-      }
-
+      end: Size = min(sweep.advance_to(start), t.to + t.size)
       is_read_by_owner = t.from <= start < t.from + t.size
-      cell = Cell {
-        start,
-        end,
-        owner,
-        other_readers: readers - Int(is_read_by_owner),
-        is_read_by_owner,
+      prove every at in start..end {
+        reader_count(@transfers, at) == others_reading(@transfers, at) + Int(is_read_by_owner)
+      } by {
+        readers_are_owner_and_others(@transfers, owner, at)
       }
 
-      _ = @cells.put(end, cell)
-      @waits[owner] += cell.other_readers * cell.size()
-      if cell.is_free() { @free_cells.push_back(end) }
+      prove sweep.readers == others_reading(@transfers, start) + Int(is_read_by_owner)
+      other_readers: Size = sweep.readers - Int(is_read_by_owner)
+      @add_cell(Cell { start, end, owner, other_readers, is_read_by_owner })
       start = end
     }
   }
 }
 
+fn Pending.add_cell(edit self, cell: Cell) {
+  proved require cell.start < cell.end and is_owned(cell, @transfers)
+  proved require every at in cell.start..cell.end { not @has(at) }
+  proved require @is_ready() and @queues_end_by(cell.start) and @free_transfers.items().is_empty()
+  claim @is_ready() and @queues_end_by(cell.end)
+  claim every at: Int {
+    @cells.at(at) == if cell.has(at) { cell } else { (old @cells).at(at) }
+  }
+
+  @cells.add(cell)
+  proof tallies_follow(old @cells, @cells, @transfers, cell, 0, 1)
+  proof tallies_follow(old @cells, @cells, @transfers, cell, 1, Int(cell.other_readers > 0))
+  @unwritten[cell.owner] += cell.size()
+  if cell.other_readers > 0 { @waits[cell.owner] += cell.size() }
+  if cell.is_free() { @free_cells.push_back(cell.end) }
+}
+
 // Says, for each transfer, whether it waits for a chain of others that leads back to it. Any other
 // transfer comes free as a whole, sooner or later, so it never has to be split.
 fn on_cycles(transfers: [Transfer]) -> List<Bool> {
+  claim result.size == transfers.size
+
   reads = Graph.filled_by(transfers.size, (edit edges, reader) => {
     t = transfers[reader]
     first = transfers.partition_point(other => other.to + other.size <= t.from)
@@ -110,77 +173,229 @@ fn on_cycles(transfers: [Transfer]) -> List<Bool> {
   List.filled_by(transfers.size, node => reads.is_on_cycle(components, node))
 }
 
-pub fn Pending.is_empty(self) -> Bool { @cells.is_empty() }
+pub fn Pending.is_empty(self) -> Bool {
+  claim result == every at: Int { not @has(at) }
+
+  @cells.is_empty()
+}
 
 // Removes and returns a piece that's safe to copy in one step. Returns none if every byte that's
 // left has a reader. The caller has to release the piece's source before it asks again.
 pub fn Pending.take_next(edit self) -> Piece? {
-  run = try @next_run()
-  var at = run.end
-  while at > run.start {
-    at = (@cells.remove(at) else panic("a run is made of cells")).start
+  proved require @is_ready()
+  claim @is_ready()
+  claim if result is none {
+    every at: Int { @is_same_at(old self, at) and @has(at) == @is_blocked(at) }
   }
 
-  @unwritten[run.owner] -= run.size()
+  claim if result is some(piece) { @has_given(old self, piece) }
 
+  run = try @next_run()
+  @remove(run)
   from = run.start - @transfers[run.owner].shift()
   Piece { owner: run.owner, transfer: Transfer { from, to: run.start, size: run.size() } }
 }
 
-// Records that a transfer no longer needs the old bytes in this range, which weren't rescued.
-pub fn Pending.release(edit self, reader: Size, start: Int, end: Int) {
-  @split_at(start)
-  @split_at(end)
-  @cells.update_range(start + 1, end + 1, (_, edit cell) => {
-    if cell.owner == reader {
-      cell.is_read_by_owner = false
-    } else {
-      cell.other_readers -= 1
-      @waits[cell.owner] -= cell.size()
-      if @waits[cell.owner] == 0 { @free_transfers.push_back(cell.owner) }
+// The piece has been removed, and any copy that's recorded as needing its destination is within it.
+pub spec fn Pending.has_given(self, before: Pending, piece: Piece) -> Bool {
+  whole = @transfers.get(piece.owner) else return false
+  t = piece.transfer
+  t.shift() == whole.shift()
+    and whole.to <= t.to < t.to + t.size <= whole.to + whole.size
+    and every at: Int {
+      if t.writes(at) {
+        before.has(at)
+          and not @has(at)
+          and before.other_readers(at) == 0
+          and not (before.is_read_by_owner(at) and @still_reads(whole, at))
+      } else {
+        @is_same_at(before, at)
+      }
+    }
+}
+
+fn Pending.remove(edit self, run: Cell) {
+  proved require can_write(@cells, @transfers, run)
+  claim every at: Int {
+    @cells.at(at) == if run.has(at) { none } else { (old @cells).at(at) }
+  }
+
+  claim if (old self).is_ready_without(run) { @is_ready() }
+
+  var end = run.end
+  while end > run.start {
+    invariant run.start <= end <= run.end and (old @cells).is_boundary(end)
+    invariant every at: Int {
+      @cells.at(at) == if end <= at < run.end { none } else { (old @cells).at(at) }
     }
 
-    if cell.is_free() { @free_cells.push_back(cell.end) }
-  })
+    decreases end
+
+    proof { (old @cells).is_whole_at(end - 1) }
+    end = @cells.remove(end).start
+  }
+
+  proof tallies_follow(old @cells, @cells, @transfers, run, 0, -1)
+  proof tallies_follow(old @cells, @cells, @transfers, run, 1, 0)
+  @unwritten[run.owner] -= run.size()
+}
+
+// Records that a transfer no longer needs the old bytes in this range, which weren't rescued.
+pub fn Pending.release(edit self, reader: Size, start: Size, end: Size) {
+  proved require @is_ready() and reader < @transfers.size and start <= end
+  proved require every at in start..end { @counts_reader(@transfers[reader], at) }
+  claim @is_ready()
+  claim every at: Int {
+    if start <= at < end {
+      @lost_reader(old self, @transfers[reader], at)
+    } else {
+      @is_same_at(old self, at)
+    }
+  }
+
+  var next = start
+  while next < end and @cells.first_from(next) is some(cell) and cell.start < end {
+    invariant start <= next <= end and @is_ready()
+    invariant every at: Int {
+      if start <= at < next {
+        @lost_reader(old self, @transfers[reader], at)
+      } else {
+        @is_same_at(old self, at)
+      }
+    }
+
+    decreases end - next
+
+    // Nothing comes free here, which is the usual case if there are many readers.
+    if cell.outlasts(reader, next, end) {
+      next = @release_shared(cell, reader, end)
+      continue
+    }
+
+    var part = cell.within(next, end)
+    prove @cells.at(part.start) == cell and @counts_reader(@transfers[reader], part.start)
+    if cell.owner == reader { part.is_read_by_owner = false } else { part.other_readers -= 1 }
+    @drop_readers(cell, part)
+    next = part.end
+  }
+}
+
+// If this byte is unwritten, its recorded readers could include the transfer.
+pub spec fn Pending.counts_reader(self, t: Transfer, at: Int) -> Bool {
+  not @has(at) or if t.writes(at) { @is_read_by_owner(at) } else { @other_readers(at) > 0 }
+}
+
+// This byte is as it was before, except that the transfer no longer counts as its reader.
+pub spec fn Pending.lost_reader(self, before: Pending, t: Transfer, at: Int) -> Bool {
+  @has(at) == before.has(at)
+    and @other_readers(at) == before.other_readers(at) - Int(@has(at) and not t.writes(at))
+    and @is_read_by_owner(at) == (before.is_read_by_owner(at) and not t.writes(at))
+}
+
+fn Pending.release_shared(edit self, first: Cell, reader: Size, end: Size) -> Size {
+  proved require @is_ready() and @cells.holds(first) and first.outlasts(reader, first.start, end)
+  claim @is_ready() and first.start < result <= end
+  claim @cells.lost_reader(old @cells, reader, first.start, result)
+
+  reached = @cells.drop_reader(first, reader, end)
+  proof tallies_follow(old @cells, @cells, @transfers, first, 0, 0)
+  proof tallies_follow(old @cells, @cells, @transfers, first, 1, 0)
+  reached
 }
 
 // Records that the old bytes in this range can be read somewhere else, so that they may now be
 // overwritten. Returns the start and the end of each part that still had a reader.
-pub fn Pending.rescue(edit self, start: Int, end: Int) -> List<(Int, Int)> {
-  var rescued = List<(Int, Int)>()
-  @split_at(start)
-  @split_at(end)
-  @cells.update_range(start + 1, end + 1, (_, edit cell) => {
-    if cell.is_free() { return }
-    if cell.other_readers > 0 {
-      @waits[cell.owner] -= cell.other_readers * cell.size()
-      if @waits[cell.owner] == 0 { @free_transfers.push_back(cell.owner) }
-    }
+pub fn Pending.rescue(edit self, start: Size, end: Size) -> List<(Size, Size)> {
+  proved require @is_ready() and start <= end
+  claim @is_ready() and @has_rescued(old self, start, end, result)
 
-    cell.other_readers = 0
-    cell.is_read_by_owner = false
-    @free_cells.push_back(cell.end)
-    rescued.push((cell.start, cell.end))
-  })
+  var rescued = List<(Size, Size)>(), next = start
+  while next < end and @cells.first_needed(next, end) is some(cell) {
+    invariant start <= next <= end and @is_ready() and @has_rescued(old self, start, next, rescued)
+    decreases end - next
+
+    part = Cell { ..cell.within(next, end), other_readers: 0, is_read_by_owner: false }
+    @drop_readers(cell, part)
+    rescued.push((part.start, part.end))
+    next = part.end
+  }
 
   rescued
 }
 
+pub spec fn Pending.has_rescued(
+  self,
+  before: Pending,
+  start: Size,
+  end: Size,
+  parts: [(Size, Size)],
+) -> Bool {
+  (every at: Int {
+    if start <= at < end {
+      @has(at) == before.has(at) and not @is_blocked(at)
+    } else {
+      @is_same_at(before, at)
+    }
+  })
+    and (every part in parts { start <= part.0 < part.1 <= end })
+    and (every j in 0..parts.size {
+      every i in 0..j { parts[i].1 <= parts[j].0 }
+    })
+    and every at in start..end {
+      before.is_blocked(at) == any part in parts { part.0 <= at < part.1 }
+    }
+}
+
+// Gives a part of a cell fewer readers, and queues whatever that sets free.
+fn Pending.drop_readers(edit self, cell: Cell, part: Cell) {
+  proved require @is_ready() and @cells.holds(cell) and not cell.is_free()
+  proved require cell.start <= part.start < part.end <= cell.end
+  proved require part.owner == cell.owner and part.other_readers <= cell.other_readers
+  claim @is_ready()
+  claim every at: Int {
+    if part.has(at) { @cells.at(at) == part } else { @is_same_at(old self, at) }
+  }
+
+  @cells.replace_part(cell, part)
+  lost_last_other = cell.other_readers > 0 and part.other_readers == 0
+  proof tallies_follow(old @cells, @cells, @transfers, part, 0, 0)
+  proof tallies_follow(old @cells, @cells, @transfers, part, 1, -Int(lost_last_other))
+  if lost_last_other {
+    @waits[cell.owner] -= part.size()
+    if @waits[cell.owner] == 0 { @free_transfers.push_back(cell.owner) }
+  }
+
+  if part.is_free() { @free_cells.push_back(part.end) }
+}
+
 // Returns the start and the end of the bytes that a transfer has to write first, up to `limit` of
 // them, or none if it's finished. It leaves out those that the transfer would then free by itself.
-pub fn Pending.leading_bytes(self, owner: Size, limit: Size) -> (Int, Int)? {
+pub fn Pending.leading_bytes(self, owner: Size, limit: Size) -> (Size, Size)? {
+  proved require owner < @transfers.size and limit > 0
+  claim if result is none {
+    every at: Int { not (@transfers[owner].writes(at) and @has(at)) }
+  }
+
+  claim if result is some((start, end)) {
+    start < end <= start + limit and every at in start..end { @has(at) }
+  }
+
   var run = try @leading_cell(owner)
   shift = @transfers[owner].shift()
   width = min(limit, shift.abs())
   if shift < 0 {
-    while run.size() < width and @cell_after(run.end) is some(next) {
+    while run.size() < width and @cells.first_from(run.end) is some(next) {
+      invariant run.start < run.end and every at in run.start..run.end { @has(at) }
+
       if next.owner != owner or next.start != run.end { break }
       run.end = next.end
     }
 
     (run.start, min(run.end, run.start + width))
   } else {
-    while run.size() < width and @cell_before(run.start) is some(next) {
+    while run.size() < width and @cells.last_below(run.start) is some(next) {
+      invariant run.start < run.end and every at in run.start..run.end { @has(at) }
+
       if next.owner != owner or next.end != run.start { break }
       run.start = next.start
     }
@@ -190,8 +405,20 @@ pub fn Pending.leading_bytes(self, owner: Size, limit: Size) -> (Int, Int)? {
 }
 
 fn Pending.next_run(edit self) -> Cell? {
+  proved require @is_ready()
+  claim if result is none {
+    @is_ready() and every at: Int { @has(at) == @is_blocked(at) }
+  }
+
+  claim if result is some(run) {
+    can_write(@cells, @transfers, run) and @is_ready_without(run)
+  }
+
   // A transfer is only split when there's none that can be finished.
   while @free_transfers.first() is some(owner) {
+    invariant @is_ready()
+    decreases @free_transfers.items().size
+
     if @leading_cell(owner) is some(cell) { return @grown(cell) }
     _ = @free_transfers.pop_front()
   }
@@ -199,8 +426,15 @@ fn Pending.next_run(edit self) -> Cell? {
   // A transfer that slides over itself can creep forward through any gap, at a step for each gap's
   // width. So a gap that's narrower than the slide waits, in case other work widens it.
   while @free_cells.pop_front() is some(end) {
-    cell = @cells.get(end) else continue
-    if not @may_split[cell.owner] { continue }
+    invariant @is_ready()
+    decreases @free_cells.items().size
+
+    cell = @cells.ending_at(end) else continue
+    if not @may_split[cell.owner] {
+      @held_cells.push_back(end)
+      continue
+    }
+
     run = @grown(cell)
     transfer = @transfers[run.owner]
     if not (run.size() < transfer.shift().abs() < transfer.size) { return run }
@@ -208,7 +442,19 @@ fn Pending.next_run(edit self) -> Cell? {
   }
 
   while @narrow_cells.pop_front() is some(end) {
-    if @cells.get(end) is some(cell) { return @grown(cell) }
+    invariant @is_ready()
+    decreases @narrow_cells.items().size
+
+    if @cells.ending_at(end) is some(cell) { return @grown(cell) }
+  }
+
+  // These should all have been written by now, with the rest of their transfers. Looking anyway
+  // means that a plan is right whatever `on_cycles` answers, which isn't proved.
+  while @held_cells.pop_front() is some(end) {
+    invariant @is_ready()
+    decreases @held_cells.items().size
+
+    if @cells.ending_at(end) is some(cell) { return @grown(cell) }
   }
 
   none
@@ -217,13 +463,26 @@ fn Pending.next_run(edit self) -> Cell? {
 // Returns the cell that a transfer has to write first: its lowest if the bytes travel down, and its
 // highest if they travel up. No other cell of the transfer reads it.
 fn Pending.leading_cell(self, owner: Size) -> Cell? {
-  if @unwritten[owner] == 0 { return none }
+  proved require owner < @transfers.size
+  claim if result is none {
+    every at: Int { not (@transfers[owner].writes(at) and @has(at)) }
+  }
+
+  claim if result is some(cell) { @cells.holds(cell) }
+  claim if result is some(cell) and @waits[owner] == 0 { is_unneeded(@cells, @transfers, cell) }
+
   t = @transfers[owner]
-  if t.shift() < 0 { @cell_after(t.to) } else { @cell_before(t.to + t.size) }
+  if @unwritten[owner] == 0 { return none }
+  prove any at in t.to..t.to + t.size { @has(at) }
+  if t.shift() < 0 { @cells.first_from(t.to) } else { @cells.last_below(t.to + t.size) }
 }
 
 // Returns the longest range around a free cell that one step can write.
 fn Pending.grown(self, cell: Cell) -> Cell {
+  proved require @cells.holds(cell) and is_unneeded(@cells, @transfers, cell)
+  claim can_write(@cells, @transfers, result) and result.has(cell.end - 1)
+
+  proof @cells.is_whole_at(cell.start)
   if cell.size() == @unwritten[cell.owner] { return cell }
   shift = @transfers[cell.owner].shift()
 
@@ -236,8 +495,15 @@ fn Pending.grown(self, cell: Cell) -> Cell {
 }
 
 fn Pending.grown_up(self, take run: Cell, shift: Int) -> Cell {
-  for (_, next) in @cells.iter().greater_than(run.end).pairs() {
-    if next.start != run.end or not run.can_take(next, next.start + shift) { break }
+  proved require can_write(@cells, @transfers, run) and @transfers.get(run.owner)?.shift() == shift
+  claim can_write(@cells, @transfers, result) and extends(result, run)
+
+  while @cells.first_from(run.end) is some(next) {
+    invariant can_write(@cells, @transfers, run) and extends(run, old run)
+    decreases (1 << 56) - run.end
+
+    proof @cells.is_whole_at(next.start)
+    if next.start != run.end or not can_take(run, next, next.start + shift) { break }
     run.end = next.end
   }
 
@@ -245,8 +511,15 @@ fn Pending.grown_up(self, take run: Cell, shift: Int) -> Cell {
 }
 
 fn Pending.grown_down(self, take run: Cell, shift: Int) -> Cell {
-  for (_, next) in @cells.iter().at_most(run.start).descending().pairs() {
-    if next.end != run.start or not run.can_take(next, next.end - 1 + shift) { break }
+  proved require can_write(@cells, @transfers, run) and @transfers.get(run.owner)?.shift() == shift
+  claim can_write(@cells, @transfers, result) and extends(result, run)
+
+  while @cells.ending_at(run.start) is some(next) {
+    invariant can_write(@cells, @transfers, run) and extends(run, old run)
+    decreases run.start
+
+    proof @cells.is_whole_at(next.start)
+    if not can_take(run, next, next.end - 1 + shift) { break }
     run.start = next.start
   }
 
@@ -255,28 +528,8 @@ fn Pending.grown_down(self, take run: Cell, shift: Int) -> Cell {
 
 // Whether a run can grow over the cell beside it, whose nearest byte the owner would copy to
 // `reader`. A step reads before it writes, so a reader that's inside the run is no obstacle.
-fn Cell.can_take(self, next: Cell, reader: Int) -> Bool {
-  next.owner == @owner
+fn can_take(run: Cell, next: Cell, reader: Int) -> Bool {
+  next.owner == run.owner
     and next.other_readers == 0
-    and (not next.is_read_by_owner or @start <= reader < @end)
-}
-
-// Returns the first cell that has a byte at or above the address.
-fn Pending.cell_after(self, address: Int) -> Cell? {
-  for (_, cell) in @cells.iter().greater_than(address).pairs() { return cell }
-  none
-}
-
-// Returns the last cell that lies wholly below the address.
-fn Pending.cell_before(self, address: Int) -> Cell? {
-  for (_, cell) in @cells.iter().at_most(address).descending().pairs() { return cell }
-  none
-}
-
-fn Pending.split_at(edit self, address: Int) {
-  cell = @cell_after(address) else return
-  if cell.start < address {
-    _ = @cells.put(address, Cell { ..cell, end: address })
-    _ = @cells.put(cell.end, Cell { ..cell, start: address })
-  }
+    and (not next.is_read_by_owner or run.start <= reader < run.end)
 }
