@@ -35,12 +35,23 @@ pub fn plan(moves: [Move], memory_size: Size, scratch_size: Size) -> Plan fails 
   claim if succeeds or fails :needs_scratch { all_fit and plans.all_agree(moves) }
   claim if fails :out_of_bounds(index) { index < moves.size and not moves[index].fits(memory_size) }
   claim if fails :conflict(conflict) { all_fit and conflict.is_in(moves) }
-  claim if fails :needs_scratch { scratch_size == 0 }
+  claim if fails :needs_scratch { scratch_size == 0 and plans.has_closed_cycle(moves) }
 
   claim if succeeds {
     result.memory_size == memory_size and result.scratch_size <= scratch_size
   }
 
-  steps = join.join_neighbors(schedule.schedule(merge.merge(moves, memory_size), scratch_size))
-  Plan.from_steps(steps, memory_size, scratch_size) catch _ { panic("the planner stays in bounds") }
+  // The plan carries out every move, and writes nowhere else, so `check` would accept it.
+  claim if succeeds {
+    (every move in moves { plans.carries_out(result.steps, move) })
+      and plans.writes_only_destinations(result.steps, moves)
+  }
+
+  // It only saves to scratch when no byte can safely be written.
+  claim if succeeds { plans.saves_as_last_resort(result.steps, moves) }
+
+  spec request = plans.Request { moves, memory_size, scratch_size }
+  merged = merge.merge(moves, memory_size)
+  steps = join.join_neighbors(schedule.schedule(merged, scratch_size, proof_only(request)))
+  Plan.from_steps(steps, memory_size, scratch_size) catch _ { never }
 }

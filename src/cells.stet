@@ -1,7 +1,7 @@
 // The bytes that have yet to be written, as ranges in a sorted map. The claims are about single
 // bytes, so that callers' proofs needn't know about the map.
 
-import sorted { SortedMap }
+import sorted { Entry, SortedMap }
 
 // A part of one transfer's destination that hasn't been written, and whose bytes all have the same
 // readers. A reader is an unfinished copy that needs the byte's old value.
@@ -83,6 +83,34 @@ proof fn entries_are_the_cells(cells: Cells) {
     if cells.at(at) is some(cell) {
       any entry in entries { cells.slots.get(entry.value) == cell }
     }
+  }
+}
+
+// A walk over the entries above `start`, which has got to `reached`, next meets the nearest one.
+proof fn walk_misses_nothing(
+  cells: Cells,
+  walk: [Entry<Int, Size>],
+  start: Size,
+  done: Size,
+  reached: Size,
+) {
+  spec entries = cells.by_end.entries()
+
+  require sorted.is_ascending(walk), done < walk.size
+  require every entry in walk { start < entry.key and entries.has(entry) }
+  require every entry in entries { entry.key <= start or walk.has(entry) }
+  require reached == if done == 0 { start } else { walk[done - 1].key }
+
+  claim start <= reached < walk[done].key and entries.has(walk[done])
+  claim every entry in entries {
+    if reached < entry.key <= walk[done].key or entry.value == walk[done].value {
+      entry == walk[done]
+    }
+  }
+
+  unfold sorted.is_ascending(walk)
+  prove every entry in entries { cells.slots.get(entry.value)?.end == entry.key } by {
+    entries_are_the_cells(cells)
   }
 }
 
@@ -265,11 +293,8 @@ pub fn Cells.drop_reader(edit self, first: Cell, reader: Size, end: Size) -> Siz
       }
     }
 
-    prove entry == walk[done] and reached < entry.key and @by_end.entries().has(entry)
-    prove every e in @by_end.entries() {
-      if reached < e.key <= entry.key or e.value == entry.value { e == entry }
-    }
-
+    proof walk_misses_nothing(old self, walk, first.start, done - 1, reached)
+    prove entry == walk[done - 1]
     prove @slots[entry.value] == (old @slots)[entry.value]
     edit cell = @slots[entry.value]
     if not cell.outlasts(reader, first.start, end) { break }

@@ -9,7 +9,7 @@ import ./plans {
 pub fn join_neighbors(take steps: List<Step>) -> List<Step> {
   spec all = old steps
 
-  require every step in steps { step.is_addressable() }
+  proved require every step in steps { step.is_addressable() }
   claim never panics
   claim terminates
   claim have_same_effect(result, all) and bytes_written(result) == bytes_written(all)

@@ -154,6 +154,25 @@ pub spec fn saves_as_last_resort(steps: [Step], moves: [Move]) -> Bool {
   }
 }
 
+pub spec data Cycles { addresses: List<Int> }
+
+// Each of these bytes has to change, and its old value is wanted in just one place, which is among
+// them. So whichever is written first loses a value that's needed.
+pub spec fn Cycles.are_closed_in(self, moves: [Move]) -> Bool {
+  every at in @addresses {
+    goal(moves, at) != :memory(at) and any reader in @addresses {
+      goal(moves, reader) == :memory(at)
+        and every other: Int { other == reader or goal(moves, other) != :memory(at) }
+    }
+  }
+}
+
+pub spec fn has_closed_cycle(moves: [Move]) -> Bool {
+  opaque
+
+  any cycles: Cycles { cycles.addresses.size > 0 and cycles.are_closed_in(moves) }
+}
+
 pub spec fn have_same_effect(a: [Step], b: [Step]) -> Bool {
   every place: Source { source_of(a, place) == source_of(b, place) }
 }

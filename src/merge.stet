@@ -48,23 +48,26 @@ pub spec fn are_asked_for(transfers: [Transfer], moves: [Move]) -> Bool {
   }
 }
 
-// The merged moves do what these ask for, and no more.
-pub spec fn Merged.stands_for(self, moves: [Move], memory_size: Int) -> Bool {
-  are_tidy(@transfers, memory_size)
-    and are_asked_for(@transfers, moves)
-    and (every c in @constants { c.to + c.bytes.size <= memory_size })
-    and (every j in 0..@constants.size {
-      every i in 0..j {
-        @constants[i].to + @constants[i].bytes.size <= @constants[j].to
-      }
+// The constants are in order within the memory, and the moves ask for them.
+pub spec fn are_wanted(constants: [Constant], moves: [Move], memory_size: Int) -> Bool {
+  (every c in constants { c.to + c.bytes.size <= memory_size })
+    and (every j in 0..constants.size {
+      every i in 0..j { constants[i].to + constants[i].bytes.size <= constants[j].to }
     })
-    and (every c in @constants {
+    and every c in constants {
       every at: Int {
         if c.writes(at) {
           is_covered(moves, at) and goal(moves, at) == :constant(c.bytes[at - c.to])
         }
       }
-    })
+    }
+}
+
+// The merged moves do what these ask for, and no more.
+pub spec fn Merged.stands_for(self, moves: [Move], memory_size: Int) -> Bool {
+  are_tidy(@transfers, memory_size)
+    and are_asked_for(@transfers, moves)
+    and are_wanted(@constants, moves, memory_size)
     and every at: Int { goal(moves, at) == :memory(at) or @writes(at) }
 }
 

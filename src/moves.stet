@@ -10,6 +10,10 @@ internal spec fn Transfer.reads(self, at: Int) -> Bool { @from <= at < @from + @
 
 internal spec fn Transfer.writes(self, at: Int) -> Bool { @to <= at < @to + @size }
 
+internal spec fn Transfer.is_part_of(self, whole: Transfer) -> Bool {
+  @shift() == whole.shift() and whole.to <= @to < @to + @size <= whole.to + whole.size
+}
+
 // These bytes go to `to`.
 pub data Constant { to: Size, bytes: List<u8> }
 

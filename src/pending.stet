@@ -200,18 +200,16 @@ pub fn Pending.take_next(edit self) -> Piece? {
 pub spec fn Pending.has_given(self, before: Pending, piece: Piece) -> Bool {
   whole = @transfers.get(piece.owner) else return false
   t = piece.transfer
-  t.shift() == whole.shift()
-    and whole.to <= t.to < t.to + t.size <= whole.to + whole.size
-    and every at: Int {
-      if t.writes(at) {
-        before.has(at)
-          and not @has(at)
-          and before.other_readers(at) == 0
-          and not (before.is_read_by_owner(at) and @still_reads(whole, at))
-      } else {
-        @is_same_at(before, at)
-      }
+  t.is_part_of(whole) and every at: Int {
+    if t.writes(at) {
+      before.has(at)
+        and not @has(at)
+        and before.other_readers(at) == 0
+        and not (before.is_read_by_owner(at) and @still_reads(whole, at))
+    } else {
+      @is_same_at(before, at)
     }
+  }
 }
 
 fn Pending.remove(edit self, run: Cell) {

@@ -4,75 +4,257 @@
 // byte has exactly one reader. A cycle unwinds once one of its old bytes can be read from somewhere
 // else, which we call a detour. That's a duplicate if there is one, and otherwise scratch.
 
-import ./merge { Merged, Refusal }
-import ./moves { Transfer }
+part proofs/schedule
+
+import ./detours {
+  Detour, add_disjoint, sort_by_start, are_disjoint, are_in_order, are_the_same, is_detoured,
+  location,
+}
+import ./merge { Merged, Refusal, are_asked_for, are_tidy, are_wanted }
+import ./moves { Constant, Transfer }
 import ./pending { Pending, Piece }
-import ./plans { Step }
-
-// The old bytes of `start..end` are to be read from another place.
-data Detour { start: Int, end: Int, place: Place }
-type Place = duplicate(Int) | scratch
-
-// Returns the step that carries out a transfer whose source lies within the detour.
-fn Detour.step_for(self, transfer: Transfer) -> Step {
-  offset = transfer.from - @start
-  match @place {
-    :duplicate(address) => :direct(Transfer { ..transfer, from: address + offset })
-    :scratch => :restore(Transfer { ..transfer, from: offset })
-  }
+import ./plans {
+  Cycles, Request, Source, Step, bytes_written, goal, has_closed_cycle, is_covered, is_deadlocked,
+  source_before, source_of, writes_to,
 }
 
 type Scheduler {
+  request: ProofOnly<Request>,
   pending: Pending,
   detours: List<Detour> = [],  // These are sorted and disjoint.
   steps: List<Step> = [],
 }
 
-pub fn schedule(take merged: Merged, scratch_size: Size) -> List<Step> fails Refusal {
-  var scheduler = Scheduler { pending: Pending(merged.transfers) }
-  scheduler.copy_all_safe_bytes()
-  scheduler.detour_through_duplicates()
-  scheduler.copy_all_safe_bytes()
-
-  // A constant reads nothing, so it holds nothing up, and can wait until it's free as a whole.
-  for constant in take merged.constants { scheduler.steps.push(:write(constant)) }
-
-  if not scheduler.pending.is_empty() {
-    if scratch_size == 0 { fail :needs_scratch }
-    scheduler.unwind_through_scratch(merged.transfers, scratch_size)
+pub fn schedule(take merged: Merged, scratch_size: Size, request: ProofOnly<Request>) -> List<Step>
+    fails Refusal {
+  proved require merged.stands_for(request.moves, request.memory_size)
+  proved require scratch_size == request.scratch_size
+  claim if fails {
+    fails :needs_scratch and scratch_size == 0 and has_closed_cycle(request.moves)
   }
 
+  claim if succeeds {
+    request.is_kept_by(result) and bytes_written(result) <= 3 * request.memory_size
+  }
+
+  claim if succeeds {
+    every at: Int { source_of(result, :memory(at)) == goal(request.moves, at) }
+  }
+
+  var scheduler = Scheduler(merged.transfers, request)
+  scheduler.copy_all_safe_bytes()
+  scheduler.unwind_through_duplicates()
+
+  // A constant reads nothing, so it holds nothing up, and can wait until it's free as a whole.
+  scheduler.write_constants(take merged.constants)
+
+  if not scheduler.pending.is_empty() {
+    proof what_remains_is_closed_cycles(scheduler)
+    if scratch_size == 0 { fail :needs_scratch }
+    scheduler.unwind_through_scratch(scratch_size)
+  }
+
+  proof nothing_pending_is_the_goal(scheduler)
   scheduler.steps
 }
 
-fn Scheduler.copy_all_safe_bytes(edit self) {
-  while @pending.take_next() is some(piece) { @copy_piece(piece) }
+fn Scheduler.new(transfers: [Transfer], request: ProofOnly<Request>) -> Scheduler {
+  proved require are_tidy(transfers, request.memory_size)
+    and are_asked_for(transfers, request.moves)
+  claim result.is_sound() and result.steps.is_empty() and result.detours.is_empty()
+  claim result.pending.transfers == transfers and result.request == request
+
+  Scheduler { request, pending: Pending(transfers) }
 }
 
-// Each step so far has left a lasting copy of its source, since no byte is written twice.
-fn Scheduler.detour_through_duplicates(edit self) {
-  for step in @steps {
-    :direct(t) = step else continue
-    for (start, end) in @pending.rescue(t.from, t.from + t.size) {
-      @detours.push(Detour { start, end, place: :duplicate(start + t.shift()) })
-    }
+fn Scheduler.copy_all_safe_bytes(edit self) {
+  proved require @is_sound()
+  claim @is_stuck() and @follows(old self) and @total_bytes() == (old self).total_bytes()
+  claim every at: Int { not (@pending.has(at) and is_detoured(old @detours, at)) }
+  claim if (old self).has_taken_no_detour() { @has_taken_no_detour() }
+
+  while @copy_next_piece() {
+    invariant @is_sound() and @follows(old self) and @total_bytes() == (old self).total_bytes()
+    invariant if (old self).has_taken_no_detour() { @has_taken_no_detour() }
+    decreases @remaining()
   }
 
-  @detours.sort_by_int(detour => detour.start)
+  // Every cycle that a detour touches has now unwound completely.
+  proof only_cycles_remain(self)
+  @detours.clear()
+}
+
+// Returns false if no byte is safe to copy.
+fn Scheduler.copy_next_piece(edit self) -> Bool {
+  proved require @is_sound()
+  claim @is_sound() and @follows(old self) and @total_bytes() == (old self).total_bytes()
+  claim if result { @remaining() < (old self).remaining() } else { @is_all_blocked() }
+  claim if (old self).has_taken_no_detour() { @has_taken_no_detour() }
+
+  piece = @pending.take_next() else {
+    proof same_bytes_have_same_readers(old @pending, @pending)
+    proof count_falls(old @pending, @pending, 0, 0, @request.memory_size)
+    return false
+  }
+
+  spec taken = self
+  proof piece_can_be_copied(old self, taken, piece)
+  @copy_piece(piece)
+  proof piece_keeps_it_sound(old self, taken, self, piece)
+  true
+}
+
+fn Scheduler.unwind_through_duplicates(edit self) {
+  proved require @is_stuck() and @has_taken_no_detour()
+  claim @is_stuck() and @has_no_duplicates()
+  claim @follows(old self) and @total_bytes() == (old self).total_bytes()
+
+  // Each step so far has left a lasting copy of its source, since no byte is written twice.
+  for index in 0..@steps.size {
+    invariant @is_detouring(old self)
+    invariant every done in 0..index {
+      every at: Int {
+        if @steps[done] is :direct(t) and t.reads(at) { not @pending.is_blocked(at) }
+      }
+    }
+
+    if @steps[index] is :direct(t) { @detour_through(t, proof_only(old self)) }
+  }
+
+  spec unsorted = self
+  sort_by_start(edit @detours)
+  proof duplicates_are_all_detoured(old self, unsorted, self)
+  @copy_all_safe_bytes()
+}
+
+// Lets the bytes that a finished step read be read from its destination.
+fn Scheduler.detour_through(edit self, t: Transfer, stuck: ProofOnly<Scheduler>) {
+  proved require @is_detouring(stuck) and stuck.is_sound() and stuck.is_finished_part(t)
+  claim @is_detouring(stuck)
+  claim every at: Int {
+    @pending.is_blocked(at) == ((old @pending).is_blocked(at) and not t.reads(at))
+  }
+
+  parts = @pending.rescue(t.from, t.from + t.size)
+  for done, (start, end) in parts {
+    invariant are_disjoint(@detours) and every detour in @detours { stuck.can_read(detour) }
+    invariant every at: Int {
+      is_detoured(@detours, at)
+        == (is_detoured(old @detours, at) or any i in 0..done { parts[i].0 <= at < parts[i].1 })
+    }
+
+    detour = Detour { start, end, place: :duplicate(start + t.shift()) }
+    prove stuck.can_read(detour)
+    prove every at in start..end {
+      (old @pending).is_blocked(at) and not is_detoured(@detours, at)
+    }
+
+    add_disjoint(edit @detours, detour)
+  }
+}
+
+fn Scheduler.write_constants(edit self, take constants: List<Constant>) {
+  spec all = old constants
+
+  proved require @is_stuck() and are_wanted(constants, @request.moves, @request.memory_size)
+  claim @is_stuck() and bytes_written(@steps) <= bytes_written(old @steps) + @request.memory_size
+  claim every at: Int {
+    @held(at)
+      == if any c in all { c.writes(at) } { goal(@request.moves, at) } else { (old self).held(at) }
+  }
+
+  for done, constant in take constants {
+    spec reached = if done == 0 { 0 } else { all[done - 1].to + all[done - 1].bytes.size }
+
+    invariant @is_stuck() and bytes_written(@steps) <= bytes_written(old @steps) + reached
+    invariant every at: Int {
+      @held(at)
+        == if any i in 0..done { all[i].writes(at) } {
+          goal(@request.moves, at)
+        } else {
+          (old self).held(at)
+        }
+    }
+
+    @add_harmless_step(:write(constant))
+  }
+}
+
+// Adds a step that writes to no transfer's destination.
+fn Scheduler.add_harmless_step(edit self, take step: Step) {
+  proved require @is_stuck() and @request.accepts(@steps, step)
+  proved require every at: Int { not (writes_to(step, at) and @is_copied_to(at)) }
+  claim @is_stuck() and bytes_written(@steps) == bytes_written(old @steps) + step.size()
+  claim every place: Source {
+    source_of(@steps, place) == source_of(old @steps, source_before(step, place))
+  }
+
+  proof only_cycles_remain(self)
+  @steps.push(step)
+}
+
+fn Scheduler.unwind_through_scratch(edit self, scratch_size: Size) {
+  proved require @has_only_cycles_left()
+    and 0 < scratch_size
+    and scratch_size == @request.scratch_size
+  claim @has_only_cycles_left() and @most_bytes() <= (old self).most_bytes()
+  claim every at: Int { not @pending.has(at) }
+
+  owners = saving_order(@pending.transfers)
+  for done, owner in owners {
+    invariant @has_only_cycles_left()
+      and @follows(old self)
+      and @most_bytes() <= (old self).most_bytes()
+    invariant every i in 0..done { @has_finished(@pending.transfers[owners[i]]) }
+
+    spec before = self
+    while @pending.leading_bytes(owner, scratch_size) is some((start, end)) {
+      invariant @has_only_cycles_left()
+        and @follows(before)
+        and @most_bytes() <= before.most_bytes()
+      decreases @remaining()
+
+      @save_and_unwind(start, end)
+    }
+  }
 }
 
 // Every cycle that a save touches unwinds completely, so the scratch is empty again for the next.
-fn Scheduler.unwind_through_scratch(edit self, transfers: [Transfer], scratch_size: Size) {
-  var owners = List.filled_by(transfers.size, owner => owner)
+fn Scheduler.save_and_unwind(edit self, start: Size, end: Size) {
+  proved require @has_only_cycles_left() and start < end <= start + @request.scratch_size
+  proved require every at in start..end { @pending.has(at) }
+  claim @has_only_cycles_left() and @follows(old self)
+  claim @remaining() < (old self).remaining() and @most_bytes() <= (old self).most_bytes()
+
+  proof cycles_are_deadlocked(self)
+  prove @pending.has(end - 1) and end <= @request.memory_size
+  @add_harmless_step(:save(Transfer { from: start, to: 0, size: end - start }))
+  @detour_through_scratch(start, end)
+  @copy_all_safe_bytes()
+  proof count_falls(old @pending, @pending, start, end, @request.memory_size)
+}
+
+fn Scheduler.detour_through_scratch(edit self, start: Size, end: Size) {
+  proved require @is_stuck() and @can_read(Detour { start, end, place: :scratch })
+  claim @is_sound() and @follows(old self) and @remaining() == (old self).remaining()
+  claim every at in start..end { is_detoured(@detours, at) }
+
+  _ = @pending.rescue(start, end)
+  @detours.push(Detour { start, end, place: :scratch })
+  prove every at: Int { is_detoured(@detours, at) == (start <= at < end) }
+  proof same_bytes_have_same_readers(old @pending, @pending)
+  proof count_falls(old @pending, @pending, 0, 0, @request.memory_size)
+}
+
+// Returns the transfers' indexes, in the order in which room is made for them.
+fn saving_order(transfers: [Transfer]) -> List<Size> {
+  claim every owner in result { owner < transfers.size }
+  claim every owner, _ in transfers { result.has(owner) }
+
+  var owners = List.filled_by(transfers.size, owner => Size(owner))
+  prove every owner, _ in transfers { owners[owner] == owner and owners.has(owner) }
   owners.sort_by_int(owner => -saving_priority(transfers[owner]))
-  for owner in owners {
-    while @pending.leading_bytes(owner, scratch_size) is some((start, end)) {
-      @steps.push(:save(Transfer { from: start, to: 0, size: end - start }))
-      _ = @pending.rescue(start, end)
-      @detours = [Detour { start, end, place: :scratch }]
-      @copy_all_safe_bytes()
-    }
-  }
+  owners
 }
 
 // A transfer that slides over itself takes one step if it gets a gap as wide as its slide, and very
@@ -85,20 +267,38 @@ fn saving_priority(transfer: Transfer) -> Int {
 
 // Adds the steps for a piece: one, unless its source meets a detour.
 fn Scheduler.copy_piece(edit self, piece: Piece) {
+  proved require @can_copy(piece)
+  claim @has_copied(old self, piece)
+
   t = piece.transfer
-  source_end = t.from + t.size
+  source_end: Size = t.from + t.size
   first_step = @steps.size
-  var at: Int = t.from, next = @detours.partition_point(detour => detour.end <= t.from)
+  var at = t.from, next = @detours.partition_point(detour => detour.end <= t.from)
+  spec var batch = List<Step>()
   while at < source_end {
+    invariant t.from <= at <= source_end and 0 <= next <= @detours.size
+    invariant at == source_end or every i, detour in @detours { (detour.end <= at) == (i < next) }
+    invariant @steps == old @steps + batch and (old self).is_batch(batch, t, at)
+    invariant @has_released(old self, piece, at)
+    decreases source_end - at
+
     to = at + t.shift()
     if @detours.get(next) is some(detour) and detour.start <= at {
       end = min(detour.end, source_end)
-      @steps.push(detour.step_for(Transfer { from: at, to, size: end - at }))
+      step = detour.step_for(Transfer { from: at, to, size: end - at })
+      prove every from in at..end { location(@detours, from) == detour.location(from) }
+      proof batch_grows(old self, batch, step, t, at, end)
+      spec batch = batch + [step]
+      @steps.push(step)
       next += 1
       at = end
     } else {
       end = min(@detours.get(next)?.start else source_end, source_end)
-      @steps.push(:direct(Transfer { from: at, to, size: end - at }))
+      step = Step.direct(Transfer { from: at, to, size: end - at })
+      prove every from in at..end { not is_detoured(@detours, from) }
+      proof batch_grows(old self, batch, step, t, at, end)
+      spec batch = batch + [step]
+      @steps.push(step)
       @pending.release(piece.owner, at, end)
       at = end
     }
@@ -106,4 +306,6 @@ fn Scheduler.copy_piece(edit self, piece: Piece) {
 
   // Bytes that travel up have to go highest first, in case the piece overlaps its own source.
   if t.shift() > 0 { @steps[first_step..].reverse() }
+  prove @steps == old @steps + in_safe_order(batch, t)
+  proof batch_copies_piece(old self, self, batch, piece)
 }
