@@ -3,6 +3,8 @@
 
 pub module
 
+import graph
+import sorted
 import ./src/join
 import ./src/merge
 import ./src/moves as requests
@@ -30,6 +32,17 @@ pub type WrongOrigin = plans.WrongOrigin
 // scratch. One byte is always enough, and more can save steps.
 pub fn plan(moves: [Move], memory_size: Size, scratch_size: Size) -> Plan fails Refusal {
   spec all_fit = every move in moves { move.fits(memory_size) }
+
+  claim terminates
+
+  // What's left is in libraries: the checks inside graph's search for cycles, which isn't proved,
+  // and a SortedMap's limit of 2^48 entries.
+  claim never panics except [
+    graph.Graph.checked,
+    graph.Graph.strongly_connected_components,
+    graph.components_of,
+    sorted.SortedMap.count_one_more,
+  ]
 
   // Moves that conflict or don't fit are refused, and what a refusal says is true.
   claim if succeeds or fails :needs_scratch { all_fit and plans.all_agree(moves) }

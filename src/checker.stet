@@ -15,6 +15,7 @@ data Tracer {
 
 // Returns, for each address, where the byte that a run leaves there comes from.
 pub fn Plan.trace(self) -> List<Origin> {
+  claim never panics
   claim terminates
   claim result.size == @memory_size
   claim every at, origin in result { as_source(origin) == source_of(@steps, :memory(at)) }
@@ -98,6 +99,7 @@ Flaw is Shown {
 // writes nowhere else in the memory. It needs 16 bytes for each byte of the plan's memory, as
 // much again at most for scratch, and a Map's entry for each byte that's saved further out.
 pub fn Plan.check(self, moves: [Move]) fails Flaw {
+  claim never panics
   claim terminates
   claim succeeds
     == ((every move in moves { move.fits(@memory_size) and carries_out(@steps, move) })

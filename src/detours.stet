@@ -9,6 +9,8 @@ pub type Place = duplicate(Size) | scratch
 
 // Returns the step that carries out a transfer whose source lies within the detour.
 pub fn Detour.step_for(self, transfer: Transfer) -> Step {
+  proved require @fits(1 << 56, 1 << 56) and @has(transfer.from)
+
   offset = transfer.from - @start
   match @place {
     :duplicate(address) => :direct(Transfer { ..transfer, from: address + offset })

@@ -3,8 +3,8 @@
 
 part proofs/pending
 
-import graph { Graph }
 import ./cells { Cell, Cells }
+import ./circles
 import ./merge { are_tidy }
 import ./moves { Transfer }
 import ./sweep { Sweep, reader_count }
@@ -87,7 +87,7 @@ pub fn Pending.new(transfers: [Transfer]) -> Pending {
     cells: Cells(),
     waits: List.filled(transfers.size, 0),
     unwritten: List.filled(transfers.size, 0),
-    may_split: on_cycles(transfers),
+    may_split: circles.may_split(transfers),
   }
 
   pending.add_cells()
@@ -153,24 +153,6 @@ fn Pending.add_cell(edit self, cell: Cell) {
   @unwritten[cell.owner] += cell.size()
   if cell.other_readers > 0 { @waits[cell.owner] += cell.size() }
   if cell.is_free() { @free_cells.push_back(cell.end) }
-}
-
-// Says, for each transfer, whether it waits for a chain of others that leads back to it. Any other
-// transfer comes free as a whole, sooner or later, so it never has to be split.
-fn on_cycles(transfers: [Transfer]) -> List<Bool> {
-  claim result.size == transfers.size
-
-  reads = Graph.filled_by(transfers.size, (edit edges, reader) => {
-    t = transfers[reader]
-    first = transfers.partition_point(other => other.to + other.size <= t.from)
-    for owner in first..transfers.size {
-      if transfers[owner].to >= t.from + t.size { break }
-      if owner != reader { edges.add(owner) }
-    }
-  })
-
-  components = reads.strongly_connected_components()
-  List.filled_by(transfers.size, node => reads.is_on_cycle(components, node))
 }
 
 pub fn Pending.is_empty(self) -> Bool {
@@ -447,7 +429,7 @@ fn Pending.next_run(edit self) -> Cell? {
   }
 
   // These should all have been written by now, with the rest of their transfers. Looking anyway
-  // means that a plan is right whatever `on_cycles` answers, which isn't proved.
+  // means that a plan is right whatever `may_split` says, which isn't proved.
   while @held_cells.pop_front() is some(end) {
     invariant @is_ready()
     decreases @held_cells.items().size

@@ -7,8 +7,8 @@
 part proofs/schedule
 
 import ./detours {
-  Detour, add_disjoint, sort_by_start, are_disjoint, are_in_order, are_the_same, is_detoured,
-  location,
+  Detour, add_disjoint, are_disjoint, are_in_order, are_the_same, is_detoured, location,
+  sort_by_start,
 }
 import ./merge { Merged, Refusal, are_asked_for, are_tidy, are_wanted }
 import ./moves { Constant, Transfer }
@@ -251,16 +251,23 @@ fn saving_order(transfers: [Transfer]) -> List<Size> {
   claim every owner in result { owner < transfers.size }
   claim every owner, _ in transfers { result.has(owner) }
 
-  var owners = List.filled_by(transfers.size, owner => Size(owner))
-  prove every owner, _ in transfers { owners[owner] == owner and owners.has(owner) }
-  owners.sort_by_int(owner => -saving_priority(transfers[owner]))
-  owners
+  var ranked =
+    List.filled_by(transfers.size, owner => (Size(owner), saving_priority(transfers[owner])))
+  prove every owner, _ in transfers { ranked[owner].0 == owner }
+  ranked.sort_by_int(((_, priority)) => -priority)
+  prove every owner, _ in transfers {
+    any pair in ranked { pair.0 == owner }
+  }
+
+  ranked.map(((owner, _)) => owner)
 }
+
+type Priority = Int where 0 <= it <= 1 << 57
 
 // A transfer that slides over itself takes one step if it gets a gap as wide as its slide, and very
 // many if it gets a narrower one. So room is made for those first, beginning with the widest slide.
 // The others follow, longest first.
-fn saving_priority(transfer: Transfer) -> Int {
+fn saving_priority(transfer: Transfer) -> Priority {
   slide = transfer.shift().abs()
   if slide < transfer.size { (1 << 56) + slide } else { transfer.size }
 }
