@@ -63,6 +63,11 @@ pub fn plan(moves: [Move], memory_size: Size, scratch_size: Size) -> Plan fails 
   // It only saves to scratch when no byte can safely be written.
   claim if succeeds { plans.saves_as_last_resort(result.steps, moves) }
 
+  // It asks for no more scratch than it uses.
+  claim if succeeds and result.scratch_size > 0 {
+    any step in result.steps { plans.uses_scratch(step, result.scratch_size - 1) }
+  }
+
   spec request = plans.Request { moves, memory_size, scratch_size }
   merged = merge.merge(moves, memory_size)
   steps = join.join_neighbors(schedule.schedule(merged, scratch_size, proof_only(request)))

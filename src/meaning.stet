@@ -1,5 +1,5 @@
-// What a list of steps means. The claims about running and checking a plan are written in these
-// terms, which are never compiled.
+// What a list of steps means. The claims about making, running and checking a plan are written in
+// these terms, which are never compiled.
 
 part of plans
 
@@ -56,6 +56,20 @@ pub spec fn writes_to(step: Step, at: Int) -> Bool {
     :direct(t) | :restore(t) => t.to <= at < t.to + t.size
     :write(c) => c.to <= at < c.to + c.bytes.size
     :save(_) => false
+  }
+}
+
+spec fn saves_to(step: Step, at: Int) -> Bool { step is :save(t) and t.writes(at) }
+
+// Whether a step reads or writes this byte of the scratch area.
+pub spec fn uses_scratch(step: Step, at: Int) -> Bool {
+  saves_to(step, at) or (step is :restore(t) and t.reads(at))
+}
+
+spec fn first_written(step: Step) -> Int {
+  match step {
+    :direct(t) | :save(t) | :restore(t) => t.to
+    :write(c) => c.to
   }
 }
 
@@ -180,9 +194,9 @@ pub spec fn have_same_effect(a: [Step], b: [Step]) -> Bool {
 // What the caller asked the planner for.
 pub spec data Request { moves: List<Move>, memory_size: Size, scratch_size: Size }
 
-// Whether a step stays within both areas, and writes only to destinations.
+// Whether a step does something, stays within both areas, and writes only to destinations.
 pub spec fn Request.allows(self, step: Step) -> Bool {
-  step.fits(@memory_size, @scratch_size) and every at: Int {
+  step.size() > 0 and step.fits(@memory_size, @scratch_size) and every at: Int {
     if writes_to(step, at) { is_covered(@moves, at) }
   }
 }

@@ -50,7 +50,7 @@ pub spec fn are_asked_for(transfers: [Transfer], moves: [Move]) -> Bool {
 
 // The constants are in order within the memory, and the moves ask for them.
 pub spec fn are_wanted(constants: [Constant], moves: [Move], memory_size: Int) -> Bool {
-  (every c in constants { c.to + c.bytes.size <= memory_size })
+  (every c in constants { c.to < c.to + c.bytes.size <= memory_size })
     and (every j in 0..constants.size {
       every i in 0..j { constants[i].to + constants[i].bytes.size <= constants[j].to }
     })

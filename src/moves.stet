@@ -45,6 +45,11 @@ pub fn Move.end(self) -> Int {
 }
 
 pub fn Move.fits(self, memory_size: Size) -> Bool {
+  claim result == match self {
+    :transfer(t) => t.from + t.size <= memory_size and t.to + t.size <= memory_size
+    :constant(c) => c.to <= memory_size and not c.writes(memory_size)
+  }
+
   match self {
     :transfer(transfer) => max(transfer.from, transfer.to) + transfer.size <= memory_size
     :constant(constant) => constant.to + constant.bytes.size <= memory_size

@@ -14,6 +14,12 @@ pub type Step =
 
 // Returns how many bytes the step writes.
 pub fn Step.size(self) -> Size {
+  spec start = first_written(self)
+
+  claim every at: Int {
+    (writes_to(self, at) or saves_to(self, at)) == (start <= at < start + result)
+  }
+
   match self {
     :direct(transfer) | :save(transfer) | :restore(transfer) => transfer.size
     :write(constant) => constant.bytes.size
@@ -32,6 +38,12 @@ fn Step.memory_end(self) -> Int {
 
 // Returns how large the scratch area has to be for this step.
 fn Step.scratch_end(self) -> Int {
+  claim every at: Int {
+    if uses_scratch(self, at) { at < result }
+  }
+
+  claim result == 0 or @size() == 0 or uses_scratch(self, result - 1)
+
   match self {
     :save(transfer) => transfer.to + transfer.size
     :restore(transfer) => transfer.from + transfer.size
