@@ -1,5 +1,7 @@
 // Checks the caller's moves, and merges them into as few as possible, with disjoint destinations.
 
+part proofs/merge
+
 import ./moves { Constant, Move, Transfer }
 import ./plans {
   Source, all_agree, covers, disagree_at, goal, is_covered, is_wanted, wanted_source,
@@ -75,21 +77,6 @@ pub spec fn Merged.writes(self, at: Int) -> Bool {
   (any t in @transfers { t.writes(at) }) or any c in @constants { c.writes(at) }
 }
 
-// No move is empty or out of bounds, and their destinations are in order.
-spec fn are_in_order(moves: [Move], memory_size: Size) -> Bool {
-  (every move in moves { move.start() < move.end() and move.fits(memory_size) })
-    and every j in 0..moves.size {
-      every i in 0..j { moves[i].end() <= moves[j].start() }
-    }
-}
-
-// All that the move wants, one of `moves` wants too.
-spec fn is_among(move: Move, moves: [Move]) -> Bool {
-  every at: Int {
-    if covers(move, at) { is_wanted(moves, at, wanted_source(move, at)) }
-  }
-}
-
 pub spec fn Conflict.is_in(self, moves: [Move]) -> Bool {
   @first < @second < moves.size and disagree_at(moves[@first], moves[@second], @address)
 }
@@ -132,19 +119,6 @@ pub fn merge(moves: [Move], memory_size: Size) -> Merged fails Refusal {
 
   proof same_wants_give_same_goals(kept, moves, memory_size)
   separate(kept, memory_size)
-}
-
-spec fn wants(move: Move, at: Int, source: Source) -> Bool {
-  covers(move, at) and wanted_source(move, at) == source
-}
-
-proof fn same_wants_give_same_goals(kept: [Move], moves: [Move], memory_size: Size) {
-  require are_in_order(kept, memory_size)
-  require every move in kept { is_among(move, moves) }
-  require every move in moves { is_among(move, kept) }
-  claim all_agree(moves)
-  claim every at: Int { goal(kept, at) == goal(moves, at) }
-  claim every at: Int { is_covered(kept, at) == is_covered(moves, at) }
 }
 
 // Returns the start and the index of each move that isn't empty.
