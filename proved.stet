@@ -1,8 +1,8 @@
 // This file is only here for its proofs. It has no "pub module" line, so the package's users can't
 // import it.
 import ./remap
-import ./src/moves { Move }
-import ./src/plans { Plan }
+import ./src/moves { Move, Transfer }
+import ./src/plans { Plan, Step }
 
 // A plan that passes the checker gives the same bytes as copying from an untouched snapshot.
 pub fn check_then_run(plan: Plan, moves: [Move], edit memory: [u8], edit scratch: [u8]) {
@@ -49,4 +49,38 @@ pub fn plan_then_run(moves: [Move], edit memory: [u8], edit scratch: [u8]) {
 
   plan = remap.plan(moves, memory.size, scratch.size)
   plan.run(edit memory, edit scratch)
+}
+
+// The next three show that the terms in `plan`'s claims about scratch do rule out needless uses.
+
+// A byte whose old value isn't wanted anywhere has to be written before any save.
+pub proof fn no_save_before_a_free_byte(steps: [Step], save: Transfer, moves: [Move], at: Size) {
+  require plans.source_of(steps, :memory(at)) == :memory(at)
+  require every other: Int { plans.goal(moves, other) != :memory(at) }
+  claim not plans.saves_as_last_resort(steps + [:save(save)], moves)
+
+  prove not plans.is_deadlocked(steps, moves)
+}
+
+// So does a byte whose old value has a duplicate.
+pub proof fn no_save_before_a_duplicate(steps: [Step], save: Transfer, moves: [Move], at: Size) {
+  require plans.source_of(steps, :memory(at)) == :memory(at), plans.goal(moves, at) != :memory(at)
+  require any other: Size {
+    other != at and plans.source_of(steps, :memory(other)) == :memory(at)
+  }
+
+  claim not plans.saves_as_last_resort(steps + [:save(save)], moves)
+
+  prove not plans.is_deadlocked(steps, moves)
+}
+
+// Moves that read no destination have no cycle, so they're never refused for want of scratch.
+pub proof fn no_cycle_without_an_overlap(moves: [Move]) {
+  require every at: Int {
+    every reader: Int {
+      not (plans.is_covered(moves, at) and plans.is_wanted(moves, reader, :memory(at)))
+    }
+  }
+
+  claim not plans.has_closed_cycle(moves)
 }
