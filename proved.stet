@@ -58,8 +58,6 @@ pub proof fn no_save_before_a_free_byte(steps: [Step], save: Transfer, moves: [M
   require plans.source_of(steps, :memory(at)) == :memory(at)
   require every other: Int { plans.goal(moves, other) != :memory(at) }
   claim not plans.saves_as_last_resort(steps + [:save(save)], moves)
-
-  prove not plans.is_deadlocked(steps, moves)
 }
 
 // So does a byte whose old value has a duplicate.
@@ -70,8 +68,6 @@ pub proof fn no_save_before_a_duplicate(steps: [Step], save: Transfer, moves: [M
   }
 
   claim not plans.saves_as_last_resort(steps + [:save(save)], moves)
-
-  prove not plans.is_deadlocked(steps, moves)
 }
 
 // Moves that read no destination have no cycle, so they're never refused for want of scratch.

@@ -70,8 +70,6 @@ pub proof fn Cells.is_whole_at(self, at: Int) {
   claim if @at(at) is some(cell) {
     @holds(cell) and @is_boundary(cell.start) and @is_boundary(cell.end)
   }
-
-  entries_are_the_cells(self)
 }
 
 pub fn Cells.new() -> Cells {
@@ -95,7 +93,6 @@ pub fn Cells.ending_at(self, end: Size) -> Cell? {
     }
   }
 
-  proof entries_are_the_cells(self)
   @slots[try @by_end.get(end)]
 }
 
@@ -108,7 +105,6 @@ pub fn Cells.first_from(self, address: Size) -> Cell? {
 
   proof entries_are_the_cells(self)
   var above = @by_end.iter().greater_than(address)
-  proof above.is_ascending_when_valid()
   @slots[(try above.next()).value]
 }
 
@@ -124,7 +120,6 @@ pub fn Cells.first_needed(self, start: Size, end: Size) -> Cell? {
 
   proof entries_are_the_cells(self)
   above = @by_end.iter().greater_than(start)
-  proof above.is_ascending_when_valid()
   spec walk = above.entries()
   for entry in above {
     spec done = walk.size - _rest.entries().size
@@ -227,7 +222,6 @@ pub fn Cells.drop_reader(edit self, first: Cell, reader: Size, end: Size) -> Siz
     invariant _rest.is_valid() and not _rest.is_reversed()
     invariant 0 <= done and _rest.entries() == walk[done..]
     invariant reached <= end and reached == if done == 0 { first.start } else { walk[done - 1].key }
-    invariant @slots.size == old @slots.size
     invariant every e in @by_end.entries() {
       was = (old @slots)[e.value]
       if first.start < e.key <= reached {
@@ -239,8 +233,6 @@ pub fn Cells.drop_reader(edit self, first: Cell, reader: Size, end: Size) -> Siz
     }
 
     proof walk_misses_nothing(old self, walk, first.start, done - 1, reached)
-    prove entry == walk[done - 1]
-    prove @slots[entry.value] == (old @slots)[entry.value]
     edit cell = @slots[entry.value]
     if not cell.outlasts(reader, first.start, end) { break }
     cell.other_readers -= 1

@@ -26,7 +26,6 @@ pub fn Plan.trace(self) -> List<Origin> {
   }
 
   for done, step in @steps {
-    invariant tracer.memory.size == @memory_size
     invariant every place: Source { tracer.source_at(place) == source_of(@steps[..done], place) }
 
     tracer.follow(step)

@@ -38,9 +38,6 @@ fn read_graph(transfers: [Transfer]) -> Graph {
 
     first = transfers.partition_point(other => other.to + other.size <= t.from)
     for owner in first..transfers.size {
-      invariant reads.node_count == reader
-      invariant reads.targets.all(target => target < transfers.size)
-
       if transfers[owner].to >= t.from + t.size { break }
       if owner != reader { reads.add(owner) }
     }

@@ -74,9 +74,7 @@ pub fn add_disjoint(edit detours: List<Detour>, detour: Detour) {
     is_detoured(detours, at) == (is_detoured(old detours, at) or detour.has(at))
   }
 
-  prove every other in detours { not (other.has(detour.start) or detour.has(other.start)) } by {
-    prove is_detoured(detours, other.start) and not is_detoured(detours, detour.start)
-  }
+  prove every other in detours { not (other.has(detour.start) or detour.has(other.start)) }
 
   detours.push(detour)
 }

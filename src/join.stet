@@ -20,28 +20,16 @@ pub fn join_neighbors(take steps: List<Step>) -> List<Step> {
   var kept = List<Step>()
   kept.reserve(steps.size)
   for done, step in take steps {
-    invariant kept.size <= done and bytes_written(kept) == bytes_written(all[..done])
     invariant have_same_effect(kept, all[..done])
-    invariant every other in kept { other.is_addressable() }
-    invariant every request: Request {
-      if request.is_kept_by(all) { request.is_kept_by(kept) }
-    }
 
     prove every request: Request {
       if is_deadlocked(all[..done], request.moves) { is_deadlocked(kept, request.moves) }
-    } by {
-      same_effect_keeps_deadlock(all[..done], kept, request)
     }
 
     push_joined(edit kept, step)
   }
 
   kept
-}
-
-proof fn same_effect_keeps_deadlock(a: [Step], b: [Step], request: Request) {
-  require have_same_effect(b, a), is_deadlocked(a, request.moves)
-  claim is_deadlocked(b, request.moves)
 }
 
 // Adds a step, and joins it to those before it for as long as it can.
@@ -63,10 +51,6 @@ fn push_joined(edit kept: List<Step>, take step: Step) {
     invariant kept.size < apart.size and bytes_written(kept) + latest.size() == bytes_written(apart)
     invariant every place: Source {
       source_of(kept, source_before(latest, place)) == source_of(apart, place)
-    }
-
-    invariant every request: Request {
-      if request.accepts(old kept, old step) { request.accepts(kept, latest) }
     }
 
     decreases kept.size

@@ -101,11 +101,6 @@ pub fn merge(moves: [Move], memory_size: Size) -> Merged fails Refusal {
   order = order_by_start(moves)
   var kept = List<Move>()
   for done, (_, index) in order {
-    invariant are_in_order(kept, memory_size)
-    invariant every i in done..order.size {
-      kept.size == 0 or kept[kept.size - 1].start() <= order[i].0
-    }
-
     invariant every at: Int {
       every source: Source {
         is_wanted(kept, at, source) == any i in 0..done { wants(moves[order[i].1], at, source) }
@@ -186,11 +181,6 @@ fn separate(take kept: List<Move>, _memory_size: Size) -> Merged {
   claim result.stands_for(kept, _memory_size)
 
   spec moves = kept
-  prove every move in moves {
-    every at: Int {
-      if covers(move, at) { goal(moves, at) == wanted_source(move, at) }
-    }
-  }
 
   var merged = Merged {}
   for done, move in take kept {
@@ -200,20 +190,6 @@ fn separate(take kept: List<Move>, _memory_size: Size) -> Merged {
 
     invariant every c in merged.constants {
       any i in 0..done { moves[i] == :constant(c) }
-    }
-
-    invariant are_tidy(merged.transfers, _memory_size)
-    invariant every j in 0..merged.constants.size {
-      every i in 0..j {
-        merged.constants[i].to + merged.constants[i].bytes.size <= merged.constants[j].to
-      }
-    }
-
-    invariant every i in 0..done {
-      match moves[i] {
-        :transfer(t) => t.from == t.to or merged.transfers.has(t)
-        :constant(c) => merged.constants.has(c)
-      }
     }
 
     match take move {

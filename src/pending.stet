@@ -365,8 +365,6 @@ pub fn Pending.leading_bytes(self, owner: Size, limit: Size) -> (Size, Size)? {
   width = min(limit, shift.abs())
   if shift < 0 {
     while run.size() < width and @cells.first_from(run.end) is some(next) {
-      invariant run.start < run.end and every at in run.start..run.end { @has(at) }
-
       if next.owner != owner or next.start != run.end { break }
       run.end = next.end
     }
@@ -374,8 +372,6 @@ pub fn Pending.leading_bytes(self, owner: Size, limit: Size) -> (Size, Size)? {
     (run.start, min(run.end, run.start + width))
   } else {
     while run.size() < width and @cells.last_below(run.start) is some(next) {
-      invariant run.start < run.end and every at in run.start..run.end { @has(at) }
-
       if next.owner != owner or next.end != run.start { break }
       run.start = next.start
     }
@@ -431,7 +427,6 @@ fn Pending.next_run(edit self) -> Cell? {
   // These should all have been written by now, with the rest of their transfers. Looking anyway
   // means that a plan is right whatever `may_split` says, which isn't proved.
   while @held_cells.pop_front() is some(end) {
-    invariant @is_ready()
     decreases @held_cells.items().size
 
     if @cells.ending_at(end) is some(cell) { return @grown(cell) }
@@ -453,7 +448,6 @@ fn Pending.leading_cell(self, owner: Size) -> Cell? {
 
   t = @transfers[owner]
   if @unwritten[owner] == 0 { return none }
-  prove any at in t.to..t.to + t.size { @has(at) }
   if t.shift() < 0 { @cells.first_from(t.to) } else { @cells.last_below(t.to + t.size) }
 }
 
@@ -479,7 +473,6 @@ fn Pending.grown_up(self, take run: Cell, shift: Int) -> Cell {
   claim can_write(@cells, @transfers, result) and extends(result, run)
 
   while @cells.first_from(run.end) is some(next) {
-    invariant can_write(@cells, @transfers, run) and extends(run, old run)
     decreases (1 << 56) - run.end
 
     proof @cells.is_whole_at(next.start)
@@ -495,7 +488,6 @@ fn Pending.grown_down(self, take run: Cell, shift: Int) -> Cell {
   claim can_write(@cells, @transfers, result) and extends(result, run)
 
   while @cells.ending_at(run.start) is some(next) {
-    invariant can_write(@cells, @transfers, run) and extends(run, old run)
     decreases run.start
 
     proof @cells.is_whole_at(next.start)

@@ -75,7 +75,6 @@ fn Scheduler.copy_all_safe_bytes(edit self) {
 
   while @copy_next_piece() {
     invariant @is_sound() and @follows(old self) and @total_bytes() == (old self).total_bytes()
-    invariant if (old self).has_taken_no_detour() { @has_taken_no_detour() }
     decreases @remaining()
   }
 
@@ -93,7 +92,6 @@ fn Scheduler.copy_next_piece(edit self) -> Bool {
 
   piece = @pending.take_next() else {
     proof same_bytes_have_same_readers(old @pending, @pending)
-    proof count_falls(old @pending, @pending, 0, 0, @request.memory_size)
     return false
   }
 
@@ -111,7 +109,7 @@ fn Scheduler.unwind_through_duplicates(edit self) {
 
   // Each step so far has left a lasting copy of its source, since no byte is written twice.
   for index in 0..@steps.size {
-    invariant @is_detouring(old self)
+    // Every byte that has been copied somewhere may now be overwritten.
     invariant every done in 0..index {
       every at: Int {
         if @steps[done] is :direct(t) and t.reads(at) { not @pending.is_blocked(at) }
@@ -137,7 +135,6 @@ fn Scheduler.detour_through(edit self, t: Transfer, stuck: ProofOnly<Scheduler>)
 
   parts = @pending.rescue(t.from, t.from + t.size)
   for done, (start, end) in parts {
-    invariant are_disjoint(@detours) and every detour in @detours { stuck.can_read(detour) }
     invariant every at: Int {
       is_detoured(@detours, at)
         == (is_detoured(old @detours, at) or any i in 0..done { parts[i].0 <= at < parts[i].1 })
@@ -145,9 +142,6 @@ fn Scheduler.detour_through(edit self, t: Transfer, stuck: ProofOnly<Scheduler>)
 
     detour = Detour { start, end, place: :duplicate(start + t.shift()) }
     prove stuck.can_read(detour)
-    prove every at in start..end {
-      (old @pending).is_blocked(at) and not is_detoured(@detours, at)
-    }
 
     add_disjoint(edit @detours, detour)
   }
@@ -227,7 +221,6 @@ fn Scheduler.save_and_unwind(edit self, start: Size, end: Size) {
   claim @remaining() < (old self).remaining() and @most_bytes() <= (old self).most_bytes()
 
   proof cycles_are_deadlocked(self)
-  prove @pending.has(end - 1) and end <= @request.memory_size
   @add_harmless_step(:save(Transfer { from: start, to: 0, size: end - start }))
   @detour_through_scratch(start, end)
   @copy_all_safe_bytes()
@@ -241,9 +234,7 @@ fn Scheduler.detour_through_scratch(edit self, start: Size, end: Size) {
 
   _ = @pending.rescue(start, end)
   @detours.push(Detour { start, end, place: :scratch })
-  prove every at: Int { is_detoured(@detours, at) == (start <= at < end) }
   proof same_bytes_have_same_readers(old @pending, @pending)
-  proof count_falls(old @pending, @pending, 0, 0, @request.memory_size)
 }
 
 // Returns the transfers' indexes, in the order in which room is made for them.
@@ -253,12 +244,7 @@ fn saving_order(transfers: [Transfer]) -> List<Size> {
 
   var ranked =
     List.filled_by(transfers.size, owner => (Size(owner), saving_priority(transfers[owner])))
-  prove every owner, _ in transfers { ranked[owner].0 == owner }
   ranked.sort_by_int(((_, priority)) => -priority)
-  prove every owner, _ in transfers {
-    any pair in ranked { pair.0 == owner }
-  }
-
   ranked.map(((owner, _)) => owner)
 }
 
@@ -293,7 +279,6 @@ fn Scheduler.copy_piece(edit self, piece: Piece) {
     if @detours.get(next) is some(detour) and detour.start <= at {
       end = min(detour.end, source_end)
       step = detour.step_for(Transfer { from: at, to, size: end - at })
-      prove every from in at..end { location(@detours, from) == detour.location(from) }
       proof batch_grows(old self, batch, step, t, at, end)
       spec batch = batch + [step]
       @steps.push(step)
@@ -313,6 +298,5 @@ fn Scheduler.copy_piece(edit self, piece: Piece) {
 
   // Bytes that travel up have to go highest first, in case the piece overlaps its own source.
   if t.shift() > 0 { @steps[first_step..].reverse() }
-  prove @steps == old @steps + in_safe_order(batch, t)
   proof batch_copies_piece(old self, self, batch, piece)
 }

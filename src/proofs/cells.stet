@@ -54,7 +54,4 @@ proof fn walk_misses_nothing(
   }
 
   unfold sorted.is_ascending(walk)
-  prove every entry in entries { cells.slots.get(entry.value)?.end == entry.key } by {
-    entries_are_the_cells(cells)
-  }
 }

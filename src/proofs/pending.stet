@@ -138,8 +138,6 @@ proof fn readers_are_owner_and_others(transfers: [Transfer], owner: Size, at: In
   require are_tidy(transfers, 1 << 56), owner < transfers.size, transfers[owner].writes(at)
   claim reader_count(transfers, at)
     == others_reading(transfers, at) + Int(transfers[owner].reads(at))
-
-  count_differs_at(transfers, owner, t => t.reads(at), t => t.reads(at) and not t.writes(at))
 }
 
 // The cells are the destinations below this address, with all the readers that they start with.
@@ -159,10 +157,5 @@ proof fn first_readers_are_true(pending: Pending) {
     if pending.has(at) { pending.has_true_readers(at) }
   } by {
     prove every t in pending.transfers { pending.still_reads(t, at) == t.reads(at) }
-    count_same(
-      pending.transfers,
-      t => t.reads(at) and not t.writes(at),
-      t => pending.still_reads(t, at) and not t.writes(at),
-    )
   }
 }

@@ -153,12 +153,6 @@ proof fn same_bytes_have_same_readers(before: Pending, after: Pending) {
   require after.transfers == before.transfers, every at: Int { after.has(at) == before.has(at) }
   claim every at: Int {
     if before.has_true_readers(at) and after.is_same_at(before, at) { after.has_true_readers(at) }
-  } by {
-    count_same(
-      before.transfers,
-      t => before.still_reads(t, at) and not t.writes(at),
-      t => after.still_reads(t, at) and not t.writes(at),
-    )
   }
 }
 
@@ -291,7 +285,6 @@ proof fn batch_copies_piece(before: Scheduler, after: Scheduler, batch: [Step], 
 
   claim after.has_copied(before, piece)
 
-  prove bytes_written(in_safe_order(batch, t)) == bytes_written(batch)
   prove every place: Source {
     source_of(after.steps, place)
       == source_of(before.steps, source_of(in_safe_order(batch, t), place))
@@ -331,7 +324,6 @@ proof fn piece_can_be_copied(before: Scheduler, taken: Scheduler, piece: Piece) 
       taken.pending.counts_reader(whole, at)
     }
   } by {
-    prove before.pending.still_reads(whole, at)
     readers_are_counted(before.pending, at)
   }
 }
@@ -472,14 +464,14 @@ proof fn readers_are_all_taken(pending: Pending, limit: Size) {
   }
 
   bytes = bytes_below(pending, limit)
+
+  // Different bytes have different readers, all of them unwritten.
   prove every at in bytes {
     source_for(pending, reader_of(pending, at)) == at and pending.has(reader_of(pending, at))
   }
 
+  // So every unwritten byte is one of those readers.
   pigeonhole(bytes, at => reader_of(pending, at), bytes)
-  prove every to in bytes {
-    pending.has(source_for(pending, to)) and reader_of(pending, source_for(pending, to)) == to
-  }
 
   prove every t in pending.transfers {
     every at: Int {
@@ -517,14 +509,6 @@ proof fn only_cycles_remain(scheduler: Scheduler) {
     }
   }
 
-  prove every at: Int {
-    if pending.has(at) {
-      any t in pending.transfers { pending.still_reads(t, at) }
-    }
-  } by {
-    readers_are_counted(pending, at)
-  }
-
   readers_are_all_taken(pending, scheduler.request.memory_size)
 }
 
@@ -553,7 +537,6 @@ proof fn cycles_are_deadlocked(scheduler: Scheduler) {
   require scheduler.has_only_cycles_left()
   claim is_deadlocked(scheduler.steps, scheduler.request.moves)
 
-  nothing_pending_is_the_goal(scheduler)
   prove every at: Int {
     if scheduler.pending.has(at) {
       plans.is_needed(scheduler.steps, scheduler.request.moves, :memory(at))
