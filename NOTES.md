@@ -27,3 +27,6 @@
 - If there are several faults, a move that's out of bounds is reported before a conflict.
 - The order in which moves are listed doesn't affect the plan.
 - A run accepts a larger memory or scratch area than the plan needs, and leaves the rest alone.
+- Handwritten steps that are out of bounds are reported before a byte count that's too large.
+- A handwritten save or restore of no bytes still counts toward the plan's scratch size.
+- With more than 2^30 separate ranges, even one that isn't on a circle may be split.

@@ -1,5 +1,5 @@
 # remap
-Rearranges bytes in place, at a cost that's known beforehand. You list which old ranges belong at which new places, as if they all moved at once. Overlaps, duplicated values and constants are all allowed. You get back a fixed sequence of copies that you can check once and run many times.
+Rearranges bytes in place, at a cost that's known beforehand. You list which old ranges belong at which new places, as if they all moved at once. Overlaps, duplicated values and constants are all allowed. You get back a fixed sequence of copies that you can run many times, from a planner that's proved to get it right.
 
 Add the package with `stet add PATH/TO/THIS/FOLDER local/remap`, and then:
 
@@ -14,8 +14,6 @@ fn main() {
   ]
 
   plan = remap.plan(moves, memory_size: 7, scratch_size: 2)
-  plan.check(moves)
-
   var memory = copy "abcdef.".bytes, scratch = [u8(0); 2]
   plan.run(edit memory, edit scratch)
   Console.print("{memory.utf8_lossy()} in {plan.byte_count} bytes")  // cdefab! in 9 bytes
@@ -33,7 +31,7 @@ demo/main.stet is a longer example, which prints its plan.
 | `plan.steps` | Each is a `:direct` copy, a `:save`, a `:restore` or a `:write` of constants. Copies behave as memmove does. |
 | `plan.trace()` | Says, for each address, which old byte or constant ends up there. |
 | `plan.check(moves)` | Fails, naming a byte, unless the plan carries out these moves and writes nowhere else. |
-| `Plan.from_steps(steps, memory_size, scratch_size)` | Makes a Plan from stored or handwritten steps, which you can then check. |
+| `Plan.from_steps(steps, memory_size, scratch_size)` | Makes a Plan from stored or handwritten steps, which you can then check. It fails with `StepOutOfBounds`, or with `TooManyBytes` if the byte count wouldn't fit in an Int. |
 
 ## How it plans
 1. It merges moves that touch and travel together.
@@ -44,21 +42,41 @@ demo/main.stet is a longer example, which prints its plan.
 
 Each byte that changes is written once. One byte of scratch is always enough, and then each cycle that needs it costs one extra byte. More scratch usually gives fewer, longer steps.
 
-The number of steps isn't always the smallest possible, and it can be large. Because scratch is a last resort, a cycle that has been opened is followed to its end, however narrow the opening is. Shuffling many fields of uneven sizes can take about a step for each byte. Look at `plan.steps.size` if that matters to you.
+The number of steps isn't always the smallest possible, and it can be large. Because scratch is a last resort, a cycle that has been opened is followed to its end, however narrow the opening is. Shuffling many fields of uneven sizes can take about a step for each byte. Look at `plan.steps.size` if that matters to you. Swapping two huge ranges through a tiny scratch area can take more steps than fit in memory.
 
 ## What's proved
-- If a plan passes `check`, running it gives the same bytes as copying from an untouched snapshot, whatever the memory and the scratch hold (proved.stet). None of its steps writes to memory outside the destinations.
-- `check` rejects a plan only if a move is out of bounds, a byte comes from the wrong place, or a step writes outside the destinations. `trace` gives each byte's true origin.
-- `run` always ends, and never panics or allocates. It fails only if an area is too small, and then changes nothing.
-- A plan's byte count is the sum of its steps' sizes, and it needs no more scratch than was offered.
+These hold for all moves and sizes, as long as memory doesn't run out. The main claims are on `plan` in remap.stet and in proved.stet, and src/meaning.stet defines their terms.
+
+**Planning**
+- Running a plan from `remap.plan` gives the same bytes as copying from an untouched snapshot, whatever the memory and the scratch hold. None of its steps writes to memory outside the destinations. You don't have to call `check` to get this.
+- Moves that conflict or don't fit are always refused. An `:out_of_bounds` names a move that doesn't fit, and a `:conflict` names two moves that want different things in its byte.
+- Any other moves get a plan, if you offer at least one byte of scratch. If you offer none, they're only refused for a cycle of bytes whose values aren't wanted anywhere else.
+- A plan saves to scratch only when every unfinished byte holds the memory's only copy of a value that's still needed.
+- A plan's `scratch_size` is no more than you offered, and some step uses its last byte.
+- `plan` ends, and none of this package's code panics in it. See below for the libraries that it calls.
+
+**Running**
+- `run` ends, and never panics or allocates. It fails only if an area is too small, and then changes nothing.
+- It leaves the scratch beyond `plan.scratch_size` as it was.
+- `byte_count` is the total of the bytes that each step writes.
+
+**Checking, and steps of your own**
+- Any plan that passes `check` gives the snapshot's bytes too, and writes only to the destinations.
+- `check` rejects a plan only if a move is out of bounds, a byte comes from the wrong place, or a step writes outside the destinations. The move, byte and origins that it names are true, and so is each origin from `trace`.
+- `from_steps` accepts exactly the steps that are in bounds and whose bytes can be counted. The plan's `scratch_size` is as far as they reach.
+- `check`, `trace` and `from_steps` end, and never panic.
+
+**Where the proofs stop**
+- `plan` isn't proved not to panic inside the `graph` library's search for cycles, or if a `SortedMap` reaches 2^48 entries. No other proof rests on what that search answers, since it only chooses which ranges to keep whole.
+- Nothing limits the time or the memory that planning takes.
+- `stet add` still counts guards, panics and loops that may not end, because it doesn't use the claims. The claims above are what rule them out.
 
 ## What's only tested
-The planner isn't proved, and `remap.plan` doesn't call `check` for you, so **call `check` once on each plan** to get the guarantee above. Tests compare the planner with a byte-by-byte model, on every way to fill five bytes and on thousands of random layouts. They cover:
-- that its plans give the right bytes, and that exactly the conflicting moves are refused
-- that scratch is used only when no byte can be copied directly
-- what "How it plans" says about splitting, joining and byte counts
-
-The planner's own indexes and sums are checked at run time.
+Tests compare the planner with a byte-by-byte model, on every way to fill five bytes and on thousands of random layouts. They try the rules above too, on memories of up to 200,000 bytes, and that a layout which is scaled up to 2^56 bytes takes the same steps. Only the tests cover:
+- that just the ranges on a circle are split, and that no steps are left that could be joined
+- that each byte that changes is written once, that nothing is saved in vain, and what each cycle costs
+- that the order of the moves doesn't affect the plan
+- the text of steps and errors
 
 ## Speed
 These are from bench/main.stet, on one core, with 64 bytes of scratch.
@@ -71,4 +89,4 @@ These are from bench/main.stet, on one core, with 64 bytes of scratch.
 | 1,000,000 shuffled 4-byte words | 1,000,010 | 2 s | 39 ms | 4 ms |
 | 1,000,000 8-byte reads from anywhere | 3,117,870 | 9 s | 96 ms | 14 ms |
 
-Planning works on ranges, so its cost follows the moves, their overlaps and the steps, and not the memory's size. `trace` and `check` work on bytes, and need 16 bytes for each byte of memory.
+Planning works on ranges, so its cost follows the moves, their overlaps and the steps, and not the memory's size. `trace` and `check` work on bytes, and need 16 bytes for each byte of memory and of the scratch that the plan uses. Scratch addresses beyond the memory's size cost nothing, apart from a Map's entry for each byte that's saved there.

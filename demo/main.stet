@@ -21,7 +21,7 @@ fn starting_to_running() -> List<Move> {
 }
 
 fn main() {
-  // Plan and check once, ahead of time.
+  // Plan once, ahead of time. The check is optional, since the planner is proved.
   moves = starting_to_running()
   plan = remap.plan(moves, memory_size: state_size, scratch_size: 4)
   plan.check(moves)
