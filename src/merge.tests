@@ -48,3 +48,5 @@ test "moves outside the memory are refused" {
 }
 
 expect "{conflict(0, 2, 7)}" == "moves 0 and 2 want different things in byte 7"
+expect "{Refusal.out_of_bounds(3)}" == "move 3 reaches past the end of the memory"
+expect "{Refusal.needs_scratch}" == "the moves form a cycle, which needs at least 1 byte of scratch"

@@ -56,6 +56,7 @@ expect rotation().map(step => "{step}") == [
 ]
 
 expect "{TooSmall.scratch(1)}" == "the plan needs 1 byte of scratch"
+expect "{TooSmall.memory(6)}" == "the plan needs 6 bytes of memory"
 
 fn direct(from: Size, to: Size, size: Size) -> Step { :direct(Transfer { from, to, size }) }
 
@@ -123,3 +124,9 @@ test "the checker refuses a write outside the destinations, even one that's undo
 
 expect "{wrong_origin(4, :constant(7), :memory(2))}"
   == "byte 4 gets old byte 2, but should get the constant 07"
+
+expect "{wrong_origin(4, :memory(2), :scratch(1))}"
+  == "byte 4 gets leftover scratch byte 1, but should get old byte 2"
+
+expect "{Flaw.move_out_of_bounds(3)}" == "move 3 reaches outside the plan's memory"
+expect "{Flaw.stray_write(5)}" == "byte 5 is written, but it's outside all destinations"
