@@ -1,8 +1,10 @@
-// Layouts for measuring the work that planning takes. These tests set no time limit, so that the
-// usual limit on a test's work applies, which is the same on every machine.
+// Layouts that try the work that planning takes. It's counted, and not timed, so the results are
+// the same on every machine.
 
+import random
 import remap { Move }
 
+// This sets no time limit, so that the usual limit on a test's work applies.
 test "a buffer is rotated, and the words that wrap around are also copied out in reverse" {
   words = 30_000
   wrapped = 8 * words
@@ -13,4 +15,50 @@ test "a buffer is rotated, and the words that wrap around are also copied out in
 
   plan = remap.plan(moves, size + 4 * words, 64)
   plan.check(moves)
+}
+
+const words_per_unit = 2048
+
+// Shuffles a few blocks, and adds some that come from anywhere. Each block moves whole or word by
+// word, so long ranges and many short ones get in each other's way. No byte has many readers.
+fn mixed_layout(edit rng: random.Rng) -> List<Move> {
+  var blocks = List<(Int, Int)>(), units = 0
+  for _ in 0..2 + rng.below(3) {
+    size = 1 + rng.below(4)
+    blocks.push((units, size))
+    units += size
+  }
+
+  rng.shuffle(edit blocks)
+  for _ in 0..rng.below(3) {
+    blocks.insert(rng.below(blocks.size + 1), (rng.below(units), 1))
+  }
+
+  unit = 4 * words_per_unit
+  var moves = List<Move>(), to = 0
+  for (from, size) in blocks {
+    var words = List.filled_by(size * words_per_unit, word => word)
+    match rng.below(6) {
+      0 => words.reverse()
+      1 => rng.shuffle(edit words)
+      else => {}  // The planner merges these words into one range.
+    }
+
+    for word in words {
+      moves.push(Move.range(from * unit + 4 * word, to, 4))
+      to += 4
+    }
+
+    to += [0, 0, 0, 1, unit][rng.below(5)]
+  }
+
+  moves
+}
+
+// Plans a drawn layout, and counts its moves and steps. test/cost.sh compares that with the work.
+fn moves_and_steps(seed: u64) -> Int {
+  var rng = random.new(seed)
+  moves = mixed_layout(edit rng)
+  size = moves.map(move => move.end()).max() else panic("there are moves")
+  moves.size + remap.plan(moves, size, [1, 64, size][rng.below(3)]).steps.size
 }
