@@ -26,6 +26,11 @@ pub fn Cell.within(self, start: Size, end: Size) -> Cell {
 
 pub spec fn Cell.has(self, at: Int) -> Bool { @start <= at < @end }
 
+// Whether the cell starts where `lower` ends, and has the same owner and count of readers.
+pub fn Cell.continues(self, lower: Cell) -> Bool {
+  self == Cell { ..lower, start: lower.end, end: @end }
+}
+
 // Whether the cell lies within this range, and will still wait for another transfer once `reader`
 // is done with it.
 pub fn Cell.outlasts(self, reader: Size, start: Size, end: Size) -> Bool {
@@ -202,6 +207,21 @@ pub fn Cells.replace_part(edit self, whole: Cell, part: Cell) {
 
   if part.end < whole.end { @add(part) }
   if whole.start < part.start { @add(Cell { ..whole, end: part.start }) }
+}
+
+// Puts one cell in place of two that touch and are otherwise alike, and returns it.
+pub fn Cells.fuse(edit self, lower: Cell, upper: Cell) -> Cell {
+  proved require @holds(lower) and @holds(upper) and upper.continues(lower)
+  claim result == Cell { ..lower, end: upper.end }
+  claim every at: Int {
+    @at(at) == if result.has(at) { result } else { (old self).at(at) }
+  }
+
+  both = Cell { ..lower, end: upper.end }
+  _ = @remove(lower.end)
+  _ = @remove(upper.end)
+  @add(both)
+  both
 }
 
 // Takes a reader from `first` and each cell after it, until it meets one that doesn't outlast that

@@ -22,6 +22,17 @@ test "replacing the middle of a cell leaves its two ends" {
     == [cell(0, 3), cell(3, 5, other_readers: 0), cell(5, 9)]
 }
 
+test "two cells that touch and are alike can be fused" {
+  expect not cell(4, 9).continues(cell(0, 3))
+  expect not cell(3, 9, other_readers: 2).continues(cell(0, 3))
+
+  var cells = Cells()
+  cells.add(cell(0, 3))
+  cells.add(cell(3, 9))
+  expect cells.fuse(cell(0, 3), cell(3, 9)) == cell(0, 9)
+  expect [3, 9].filter_map(end => cells.ending_at(end)) == [cell(0, 9)]
+}
+
 test "a reader is dropped across gaps, up to the first cell that has no other" {
   var cells = Cells()
   for added in [cell(0, 2, 2), cell(3, 5, 3), cell(5, 6, 1), cell(6, 8, 2)] { cells.add(added) }

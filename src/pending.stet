@@ -390,6 +390,8 @@ fn Pending.next_run(edit self) -> Cell? {
     can_write(@cells, @transfers, run) and @is_ready_without(run)
   }
 
+  claim every at: Int { @is_same_at(old self, at) }
+
   // A transfer is only split when there's none that can be finished.
   while @free_transfers.first() is some(owner) {
     invariant @is_ready()
@@ -402,7 +404,7 @@ fn Pending.next_run(edit self) -> Cell? {
   // A transfer that slides over itself can creep forward through any gap, at a step for each gap's
   // width. So a gap that's narrower than the slide waits, in case other work widens it.
   while @free_cells.pop_front() is some(end) {
-    invariant @is_ready()
+    invariant @is_ready() and every at: Int { @is_same_at(old self, at) }
     decreases @free_cells.items().size
 
     cell = @cells.ending_at(end) else continue
@@ -411,10 +413,9 @@ fn Pending.next_run(edit self) -> Cell? {
       continue
     }
 
-    run = @grown(cell)
-    transfer = @transfers[run.owner]
-    if not (run.size() < transfer.shift().abs() < transfer.size) { return run }
-    @narrow_cells.push_back(end)
+    gap = if @is_narrow(cell) { @fuse_gap(cell) } else { cell }
+    if not @is_narrow(gap) { return @grown(gap) }
+    @narrow_cells.push_back(gap.end)
   }
 
   while @narrow_cells.pop_front() is some(end) {
@@ -433,6 +434,53 @@ fn Pending.next_run(edit self) -> Cell? {
   }
 
   none
+}
+
+// Whether the cell's owner slides over itself, by more than the cell's size.
+fn Pending.is_narrow(self, cell: Cell) -> Bool {
+  proved require cell.owner < @transfers.size
+
+  transfer = @transfers[cell.owner]
+  cell.size() < transfer.shift().abs() < transfer.size
+}
+
+// Makes one cell of a free cell and those around it, and returns it. A gap that waits is measured
+// again whenever it widens, and this saves walking over all its old parts each time.
+fn Pending.fuse_gap(edit self, cell: Cell) -> Cell {
+  proved require @is_only_unqueued(cell)
+  claim @is_only_unqueued(result) and result.owner == cell.owner
+  claim every at: Int { @is_same_at(old self, at) }
+
+  var gap = cell
+  while @cells.ending_at(gap.start) is some(lower) and gap.continues(lower) {
+    invariant @is_only_unqueued(gap) and gap.owner == cell.owner
+    invariant every at: Int { @is_same_at(old self, at) }
+    decreases gap.start
+
+    gap = @fuse(lower, gap)
+  }
+
+  while @cells.first_from(gap.end) is some(upper) and upper.continues(gap) {
+    invariant @is_only_unqueued(gap) and gap.owner == cell.owner
+    invariant every at: Int { @is_same_at(old self, at) }
+    decreases (1 << 56) - gap.end
+
+    gap = @fuse(gap, upper)
+  }
+
+  gap
+}
+
+fn Pending.fuse(edit self, lower: Cell, upper: Cell) -> Cell {
+  proved require @cells.holds(lower) and @cells.holds(upper) and upper.continues(lower)
+  proved require @is_only_unqueued(lower) or @is_only_unqueued(upper)
+  claim result == Cell { ..lower, end: upper.end } and @is_only_unqueued(result)
+  claim every at: Int { @is_same_at(old self, at) }
+
+  both = @cells.fuse(lower, upper)
+  proof tallies_follow(old @cells, @cells, @transfers, both, 0, 0)
+  proof tallies_follow(old @cells, @cells, @transfers, both, 1, 0)
+  both
 }
 
 // Returns the cell that a transfer has to write first: its lowest if the bytes travel down, and its

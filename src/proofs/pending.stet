@@ -36,6 +36,11 @@ spec fn Pending.queues_all_but(self, end: Size) -> Bool {
   }
 }
 
+// This cell is free, and every other free cell is in a queue.
+spec fn Pending.is_only_unqueued(self, cell: Cell) -> Bool {
+  @cells.holds(cell) and cell.is_free() and @queues_all_but(cell.end)
+}
+
 spec fn Pending.is_ready_without(self, run: Cell) -> Bool {
   @is_ready() or any end: Size { @queues_all_but(end) and run.has(end - 1) }
 }
