@@ -40,6 +40,22 @@ test "a long slide waits for its gap to open fully" {
   ]
 }
 
+// A table slides up by 2. One byte of its gap opens a few steps after the other, because a short
+// range has to creep out of the way. Two of the table's bytes are also copied to where it started.
+fn late_opening(size: Size) -> List<Move> {
+  [
+    Move.range(0, 2, size),
+    Move.range(10, 0, 2),
+    Move.range(size + 11, size + 2, 16),
+    Move.range(size + 3, size + 18, 8),
+    Move.range(size, size + 26, 1),
+  ]
+}
+
+test "a long slide whose gap opens late takes no more steps than a shorter one" {
+  expect steps_for(late_opening(100_000), 100_027).size == steps_for(late_opening(100), 127).size
+}
+
 test "the cost of planning doesn't depend on the ranges' sizes" {
   huge = plan([Move.range(1, 0, 1 << 50), Move.range(0, 1 << 51, 1 << 50)], 1 << 52, 0)
   expect huge.steps.size == 2 and huge.byte_count == 1 << 51
