@@ -1,0 +1,105 @@
+// A long table that slides a little way mustn't take a step for every few bytes, if a few steps
+// would do. A slow model, which calls none of the package's code, finds the layouts where they do.
+
+import random
+import remap { Move, Transfer }
+
+const table_size = 2000
+const memory_size = table_size + 48
+
+// Returns a table that slides a few bytes, and the fields around it. Those in front of it are read
+// from nearby, so they can be in its way. The room that it leaves behind is filled from anywhere.
+fn table_layout(edit rng: random.Rng) -> (Transfer, List<Transfer>) {
+  slide = 2 + rng.below(7)
+  long = Transfer { from: 0, to: slide, size: table_size }
+  var fields = List<Transfer>()
+  fields.push(Transfer { from: rng.below(memory_size - slide), to: 0, size: slide })
+  var to = table_size + slide
+  while to < memory_size {
+    size = 1 + rng.below(min([2, 8, 32][rng.below(3)], memory_size - to))
+    from = table_size + rng.below(memory_size - table_size - size + 1)
+    fields.push(Transfer { from, to, size })
+    to += size
+  }
+
+  if rng.below(2) == 0 { (long, fields) } else { (mirrored(long), fields.map(mirrored)) }
+}
+
+fn mirrored(t: Transfer) -> Transfer {
+  Transfer { from: memory_size - t.from - t.size, to: memory_size - t.to - t.size, size: t.size }
+}
+
+// The bytes that have yet to be copied, and how many of them need each old byte.
+data Model {
+  sources: List<Int?> = List.filled(memory_size, none),
+  readers: List<Int> = List.filled(memory_size, 0),
+  is_copied: List<Bool> = List.filled(memory_size, false),
+  table_steps: Int = 0,
+}
+
+fn Model.add(edit self, t: Transfer) {
+  if t.from == t.to { return }
+  for i in 0..t.size {
+    @sources[t.to + i] = t.from + i
+    @readers[t.from + i] += 1
+  }
+}
+
+// Copies each byte of a transfer that's safe, in the order that memmove would. Returns how many
+// separate runs of bytes that was, since each could be one step.
+fn Model.copy_safe_runs(edit self, t: Transfer) -> Int {
+  var runs = 0, is_in_run = false
+  for i in 0..t.size {
+    at = if t.to < t.from { t.to + i } else { t.to + t.size - 1 - i }
+    if @readers[at] <= 0 and @sources[at].take() is some(from) {
+      @readers[from] -= 1
+      @is_copied[from] = true
+      if not is_in_run { runs += 1 }
+      is_in_run = true
+    } else {
+      is_in_run = false
+    }
+  }
+
+  runs
+}
+
+// Copies all that it can, and only moves the table when no field can move.
+fn Model.copy_all(edit self, long: Transfer, fields: [Transfer]) {
+  loop {
+    while fields.any(t => @copy_safe_runs(t) > 0) {}
+    runs = @copy_safe_runs(long)
+    if runs == 0 { return }
+    @table_steps += runs
+  }
+}
+
+fn can_move_in_few_steps(long: Transfer, fields: [Transfer]) -> Bool {
+  var model = Model {}
+  for t in [long] + fields { model.add(t) }
+  model.copy_all(long, fields)
+
+  // Only cycles are left. A byte that has been copied can be read from its new place.
+  for at in 0..memory_size {
+    if model.is_copied[at] { model.readers[at] = 0 }
+  }
+
+  model.copy_all(long, fields)
+  model.table_steps <= 20 and model.sources[long.to..long.to + long.size].all(from => from is none)
+}
+
+test "a long table isn't cut into many steps if a few would do" {
+  set_time_limit(120s)
+  var rng = random.new(1), tried = 0
+  for _ in 0..3000 {
+    (long, fields) = table_layout(edit rng)
+    if not can_move_in_few_steps(long, fields) { continue }
+    tried += 1
+
+    // The steps may follow the fields' sizes, but not the table's.
+    plan = remap.plan(([long] + fields).map(t => Move.transfer(t)), memory_size, 8)
+    expect plan.steps.size <= 20 + 3 * fields.sum(t => t.size)
+  }
+
+  expect tried > 2000
+}
