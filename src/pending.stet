@@ -414,7 +414,7 @@ fn Pending.next_run(edit self) -> Cell? {
     }
 
     gap = if @is_narrow(cell) { @fuse_gap(cell) } else { cell }
-    if not @is_narrow(gap) { return @grown(gap) }
+    if not @is_narrow(gap) or @is_catching_up(gap) { return @grown(gap) }
     @narrow_cells.push_back(gap.end)
   }
 
@@ -442,6 +442,15 @@ fn Pending.is_narrow(self, cell: Cell) -> Bool {
 
   transfer = @transfers[cell.owner]
   cell.size() < transfer.shift().abs() < transfer.size
+}
+
+// Whether a gap's source has been cut out already, as it is behind the gap that makes up the rest
+// of the slide. If it waited its turn it would never reach that one, and both would creep on.
+fn Pending.is_catching_up(self, gap: Cell) -> Bool {
+  proved require is_owned(gap, @transfers)
+
+  source = gap.start - @transfers[gap.owner].shift()
+  @cells.first_from(source) is some(next) and next.start == source and next.size() == gap.size()
 }
 
 // Makes one cell of a free cell and those around it, and returns it. A gap that waits is measured
