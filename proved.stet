@@ -51,7 +51,7 @@ pub fn plan_then_run(moves: [Move], edit memory: [u8], edit scratch: [u8]) {
   plan.run(edit memory, edit scratch)
 }
 
-// The next three show that the terms in `plan`'s claims about scratch do rule out needless uses.
+// The next four show that the terms in `plan`'s claims about scratch do rule out needless uses.
 
 // A byte whose old value isn't wanted anywhere has to be written before any save.
 pub proof fn no_save_before_a_free_byte(steps: [Step], save: Transfer, moves: [Move], at: Size) {
@@ -67,6 +67,12 @@ pub proof fn no_save_before_a_duplicate(steps: [Step], save: Transfer, moves: [M
     other != at and plans.source_of(steps, :memory(other)) == :memory(at)
   }
 
+  claim not plans.saves_as_last_resort(steps + [:save(save)], moves)
+}
+
+// Once every byte is in place, nothing more is saved.
+pub proof fn no_save_after_the_end(steps: [Step], save: Transfer, moves: [Move]) {
+  require every at: Int { plans.source_of(steps, :memory(at)) == plans.goal(moves, at) }
   claim not plans.saves_as_last_resort(steps + [:save(save)], moves)
 }
 

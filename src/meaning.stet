@@ -148,12 +148,12 @@ pub spec fn is_needed(steps: [Step], moves: [Move], source: Source) -> Bool {
   }
 }
 
-// After these steps, no byte can safely be written: each unfinished one holds the memory's only
-// copy of a value that's still needed.
+// After these steps, some byte is unfinished, but none can safely be written: each unfinished one
+// holds the memory's only copy of a value that's still needed.
 pub spec fn is_deadlocked(steps: [Step], moves: [Move]) -> Bool {
   opaque
 
-  every at: Int {
+  (any at: Int { source_of(steps, :memory(at)) != goal(moves, at) }) and every at: Int {
     held = source_of(steps, :memory(at))
     if held != goal(moves, at) {
       is_needed(steps, moves, held)

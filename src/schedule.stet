@@ -220,7 +220,7 @@ fn Scheduler.save_and_unwind(edit self, start: Size, end: Size) {
   claim @has_only_cycles_left() and @follows(old self)
   claim @remaining() < (old self).remaining() and @most_bytes() <= (old self).most_bytes()
 
-  proof cycles_are_deadlocked(self)
+  proof cycles_are_deadlocked(self, start)
   @add_harmless_step(:save(Transfer { from: start, to: 0, size: end - start }))
   @detour_through_scratch(start, end)
   @copy_all_safe_bytes()

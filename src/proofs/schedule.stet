@@ -533,8 +533,8 @@ proof fn nothing_pending_is_the_goal(scheduler: Scheduler) {
   }
 }
 
-proof fn cycles_are_deadlocked(scheduler: Scheduler) {
-  require scheduler.has_only_cycles_left()
+proof fn cycles_are_deadlocked(scheduler: Scheduler, unwritten: Size) {
+  require scheduler.has_only_cycles_left(), scheduler.pending.has(unwritten)
   claim is_deadlocked(scheduler.steps, scheduler.request.moves)
 
   prove every at: Int {
