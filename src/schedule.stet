@@ -220,6 +220,8 @@ fn Scheduler.save_and_unwind(edit self, start: Size, end: Size) {
   claim @has_only_cycles_left() and @follows(old self)
   claim @remaining() < (old self).remaining() and @most_bytes() <= (old self).most_bytes()
 
+  // The last byte is some transfer's destination, so the save is within the memory.
+  prove @is_copied_to(end - 1) and end <= @request.memory_size
   proof cycles_are_deadlocked(self, start)
   @add_harmless_step(:save(Transfer { from: start, to: 0, size: end - start }))
   @detour_through_scratch(start, end)
