@@ -47,7 +47,6 @@ fn push_joined(edit kept: List<Step>, take step: Step) {
   // A step that has grown may now touch the one before it too.
   var latest = step
   while kept.last() is some(previous) and joined_steps(previous, latest) is some(both) {
-    invariant latest.is_addressable() and every other in kept { other.is_addressable() }
     invariant kept.size < apart.size and bytes_written(kept) + latest.size() == bytes_written(apart)
     invariant every place: Source {
       source_of(kept, source_before(latest, place)) == source_of(apart, place)

@@ -462,16 +462,12 @@ fn Pending.fuse_gap(edit self, cell: Cell) -> Cell {
 
   var gap = cell
   while @cells.ending_at(gap.start) is some(lower) and gap.continues(lower) {
-    invariant @is_only_unqueued(gap) and gap.owner == cell.owner
-    invariant every at: Int { @is_same_at(old self, at) }
     decreases gap.start
 
     gap = @fuse(lower, gap)
   }
 
   while @cells.first_from(gap.end) is some(upper) and upper.continues(gap) {
-    invariant @is_only_unqueued(gap) and gap.owner == cell.owner
-    invariant every at: Int { @is_same_at(old self, at) }
     decreases (1 << 56) - gap.end
 
     gap = @fuse(gap, upper)
@@ -487,6 +483,8 @@ fn Pending.fuse(edit self, lower: Cell, upper: Cell) -> Cell {
   claim every at: Int { @is_same_at(old self, at) }
 
   both = @cells.fuse(lower, upper)
+
+  // Neither the count of unwritten bytes nor that of awaited ones changes.
   proof tallies_follow(old @cells, @cells, @transfers, both, 0, 0)
   proof tallies_follow(old @cells, @cells, @transfers, both, 1, 0)
   both

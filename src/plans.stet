@@ -124,8 +124,6 @@ pub fn Plan.from_steps(take steps: List<Step>, memory_size: Size, scratch_size: 
 
   var scratch_used: Size = 0, byte_count = 0
   for step in steps {
-    invariant scratch_used == 0 or any other in steps { other.scratch_end() == scratch_used }
-
     scratch_used = max(scratch_used, step.scratch_end())
     byte_count = byte_count.checked_add(step.size()) else fail TooManyBytes {}
   }

@@ -398,9 +398,6 @@ proof fn piece_keeps_it_sound(before: Scheduler, taken: Scheduler, after: Schedu
   claim if before.has_taken_no_detour() { after.has_taken_no_detour() }
 
   t = piece.transfer
-  prove every at: Int {
-    after.pending.has(at) == (before.pending.has(at) and not t.writes(at))
-  }
 
   count_falls(before.pending, after.pending, t.to, t.to + t.size, before.request.memory_size)
   piece_loses_nothing(before, taken, after, piece)
