@@ -9,7 +9,17 @@
   each byte of the block. A scratch size of 1 gives the smallest byte count.
 - **Can a byte be "safely copied directly" if the value that it overwrites has a duplicate?** We say
   yes. A cycle is broken through a duplicate that the moves have already made, without scratch, even
-  if that takes more steps.
+  if that takes more steps. Rotating 16 KiB by 4 bytes takes 3 steps, but 8,194 if one of its bytes
+  is also copied elsewhere.
+- **May scratch be used early, to save steps?** We say no, as the spec does. Moving `8..16392` to 0
+  and `0..8` to 16386 has no cycle, and takes 8,196 steps. With 8 bytes of scratch it could take 3.
+- **Should a plan that's too large be refused?** We set no limit, so planning can run out of memory.
+  Swapping two 8 MiB ranges through 1 byte of scratch takes 25 million steps, and 1.9 GB to plan.
+  The alternatives are a limit that the caller gives, or a step that repeats.
+- **Should `check` work on ranges?** We trace each byte, which keeps the checker simple, but needs
+  16 bytes for each byte of the memory, however few of them move.
+- **Should a plan have a stored format?** We give it none, since it would have to stay readable. A
+  caller can't put a Step in JSON or bytes without a type of their own.
 
 ## Rules that must always hold
 1. Running a plan gives the same bytes as copying from an untouched snapshot.

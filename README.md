@@ -33,6 +33,8 @@ demo/main.stet is a longer example, which prints its plan.
 | `plan.check(moves)` | Fails, naming a byte, unless the plan carries out these moves and writes nowhere else. |
 | `Plan.from_steps(steps, memory_size, scratch_size)` | Makes a Plan from stored or handwritten steps, which you can then check. It fails with `StepOutOfBounds`, or with `TooManyBytes` if the byte count wouldn't fit in an Int. |
 
+A Step has no stored format. To keep steps as JSON or bytes, copy them into a variant of your own, which can hold the same `Transfer` and `Constant` records.
+
 ## How it plans
 1. It merges moves that touch and travel together.
 2. It copies each range once nothing needs its destination. Only ranges that wait for each other in a circle are split.
@@ -42,7 +44,7 @@ demo/main.stet is a longer example, which prints its plan.
 
 Each byte that changes is written once. One byte of scratch is always enough, and then each cycle that needs it costs one extra byte. More scratch usually gives fewer, longer steps.
 
-The number of steps isn't always the smallest possible, and it can be large. Because scratch is a last resort, a cycle that has been opened is followed to its end, however narrow the opening is. Shuffling many fields of uneven sizes can take about a step for each byte. Look at `plan.steps.size` if that matters to you. Swapping two huge ranges through a tiny scratch area can take more steps than fit in memory.
+The number of steps isn't always the smallest possible, and it can be large. Because scratch is a last resort, a cycle that has been opened is followed to its end, however narrow the opening is. Shuffling many fields of uneven sizes can take about a step for each byte. Even two moves can take thousands, if a long table slides and only part of the room in front of it can be freed. Look at `plan.steps.size` if that matters to you. Swapping two huge ranges through a tiny scratch area can take more steps than fit in memory.
 
 ## What's proved
 These hold for all moves and sizes, as long as memory doesn't run out. The main claims are on `plan` in remap.stet and in proved.stet, and src/meaning.stet defines their terms.
@@ -51,7 +53,7 @@ These hold for all moves and sizes, as long as memory doesn't run out. The main 
 - Running a plan from `remap.plan` gives the same bytes as copying from an untouched snapshot, whatever the memory and the scratch hold. None of its steps writes to memory outside the destinations. You don't have to call `check` to get this.
 - Moves that conflict or don't fit are always refused. An `:out_of_bounds` names a move that doesn't fit, and a `:conflict` names two moves that want different things in its byte.
 - Any other moves get a plan, if you offer at least one byte of scratch. If you offer none, they're only refused for a cycle of bytes whose values aren't wanted anywhere else.
-- A plan saves to scratch only when every unfinished byte holds the memory's only copy of a value that's still needed.
+- A plan saves to scratch only when some bytes are unfinished, and each of them holds the memory's only copy of a value that's still needed.
 - A plan's `scratch_size` is no more than you offered, and some step uses its last byte.
 - `plan` ends, and none of this package's code panics in it. See below for the libraries that it calls.
 
@@ -74,7 +76,9 @@ These hold for all moves and sizes, as long as memory doesn't run out. The main 
 ## What's only tested
 Tests compare the planner with a byte-by-byte model, on every way to fill five bytes and on thousands of random layouts. They try the rules above too, on memories of up to 200,000 bytes, and that a layout which is scaled up to 2^56 bytes takes the same steps. Only the tests cover:
 - that just the ranges on a circle are split, and that no steps are left that could be joined
-- that each byte that changes is written once, that nothing is saved in vain, and what each cycle costs
+- that each byte that changes is written once, that every saved byte is restored, and what each cycle costs. So the proofs say that `byte_count` is exact, but not that it's small
+- that a sliding table isn't cut into many steps where a few would do, on drawn layouts with one such table
+- that planning's work follows the moves and the steps, on drawn layouts whose bytes have few readers (test/cost.sh)
 - that the order of the moves doesn't affect the plan
 - the text of steps and errors
 
@@ -89,4 +93,4 @@ These are from bench/main.stet, on one core, with 64 bytes of scratch.
 | 1,000,000 shuffled 4-byte words | 1,000,010 | 2 s | 39 ms | 4 ms |
 | 1,000,000 8-byte reads from anywhere | 3,117,870 | 9 s | 96 ms | 14 ms |
 
-Planning works on ranges, so its cost follows the moves, their overlaps and the steps, and not the memory's size. `trace` and `check` work on bytes, and need 16 bytes for each byte of memory and of the scratch that the plan uses. Scratch addresses beyond the memory's size cost nothing, apart from a Map's entry for each byte that's saved there.
+Planning works on ranges, so its cost follows the moves, their overlaps and the steps, and not the memory's size. It needs about 80 bytes for each step, and 4 for each pair of ranges in which one reads the other's destination. `trace` and `check` work on bytes, and need 16 bytes for each byte of memory and of the scratch that the plan uses. Scratch addresses beyond the memory's size cost nothing, apart from a Map's entry for each byte that's saved there.
