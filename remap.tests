@@ -122,3 +122,15 @@ test "everything that can be written directly comes before the first save" {
   expect steps_for(moves, 4)[..3]
     == ["copy 2..3 to 3..4", "write 09 to 2..3", "save 0..1 to scratch 0..1"]
 }
+
+fn swap_of(a: Size, b: Size, size: Size) -> List<Move> {
+  [Move.range(a, b, size), Move.range(b, a, size)]
+}
+
+test "a swap of two words in the largest memory is planned and checked" {
+  size = 1 << 56
+  moves = swap_of(each(size - 8, 0), size - 4, 4)
+  planned = plan(moves, size, 4)
+  expect planned.steps.size == 3 and planned.byte_count == 12
+  planned.check(moves)
+}

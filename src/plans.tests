@@ -122,6 +122,20 @@ test "the checker refuses a write outside the destinations, even one that's undo
   expect plan.check([Move.range(0, 1, 1)]) fails :stray_write(0)
 }
 
+test "the checker names the flaws of small steps in the largest memory" {
+  b = 1 << 40
+  moves = [Move.range(b, b + 8, 4)]
+  off_by_one = Plan.from_steps([direct(b + 1, b + 8, 4)], 1 << 56, 0)
+  expect off_by_one.check(moves) fails wrong_origin(b + 8, :memory(b), :memory(b + 1))
+
+  too_long = Plan.from_steps([direct(b, b + 8, 5)], 1 << 56, 0)
+  expect too_long.check(moves) fails Flaw.stray_write(b + 12)
+
+  swap = [Move.range(b, b + 4, 4), Move.range(b + 4, b, 4)]
+  unsaved = Plan.from_steps([direct(b, b + 4, 4), direct(b + 4, b, 4)], 1 << 56, 0)
+  expect unsaved.check(swap) fails wrong_origin(b, :memory(b + 4), :memory(b))
+}
+
 expect "{wrong_origin(4, :constant(7), :memory(2))}"
   == "byte 4 gets old byte 2, but should get the constant 07"
 
