@@ -1,0 +1,17 @@
+#!/bin/sh
+# Bytes that nothing reads or writes cost `check` nothing. The same plans are checked with their
+# bytes further and further apart, and that mustn't take any more work or memory.
+set -eu
+
+printf 'accepted_count(1 << %s)\n' 4 6 10 16 32 54 | stet eval tests/checker.tests --cost |
+  awk '
+    $4 == "=>" { call = $1 " " $2 " " $3 }
+    $1 == "cost:" {
+      if (!passed) { work = $2; heap = $7 }
+      if ($2 <= work && $7 <= heap) passed++
+      else printf "%s: %d units of work and %d bytes, up from %d and %d\n", call, $2, $7, work, heap
+    }
+    END {
+      printf "%d of 6 strides cost no more than the first\n", passed
+      exit passed != 6
+    }'
