@@ -16,8 +16,6 @@
 - **Should a plan that's too large be refused?** We set no limit, so planning can run out of memory.
   Swapping two 8 MiB ranges through 1 byte of scratch takes 25 million steps, and 1.9 GB to plan.
   The alternatives are a limit that the caller gives, or a step that repeats.
-- **Should `check` work on ranges?** We trace each byte, which keeps the checker simple, but needs
-  16 bytes for each byte of the memory, however few of them move.
 - **Should a plan have a stored format?** We give it none, since it would have to stay readable. A
   caller can't put a Step in JSON or bytes without a type of their own.
 
@@ -28,7 +26,8 @@
 4. Scratch is used only when no remaining byte can be safely copied directly, and never more of it
    than I offered.
 5. The byte count is exactly what a run writes, whatever the memory holds.
-6. The checker accepts a plan only if every byte ends up coming from where I asked.
+6. The checker accepts a plan only if every byte comes from where I asked and nothing else is
+   written, however large the memory is.
 
 ## Other rules
 - A copy of a range onto itself costs nothing, but it conflicts with any move that would change it.
@@ -36,6 +35,9 @@
 - A constant conflicts with any copy to the same byte, since the memory's contents aren't known.
 - If there are several faults, a move that's out of bounds is reported before a conflict.
 - The order in which moves are listed doesn't affect the plan.
+- Bytes that no step or move reads or writes cost `check` no time or memory, wherever they lie.
+- If a plan has several flaws, `check` names the first move that's out of bounds, or else the first
+  stray write, or else the lowest wrong byte of the first move that has one.
 - A run accepts a larger memory or scratch area than the plan needs, and leaves the rest alone.
 - Handwritten steps that are out of bounds are reported before a byte count that's too large.
 - A handwritten save or restore of no bytes still counts toward the plan's scratch size.

@@ -93,4 +93,6 @@ These are from bench/main.stet, on one core, with 64 bytes of scratch.
 | 1,000,000 shuffled 4-byte words | 1,000,010 | 2 s | 39 ms | 4 ms |
 | 1,000,000 8-byte reads from anywhere | 3,117,870 | 9 s | 96 ms | 14 ms |
 
-Planning works on ranges, so its cost follows the moves, their overlaps and the steps, and not the memory's size. It needs about 80 bytes for each step, and 4 for each pair of ranges in which one reads the other's destination. `trace` and `check` work on bytes, and need 16 bytes for each byte of memory and of the scratch that the plan uses. Scratch addresses beyond the memory's size cost nothing, apart from a Map's entry for each byte that's saved there.
+Planning works on ranges, so its cost follows the moves, their overlaps and the steps, and not the memory's size. It needs about 80 bytes for each step, and 4 for each pair of ranges in which one reads the other's destination.
+
+`check` works on bytes, but only on those that a step or a move reads or writes, in the memory or the scratch. It needs 16 bytes for each of those, and up to about 200 for each move and step. It takes a few nanoseconds for each byte of each move and step. The other bytes cost nothing, wherever they lie. `trace` needs 16 bytes for every byte of the memory, since it returns them all.

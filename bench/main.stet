@@ -24,11 +24,11 @@ fn shuffled_fields(count: Size) -> List<Move> {
   moves
 }
 
-// Shuffles 4-byte words.
-fn shuffled_words(count: Size) -> List<Move> {
+// Shuffles 4-byte words that start `stride` bytes apart.
+fn shuffled_words(count: Size, stride: Size = 4) -> List<Move> {
   var rng = random.new(1), words = List.filled_by(count, word => word)
   rng.shuffle(edit words)
-  List.filled_by(count, word => Move.range(4 * words[word], 4 * word, 4))
+  List.filled_by(count, word => Move.range(stride * words[word], stride * word, 4))
 }
 
 // Fills each 8-byte field from anywhere, so that sources overlap and repeat.
@@ -69,6 +69,7 @@ fn main() {
   measure("1,000 words", shuffled_words(1000))
   measure("100,000 fields", shuffled_fields(100_000))
   measure("1,000,000 words", shuffled_words(1_000_000))
+  measure("1,000,000 words, 8 bytes apart", shuffled_words(1_000_000, stride: 8))
   measure("1,000,000 scattered reads", scattered_reads(1_000_000))
   measure("1,000 copies of 1,000 words", copied_words(1000, 1000))
   measure("rotate by 4", rotation(1 << 24, 4))

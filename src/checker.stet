@@ -4,14 +4,10 @@
 part of plans
 
 // Where each byte came from, partway through a run.
-data Tracer {
-  memory: List<Origin>,
-  scratch: List<Origin>,
+data Tracer { memory: Area, scratch: Area }
 
-  // Handwritten steps may use a few bytes at a huge scratch address. So the list above is no longer
-  // than the memory, and this has the bytes that have been saved beyond it.
-  far_scratch: Map<Int, Origin> = Map(),
-}
+// Some bytes of the memory or the scratch. `origins` has an item at each address's number.
+data Area { addresses: Addresses, origins: List<Origin> }
 
 // Returns, for each address, where the byte that a run leaves there comes from.
 pub fn Plan.trace(self) -> List<Origin> {
@@ -20,9 +16,18 @@ pub fn Plan.trace(self) -> List<Origin> {
   claim result.size == @memory_size
   claim every at, origin in result { as_source(origin) == source_of(@steps, :memory(at)) }
 
+  @trace_within(Addresses.below(@memory_size)).origins
+}
+
+// Traces just these bytes of the memory, which include all that the steps read or write.
+fn Plan.trace_within(self, take in_memory: Addresses) -> Area {
+  proved require every step in @steps { step.stays_within(in_memory) }
+  claim result.addresses == old in_memory and result.is_trace_of(@steps)
+
+  in_scratch = @scratch_addresses()
   var tracer = Tracer {
-    memory: List.filled_by(@memory_size, address => Origin.memory(address)),
-    scratch: List.filled_by(min(@scratch_size, @memory_size), address => Origin.scratch(address)),
+    memory: Area { origins: in_memory.map(at => Origin.memory(at)), addresses: in_memory },
+    scratch: Area { origins: in_scratch.map(at => Origin.scratch(at)), addresses: in_scratch },
   }
 
   for done, step in @steps {
@@ -34,46 +39,72 @@ pub fn Plan.trace(self) -> List<Origin> {
   tracer.memory
 }
 
+fn Plan.scratch_addresses(self) -> Addresses {
+  claim every step in @steps { result.has_all(step.scratch_span()) }
+
+  var spans = List<Span>()
+  for done, step in @steps {
+    invariant every i in 0..done {
+      every at: Int {
+        if @steps[i].scratch_span().has(at) { is_in(spans, at) }
+      }
+    }
+
+    if step is :save(_) | :restore(_) { spans.push(step.scratch_span()) }
+  }
+
+  Addresses(spans)
+}
+
 // Moves origins in the way that `run` moves bytes.
 fn Tracer.follow(edit self, step: Step) {
-  proved require step.memory_end() <= @memory.size
-  claim @memory.size == old @memory.size
+  proved require @memory.is_filled() and @scratch.is_filled()
+  proved require step.stays_within(@memory.addresses)
+    and @scratch.addresses.has_all(step.scratch_span())
+  claim @memory.is_filled() and @scratch.is_filled()
   claim every place: Source {
     @source_at(place) == (old self).source_at(source_before(step, place))
   }
 
+  if step.size() == 0 { return }
   match step {
-    :direct(t) => @memory.copy_items(t.from, t.to, t.size)
-    :save(t) if t.to + t.size <= @scratch.size =>
-      @scratch[t.to..t.to + t.size].copy_from(@memory[t.from..t.from + t.size])
-    :restore(t) if t.from + t.size <= @scratch.size =>
-      @memory[t.to..t.to + t.size].copy_from(@scratch[t.from..t.from + t.size])
-    :save(t) => @save_far(t)
-    :restore(t) => for i in 0..t.size { @memory[t.to + i] = @saved_at(t.from + i) }
-    :write(c) => for offset, byte in c.bytes { @memory[c.to + offset] = :constant(byte) }
+    :direct(t) => @memory.copy_within(t)
+    :save(t) => @scratch.copy_from(@memory, t)
+    :restore(t) => @memory.copy_from(@scratch, t)
+    :write(c) => @memory.write(c)
   }
 }
 
-fn Tracer.save_far(edit self, t: Transfer) {
-  proved require t.from + t.size <= @memory.size
-
-  for address in t.to..t.to + t.size {
-    invariant every at: Int {
-      @saved_at(at)
-        == if t.to <= at < address { @memory[at - t.shift()] } else { (old self).saved_at(at) }
-    }
-
-    origin = @memory[address - t.shift()]
-    if address < @scratch.size {
-      @scratch[address] = origin
-    } else {
-      @far_scratch[address] = origin
-    }
+fn Area.copy_within(edit self, t: Transfer) {
+  proved require @holds(t.from, t.size) and @holds(t.to, t.size)
+  claim @is_filled() and every at: Int {
+    @get(at) == (old self).get(if t.writes(at) { at - t.shift() } else { at })
   }
+
+  from = @addresses.index_of(t.from, t.size)
+  to = @addresses.index_of(t.to, t.size)
+  @origins.copy_items(from, to, t.size)
 }
 
-fn Tracer.saved_at(self, address: Int) -> Origin {
-  @scratch.get(address) else @far_scratch.get(address) else :scratch(address)
+fn Area.copy_from(edit self, other: Area, t: Transfer) {
+  proved require other.holds(t.from, t.size) and @holds(t.to, t.size)
+  claim @is_filled() and every at: Int {
+    @get(at) == if t.writes(at) { other.get(at - t.shift()) } else { (old self).get(at) }
+  }
+
+  from = other.addresses.index_of(t.from, t.size)
+  to = @addresses.index_of(t.to, t.size)
+  @origins[to..to + t.size].copy_from(other.origins[from..from + t.size])
+}
+
+fn Area.write(edit self, c: Constant) {
+  proved require @holds(c.to, c.bytes.size)
+  claim @is_filled() and every at: Int {
+    @get(at) == if c.writes(at) { Origin.constant(c.bytes[at - c.to]) } else { (old self).get(at) }
+  }
+
+  to = @addresses.index_of(c.to, c.bytes.size)
+  for offset, byte in c.bytes { @origins[to + offset] = :constant(byte) }
 }
 
 // Why a plan doesn't carry out a set of moves.
@@ -95,8 +126,8 @@ Flaw is Shown {
 }
 
 // Succeeds if a run carries out these moves, whatever the memory and the scratch area hold, and
-// writes nowhere else in the memory. It needs 16 bytes for each byte of the plan's memory, as
-// much again at most for scratch, and a Map's entry for each byte that's saved further out.
+// writes nowhere else in the memory. It needs 16 bytes for each byte that a step or a move touches,
+// and nothing for the others.
 pub fn Plan.check(self, moves: [Move]) fails Flaw {
   claim never panics
   claim terminates
@@ -120,64 +151,114 @@ pub fn Plan.check(self, moves: [Move]) fails Flaw {
     fail :move_out_of_bounds(index)
   }
 
-  if @find_stray_write(moves) is some(address) { fail :stray_write(address) }
-  origins = @trace()
+  destinations = destinations_of(moves)
+  if @find_stray_write(destinations) is some(address) { fail :stray_write(address) }
+  traced = @trace_within(@with_sources(destinations))
   for move in moves {
-    if find_wrong_origin(origins, move) is some(wrong) { fail :wrong_origin(wrong) }
+    if traced.find_wrong_origin(move) is some(wrong) { fail :wrong_origin(wrong) }
   }
 }
 
-fn Plan.find_stray_write(self, moves: [Move]) -> Int? {
-  proved require every move in moves { move.fits(@memory_size) }
-  claim (result is none) == writes_only_destinations(@steps, moves)
-  claim if result is some(address) { is_stray_write(@steps, moves, address) }
+fn destinations_of(moves: [Move]) -> Addresses {
+  proved require every move in moves { move.fits(1 << 56) }
+  claim every at: Int { result.has(at) == is_covered(moves, at) }
 
-  var is_destination = List.filled(@memory_size, false)
-  for done, move in moves {
-    invariant every at, flag in is_destination {
-      flag == any earlier in moves[..done] { covers(earlier, at) }
-    }
+  Addresses(moves.map(move => Span { start: move.start(), end: move.end() }))
+}
 
-    is_destination[move.start()..move.end()].fill(true)
+fn Plan.find_stray_write(self, destinations: Addresses) -> Size? {
+  claim if result is some(at) {
+    not destinations.has(at) and any step in @steps { writes_to(step, at) }
+  } else {
+    every step in @steps { destinations.has_all(step.written()) }
   }
 
   for step in @steps {
-    (start, end) = step.written()
-    for address in start..end {
-      invariant every at in start..address { is_destination[at] }
-
-      if not is_destination[address] { return address }
-    }
+    if destinations.first_missing(step.written()) is some(address) { return address }
   }
 
   none
 }
 
-// Returns the start and the end of what the step writes in the memory.
-fn Step.written(self) -> (Int, Int) {
+// Returns these addresses, and all the others in the memory that a step reads.
+fn Plan.with_sources(self, destinations: Addresses) -> Addresses {
+  claim every step in @steps { result.has_all(step.read()) }
+  claim every at: Int {
+    if destinations.has(at) { result.has(at) }
+  }
+
+  // Most sources are destinations too, and leaving those out saves sorting them.
+  var sources = List<Span>()
+  for done, step in @steps {
+    invariant every i in 0..done {
+      destinations.has_all(@steps[i].read()) or sources.has(@steps[i].read())
+    }
+
+    if destinations.first_missing(step.read()) is not none { sources.push(step.read()) }
+  }
+
+  destinations.union(sources)
+}
+
+// What the step writes in the memory.
+fn Step.written(self) -> Span {
+  proved require @is_addressable()
+
   match self {
-    :direct(transfer) | :restore(transfer) => (transfer.to, transfer.to + transfer.size)
-    :write(constant) => (constant.to, constant.to + constant.bytes.size)
-    :save(_) => (0, 0)
+    :direct(t) | :restore(t) => Span { start: t.to, end: t.to + t.size }
+    :write(c) => Span { start: c.to, end: c.to + c.bytes.size }
+    :save(_) => no_span
   }
 }
 
-fn find_wrong_origin(origins: [Origin], move: Move) -> WrongOrigin? {
-  proved require move.fits(origins.size)
-  claim (result is none) == every at in 0..origins.size {
-    if covers(move, at) { as_source(origins[at]) == wanted_source(move, at) }
+// What the step reads in the memory.
+fn Step.read(self) -> Span {
+  proved require @is_addressable()
+
+  match self {
+    :direct(t) | :save(t) => Span { start: t.from, end: t.from + t.size }
+    :restore(_) | :write(_) => no_span
+  }
+}
+
+// What the step reads or writes in the scratch area.
+fn Step.scratch_span(self) -> Span {
+  proved require @is_addressable()
+
+  match self {
+    :save(t) => Span { start: t.to, end: t.to + t.size }
+    :restore(t) => Span { start: t.from, end: t.from + t.size }
+    :direct(_) | :write(_) => no_span
+  }
+}
+
+const no_span = Span { start: 0, end: 0 }
+
+fn Area.find_wrong_origin(self, move: Move) -> WrongOrigin? {
+  proved require @is_filled() and every at: Int {
+    if covers(move, at) { @addresses.has(at) }
+  }
+
+  claim if result is none {
+    every at: Int {
+      if covers(move, at) {
+        @get(at) is some(found) and as_source(found) == wanted_source(move, at)
+      }
+    }
   }
 
   claim if result is some(wrong) {
     covers(move, wrong.address)
       and as_source(wrong.wanted) == wanted_source(move, wrong.address)
-      and wrong.found == origins[wrong.address]
+      and @get(wrong.address) == wrong.found
       and wrong.found != wrong.wanted
   }
 
+  if move.start() == move.end() { return none }
+  first = @addresses.index_of(move.start(), move.end() - move.start())
   for address in move.start()..move.end() {
     wanted = move.origin_at(address)
-    found = origins[address]
+    found = @origins[first + (address - move.start())]
     if found != wanted { return WrongOrigin { address, wanted, found } }
   }
 

@@ -45,10 +45,32 @@ pub spec fn byte_at(place: Source, memory: [u8], scratch: [u8]) -> u8? {
 // Where a trace says that the byte at a place came from.
 spec fn Tracer.source_at(self, place: Source) -> Source {
   match place {
-    :memory(at) if 0 <= at < @memory.size => as_source(@memory[at])
-    :scratch(at) if 0 <= at <= Int.max_value() => as_source(@saved_at(at))
+    :memory(at) if @memory.get(at) is some(origin) => as_source(origin)
+    :scratch(at) if @scratch.get(at) is some(origin) => as_source(origin)
     else => place
   }
+}
+
+spec fn Area.get(self, at: Int) -> Origin? {
+  if @addresses.has(at) { @origins.get(@addresses.index(at)) } else { none }
+}
+
+spec fn Area.is_filled(self) -> Bool { @origins.size == @addresses.size }
+
+// The range isn't empty, and the area has an origin for each of its bytes.
+spec fn Area.holds(self, start: Size, size: Size) -> Bool {
+  @is_filled() and size > 0 and every at in start..start + size { @addresses.has(at) }
+}
+
+spec fn Area.is_trace_of(self, steps: [Step]) -> Bool {
+  @is_filled() and every at: Int {
+    if @get(at) is some(origin) { as_source(origin) == source_of(steps, :memory(at)) }
+  }
+}
+
+// Whether these addresses include all that the step reads or writes in the memory.
+spec fn Step.stays_within(self, in_memory: Addresses) -> Bool {
+  @is_addressable() and in_memory.has_all(@read()) and in_memory.has_all(@written())
 }
 
 pub spec fn writes_to(step: Step, at: Int) -> Bool {

@@ -3,6 +3,7 @@
 part checker, meaning
 
 import codec
+import ./addresses { Addresses, Span, is_in }
 import ./moves { Constant, Move, Origin, Transfer }
 
 // Each step reads all of its source before it writes, as memmove does.

@@ -1,0 +1,150 @@
+// A set of addresses, numbered from 0 with no gaps, so that a list can hold something for each
+// however far apart they lie. It's for the checker, so the planner mustn't use it.
+
+pub data Span { start: Size, end: Size }
+
+pub spec fn Span.has(self, at: Int) -> Bool { @start <= at < @end }
+
+pub spec fn is_in(spans: [Span], at: Int) -> Bool {
+  any span in spans { span.has(at) }
+}
+
+// A longest run of the set's addresses. `skipped` counts the addresses below it that are left out.
+data Run { start: Size, end: Size, skipped: Size }
+
+spec fn Run.has(self, at: Int) -> Bool { @start <= at < @end }
+
+// How many addresses the runs before this index have.
+spec fn count_before(runs: [Run], index: Int) -> Int {
+  if runs.get(index - 1) is some(run) { run.end - run.skipped } else { 0 }
+}
+
+spec fn are_numbered(runs: [Run], size: Int) -> Bool {
+  size == count_before(runs, runs.size)
+    and (every i, run in runs { run.start - run.skipped == count_before(runs, i) })
+    and (every run in runs { run.skipped <= run.start < run.end <= size + run.skipped })
+    and every j in 0..runs.size {
+      every i in 0..j {
+        runs[i].end < runs[j].start
+          and runs[i].end - runs[i].skipped <= runs[j].start - runs[j].skipped
+      }
+    }
+}
+
+pub type Addresses { runs: List<Run>, pub readonly size: Size }
+  claim are_numbered(@runs, @size)
+
+pub spec fn Addresses.has(self, at: Int) -> Bool {
+  any run in @runs { run.has(at) }
+}
+
+pub spec fn Addresses.has_all(self, span: Span) -> Bool {
+  every at in span.start..span.end { @has(at) }
+}
+
+// The number of an address that's in the set.
+pub spec fn Addresses.index(self, at: Int) -> Int {
+  opaque
+
+  claim every run in @runs {
+    if run.has(at) { result == at - run.skipped }
+  }
+
+  claim if @has(at) { 0 <= result < @size }
+
+  found = @runs.find_where(run => run.has(at)) else return -1
+  at - @runs[found].skipped
+}
+
+// The spans may overlap or be empty, and come in any order.
+pub fn Addresses.new(take spans: List<Span>) -> Addresses {
+  claim every at: Int { result.has(at) == is_in(old spans, at) }
+
+  spans.sort_by_int(span => span.start)
+  var runs = List<Run>(), size: Size = 0
+  for done, span in spans {
+    invariant are_numbered(runs, size)
+    invariant if runs.last() is some(last) { done > 0 and last.start <= spans[done - 1].start }
+    invariant every at: Int {
+      (any run in runs { run.has(at) }) == is_in(spans[..done], at)
+    }
+
+    if span.end <= span.start { continue }
+    if edit runs.last() is some(last) and span.start <= last.end {
+      last.end = max(last.end, span.end)
+      size = last.end - last.skipped
+    } else {
+      runs.push(Run { start: span.start, end: span.end, skipped: span.start - size })
+      size += span.end - span.start
+    }
+  }
+
+  Addresses { runs, size }
+}
+
+// Returns the addresses from 0 up to `end`, each of which is its own number.
+pub fn Addresses.below(end: Size) -> Addresses {
+  claim result.size == end and every at in 0..end { result.has(at) and result.index(at) == at }
+
+  Addresses { runs: if end > 0 { [Run { start: 0, end, skipped: 0 }] } else { [] }, size: end }
+}
+
+pub fn Addresses.union(self, spans: [Span]) -> Addresses {
+  claim every at: Int { result.has(at) == (@has(at) or is_in(spans, at)) }
+
+  Addresses(@runs.map(run => Span { start: run.start, end: run.end }) + spans)
+}
+
+fn Addresses.run_at(self, address: Int) -> Run? {
+  claim if result is some(run) { run.has(address) and @runs.has(run) } else { not @has(address) }
+
+  run = try @runs.get(@runs.partition_point(other => other.end <= address))
+  if run.start <= address { run } else { none }
+}
+
+// Returns the span's lowest address that isn't in the set.
+pub fn Addresses.first_missing(self, span: Span) -> Size? {
+  claim if result is some(at) { span.has(at) and not @has(at) }
+  claim every at in span.start..(result else span.end) { @has(at) }
+
+  missing = @run_at(span.start)?.end else span.start
+  if missing < span.end { missing } else { none }
+}
+
+// Returns the number of the first of these addresses. The others have the numbers after it.
+pub fn Addresses.index_of(self, start: Size, _size: Size) -> Size {
+  proved require _size > 0 and every at in start..start + _size { @has(at) }
+  claim result + _size <= @size
+  claim every at in start..start + _size { @index(at) == result + at - start }
+  claim every at: Int {
+    if @has(at) and result <= @index(at) < result + _size { start <= at < start + _size }
+  }
+
+  prove @has(start)
+  run = @run_at(start) else never
+  prove not @has(run.end)
+  start - run.skipped
+}
+
+// Returns a list that has `item_for(address)` at each address's number.
+pub fn Addresses.map<T: Plain>(self, item_for: pure fn(Int) -> T) -> List<T> {
+  claim result.size == @size
+  claim every at: Size {
+    if @has(at) { identical(result[@index(at)], item_for(at)) }
+  }
+
+  var items = List<T>()
+  items.reserve(@size)
+  for done, run in @runs {
+    invariant items.size == count_before(@runs, done)
+    invariant every i in 0..done {
+      every at in @runs[i].start..@runs[i].end {
+        identical(items.get(at - @runs[i].skipped), item_for(at))
+      }
+    }
+
+    for address in run.start..run.end { items.push(item_for(address)) }
+  }
+
+  items
+}
