@@ -31,8 +31,36 @@ spec fn are_numbered(runs: [Run], size: Int) -> Bool {
     }
 }
 
-pub type Addresses { runs: List<Run>, pub readonly size: Size }
-  claim are_numbered(@runs, @size)
+// Cuts the addresses from `base` on into buckets of one width, so that a search only has to look at
+// the runs that end in one bucket. Searching all of a million runs is mostly cache misses.
+data Buckets { base: Size, width: Size, first_runs: List<Int> }
+
+spec fn Buckets.are_for(self, runs: [Run]) -> Bool {
+  @width > 0
+    and @first_runs.size == runs.size + 1
+    and (every run in runs { @base <= run.start and run.end <= @base + runs.size * @width })
+    and every bucket, first in @first_runs {
+      0 <= first <= runs.size
+        and every i, run in runs { (i < first) == (run.end <= @base + bucket * @width) }
+    }
+}
+
+fn Buckets.new(runs: [Run]) -> Buckets {
+  proved require are_numbered(runs, count_before(runs, runs.size))
+  claim result.are_for(runs)
+
+  last = runs.last() else return Buckets { base: 0, width: 1, first_runs: [0] }
+  base = runs[0].start
+  width = (last.end - base).ceil_div(runs.size)
+  first_runs = List.filled_by(runs.size + 1, bucket => {
+    runs.partition_point(run => run.end <= base + bucket * width)
+  })
+
+  Buckets { base, width, first_runs }
+}
+
+pub type Addresses { runs: List<Run>, buckets: Buckets, pub readonly size: Size }
+  claim are_numbered(@runs, @size) and @buckets.are_for(@runs)
 
 pub spec fn Addresses.has(self, at: Int) -> Bool {
   any run in @runs { run.has(at) }
@@ -79,14 +107,15 @@ pub fn Addresses.new(take spans: List<Span>) -> Addresses {
     }
   }
 
-  Addresses { runs, size }
+  Addresses { buckets: Buckets(runs), runs, size }
 }
 
 // Returns the addresses from 0 up to `end`, each of which is its own number.
 pub fn Addresses.below(end: Size) -> Addresses {
   claim result.size == end and every at in 0..end { result.has(at) and result.index(at) == at }
 
-  Addresses { runs: if end > 0 { [Run { start: 0, end, skipped: 0 }] } else { [] }, size: end }
+  runs: List<Run> = if end > 0 { [Run { start: 0, end, skipped: 0 }] } else { [] }
+  Addresses { buckets: Buckets(runs), runs, size: end }
 }
 
 pub fn Addresses.union(self, spans: [Span]) -> Addresses {
@@ -95,10 +124,20 @@ pub fn Addresses.union(self, spans: [Span]) -> Addresses {
   Addresses(@runs.map(run => Span { start: run.start, end: run.end }) + spans)
 }
 
-fn Addresses.run_at(self, address: Int) -> Run? {
+fn Addresses.run_at(self, address: Size) -> Run? {
   claim if result is some(run) { run.has(address) and @runs.has(run) } else { not @has(address) }
 
-  run = try @runs.get(@runs.partition_point(other => other.end <= address))
+  // A dense layout has one run, and needn't pay for a division.
+  var low = 0, high = @runs.size
+  if @runs.size > 1 {
+    if address < @buckets.base { return none }
+    bucket = (address - @buckets.base) / @buckets.width
+    if bucket >= @runs.size { return none }
+    low = @buckets.first_runs[bucket]
+    high = @buckets.first_runs[bucket + 1]
+  }
+
+  run = try @runs.get(low + @runs[low..high].partition_point(other => other.end <= address))
   if run.start <= address { run } else { none }
 }
 

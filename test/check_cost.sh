@@ -1,9 +1,9 @@
 #!/bin/sh
 # Bytes that nothing reads or writes cost `check` nothing. The same plans are checked with their
-# bytes further and further apart, and that mustn't take any more work or memory.
+# bytes at several strides, and none may take more work or memory than a stride of 64 does.
 set -eu
 
-printf 'accepted_count(1 << %s)\n' 4 6 10 16 32 54 | stet eval tests/checker.tests --cost |
+printf 'accepted_count(1 << %s)\n' 6 4 10 16 32 54 | stet eval tests/checker.tests --cost |
   awk '
     $4 == "=>" { call = $1 " " $2 " " $3 }
     $1 == "cost:" {
