@@ -134,3 +134,14 @@ test "a swap of two words in the largest memory is planned and checked" {
   expect planned.steps.size == 3 and planned.byte_count == 12
   planned.check(moves)
 }
+
+test "swapping two huge ranges is refused, if no limit is given" {
+  set_time_limit(120s)
+  half = 1 << 40
+  _ = plan(swap_of(0, half, half), 2 * half, 16) catch refusal {
+    expect "{refusal}" == "the plan needs more than 4,000,000 steps"
+    return
+  }
+
+  panic("the swap was planned")
+}
