@@ -17,6 +17,7 @@ pub type Constant = requests.Constant
 
 pub type Refusal = merge.Refusal
 pub type Conflict = merge.Conflict
+pub type StepCount = merge.StepCount
 
 pub type Plan = plans.Plan
 pub type Step = plans.Step
@@ -29,8 +30,14 @@ pub type Flaw = plans.Flaw
 pub type WrongOrigin = plans.WrongOrigin
 
 // Plans the moves for a memory of `memory_size` bytes, using at most `scratch_size` bytes of
-// scratch. One byte is always enough, and more can save steps.
-pub fn plan(moves: [Move], memory_size: Size, scratch_size: Size) -> Plan fails Refusal {
+// scratch. One byte is always enough, and more can save steps. A plan of more than `max_steps`
+// steps is refused, without being worked out in full.
+pub fn plan(
+  moves: [Move],
+  memory_size: Size,
+  scratch_size: Size,
+  max_steps: StepCount = 4_000_000,
+) -> Plan fails Refusal {
   spec all_fit = every move in moves { move.fits(memory_size) }
 
   claim terminates
@@ -49,6 +56,12 @@ pub fn plan(moves: [Move], memory_size: Size, scratch_size: Size) -> Plan fails 
   claim if fails :out_of_bounds(index) { index < moves.size and not moves[index].fits(memory_size) }
   claim if fails :conflict(conflict) { all_fit and conflict.is_in(moves) }
   claim if fails :needs_scratch { scratch_size == 0 and plans.has_closed_cycle(moves) }
+
+  // No plan is over the limit, and three steps for each byte of the memory are always enough.
+  claim if succeeds { result.steps.size <= max_steps }
+  claim if fails :too_many_steps(limit) {
+    limit == max_steps and max_steps < 3 * memory_size and all_fit and plans.all_agree(moves)
+  }
 
   claim if succeeds {
     result.memory_size == memory_size and result.scratch_size <= scratch_size

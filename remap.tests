@@ -145,3 +145,47 @@ test "swapping two huge ranges is refused, if no limit is given" {
 
   panic("the swap was planned")
 }
+
+test "a plan may have exactly as many steps as the limit" {
+  moves = swap_of(0, 64, 64)
+  planned = plan(moves, 128, 16)
+  expect planned.steps.size == 12 and planned.byte_count == 192
+  expect plan(moves, 128, 16, max_steps: each(12, Int.max_value())).steps == planned.steps
+  expect plan(moves, 128, 16, max_steps: 11) fails :too_many_steps(11)
+}
+
+expect "{Refusal.too_many_steps(11)}" == "the plan needs more than 11 steps"
+expect "{Refusal.too_many_steps(1)}" == "the plan needs more than 1 step"
+
+// A table slides down by 8, through a gap of 2 bytes and then one of 6. There's no cycle.
+fn creeping_table(size: Size) -> List<Move> { [Move.range(8, 0, size), Move.range(0, size + 2, 8)] }
+
+test "scratch isn't used early to meet the limit" {
+  moves = creeping_table(16_384)
+  planned = plan(moves, 16_394, 8, max_steps: 8196)
+  expect planned.steps.size == 8196 and planned.byte_count == 16_392 and planned.scratch_size == 0
+  expect plan(moves, 16_394, 8, max_steps: 8195) fails :too_many_steps(8195)
+}
+
+test "a huge plan is refused at once under a low limit, with or without a cycle" {
+  size = 1 << 40
+  expect plan(swap_of(0, size, size), 2 * size, 16, max_steps: 1000) fails :too_many_steps(1000)
+  expect plan(creeping_table(size), size + 10, 8, max_steps: 1000) fails :too_many_steps(1000)
+}
+
+test "the limit counts steps after they're joined" {
+  moves = [Move.range(1, 0, 2), Move.range(1, 2, 1)]
+  expect plan(moves, 3, 0, max_steps: 2).steps.map(step => "{step}")
+    == ["copy 1..3 to 0..2", "copy 0..1 to 2..3"]
+  expect plan(moves, 3, 0, max_steps: 1) fails :too_many_steps(1)
+}
+
+test "a limit of 0 allows an empty plan, and other faults are reported before it" {
+  expect plan([Move.range(0, 0, 8)], 8, 0, max_steps: 0).steps.is_empty()
+
+  moves = [Move.bytes(0, [1]), Move.bytes(0, [2]), Move.bytes(8, [3])]
+  conflict = Conflict { first: 0, second: 1, address: 0 }
+  expect plan(moves[..1], 8, 0, max_steps: 0) fails :too_many_steps(0)
+  expect plan(moves[..2], 8, 0, max_steps: 0) fails Refusal.conflict(conflict)
+  expect plan(moves, 8, 0, max_steps: 0) fails :out_of_bounds(2)
+}

@@ -11,7 +11,11 @@ import ./plans {
 pub type Refusal =
   | out_of_bounds(Size)  // The move at this index reaches past the end of the memory.
   | conflict(Conflict)
-  | needs_scratch  // The moves form a cycle, and no scratch was offered.
+  | needs_scratch              // The moves form a cycle, and no scratch was offered.
+  | too_many_steps(StepCount)  // The plan would have more steps than this limit.
+
+// A limit may be more than a Size, since a plan can have more steps than its memory has bytes.
+pub type StepCount = Int where it >= 0
 
 // The moves at these two indexes want different things at this address.
 pub data Conflict { first: Size, second: Size, address: Int }
@@ -22,6 +26,7 @@ Refusal is Shown {
       :out_of_bounds(index) => "move {index} reaches past the end of the memory"
       :conflict(c) => "moves {c.first} and {c.second} want different things in byte {c.address}"
       :needs_scratch => "the moves form a cycle, which needs at least 1 byte of scratch"
+      :too_many_steps(limit) => "the plan needs more than {limit.with_noun("step", "steps")}"
     }
   }
 }
@@ -87,6 +92,7 @@ pub fn merge(moves: [Move], memory_size: Size) -> Merged fails Refusal {
   claim never panics
   claim terminates
   claim never fails :needs_scratch
+  claim never fails :too_many_steps(_)
   claim if fails :out_of_bounds(index) { index < moves.size and not moves[index].fits(memory_size) }
   claim if fails :conflict(conflict) { all_fit and conflict.is_in(moves) }
   claim if succeeds {

@@ -1,13 +1,15 @@
 #!/bin/sh
 # The work that planning takes follows the moves and the steps, in any layout whose bytes have few
-# readers. `stet eval --cost` counts that work, in units of about a nanosecond.
+# readers. A refusal's follows the moves and the limit, however long the plan would have been.
+# `stet eval --cost` counts that work, in units of about a nanosecond.
 set -eu
 
-layouts=400
+layouts=400  # Of each kind.
 limit=6000  # Units for each move or step, which is about twice what any of these layouts needs.
 
-seq -f 'moves_and_steps(%g)' "$layouts" | stet eval tests/cost.tests --cost |
-  awk -v layouts="$layouts" -v limit="$limit" '
+for name in moves_and_steps moves_and_limit; do seq -f "$name(%g)" "$layouts"; done |
+  stet eval tests/cost.tests --cost |
+  awk -v layouts="$((2 * layouts))" -v limit="$limit" '
     $2 == "=>" { call = $1; count = $3 }
     $1 == "cost:" && count ~ /^[0-9]+$/ {
       if ($2 <= limit * count) passed++

@@ -62,3 +62,53 @@ fn moves_and_steps(seed: u64) -> Int {
   size = moves.map(move => move.end()).max() else panic("there are moves")
   moves.size + remap.plan(moves, size, [1, 64, size][rng.below(3)]).steps.size
 }
+
+// Shuffles small fields and a few huge tables, and then reads some from near another's edge, or
+// leaves a gap after them. The tables have to creep through small gaps, or through the scratch.
+fn huge_layout(edit rng: random.Rng) -> List<Move> {
+  var sizes = List.filled_by(1 + rng.below([3, 40][rng.below(2)]), _ => 1 + rng.below(16))
+  for _ in 0..1 + rng.below(3) {
+    sizes.insert(rng.below(sizes.size + 1), (1 << 40) + rng.below(3))
+  }
+
+  var blocks = List.filled_by(sizes.size, i => (sizes[..i].sum(), sizes[i]))
+  rng.shuffle(edit blocks)
+  noise = rng.below(4)
+  var moves = List<Move>(), to = 0
+  for (start, size) in blocks {
+    from = if rng.below(8) < noise {
+      blocks[rng.below(blocks.size)].0 + rng.below(8)
+    } else {
+      start
+    }
+
+    moves.push(Move.range(from, to, size))
+    to += size + Int(rng.below(8) < noise)
+  }
+
+  moves
+}
+
+// Plans a drawn layout under a limit, and adds that to its moves. test/cost.sh compares the sum
+// with the work.
+fn moves_and_limit(seed: u64) -> Int {
+  var rng = random.new(seed)
+  moves = huge_layout(edit rng)
+  limit = [0, 100, 1000, 10_000][rng.below(4)]
+  _ = remap.plan(moves, 1 << 56, 1 + rng.below(64), limit) catch :too_many_steps(_) {}
+  moves.size + limit
+}
+
+test "most huge layouts are refused, and the others' plans are within the limit" {
+  var rng = random.new(1), refused = 0
+  for _ in 0..300 {
+    plan = remap.plan(huge_layout(edit rng), 1 << 56, 64, 500) catch :too_many_steps(500) {
+      refused += 1
+      continue
+    }
+
+    expect plan.steps.size <= 500
+  }
+
+  expect refused > 150
+}

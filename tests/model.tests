@@ -35,8 +35,8 @@ fn is_outside(move: Move, size: Size) -> Bool {
   }
 }
 
-fn expect_true_conflict(moves: [Move], size: Size, scratch_size: Size) {
-  _ = remap.plan(moves, size, scratch_size) catch :conflict(conflict) {
+fn expect_true_conflict(moves: [Move], size: Size, scratch_size: Size, max_steps: Size) {
+  _ = remap.plan(moves, size, scratch_size, max_steps) catch :conflict(conflict) {
     first = Map.of_pairs(labels_of(moves[conflict.first]))
     second = Map.of_pairs(labels_of(moves[conflict.second]))
     expect conflict.first < conflict.second
@@ -172,14 +172,25 @@ fn expect_splits_only_on_cycles(plan: Plan, wanted: Map<Int, Int>, size: Size) {
   }
 }
 
+// A limit that the plan just meets gives the same plan, and a lower one is refused.
+fn expect_exact_limit(plan: Plan, moves: [Move], scratch_size: Size) {
+  (size, count) = (plan.memory_size, plan.steps.size)
+  expect remap.plan(moves, size, scratch_size, count).steps == plan.steps
+  if count == 0 { return }
+  for limit in [count / 2, count - 1] {
+    expect remap.plan(moves, size, scratch_size, limit) fails remap.Refusal.too_many_steps(limit)
+  }
+}
+
 fn expect_agreement(moves: [Move], size: Size, scratch_size: Size) {
   if moves.find_where(move => is_outside(move, size)) is some(index) {
     expect remap.plan(moves, size, scratch_size) fails remap.Refusal.out_of_bounds(index)
+    expect remap.plan(moves, size, scratch_size, 0) fails remap.Refusal.out_of_bounds(index)
     return
   }
 
   wanted = wanted_labels(moves) else {
-    expect_true_conflict(moves, size, scratch_size)
+    for max_steps in [0, 3 * size] { expect_true_conflict(moves, size, scratch_size, max_steps) }
     return
   }
 
@@ -194,6 +205,7 @@ fn expect_agreement(moves: [Move], size: Size, scratch_size: Size) {
   expect_sound_steps(plan, wanted, size)
   expect_nothing_left_to_join(plan)
   expect_splits_only_on_cycles(plan, wanted, size)
+  expect_exact_limit(plan, moves, scratch_size)
   expect plan.scratch_size <= scratch_size and (plan.scratch_size > 0) == (cycles > 0)
   expect remap.plan(moves.reversed(), size, scratch_size).steps == plan.steps
   plan.check(moves)
