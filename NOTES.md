@@ -1,23 +1,7 @@
 # Notes
 
 ## Open questions about the spec
-- **Is every overlap of destinations a conflict?** We say no. Two moves conflict only if they give
-  one byte different origins, so a move that's listed twice is accepted.
-- **May one use of scratch save more than one byte?** We say yes. When no byte can be copied
-  directly, one step saves a range, up to the size of the scratch area. Moving a 4-byte field from
-  the front of a block to its end then takes 3 steps, where saving one byte could take a step for
-  each byte of the block. A scratch size of 1 gives the smallest byte count.
-- **Can a byte be "safely copied directly" if the value that it overwrites has a duplicate?** We say
-  yes. A cycle is broken through a duplicate that the moves have already made, without scratch, even
-  if that takes more steps. Rotating 16 KiB by 4 bytes takes 3 steps, but 8,194 if one of its bytes
-  is also copied elsewhere.
-- **May scratch be used early, to save steps?** We say no, as the spec does. Moving `8..16392` to 0
-  and `0..8` to 16386 has no cycle, and takes 8,196 steps. With 8 bytes of scratch it could take 3.
-- **Should a plan that's too large be refused?** We set no limit, so planning can run out of memory.
-  Swapping two 8 MiB ranges through 1 byte of scratch takes 25 million steps, and 1.9 GB to plan.
-  The alternatives are a limit that the caller gives, or a step that repeats.
-- **Should a plan have a stored format?** We give it none, since it would have to stay readable. A
-  caller can't put a Step in JSON or bytes without a type of their own.
+None.
 
 ## Rules that must always hold
 1. Running a plan gives the same bytes as copying from an untouched snapshot.
@@ -28,12 +12,23 @@
 5. The byte count is exactly what a run writes, whatever the memory holds.
 6. The checker accepts a plan only if every byte comes from where I asked and nothing else is
    written, however large the memory is.
+7. I never get a plan with more steps than my limit, and a plan that's within it is never refused
+   for its length.
 
 ## Other rules
+- Destinations that overlap and agree are no conflict, so a move that's listed twice is accepted.
+- One save may take a range, up to the size of the scratch area.
+- A duplicate that the moves have made breaks a cycle before scratch does, even at more steps.
+- Scratch is never used early to save steps, not even to meet the limit.
+- A plan has no stored format.
+- The limit counts the finished plan's steps, after joining, and never changes which they are.
+- A refusal's time and memory follow the moves and the limit, and not the plan's full length.
+- A refusal's text writes the limit with commas, as in "the plan needs more than 4,000,000 steps".
 - A copy of a range onto itself costs nothing, but it conflicts with any move that would change it.
 - A move of no bytes does nothing, but it still has to lie within the memory.
 - A constant conflicts with any copy to the same byte, since the memory's contents aren't known.
-- If there are several faults, a move that's out of bounds is reported before a conflict.
+- If there are several faults, a move that's out of bounds is reported first, then a conflict, and
+  then the limit. A cycle that lacks scratch may get either refusal once the limit is passed.
 - The order in which moves are listed doesn't affect the plan.
 - Bytes that no step or move reads or writes cost `check` no time or memory, wherever they lie.
 - If a plan has several flaws, `check` names the first move that's out of bounds, or else the first

@@ -24,7 +24,7 @@ demo/main.stet is a longer example, which prints its plan.
 
 | Call | What it does |
 |-|-|
-| `remap.plan(moves, memory_size, scratch_size)` | Returns a Plan. It fails with `:conflict`, which names two moves and a byte, with `:out_of_bounds`, or with `:needs_scratch` if you offered none and a cycle needs some. |
+| `remap.plan(moves, memory_size, scratch_size, max_steps)` | Returns a Plan. It fails with `:conflict`, which names two moves and a byte, with `:out_of_bounds`, with `:needs_scratch` if you offered none and a cycle needs some, or with `:too_many_steps(limit)` if the plan would have more than `max_steps` steps. That may be 0, and is 4,000,000 if you leave it out. |
 | `plan.run(edit memory, edit scratch)` | Takes the steps. If either area is too small, it fails and changes nothing. |
 | `plan.byte_count` | The bytes that a run writes. A byte that goes through scratch counts twice. |
 | `plan.scratch_size` | The scratch that a run really uses. |
@@ -44,7 +44,7 @@ A Step has no stored format. To keep steps as JSON or bytes, copy them into a va
 
 Each byte that changes is written once. One byte of scratch is always enough, and then each cycle that needs it costs one extra byte. More scratch usually gives fewer, longer steps.
 
-The number of steps isn't always the smallest possible, and it can be large. Because scratch is a last resort, a cycle that has been opened is followed to its end, however narrow the opening is. Shuffling many fields of uneven sizes can take about a step for each byte. Even two moves can take thousands, if a long table slides and only part of the room in front of it can be freed. Look at `plan.steps.size` if that matters to you. Swapping two huge ranges through a tiny scratch area can take more steps than fit in memory.
+The number of steps isn't always the smallest possible, and it can be large. Because scratch is a last resort, a cycle that has been opened is followed to its end, however narrow the opening is. Shuffling many fields of uneven sizes can take about a step for each byte. Even two moves can take thousands, if a long table slides and only part of the room in front of it can be freed. Set `max_steps` to the most that you can hold. It counts the steps after they're joined, and never changes which steps a plan has. A limit of `3 * memory_size` is always large enough.
 
 ## What's proved
 These hold for all moves and sizes, as long as memory doesn't run out. The main claims are on `plan` in remap.stet and in proved.stet, and src/meaning.stet defines their terms.
@@ -52,7 +52,9 @@ These hold for all moves and sizes, as long as memory doesn't run out. The main 
 **Planning**
 - Running a plan from `remap.plan` gives the same bytes as copying from an untouched snapshot, whatever the memory and the scratch hold. None of its steps writes to memory outside the destinations. You don't have to call `check` to get this.
 - Moves that conflict or don't fit are always refused. An `:out_of_bounds` names a move that doesn't fit, and a `:conflict` names two moves that want different things in its byte.
-- Any other moves get a plan, if you offer at least one byte of scratch. If you offer none, they're only refused for a cycle of bytes whose values aren't wanted anywhere else.
+- Any other moves get a plan, if you offer at least one byte of scratch and `max_steps` is at least `3 * memory_size`. With that limit and no scratch, they're only refused for a cycle of bytes whose values aren't wanted anywhere else.
+- A plan never has more than `max_steps` steps. A `:too_many_steps` names your limit, and is only given for moves that fit and agree.
+- The test that stops planning early only fails if the steps chosen so far would be over the limit after joining, whatever steps followed them (src/limit.stet).
 - A plan saves to scratch only when some bytes are unfinished, and each of them holds the memory's only copy of a value that's still needed.
 - A plan's `scratch_size` is no more than you offered, and some step uses its last byte.
 - `plan` ends, and none of this package's code panics in it. See below for the libraries that it calls.
@@ -70,11 +72,14 @@ These hold for all moves and sizes, as long as memory doesn't run out. The main 
 
 **Where the proofs stop**
 - `plan` isn't proved not to panic inside the `graph` library's search for cycles, or if a `SortedMap` reaches 2^48 entries. No other proof rests on what that search answers, since it only chooses which ranges to keep whole.
-- Nothing limits the time or the memory that planning takes.
+- No proof limits the time or the memory that planning or checking takes.
 - `stet add` still counts guards, panics and loops that may not end, because it doesn't use the claims. The claims above are what rule them out.
 
 ## What's only tested
-Tests compare the planner with a byte-by-byte model, on every way to fill five bytes and on thousands of random layouts. They try the rules above too, on memories of up to 200,000 bytes, and that a layout which is scaled up to 2^56 bytes takes the same steps. Only the tests cover:
+Tests compare the planner with a byte-by-byte model, on every way to fill five bytes and on thousands of random layouts. They try the rules above too, on memories of up to 200,000 bytes, and that a layout which is scaled up to 2^56 bytes takes the same steps. Another model checks the checker, in memories of up to 2^56 bytes. Only the tests cover:
+- that every limit that a plan is within gives that same plan. The proofs are about one call, and don't compare two limits
+- that a refusal's work follows the moves and the limit, on drawn layouts with tables of 2^40 bytes (test/cost.sh)
+- that untouched bytes cost `check` nothing (test/check_cost.sh), and which flaw it names if there are several
 - that just the ranges on a circle are split, and that no steps are left that could be joined
 - that each byte that changes is written once, that every saved byte is restored, and what each cycle costs. So the proofs say that `byte_count` is exact, but not that it's small
 - that a sliding table isn't cut into many steps where a few would do, on drawn layouts with one such table
@@ -87,12 +92,13 @@ These are from bench/main.stet, on one core, with 64 bytes of scratch.
 
 | Layout | Steps | Plan | Check | Run |
 |-|-:|-:|-:|-:|
-| 1,000 shuffled 4-byte words | 1,005 | 0.3 ms | 12 µs | 2 µs |
-| 1,000 shuffled fields of 1 to 16 bytes | 8,452 | 4 ms | 47 µs | 14 µs |
+| 1,000 shuffled 4-byte words | 1,005 | 0.3 ms | 25 µs | 2 µs |
+| 1,000 shuffled fields of 1 to 16 bytes | 8,452 | 4 ms | 0.15 ms | 14 µs |
 | 16 MiB rotated by 4 bytes | 3 | 20 µs | 34 ms | 0.7 ms |
-| 1,000,000 shuffled 4-byte words | 1,000,010 | 2 s | 39 ms | 4 ms |
-| 1,000,000 8-byte reads from anywhere | 3,117,870 | 9 s | 96 ms | 14 ms |
+| 1,000,000 shuffled 4-byte words | 1,000,010 | 2 s | 80 ms | 4 ms |
+| The same, with a gap after each word | 1,000,012 | 2 s | 0.35 s | 7 ms |
+| 1,000,000 8-byte reads from anywhere | 3,117,923 | 9 s | 0.2 s | 14 ms |
 
-Planning works on ranges, so its cost follows the moves, their overlaps and the steps, and not the memory's size. It needs about 80 bytes for each step, and 4 for each pair of ranges in which one reads the other's destination.
+Planning works on ranges, so its cost follows the moves, their overlaps and the steps, and not the memory's size. It needs about 80 bytes for each step, and 4 for each pair of ranges in which one reads the other's destination. It stops soon after the limit is passed. At the default limit, refusing to swap two 2^40-byte ranges takes 0.4 s and 0.4 GB, and refusing a table of that size that creeps through a narrow gap takes 3 s and 0.8 GB.
 
 `check` works on bytes, but only on those that a step or a move reads or writes, in the memory or the scratch. It needs 16 bytes for each of those, and up to about 200 for each move and step. It takes a few nanoseconds for each byte of each move and step. The other bytes cost nothing, wherever they lie. `trace` needs 16 bytes for every byte of the memory, since it returns them all.

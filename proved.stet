@@ -1,6 +1,6 @@
 // This file is only here for its proofs. It has no "pub module" line, so the package's users can't
 // import it.
-import ./remap
+import ./remap { StepCount }
 import ./src/moves { Move, Transfer }
 import ./src/plans { Plan, Step }
 
@@ -26,11 +26,11 @@ pub fn check_then_run(plan: Plan, moves: [Move], edit memory: [u8], edit scratch
 }
 
 // So does every plan that the planner returns, with no check. And if the moves fit and agree, one
-// byte of scratch is enough to get one.
-pub fn plan_then_run(moves: [Move], edit memory: [u8], edit scratch: [u8]) {
+// byte of scratch is enough to get one, under a limit of three steps for each byte of the memory.
+pub fn plan_then_run(moves: [Move], max_steps: StepCount, edit memory: [u8], edit scratch: [u8]) {
   spec snapshot = old memory
 
-  claim if scratch.size > 0 {
+  claim if scratch.size > 0 and max_steps >= 3 * memory.size {
     succeeds == ((every move in moves { move.fits(memory.size) }) and plans.all_agree(moves))
   }
 
@@ -47,7 +47,7 @@ pub fn plan_then_run(moves: [Move], edit memory: [u8], edit scratch: [u8]) {
     memory[at] == snapshot[at] or any move in moves { plans.covers(move, at) }
   }
 
-  plan = remap.plan(moves, memory.size, scratch.size)
+  plan = remap.plan(moves, memory.size, scratch.size, max_steps)
   plan.run(edit memory, edit scratch)
 }
 

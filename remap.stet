@@ -6,6 +6,7 @@ pub module
 import graph
 import sorted
 import ./src/join
+import ./src/limit { Limit, OverLimit }
 import ./src/merge
 import ./src/moves as requests
 import ./src/plans
@@ -83,6 +84,21 @@ pub fn plan(
 
   spec request = plans.Request { moves, memory_size, scratch_size }
   merged = merge.merge(moves, memory_size)
-  steps = join.join_neighbors(schedule.schedule(merged, scratch_size, proof_only(request)))
+  var step_limit = Limit(max_steps)
+  scheduled = schedule.schedule(
+    merged,
+    scratch_size,
+    edit step_limit,
+    proof_only(request),
+  ) catch OverLimit(_) {
+    fail :too_many_steps(max_steps)
+  }
+
+  steps = join.join_neighbors(scheduled)
+  if steps.size > max_steps {
+    proof plans.each_step_writes_a_byte(request, steps)
+    fail :too_many_steps(max_steps)
+  }
+
   Plan.from_steps(steps, memory_size, scratch_size) catch _ { never }
 }

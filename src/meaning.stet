@@ -232,3 +232,8 @@ pub spec fn Request.is_kept_by(self, steps: [Step]) -> Bool {
 pub spec fn Request.accepts(self, steps: [Step], next: Step) -> Bool {
   @is_kept_by(steps) and @allows(next) and (next is not :save(_) or is_deadlocked(steps, @moves))
 }
+
+pub proof fn each_step_writes_a_byte(request: Request, steps: [Step]) {
+  require request.is_kept_by(steps)
+  claim steps.size <= bytes_written(steps)
+}

@@ -10,6 +10,7 @@ import ./detours {
   Detour, add_disjoint, are_disjoint, are_in_order, are_the_same, is_detoured, location,
   sort_by_start,
 }
+import ./limit { Limit, OverLimit }
 import ./merge { Merged, Refusal, are_asked_for, are_tidy, are_wanted }
 import ./moves { Constant, Transfer }
 import ./pending { Pending, Piece }
@@ -25,11 +26,16 @@ type Scheduler {
   steps: List<Step> = [],
 }
 
-pub fn schedule(take merged: Merged, scratch_size: Size, request: ProofOnly<Request>) -> List<Step>
-    fails Refusal {
+pub fn schedule(
+  take merged: Merged,
+  scratch_size: Size,
+  edit limit: Limit,
+  request: ProofOnly<Request>,
+) -> List<Step> fails Refusal | OverLimit {
   proved require merged.stands_for(request.moves, request.memory_size)
   proved require scratch_size == request.scratch_size
-  claim if fails {
+  claim if fails OverLimit(_) { limit.value() < 3 * request.memory_size }
+  claim if fails Refusal(_) {
     fails :needs_scratch and scratch_size == 0 and has_closed_cycle(request.moves)
   }
 
@@ -42,8 +48,8 @@ pub fn schedule(take merged: Merged, scratch_size: Size, request: ProofOnly<Requ
   }
 
   var scheduler = Scheduler(merged.transfers, request)
-  scheduler.copy_all_safe_bytes()
-  scheduler.unwind_through_duplicates()
+  scheduler.copy_all_safe_bytes(edit limit)
+  scheduler.unwind_through_duplicates(edit limit)
 
   // A constant reads nothing, so it holds nothing up, and can wait until it's free as a whole.
   scheduler.write_constants(take merged.constants)
@@ -51,7 +57,7 @@ pub fn schedule(take merged: Merged, scratch_size: Size, request: ProofOnly<Requ
   if not scheduler.pending.is_empty() {
     proof what_remains_is_closed_cycles(scheduler)
     if scratch_size == 0 { fail :needs_scratch }
-    scheduler.unwind_through_scratch(scratch_size)
+    scheduler.unwind_through_scratch(scratch_size, edit limit)
   }
 
   proof nothing_pending_is_the_goal(scheduler)
@@ -67,15 +73,24 @@ fn Scheduler.new(transfers: [Transfer], request: ProofOnly<Request>) -> Schedule
   Scheduler { request, pending: Pending(transfers) }
 }
 
-fn Scheduler.copy_all_safe_bytes(edit self) {
+fn Scheduler.copy_all_safe_bytes(edit self, edit limit: Limit) fails OverLimit {
   proved require @is_sound()
-  claim @is_stuck() and @follows(old self) and @total_bytes() == (old self).total_bytes()
-  claim every at: Int { not (@pending.has(at) and is_detoured(old @detours, at)) }
+  claim @follows(old self) and @total_bytes() == (old self).total_bytes()
+  claim if succeeds {
+    @is_stuck() and every at: Int { not (@pending.has(at) and is_detoured(old @detours, at)) }
+  }
+
   claim if (old self).has_taken_no_detour() { @has_taken_no_detour() }
+  claim if fails {
+    limit.rules_out(@steps) and limit.value() < bytes_written(@steps)
+  }
 
   while @copy_next_piece() {
     invariant @is_sound() and @follows(old self) and @total_bytes() == (old self).total_bytes()
     decreases @remaining()
+
+    proof plans.each_step_writes_a_byte(@request, @steps)
+    limit.enforce(@steps)
   }
 
   // Every cycle that a detour touches has now unwound completely.
@@ -102,9 +117,9 @@ fn Scheduler.copy_next_piece(edit self) -> Bool {
   true
 }
 
-fn Scheduler.unwind_through_duplicates(edit self) {
+fn Scheduler.unwind_through_duplicates(edit self, edit limit: Limit) fails OverLimit {
   proved require @is_stuck() and @has_taken_no_detour()
-  claim @is_stuck() and @has_no_duplicates()
+  claim if succeeds { @is_stuck() and @has_no_duplicates() } else { limit.value() < @total_bytes() }
   claim @follows(old self) and @total_bytes() == (old self).total_bytes()
 
   // Each step so far has left a lasting copy of its source, since no byte is written twice.
@@ -122,7 +137,7 @@ fn Scheduler.unwind_through_duplicates(edit self) {
   spec unsorted = self
   sort_by_start(edit @detours)
   proof duplicates_are_all_detoured(old self, unsorted, self)
-  @copy_all_safe_bytes()
+  @copy_all_safe_bytes(edit limit)
 }
 
 // Lets the bytes that a finished step read be read from its destination.
@@ -187,12 +202,20 @@ fn Scheduler.add_harmless_step(edit self, take step: Step) {
   @steps.push(step)
 }
 
-fn Scheduler.unwind_through_scratch(edit self, scratch_size: Size) {
+fn Scheduler.unwind_through_scratch(edit self, scratch_size: Size, edit limit: Limit)
+    fails OverLimit {
   proved require @has_only_cycles_left()
     and 0 < scratch_size
     and scratch_size == @request.scratch_size
-  claim @has_only_cycles_left() and @most_bytes() <= (old self).most_bytes()
-  claim every at: Int { not @pending.has(at) }
+  claim if succeeds {
+    @has_only_cycles_left() and @most_bytes() <= (old self).most_bytes()
+  }
+
+  claim if succeeds {
+    every at: Int { not @pending.has(at) }
+  }
+
+  claim if fails { limit.value() < (old self).most_bytes() }
 
   owners = saving_order(@pending.transfers)
   for done, owner in owners {
@@ -208,24 +231,29 @@ fn Scheduler.unwind_through_scratch(edit self, scratch_size: Size) {
         and @most_bytes() <= before.most_bytes()
       decreases @remaining()
 
-      @save_and_unwind(start, end)
+      @save_and_unwind(start, end, edit limit)
     }
   }
 }
 
 // Every cycle that a save touches unwinds completely, so the scratch is empty again for the next.
-fn Scheduler.save_and_unwind(edit self, start: Size, end: Size) {
+fn Scheduler.save_and_unwind(edit self, start: Size, end: Size, edit limit: Limit) fails OverLimit {
   proved require @has_only_cycles_left() and start < end <= start + @request.scratch_size
   proved require every at in start..end { @pending.has(at) }
-  claim @has_only_cycles_left() and @follows(old self)
-  claim @remaining() < (old self).remaining() and @most_bytes() <= (old self).most_bytes()
+  claim if succeeds { @has_only_cycles_left() and @follows(old self) }
+  claim if succeeds {
+    @remaining() < (old self).remaining() and @most_bytes() <= (old self).most_bytes()
+  }
+
+  claim if fails { limit.value() < (old self).most_bytes() }
 
   // The last byte is some transfer's destination, so the save is within the memory.
   prove @is_copied_to(end - 1) and end <= @request.memory_size
   proof cycles_are_deadlocked(self, start)
   @add_harmless_step(:save(Transfer { from: start, to: 0, size: end - start }))
   @detour_through_scratch(start, end)
-  @copy_all_safe_bytes()
+  proof count_includes(old @pending, start, end, @request.memory_size)
+  @copy_all_safe_bytes(edit limit)
   proof count_falls(old @pending, @pending, start, end, @request.memory_size)
 }
 

@@ -147,6 +147,14 @@ proof fn count_falls(before: Pending, after: Pending, start: Int, end: Int, limi
   if limit > 0 { count_falls(before, after, start, end, limit - 1) }
 }
 
+proof fn count_includes(pending: Pending, start: Int, end: Int, limit: Size) {
+  require 0 <= start, every at in start..end { pending.has(at) }
+  decreases limit
+  claim count_below(pending, limit) >= min(end, limit) - start
+
+  if limit > 0 { count_includes(pending, start, end, limit - 1) }
+}
+
 // Copying one piece.
 
 proof fn same_bytes_have_same_readers(before: Pending, after: Pending) {
