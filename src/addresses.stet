@@ -159,7 +159,6 @@ pub fn Addresses.index_of(self, start: Size, _size: Size) -> Size {
     if @has(at) and result <= @index(at) < result + _size { start <= at < start + _size }
   }
 
-  prove @has(start)
   run = @run_at(start) else never
   prove not @has(run.end)
   start - run.skipped

@@ -86,6 +86,7 @@ fn Scheduler.copy_all_safe_bytes(edit self, edit limit: Limit) fails OverLimit {
   }
 
   while @copy_next_piece() {
+    // These hold between any two pieces, so they still do if the limit stops the work.
     invariant @is_sound() and @follows(old self) and @total_bytes() == (old self).total_bytes()
     decreases @remaining()
 

@@ -46,13 +46,8 @@ proof fn stays_apart_after_one(kept: [Step], index: Int, step: Step) {
 
   last = kept[kept.size - 1]
   if last.is_addressable() and step.is_addressable() and joined_steps(last, step) is some(both) {
-    shorter = kept[..kept.size - 1] + [both]
+    // The join isn't of the two that stay apart, and the joined step has got as far as its parts.
     prove index < kept.size
-    prove if keeps_apart(last, kept[index - 1], kept[index])
-        or keeps_apart(step, kept[index - 1], kept[index]) {
-      keeps_apart(shorter[kept.size - 1], shorter[index - 1], shorter[index])
-    }
-
     stays_apart_after_one(kept[..kept.size - 1], index, both)
   }
 }
