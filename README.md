@@ -101,4 +101,4 @@ These are from bench/main.stet, on one core, with 64 bytes of scratch.
 
 Planning works on ranges, so its cost follows the moves, their overlaps and the steps, and not the memory's size. It needs about 80 bytes for each step, and 4 for each pair of ranges in which one reads the other's destination. It stops soon after the limit is passed. At the default limit, refusing to swap two 2^40-byte ranges takes 0.4 s and 0.4 GB, and refusing a table of that size that creeps through a narrow gap takes 3 s and 0.8 GB.
 
-`check` works on bytes, but only on those that a step or a move reads or writes, in the memory or the scratch. It needs 16 bytes for each of those, and up to about 200 for each move and step. It takes a few nanoseconds for each byte of each move and step, and up to about a microsecond more for each one if they're scattered. So checking a move of many gigabytes can still run out of memory. The other bytes cost nothing, wherever they lie. `trace` needs 16 bytes for every byte of the memory, since it returns them all.
+`check` works on bytes, but only on those that a step or a move reads or writes, in the memory or the scratch. It needs up to 16 bytes for each of those, and up to about 200 for each move and step. It takes a few nanoseconds for each byte of each move and step, and up to about a microsecond more for each one if they're scattered. Checking a swap of two 256 MiB ranges took 5 s and 4.6 GiB, so a move of many gigabytes can still run out of memory. The other bytes cost nothing, wherever they lie. `trace` needs up to 16 bytes for every byte of the memory, since it returns them all.
