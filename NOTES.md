@@ -8,12 +8,15 @@ None.
 2. A byte outside all destinations never changes, not even for a moment.
 3. Moves that want different things in the same byte are refused.
 4. Scratch is used only when no remaining byte can be safely copied directly, and never more of it
-   than I offered.
+   than I offered. The pieces of a cut save count as one use.
 5. The byte count is exactly what a run writes, whatever the memory holds.
 6. The checker accepts a plan only if every byte comes from where I asked and nothing else is
    written, however large the memory is.
 7. I never get a plan with more steps than my limit, and a plan that's within it is never refused
-   for its length.
+   for its length. A spread's limit counts the steps after cutting.
+8. No tick costs more than my budget, and its stated cost is exactly that of the steps it takes.
+9. Taking all the ticks gives the same bytes as running the plan at once, even if I overwrite the
+   scratch wherever I needn't keep it.
 
 ## Other rules
 - Destinations that overlap and agree are no conflict, so a move that's listed twice is accepted.
@@ -35,5 +38,21 @@ None.
   stray write, or else the lowest wrong byte of the first move that has one.
 - A run accepts a larger memory or scratch area than the plan needs, and leaves the rest alone.
 - Handwritten steps that are out of bounds are reported before a byte count that's too large.
-- A handwritten save or restore of no bytes still counts toward the plan's scratch size.
+- A handwritten save or restore of no bytes still counts toward the plan's scratch size, but not
+  toward the cut plan's.
 - With more than 2^30 separate ranges, even one that isn't on a circle may be split.
+- A step costs the overhead plus the bytes that it writes, and so does each piece of a cut one.
+- Ticks are filled in order, each with as many bytes as fit. Steps of no bytes are dropped, and no
+  tick is empty.
+- A copy from memory to a higher address in memory is cut from its highest bytes down. Every other
+  step is cut from its lowest up.
+- A plan that writes nothing has no ticks. Any other is refused if the budget is no more than the
+  overhead, and that's reported before the limit.
+- Spreading's time and memory follow the steps, and not the bytes that they cover. A refusal's
+  follow the original steps and the limit.
+- I must keep the scratch after a tick exactly when a later tick reads a scratch byte that no step
+  writes in between, even one that no step ever saved.
+- A range's last read is of its addresses, whether they hold old or new bytes by then.
+- A range that's empty or backward is never touched, and nor is any byte outside the memory.
+- A run of a spread takes each tick once, in order. Until it has finished, every call needs areas
+  that are large enough for the whole cut plan, and one that fails keeps its place.
