@@ -5,12 +5,14 @@ pub module
 
 import graph
 import sorted
+import ./src/cutting
 import ./src/join
 import ./src/limit { Limit, OverLimit }
 import ./src/merge
 import ./src/moves as requests
 import ./src/plans
 import ./src/schedule
+import ./src/spreads
 
 pub type Move = requests.Move
 pub type Transfer = requests.Transfer
@@ -30,6 +32,13 @@ pub type Origin = requests.Origin
 pub type Flaw = plans.Flaw
 pub type WrongOrigin = plans.WrongOrigin
 
+pub type Spread = spreads.Spread
+pub type Tick = cutting.Tick
+pub type Cost = cutting.Cost
+pub type SpreadRefusal = cutting.SpreadRefusal
+
+const default_max_steps = 4_000_000
+
 // Plans the moves for a memory of `memory_size` bytes, using at most `scratch_size` bytes of
 // scratch. One byte is always enough, and more can save steps. A plan of more than `max_steps`
 // steps is refused, without being worked out in full.
@@ -37,7 +46,7 @@ pub fn plan(
   moves: [Move],
   memory_size: Size,
   scratch_size: Size,
-  max_steps: StepCount = 4_000_000,
+  max_steps: StepCount = default_max_steps,
 ) -> Plan fails Refusal {
   spec all_fit = every move in moves { move.fits(memory_size) }
 
@@ -101,4 +110,15 @@ pub fn plan(
   }
 
   Plan.from_steps(steps, memory_size, scratch_size) catch _ { never }
+}
+
+// Spreads a plan over ticks that each cost at most `budget`, and cuts the steps that don't fit. A
+// step costs `overhead` plus the bytes that it writes. `max_steps` limits the steps after cutting.
+pub fn spread(
+  original: Plan,
+  budget: Cost,
+  overhead: Cost = 0,
+  max_steps: StepCount = default_max_steps,
+) -> Spread fails SpreadRefusal {
+  spreads.spread(original, budget, overhead, max_steps)
 }

@@ -1,0 +1,144 @@
+// Compares spreading with a slow model that works a byte at a time, and calls none of the package's
+// code. The plans are handwritten, so their steps may do anything that's in bounds.
+
+import random
+import remap { Constant, Move, Plan, Spread, Step, Transfer }
+
+const memory_size = 24
+const scratch_size = 10
+
+// Returns a step for each byte, in the order in which they're given up.
+fn single_bytes(step: Step) -> List<Step> {
+  match step {
+    :direct(t) => {
+      lowest_first = one_by_one(t).map(byte => Step.direct(byte))
+      if t.to > t.from { lowest_first.reversed() } else { lowest_first }
+    }
+    :save(t) => one_by_one(t).map(byte => Step.save(byte))
+    :restore(t) => one_by_one(t).map(byte => Step.restore(byte))
+    :write(c) =>
+      List.filled_by(c.bytes.size, i => Step.write(Constant { to: c.to + i, bytes: [c.bytes[i]] }))
+  }
+}
+
+fn one_by_one(t: Transfer) -> List<Transfer> {
+  List.filled_by(t.size, i => Transfer { from: t.from + i, to: t.to + i, size: 1 })
+}
+
+fn with_byte(piece: Step, byte: Step) -> Step {
+  match (piece, byte) {
+    (:direct(a), :direct(b)) => :direct(together(a, b))
+    (:save(a), :save(b)) => :save(together(a, b))
+    (:restore(a), :restore(b)) => :restore(together(a, b))
+    (:write(a), :write(b)) => :write(Constant { to: a.to, bytes: a.bytes + b.bytes })
+    else => panic("both are from the same step")
+  }
+}
+
+fn together(a: Transfer, b: Transfer) -> Transfer {
+  Transfer { from: min(a.from, b.from), to: min(a.to, b.to), size: a.size + b.size }
+}
+
+data ModelTick { steps: List<Step>, cost: Int }
+
+// Each byte joins the piece before it, or else starts a piece, or else starts a tick.
+fn model_ticks(steps: [Step], budget: Int, overhead: Int) -> List<ModelTick> {
+  var ticks = List<ModelTick>()
+  for step in steps {
+    for index, byte in single_bytes(step) {
+      price = if index == 0 { overhead + 1 } else { 1 }
+      if edit ticks.last() is some(tick) and tick.cost + price <= budget {
+        piece = if index > 0 and tick.steps.pop() is some(last) {
+          with_byte(last, byte)
+        } else {
+          byte
+        }
+
+        tick.steps.push(piece)
+        tick.cost += price
+      } else {
+        ticks.push(ModelTick { steps: [byte], cost: overhead + 1 })
+      }
+    }
+  }
+
+  ticks
+}
+
+fn random_step(edit rng: random.Rng) -> Step {
+  size = rng.below([3, scratch_size + 1][rng.below(2)])
+  from = rng.below(memory_size - size + 1)
+  to = rng.below(memory_size - size + 1)
+  in_scratch = rng.below(scratch_size - size + 1)
+  match rng.below(6) {
+    0 | 1 => :direct(Transfer { from, to, size })
+    2 | 3 => :save(Transfer { from, to: in_scratch, size })
+    4 => :restore(Transfer { from: in_scratch, to, size })
+    else => :write(Constant { to, bytes: random_bytes(edit rng, size) })
+  }
+}
+
+fn random_bytes(edit rng: random.Rng, size: Size) -> List<u8> {
+  List.filled_by(size, _ => u8(rng.below(256)))
+}
+
+data Sample { plan: Plan, budget: Int, overhead: Int, spread: Spread, model: List<ModelTick> }
+
+fn samples(seed: u64) -> List<Sample> {
+  var rng = random.new(seed)
+  List.filled_by(30, _ => {
+    steps = List.filled_by(rng.below(12), _ => random_step(edit rng))
+    plan = Plan.from_steps(steps, memory_size, scratch_size)
+    overhead = rng.below(4)
+    budget = overhead + 1 + rng.below([4, 30][rng.below(2)])
+    spread = remap.spread(plan, budget, overhead)
+    Sample { plan, budget, overhead, spread, model: model_ticks(steps, budget, overhead) }
+  })
+}
+
+test "the ticks have the model's steps and costs" (seed: u64) {
+  for Sample { spread, model, .. } in samples(seed) {
+    expect spread.ticks.size == model.size
+    expect spread.plan.steps == model.flat_map(tick => tick.steps)
+    for number, tick in model {
+      expect spread.steps_in(number) == tick.steps and spread.ticks[number].cost == tick.cost
+    }
+  }
+}
+
+test "a spread is refused just if it has more steps than the limit" (seed: u64) {
+  for Sample { plan, budget, overhead, spread, model } in samples(seed) {
+    count = model.sum(tick => tick.steps.size)
+    expect remap.spread(plan, budget, overhead, count).plan.steps == spread.plan.steps
+    if count > 0 {
+      expect remap.spread(plan, budget, overhead, count - 1) fails :too_many_steps(_)
+    }
+  }
+}
+
+fn passes(plan: Plan, moves: [Move]) -> Bool {
+  plan.check(moves) catch _ { return false }
+  true
+}
+
+test "the cut plan passes the checker exactly when the original does" (seed: u64) {
+  var rng = random.new(seed)
+  for Sample { plan, spread, .. } in samples(seed) {
+    expect spread.plan.byte_count == plan.byte_count
+    expect spread.plan.scratch_size <= plan.scratch_size
+    expect spread.plan.trace() == plan.trace()
+
+    // The plan carries out these moves, unless it leaves leftover scratch in the memory.
+    var moves = List<Move>()
+    for at, origin in plan.trace() {
+      match origin {
+        :memory(from) | :scratch(from) => moves.push(Move.range(from, at, 1))
+        :constant(byte) => moves.push(Move.bytes(at, [byte]))
+      }
+    }
+
+    expect passes(spread.plan, moves) == passes(plan, moves)
+    _ = moves.remove(rng.below(moves.size))
+    expect passes(spread.plan, moves) == passes(plan, moves)
+  }
+}
