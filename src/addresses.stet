@@ -5,6 +5,9 @@ pub data Span { start: Size, end: Size }
 
 pub spec fn Span.has(self, at: Int) -> Bool { @start <= at < @end }
 
+// Whether the span has any of the addresses in `start..end`.
+pub fn Span.overlaps(self, start: Int, end: Int) -> Bool { max(@start, start) < min(@end, end) }
+
 pub spec fn is_in(spans: [Span], at: Int) -> Bool {
   any span in spans { span.has(at) }
 }

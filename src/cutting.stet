@@ -8,7 +8,12 @@ import ./plans { Step }
 pub type Cost = Int where it >= 0
 
 // A tick takes the cut steps whose indexes are in `start..end`.
-pub data Tick { start: Size, end: Size, cost: Cost }
+pub data Tick {
+  start: Size,
+  end: Size,
+  cost: Cost,
+  must_keep_scratch: Bool = true,  // If not, other code may have the scratch until the next tick.
+}
 
 // Why a plan can't be spread.
 pub type SpreadRefusal =

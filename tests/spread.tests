@@ -8,6 +8,8 @@ fn texts(spread: Spread) -> List<List<Text>> {
 
 fn costs(spread: Spread) -> List<Int> { spread.ticks.map(tick => tick.cost) }
 
+fn keeps(spread: Spread) -> List<Bool> { spread.ticks.map(tick => tick.must_keep_scratch) }
+
 fn refusal(plan: Plan, budget: Int, overhead: Int, max_steps: Int) -> Text? {
   _ = remap.spread(plan, budget, overhead, max_steps) catch e { return "{e}" }
   none
@@ -29,6 +31,7 @@ test "a long copy is cut to fill each tick, and every piece pays the overhead" {
   ]
 
   expect costs(spread) == [2000, 2000, 150] and spread.plan.byte_count == 4100
+  expect keeps(spread) == [true, true, false]
 }
 
 test "a copy to a higher address gives up its highest bytes first" {
@@ -40,11 +43,12 @@ test "a step is only cut if one of its bytes fits" {
   swap_halves = remap.plan([Move.range(0, 8, 8), Move.range(8, 0, 8)], 16, 4)
   whole = remap.spread(swap_halves, budget: each(18, 20), overhead: 2)
   expect whole.plan.steps == swap_halves.steps and costs(whole) == [18, 18]
+  expect keeps(whole) == [false, false]
 
   cut = remap.spread(swap_halves, budget: 21, overhead: 2)
   expect texts(cut)[0].last() == "save 4..5 to scratch 0..1"
   expect texts(cut)[1].first() == "save 5..8 to scratch 1..4"
-  expect costs(cut) == [21, 17]
+  expect costs(cut) == [21, 17] and keeps(cut) == [true, false]
 }
 
 test "handwritten constants are cut, and steps of no bytes are dropped" {
@@ -66,6 +70,21 @@ test "handwritten constants are cut, and steps of no bytes are dropped" {
   ]
 
   expect costs(spread) == [3, 3, 2, 3, 3]
+  expect keeps(spread) == [false, false, false, true, false]
+}
+
+test "the scratch must be kept for one byte of a huge area, even if no step saved it" {
+  half = 1 << 55
+  gap = each(0, 1)
+  steps: List<Step> = [
+    :direct(Transfer { from: half, to: 0, size: half }),
+    :save(Transfer { from: 0, to: 0, size: half }),
+    :save(Transfer { from: 0, to: half + gap, size: half - gap }),
+    :restore(Transfer { from: 0, to: 0, size: 2 * half }),
+  ]
+
+  spread = remap.spread(Plan.from_steps(steps, 2 * half, 2 * half), half)
+  expect keeps(spread) == [gap == 1, true, true, true, false]
 }
 
 test "a budget has to be more than the overhead, and that's reported before the limit" {

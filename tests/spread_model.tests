@@ -65,6 +65,16 @@ fn model_ticks(steps: [Step], budget: Int, overhead: Int) -> List<ModelTick> {
   ticks
 }
 
+fn reads_scratch_before_writing(ticks: [ModelTick]) -> Bool {
+  var written = Set<Int>()
+  for byte in ticks.flat_map(tick => tick.steps.flat_map(single_bytes)) {
+    if byte is :save(t) { written.add(t.to) }
+    if byte is :restore(t) and not written.has(t.from) { return true }
+  }
+
+  false
+}
+
 fn random_step(edit rng: random.Rng) -> Step {
   size = rng.below([3, scratch_size + 1][rng.below(2)])
   from = rng.below(memory_size - size + 1)
@@ -102,6 +112,14 @@ test "the ticks have the model's steps and costs" (seed: u64) {
     expect spread.plan.steps == model.flat_map(tick => tick.steps)
     for number, tick in model {
       expect spread.steps_in(number) == tick.steps and spread.ticks[number].cost == tick.cost
+    }
+  }
+}
+
+test "the scratch must be kept just if later ticks read what's in it" (seed: u64) {
+  for Sample { spread, model, .. } in samples(seed) {
+    for number, tick in spread.ticks {
+      expect tick.must_keep_scratch == reads_scratch_before_writing(model[number + 1..])
     }
   }
 }
