@@ -33,6 +33,7 @@ pub type Flaw = plans.Flaw
 pub type WrongOrigin = plans.WrongOrigin
 
 pub type Spread = spreads.Spread
+pub type Run = spreads.Run
 pub type Tick = cutting.Tick
 pub type Cost = cutting.Cost
 pub type SpreadRefusal = cutting.SpreadRefusal

@@ -42,6 +42,19 @@ pub spec fn byte_at(place: Source, memory: [u8], scratch: [u8]) -> u8? {
   }
 }
 
+// Whether the steps turn the old areas into these.
+pub spec fn is_run_of(
+  steps: [Step],
+  old_memory: [u8],
+  old_scratch: [u8],
+  memory: [u8],
+  scratch: [u8],
+) -> Bool {
+  every place: Source {
+    byte_at(place, memory, scratch) == byte_at(source_of(steps, place), old_memory, old_scratch)
+  }
+}
+
 // Where a trace says that the byte at a place came from.
 spec fn Tracer.source_at(self, place: Source) -> Source {
   match place {

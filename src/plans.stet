@@ -163,13 +163,24 @@ pub fn Plan.run(self, edit memory: [u8], edit scratch: [u8]) fails TooSmall {
 
   claim every at in @scratch_size..scratch.size { scratch[at] == (old scratch)[at] }
 
+  @run_part(0, @steps.size, edit memory, edit scratch)
+}
+
+// Takes just the steps whose indexes are in `start..end`, but needs room for the whole plan.
+internal fn Plan.run_part(self, start: Size, end: Size, edit memory: [u8], edit scratch: [u8])
+    fails TooSmall {
+  proved require start <= end <= @steps.size
+  claim fails == (memory.size < @memory_size or scratch.size < @scratch_size)
+  claim if fails { memory == old memory and scratch == old scratch }
+  claim if succeeds {
+    is_run_of(@steps[start..end], old memory, old scratch, memory, scratch)
+  }
+
   if memory.size < @memory_size { fail :memory(@memory_size) }
   if scratch.size < @scratch_size { fail :scratch(@scratch_size) }
-  for done, step in @steps {
-    invariant every place: Source {
-      byte_at(place, memory, scratch)
-        == byte_at(source_of(@steps[..done], place), old memory, old scratch)
-    }
+  steps = @steps[start..end]
+  for done, step in steps {
+    invariant is_run_of(steps[..done], old memory, old scratch, memory, scratch)
 
     step.run(edit memory, edit scratch)
   }

@@ -118,6 +118,9 @@ test "a plan that writes nothing has no ticks, whatever the budget" {
   spread = remap.spread(Plan.from_steps(steps, 8, 4), 0, each(0, 10), max_steps: 0)
   expect spread.ticks.is_empty() and spread.plan.steps.is_empty()
   expect spread.plan.scratch_size == 0
+
+  var run = spread.start(), memory = List<u8>(), scratch = List<u8>()
+  expect run.take_tick(edit memory, edit scratch)
 }
 
 test "a huge plan is spread or refused at once" {
@@ -125,4 +128,28 @@ test "a huge plan is spread or refused at once" {
   spread = remap.spread(plan, 1 << 39)
   expect spread.plan.steps.size == 4 and costs(spread) == [1 << 39, 1 << 39, 4]
   expect refusal(plan, 100, 0, max_steps: 1000) == "the plan needs more than 1,000 steps"
+}
+
+test "a run takes each tick once, and keeps its place if a call fails" {
+  var run = remap.spread(slide_up(), 3).start()
+  var memory = copy "abcdefghij".bytes, short = copy "123456789".bytes, scratch = List<u8>()
+  expect not run.take_tick(edit memory, edit scratch) and memory == "abcdefgfgh".bytes
+
+  // The next tick would fit in nine bytes, but the whole plan wouldn't.
+  expect run.take_tick(edit short, edit scratch) fails :memory(10)
+  expect "{remap.TooSmall.memory(10)}" == "the plan needs 10 bytes of memory"
+  expect short == "123456789".bytes and run.next_tick == 1
+
+  expect not run.take_tick(edit memory, edit scratch) and memory == "abcdcdefgh".bytes
+  expect run.take_tick(edit memory, edit scratch) and memory == "ababcdefgh".bytes
+  expect run.take_tick(edit memory, edit scratch) and memory == "ababcdefgh".bytes
+  expect run.take_tick(edit short, edit scratch) and short == "123456789".bytes
+}
+
+test "a tick that uses no scratch still needs the cut plan's" {
+  var run = remap.spread(rotation(12), 4).start()
+  var memory = copy "abcdefghijkl".bytes, scratch = [u8(0); 4]
+  expect not run.take_tick(edit memory, edit scratch)
+  expect run.take_tick(edit memory, edit scratch[..3]) fails :scratch(4)
+  expect memory == "abcdefghijkl".bytes and scratch == "abcd".bytes and run.next_tick == 1
 }

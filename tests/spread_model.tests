@@ -1,8 +1,9 @@
 // Compares spreading with a slow model that works a byte at a time, and calls none of the package's
 // code. The plans are handwritten, so their steps may do anything that's in bounds.
 
+import cores
 import random
-import remap { Constant, Move, Plan, Spread, Step, Transfer }
+import remap { Constant, Move, Plan, Run, Spread, Step, Transfer }
 
 const memory_size = 24
 const scratch_size = 10
@@ -159,4 +160,58 @@ test "the cut plan passes the checker exactly when the original does" (seed: u64
     _ = moves.remove(rng.below(moves.size))
     expect passes(spread.plan, moves) == passes(plan, moves)
   }
+}
+
+// A run with areas of its own, and the memory that running the plan at once gives.
+data Controller { run: Run, memory: List<u8>, scratch: List<u8>, wanted: List<u8> }
+
+fn Controller.new(plan: Plan, spread: Spread, edit rng: random.Rng) -> Controller {
+  memory = random_bytes(edit rng, memory_size + rng.below(3))
+  scratch = random_bytes(edit rng, scratch_size)
+  var wanted = copy memory, spare = copy scratch
+  plan.run(edit wanted, edit spare)
+  Controller { run: spread.start(), memory, scratch, wanted }
+}
+
+// Takes a tick, which has to do just what its steps do, and then overwrites the scratch if it may.
+fn Controller.tick(edit self, edit rng: random.Rng) {
+  number = @run.next_tick
+  spread = copy @run.spread
+  steps: List<Step> = if number < spread.ticks.size { spread.steps_in(number) } else { [] }
+  var memory = copy @memory, scratch = copy @scratch
+  Plan.from_steps(steps, memory_size, scratch_size).run(edit memory, edit scratch)
+
+  expect @run.take_tick(edit @memory, edit @scratch) == (number + 1 >= spread.ticks.size)
+  expect @run.next_tick == min(number + 1, spread.ticks.size)
+  expect @memory == memory and @scratch == scratch
+  if spread.ticks.get(number) is some(tick) and not tick.must_keep_scratch {
+    @scratch = random_bytes(edit rng, scratch_size)
+  }
+}
+
+test "interleaved runs that lend out their scratch give the plan's bytes" (seed: u64) {
+  var rng = random.new(seed)
+  for Sample { plan, spread, .. } in samples(seed) {
+    var controllers = List.filled_by(3, _ => Controller(plan, spread, edit rng))
+    while not controllers.all(controller => controller.run.is_finished()) {
+      controllers[rng.below(3)].tick(edit rng)
+    }
+
+    expect controllers.all(controller => controller.memory == controller.wanted)
+  }
+}
+
+test "runs on several cores share one spread" {
+  plan = remap.plan([Move.range(0, 17, 7), Move.range(7, 0, 17)], memory_size, 3)
+  spread = remap.spread(plan, budget: 5, overhead: 1)
+  seeds: List<u64> = [1, 2, 3]
+  simulate(only: [], () => {
+    are_right = cores.map(seeds, seed => {
+      var rng = random.new(seed), controller = Controller(plan, spread, edit rng)
+      while not controller.run.is_finished() { controller.tick(edit rng) }
+      controller.memory == controller.wanted
+    })
+
+    expect are_right == [true, true, true]
+  })
 }
