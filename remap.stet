@@ -35,6 +35,7 @@ pub type WrongOrigin = plans.WrongOrigin
 pub type Spread = spreads.Spread
 pub type Run = spreads.Run
 pub type Tick = cutting.Tick
+pub type Accesses = spreads.Accesses
 pub type Cost = cutting.Cost
 pub type SpreadRefusal = cutting.SpreadRefusal
 

@@ -1,5 +1,5 @@
 // A set of addresses, numbered from 0 with no gaps, so that a list can hold something for each
-// however far apart they lie. It's for the checker, so the planner mustn't use it.
+// however far apart they lie. The checker relies on it, so the planner mustn't use it.
 
 pub data Span { start: Size, end: Size }
 
@@ -151,6 +151,12 @@ pub fn Addresses.first_missing(self, span: Span) -> Size? {
 
   missing = @run_at(span.start)?.end else span.start
   if missing < span.end { missing } else { none }
+}
+
+// Whether the set has any of the addresses in `start..end`.
+pub fn Addresses.overlaps(self, start: Int, end: Int) -> Bool {
+  run = @runs.get(@runs.partition_point(other => other.end <= start)) else return false
+  max(run.start, start) < end
 }
 
 // Returns the number of the first of these addresses. The others have the numbers after it.

@@ -201,7 +201,7 @@ fn Plan.with_sources(self, destinations: Addresses) -> Addresses {
 }
 
 // What the step writes in the memory.
-fn Step.written(self) -> Span {
+internal fn Step.written(self) -> Span {
   proved require @is_addressable()
 
   match self {
@@ -212,7 +212,7 @@ fn Step.written(self) -> Span {
 }
 
 // What the step reads in the memory.
-fn Step.read(self) -> Span {
+internal fn Step.read(self) -> Span {
   proved require @is_addressable()
 
   match self {

@@ -4,11 +4,14 @@ import ./cutting { Cost, SpreadRefusal, Tick }
 import ./live_scratch { LiveScratch }
 import ./merge { StepCount }
 import ./plans { Plan, Step, TooSmall }
+import ./span_index { SpanIndex }
 
 // Its parts are frozen, so that each run can share them.
 pub type Spread {
   pub readonly plan: Frozen<Plan>,  // All of the cut steps.
   pub readonly ticks: Frozen<List<Tick>>,
+  reads: Frozen<SpanIndex>,  // What each cut step reads in the memory.
+  writes: Frozen<SpanIndex>,
 }
 
 pub fn spread(plan: Plan, budget: Cost, overhead: Cost, max_steps: StepCount) -> Spread
@@ -16,7 +19,9 @@ pub fn spread(plan: Plan, budget: Cost, overhead: Cost, max_steps: StepCount) ->
   var cut = cutting.cut_into_ticks(plan.steps, budget, overhead, max_steps)
   mark_kept_scratch(edit cut.ticks, cut.steps)
   cut_plan = Plan.from_steps(cut.steps, plan.memory_size, plan.scratch_size) catch _ { never }
-  Spread { plan: Frozen.of(cut_plan), ticks: Frozen.of(cut.ticks) }
+  reads = Frozen.of(SpanIndex(cut_plan.steps.map(step => step.read())))
+  writes = Frozen.of(SpanIndex(cut_plan.steps.map(step => step.written())))
+  Spread { plan: Frozen.of(cut_plan), ticks: Frozen.of(cut.ticks), reads, writes }
 }
 
 fn mark_kept_scratch(edit ticks: [Tick], steps: [Step]) {
@@ -33,6 +38,21 @@ pub fn Spread.steps_in(self, tick: Size) -> [Step] {
 
   @plan.steps[@ticks[tick].start..@ticks[tick].end]
 }
+
+// The numbers of the ticks that first write, last write and last read any of a range.
+pub data Accesses { first_write: Size?, last_write: Size?, last_read: Size? }
+
+// Says when a run touches the bytes of the memory in `start..end`, which may reach outside it.
+pub fn Spread.accesses(self, start: Int, end: Int) -> Accesses {
+  Accesses {
+    first_write: @writes.find_first(start, end).map(index => @tick_of(index)),
+    last_write: @writes.find_last(start, end).map(index => @tick_of(index)),
+    last_read: @reads.find_last(start, end).map(index => @tick_of(index)),
+  }
+}
+
+// Returns the number of the tick that takes the cut step at this index.
+fn Spread.tick_of(self, index: Size) -> Size { @ticks.partition_point(tick => tick.end <= index) }
 
 // One run of a spread. It can't be copied, since the copy could take a tick again.
 pub unique type Run { pub readonly spread: Spread, pub readonly next_tick: Size = 0 }

@@ -153,3 +153,25 @@ test "a tick that uses no scratch still needs the cut plan's" {
   expect run.take_tick(edit memory, edit scratch[..3]) fails :scratch(4)
   expect memory == "abcdefghijkl".bytes and scratch == "abcd".bytes and run.next_tick == 1
 }
+
+// The first write, the last write and the last read.
+fn touches(spread: Spread, start: Int, end: Int) -> List<Size?> {
+  found = spread.accesses(start, end)
+  [found.first_write, found.last_write, found.last_read]
+}
+
+test "a range is touched by each tick that touches any of it" {
+  spread = remap.spread(rotation(4096), budget: 2000, overhead: 10)
+  expect touches(spread, 1976, 1980) == [1, 1, 0]
+  expect touches(spread, 1900, 4000) == [0, 2, 2]
+  expect touches(spread, Int.min_value(), Int.max_value()) == [0, 2, 2]
+  expect touches(spread, 100, each(100, 50)) == [none, none, none]
+}
+
+test "a range may be read after it's written, and nothing past the memory's end is touched" {
+  spread = remap.spread(remap.plan([Move.range(1, 0, 2), Move.range(1, 2, 1)], 3, 0), 2)
+  expect texts(spread) == [["copy 1..3 to 0..2"], ["copy 0..1 to 2..3"]]
+  expect touches(spread, 0, 1) == [0, 0, 1]
+  expect touches(spread, 2, 100) == [1, 1, 0]
+  expect touches(spread, 3, 100) == [none, none, none]
+}

@@ -3,7 +3,7 @@
 
 import cores
 import random
-import remap { Constant, Move, Plan, Run, Spread, Step, Transfer }
+import remap { Accesses, Constant, Move, Plan, Run, Spread, Step, Transfer }
 
 const memory_size = 24
 const scratch_size = 10
@@ -76,10 +76,41 @@ fn reads_scratch_before_writing(ticks: [ModelTick]) -> Bool {
   false
 }
 
-fn random_step(edit rng: random.Rng) -> Step {
+// A tick reads or writes one byte of the memory.
+data Touch { tick: Size, address: Int, is_write: Bool }
+
+fn touches_in(ticks: [ModelTick]) -> List<Touch> {
+  var touches = List<Touch>()
+  for tick in 0..ticks.size {
+    for byte in ticks[tick].steps.flat_map(single_bytes) {
+      if byte is :direct(t) | :save(t) {
+        touches.push(Touch { tick, address: t.from, is_write: false })
+      }
+
+      if byte is :direct(t) | :restore(t) {
+        touches.push(Touch { tick, address: t.to, is_write: true })
+      }
+
+      if byte is :write(c) { touches.push(Touch { tick, address: c.to, is_write: true }) }
+    }
+  }
+
+  touches
+}
+
+fn model_accesses(touches: [Touch], start: Int, end: Int) -> Accesses {
+  inside = touches.filter(touch => start <= touch.address < end)
+  Accesses {
+    first_write: inside.first_where(touch => touch.is_write)?.tick,
+    last_write: inside.last_where(touch => touch.is_write)?.tick,
+    last_read: inside.last_where(touch => not touch.is_write)?.tick,
+  }
+}
+
+fn random_step(edit rng: random.Rng, memory_end: Size = memory_size) -> Step {
   size = rng.below([3, scratch_size + 1][rng.below(2)])
-  from = rng.below(memory_size - size + 1)
-  to = rng.below(memory_size - size + 1)
+  from = rng.below(memory_end - size + 1)
+  to = rng.below(memory_end - size + 1)
   in_scratch = rng.below(scratch_size - size + 1)
   match rng.below(6) {
     0 | 1 => :direct(Transfer { from, to, size })
@@ -122,6 +153,35 @@ test "the scratch must be kept just if later ticks read what's in it" (seed: u64
     for number, tick in spread.ticks {
       expect tick.must_keep_scratch == reads_scratch_before_writing(model[number + 1..])
     }
+  }
+}
+
+test "each range has the model's accesses" (seed: u64) {
+  var rng = random.new(seed)
+  for Sample { spread, model, .. } in samples(seed) {
+    touches = touches_in(model)
+    for start in -1..=memory_size {
+      end = start - 1 + rng.below(8)
+      expect spread.accesses(start, end) == model_accesses(touches, start, end)
+    }
+  }
+}
+
+// The index works in blocks of 1,024 steps, which the small samples never fill.
+test "each range has the model's accesses in a long spread" {
+  var rng = random.new(1)
+  size = 20_000
+  drawn = List.filled_by(4000, _ => random_step(edit rng, size))
+  pieces = model_ticks(drawn, 20, 1).flat_map(tick => tick.steps)
+  steps = pieces[..each(1024, 1025, 3500)]
+  spread = remap.spread(Plan.from_steps(steps, size, scratch_size), 20, 1)
+  expect spread.plan.steps == steps
+
+  touches = touches_in(model_ticks(steps, 20, 1))
+  last = touches[touches.size - 1].address
+  for start in List.filled_by(300, _ => rng.below(size)) + [last] {
+    end = start + 1 + rng.below([4, 100, size][rng.below(3)])
+    expect spread.accesses(start, end) == model_accesses(touches, start, end)
   }
 }
 
