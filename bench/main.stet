@@ -1,7 +1,7 @@
-// Times planning, checking and running, on large layouts of several shapes.
+// Times planning, checking, spreading and running, on large layouts of several shapes.
 
 import random
-import remap { Move }
+import remap { Move, Plan }
 
 const scratch_size = 64
 
@@ -62,6 +62,26 @@ fn measure(name: Str, moves: [Move]) {
     "{name}: {size} bytes of memory, {plan.steps.size} steps, {plan.byte_count} written"
   )
   Console.print("  plan {planned - start}, check {checked - planned}, run {ran - checked}")
+  measure_spread(plan, edit memory, edit scratch)
+}
+
+fn measure_spread(plan: Plan, edit memory: [u8], edit scratch: [u8]) {
+  start = Clock.monotonic()
+  spread = remap.spread(plan, budget: 2000, overhead: 10, max_steps: Int.max_value())
+  cut = Clock.monotonic()
+  var rng = random.new(1), written = 0
+  for _ in 0..10_000 {
+    field = rng.below(memory.size)
+    if spread.accesses(field, field + 4).first_write is not none { written += 1 }
+  }
+
+  asked = Clock.monotonic()
+  var run = spread.start()
+  while not run.take_tick(edit memory, edit scratch) {}
+  ran = Clock.monotonic()
+
+  Console.print("  {spread.ticks.size} ticks, which write {written} of 10,000 drawn fields")
+  Console.print("  spread {cut - start}, accesses {asked - cut}, all ticks {ran - asked}")
 }
 
 fn main() {
