@@ -3,8 +3,9 @@
 
 import ./addresses { Addresses, Span }
 
-// A search tries each block and then each span in one, which balance at about a million spans.
-const block_size = 1024
+// A search tries each block and then each span in one. Blocks are large, since trying one misses
+// the cache, and so costs as much as trying a hundred spans.
+const block_size = 4096
 
 pub type SpanIndex { spans: List<Span>, blocks: List<Addresses> }
 

@@ -167,13 +167,13 @@ test "each range has the model's accesses" (seed: u64) {
   }
 }
 
-// The index works in blocks of 1,024 steps, which the small samples never fill.
+// The index works in blocks of 4,096 steps, which the small samples never fill.
 test "each range has the model's accesses in a long spread" {
   var rng = random.new(1)
-  size = 20_000
-  drawn = List.filled_by(4000, _ => random_step(edit rng, size))
+  size = 60_000
+  drawn = List.filled_by(15_000, _ => random_step(edit rng, size))
   pieces = model_ticks(drawn, 20, 1).flat_map(tick => tick.steps)
-  steps = pieces[..each(1024, 1025, 3500)]
+  steps = pieces[..each(4096, 4097, 12_500)]
   spread = remap.spread(Plan.from_steps(steps, size, scratch_size), 20, 1)
   expect spread.plan.steps == steps
 
