@@ -1,6 +1,6 @@
 // This file is only here for its proofs. It has no "pub module" line, so the package's users can't
 // import it.
-import ./remap { StepCount }
+import ./remap { Cost, StepCount }
 import ./src/moves { Move, Transfer }
 import ./src/plans { Plan, Step }
 
@@ -49,6 +49,25 @@ pub fn plan_then_run(moves: [Move], max_steps: StepCount, edit memory: [u8], edi
 
   plan = remap.plan(moves, memory.size, scratch.size, max_steps)
   plan.run(edit memory, edit scratch)
+}
+
+// A cut plan passes the checker exactly when the original does.
+pub fn spread_then_check(
+  plan: Plan,
+  budget: Cost,
+  overhead: Cost,
+  max_steps: StepCount,
+  moves: [Move],
+) -> (Bool, Bool) {
+  claim if succeeds { result.0 == result.1 }
+
+  spread = remap.spread(plan, budget, overhead, max_steps)
+  (passes(spread.plan, moves), passes(plan, moves))
+}
+
+fn passes(plan: Plan, moves: [Move]) -> Bool {
+  plan.check(moves) catch _ { return false }
+  true
 }
 
 // The next four show that the terms in `plan`'s claims about scratch do rule out needless uses.

@@ -122,5 +122,31 @@ pub fn spread(
   overhead: Cost = 0,
   max_steps: StepCount = default_max_steps,
 ) -> Spread fails SpreadRefusal {
+  claim (fails :needs_budget(_)) == (original.byte_count > 0 and budget <= overhead)
+  claim if fails :needs_budget(least) { Int(least - 1) == overhead }
+
+  // No spread is over the limit, and a step for each byte that's written is always enough.
+  claim if succeeds { result.plan.steps.size <= max_steps }
+  claim if fails :too_many_steps(limit) { limit == max_steps and max_steps < original.byte_count }
+
+  // No tick costs more than the budget, and its stated cost is exactly that of its steps.
+  claim if succeeds {
+    every number, tick in result.ticks {
+      tick.cost <= budget and tick.cost == plans.cost_of(result.steps_in(number), overhead)
+    }
+  }
+
+  // Only the last tick may have room for another step.
+  claim if succeeds {
+    every number in 0..result.ticks.size - 1 { result.ticks[number].cost + overhead >= budget }
+  }
+
+  claim if succeeds {
+    plans.do_the_same(result.plan.steps, original.steps)
+      and result.plan.byte_count == original.byte_count
+      and result.plan.memory_size == original.memory_size
+      and result.plan.scratch_size <= original.scratch_size
+  }
+
   spreads.spread(original, budget, overhead, max_steps)
 }

@@ -1,8 +1,12 @@
 // Fills ticks with a plan's steps, and cuts each step that doesn't fit in what's left of its tick.
 
+part proofs/cutting
+
 import ./merge { Refusal, StepCount }
 import ./moves { Constant, Transfer }
-import ./plans { Step }
+import ./plans {
+  Plan, Source, Step, bytes_written, is_written, source_before, source_of, writes_to,
+}
 
 // A step costs the overhead plus the bytes that it writes.
 pub type Cost = Int where it >= 0
@@ -13,6 +17,31 @@ pub data Tick {
   end: Size,
   cost: Cost,
   must_keep_scratch: Bool = true,  // If not, other code may have the scratch until the next tick.
+}
+
+// How many steps the ticks before this number take.
+pub spec fn steps_before(ticks: [Tick], number: Int) -> Int {
+  if ticks.get(number - 1) is some(tick) { tick.end } else { 0 }
+}
+
+// The ticks take each of this many steps once, in order, and no tick is empty.
+pub spec fn take_in_order(ticks: [Tick], count: Int) -> Bool {
+  steps_before(ticks, ticks.size) == count
+    and (every number, tick in ticks { tick.start == steps_before(ticks, number) })
+    and (every tick in ticks { tick.start < tick.end <= count })
+    and every j in 0..ticks.size {
+      every i in 0..j { ticks[i].end <= ticks[j].start }
+    }
+}
+
+// Each tick's cost is right and within the budget, and only the last may have room for a new step.
+pub spec fn fill_budget(ticks: [Tick], steps: [Step], budget: Int, overhead: Int) -> Bool {
+  every number, tick in ticks {
+    tick.start <= tick.end <= steps.size
+      and tick.cost == plans.cost_of(steps[tick.start..tick.end], overhead)
+      and tick.cost <= budget
+      and (number == ticks.size - 1 or tick.cost + overhead >= budget)
+  }
 }
 
 // Why a plan can't be spread.
@@ -31,12 +60,42 @@ SpreadRefusal is Shown {
 
 pub data Cut { budget: Cost, overhead: Cost, steps: List<Step> = [], ticks: List<Tick> = [] }
 
-pub fn cut_into_ticks(steps: [Step], budget: Cost, overhead: Cost, max_steps: StepCount) -> Cut
+pub spec fn Cut.is_sound(self) -> Bool {
+  take_in_order(@ticks, @steps.size) and fill_budget(@ticks, @steps, @budget, @overhead)
+}
+
+pub fn cut_into_ticks(plan: Plan, budget: Cost, overhead: Cost, max_steps: StepCount) -> Cut
     fails SpreadRefusal {
+  claim (fails :needs_budget(_)) == (plan.byte_count > 0 and budget <= overhead)
+  claim if fails :needs_budget(least) { Int(least - 1) == overhead }
+  claim if fails :too_many_steps(limit) { limit == max_steps and max_steps < plan.byte_count }
+  claim if succeeds {
+    result.budget == budget
+      and result.overhead == overhead
+      and result.is_sound()
+      and result.steps.size <= max_steps
+      and plans.do_the_same(result.steps, plan.steps)
+      and every piece in result.steps { piece.fits(plan.memory_size, plan.scratch_size) }
+  }
+
   var cut = Cut { budget, overhead }
-  for step in steps {
+  for done, step in plan.steps {
+    spec earlier = plan.steps[..done]
+
+    invariant cut.is_sound() and (budget > overhead or bytes_written(earlier) == 0)
+    invariant cut.steps.size <= min(max_steps, bytes_written(cut.steps))
+    invariant every piece in cut.steps { piece.fits(plan.memory_size, plan.scratch_size) }
+    invariant plans.do_the_same(cut.steps, earlier)
+
     var taken: Size = 0
     while taken < step.size() {
+      decreases step.size() - taken
+      invariant taken <= step.size()
+      invariant cut.is_sound() and (budget > overhead or taken == 0)
+      invariant cut.steps.size <= min(max_steps, bytes_written(cut.steps))
+      invariant every piece in cut.steps { piece.fits(plan.memory_size, plan.scratch_size) }
+      invariant do_part_of(cut.steps, earlier, step, taken)
+
       if budget <= overhead { fail :needs_budget(u64(overhead) + 1) }
       if cut.steps.size >= max_steps { fail :too_many_steps(max_steps) }
       size = min(step.size() - taken, cut.room())
@@ -58,6 +117,9 @@ fn Cut.open_tick(self) -> Tick? {
 fn Cut.room(self) -> Int { @budget - (@open_tick()?.cost else 0) - @overhead }
 
 fn Cut.add(edit self, take piece: Step) {
+  proved require @is_sound() and piece.size() <= @room()
+  claim @is_sound() and @steps == old @steps + [old piece]
+
   cost = @overhead + piece.size()
   @steps.push(piece)
   if @open_tick() is some(tick) {
@@ -69,6 +131,24 @@ fn Cut.add(edit self, take piece: Step) {
 
 // Returns the next `size` bytes of a step that has already given up `taken` of them.
 fn piece_of(step: Step, taken: Size, size: Size) -> Step {
+  proved require step.is_addressable() and taken + size <= step.size()
+  claim result.size() == size
+  claim every memory_size: Size {
+    every scratch_size: Size {
+      if step.fits(memory_size, scratch_size) { result.fits(memory_size, scratch_size) }
+    }
+  }
+
+  claim every at: Int {
+    writes_to(result, at) == (writes_to(step, at) and taken <= rank(step, at) < taken + size)
+  }
+
+  // It reads nothing that the earlier pieces have overwritten.
+  claim every place: Source {
+    source_before_part(step, taken, source_before(result, place))
+      == source_before_part(step, taken + size, place)
+  }
+
   match step {
     // If its lowest bytes went first, they could overwrite those that it has yet to read.
     :direct(t) if t.to > t.from => :direct(part_of(t, t.size - taken - size, size))

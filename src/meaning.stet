@@ -101,7 +101,7 @@ pub spec fn uses_scratch(step: Step, at: Int) -> Bool {
   saves_to(step, at) or (step is :restore(t) and t.reads(at))
 }
 
-spec fn first_written(step: Step) -> Int {
+pub spec fn first_written(step: Step) -> Int {
   match step {
     :direct(t) | :save(t) | :restore(t) => t.to
     :write(c) => c.to
@@ -224,6 +224,21 @@ pub spec fn has_closed_cycle(moves: [Move]) -> Bool {
 
 pub spec fn have_same_effect(a: [Step], b: [Step]) -> Bool {
   every place: Source { source_of(a, place) == source_of(b, place) }
+}
+
+pub spec fn is_written(steps: [Step], at: Int) -> Bool {
+  any step in steps { writes_to(step, at) }
+}
+
+// Both leave the same bytes in both areas, write as many, and write to the same addresses.
+pub spec fn do_the_same(a: [Step], b: [Step]) -> Bool {
+  have_same_effect(a, b)
+    and bytes_written(a) == bytes_written(b)
+    and every at: Int { is_written(a, at) == is_written(b, at) }
+}
+
+pub spec fn cost_of(steps: [Step], overhead: Int) -> Int {
+  steps.sum(step => overhead + step.size())
 }
 
 // What the caller asked the planner for.

@@ -52,7 +52,7 @@ fn Step.scratch_end(self) -> Int {
   }
 }
 
-fn Step.fits(self, memory_size: Int, scratch_size: Int) -> Bool {
+internal fn Step.fits(self, memory_size: Int, scratch_size: Int) -> Bool {
   @memory_end() <= memory_size and @scratch_end() <= scratch_size
 }
 

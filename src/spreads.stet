@@ -13,10 +13,11 @@ pub type Spread {
   reads: Frozen<SpanIndex>,  // What each cut step reads in the memory.
   writes: Frozen<SpanIndex>,
 }
+  claim cutting.take_in_order(@ticks, @plan.steps.size)
 
 pub fn spread(plan: Plan, budget: Cost, overhead: Cost, max_steps: StepCount) -> Spread
     fails SpreadRefusal {
-  var cut = cutting.cut_into_ticks(plan.steps, budget, overhead, max_steps)
+  var cut = cutting.cut_into_ticks(plan, budget, overhead, max_steps)
   mark_kept_scratch(edit cut.ticks, cut.steps)
   cut_plan = Plan.from_steps(cut.steps, plan.memory_size, plan.scratch_size) catch _ { never }
   reads = Frozen.of(SpanIndex(cut_plan.steps.map(step => step.read())))
@@ -25,6 +26,11 @@ pub fn spread(plan: Plan, budget: Cost, overhead: Cost, max_steps: StepCount) ->
 }
 
 fn mark_kept_scratch(edit ticks: [Tick], steps: [Step]) {
+  proved require cutting.take_in_order(ticks, steps.size)
+  claim every number, tick in ticks {
+    tick == Tick { ..(old ticks)[number], must_keep_scratch: tick.must_keep_scratch }
+  }
+
   var live = LiveScratch()
   for edit tick in reverse ticks {
     tick.must_keep_scratch = not live.is_empty()
