@@ -122,6 +122,9 @@ pub fn spread(
   overhead: Cost = 0,
   max_steps: StepCount = default_max_steps,
 ) -> Spread fails SpreadRefusal {
+  claim terminates
+  claim never panics except [sorted.SortedMap.count_one_more]
+
   claim (fails :needs_budget(_)) == (original.byte_count > 0 and budget <= overhead)
   claim if fails :needs_budget(least) { Int(least - 1) == overhead }
 

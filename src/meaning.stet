@@ -101,6 +101,17 @@ pub spec fn uses_scratch(step: Step, at: Int) -> Bool {
   saves_to(step, at) or (step is :restore(t) and t.reads(at))
 }
 
+// Whether the steps read this byte of the scratch area before they write it.
+pub spec fn needs_scratch_byte(steps: [Step], at: Int) -> Bool {
+  any index, step in steps {
+    step is :restore(t) and t.reads(at) and every i in 0..index { not saves_to(steps[i], at) }
+  }
+}
+
+pub spec fn needs_old_scratch(steps: [Step]) -> Bool {
+  any at: Int { needs_scratch_byte(steps, at) }
+}
+
 pub spec fn first_written(step: Step) -> Int {
   match step {
     :direct(t) | :save(t) | :restore(t) => t.to

@@ -14,6 +14,12 @@ pub type Spread {
   writes: Frozen<SpanIndex>,
 }
   claim cutting.take_in_order(@ticks, @plan.steps.size)
+  claim every tick in @ticks { is_marked(tick, @plan.steps) }
+
+// The scratch must be kept exactly when the later steps read a byte of it before they write it.
+spec fn is_marked(tick: Tick, steps: [Step]) -> Bool {
+  tick.end <= steps.size and tick.must_keep_scratch == plans.needs_old_scratch(steps[tick.end..])
+}
 
 pub fn spread(plan: Plan, budget: Cost, overhead: Cost, max_steps: StepCount) -> Spread
     fails SpreadRefusal {
@@ -27,14 +33,22 @@ pub fn spread(plan: Plan, budget: Cost, overhead: Cost, max_steps: StepCount) ->
 
 fn mark_kept_scratch(edit ticks: [Tick], steps: [Step]) {
   proved require cutting.take_in_order(ticks, steps.size)
+  proved require every step in steps { step.is_addressable() }
+  claim every tick in ticks { is_marked(tick, steps) }
   claim every number, tick in ticks {
     tick == Tick { ..(old ticks)[number], must_keep_scratch: tick.must_keep_scratch }
   }
 
   var live = LiveScratch()
-  for edit tick in reverse ticks {
+  for number, edit tick in reverse ticks {
+    invariant live.is_before(steps[cutting.steps_before(old ticks, number)..])
+    invariant every i in number..ticks.size { is_marked(ticks[i], steps) }
+    invariant every i in 0..ticks.size {
+      ticks[i] == Tick { ..(old ticks)[i], must_keep_scratch: ticks[i].must_keep_scratch }
+    }
+
     tick.must_keep_scratch = not live.is_empty()
-    live.go_back_over(steps[tick.start..tick.end])
+    live.go_back_over(steps, tick.start, tick.end)
   }
 }
 
