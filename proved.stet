@@ -1,6 +1,7 @@
 // This file is only here for its proofs. It has no "pub module" line, so the package's users can't
 // import it.
 import ./remap { Cost, StepCount }
+import ./src/cutting
 import ./src/moves { Move, Transfer }
 import ./src/plans { Plan, Step }
 
@@ -49,6 +50,60 @@ pub fn plan_then_run(moves: [Move], max_steps: StepCount, edit memory: [u8], edi
 
   plan = remap.plan(moves, memory.size, scratch.size, max_steps)
   plan.run(edit memory, edit scratch)
+}
+
+// Taking all the ticks gives the same bytes as running the plan at once, even if the scratch is
+// overwritten wherever it needn't be kept. `leftovers` is what other code leaves there after each
+// tick, and the result is the memory that running the plan at once gives.
+pub fn spread_then_run(
+  plan: Plan,
+  budget: Cost,
+  overhead: Cost,
+  max_steps: StepCount,
+  leftovers: [List<u8>],
+  edit memory: [u8],
+  edit scratch: [u8],
+) -> List<u8> {
+  claim terminates
+  claim if succeeds { memory == result }
+  claim if budget > overhead and max_steps >= plan.byte_count {
+    succeeds == (memory.size >= plan.memory_size and scratch.size >= plan.scratch_size)
+  }
+
+  var at_once = copy memory, spare = copy scratch
+  plan.run(edit at_once, edit spare)
+
+  spread = remap.spread(plan, budget, overhead, max_steps)
+  spec steps = spread.plan.steps
+  var run = spread.start()
+  loop {
+    spec done = cutting.steps_before(spread.ticks, run.next_tick)
+
+    decreases spread.ticks.size - run.next_tick
+    invariant identical(run.spread, spread)
+    invariant plans.will_leave(steps[done..], memory, scratch, at_once)
+
+    spec memory_before = memory
+    spec scratch_before = scratch
+    number = run.next_tick
+    if run.take_tick(edit memory, edit scratch) { return at_once }
+    tick = spread.ticks[number]
+    proof plans.rest_will_leave(
+      spread.steps_in(number),
+      steps[tick.end..],
+      memory_before,
+      scratch_before,
+      memory,
+      scratch,
+      at_once,
+    )
+    if not tick.must_keep_scratch
+        and leftovers.get(number) is some(bytes)
+        and bytes.size == scratch.size {
+      proof plans.any_scratch_will_do(steps[tick.end..], memory, scratch, bytes, at_once)
+      scratch.copy_from(bytes)
+    }
+  }
 }
 
 // A cut plan passes the checker exactly when the original does.

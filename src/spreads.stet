@@ -76,6 +76,7 @@ fn Spread.tick_of(self, index: Size) -> Size { @ticks.partition_point(tick => ti
 
 // One run of a spread. It can't be copied, since the copy could take a tick again.
 pub unique type Run { pub readonly spread: Spread, pub readonly next_tick: Size = 0 }
+  claim @next_tick <= @spread.ticks.size
 
 // Returns a run that's about to take tick 0. It shares the spread's steps, and may outlive it.
 pub fn Spread.start(self) -> Run { Run { spread: self } }
@@ -85,7 +86,23 @@ pub fn Run.is_finished(self) -> Bool { @next_tick == @spread.ticks.size }
 // Takes the next tick, if there is one, and returns whether the run is now finished. If either area
 // is too small for the whole cut plan, it fails before it changes anything.
 pub fn Run.take_tick(edit self, edit memory: [u8], edit scratch: [u8]) -> Bool fails TooSmall {
+  spec number = old @next_tick
+  spec has_tick = number < (old @spread).ticks.size
+
   claim never allocates
+  claim never panics
+  claim terminates
+  claim identical(@spread, old @spread)
+  claim fails
+    == (has_tick
+      and (memory.size < @spread.plan.memory_size or scratch.size < @spread.plan.scratch_size))
+  claim if succeeds { result == (@next_tick == @spread.ticks.size) }
+  claim if succeeds and has_tick {
+    @next_tick == number + 1
+      and plans.is_run_of(@spread.steps_in(number), old memory, old scratch, memory, scratch)
+  } else {
+    @next_tick == number and memory == old memory and scratch == old scratch
+  }
 
   tick = @spread.ticks.get(@next_tick) else return true
   @spread.plan.run_part(tick.start, tick.end, edit memory, edit scratch)
