@@ -155,7 +155,10 @@ pub fn Addresses.first_missing(self, span: Span) -> Size? {
 
 // Whether the set has any of the addresses in `start..end`.
 pub fn Addresses.overlaps(self, start: Int, end: Int) -> Bool {
+  claim result == any at in start..end { @has(at) }
+
   run = @runs.get(@runs.partition_point(other => other.end <= start)) else return false
+  prove @has(max(run.start, start))
   max(run.start, start) < end
 }
 

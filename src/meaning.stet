@@ -94,6 +94,10 @@ pub spec fn writes_to(step: Step, at: Int) -> Bool {
   }
 }
 
+pub spec fn reads_from(step: Step, at: Int) -> Bool {
+  step is :direct(t) | :save(t) and t.reads(at)
+}
+
 spec fn saves_to(step: Step, at: Int) -> Bool { step is :save(t) and t.writes(at) }
 
 // Whether a step reads or writes this byte of the scratch area.

@@ -15,6 +15,10 @@ pub type Spread {
 }
   claim cutting.take_in_order(@ticks, @plan.steps.size)
   claim every tick in @ticks { is_marked(tick, @plan.steps) }
+  claim @reads.spans.size == @plan.steps.size and @writes.spans.size == @plan.steps.size
+  claim every index, step in @plan.steps {
+    @reads.spans[index] == step.read() and @writes.spans[index] == step.written()
+  }
 
 // The scratch must be kept exactly when the later steps read a byte of it before they write it.
 spec fn is_marked(tick: Tick, steps: [Step]) -> Bool {
@@ -62,8 +66,54 @@ pub fn Spread.steps_in(self, tick: Size) -> [Step] {
 // The numbers of the ticks that first write, last write and last read any of a range.
 pub data Accesses { first_write: Size?, last_write: Size?, last_read: Size? }
 
+spec fn Spread.writes_any(self, tick: Tick, start: Int, end: Int) -> Bool {
+  any index, step in @plan.steps {
+    tick.start <= index < tick.end and any at in start..end { plans.writes_to(step, at) }
+  }
+}
+
+spec fn Spread.reads_any(self, tick: Tick, start: Int, end: Int) -> Bool {
+  any index, step in @plan.steps {
+    tick.start <= index < tick.end and any at in start..end { plans.reads_from(step, at) }
+  }
+}
+
 // Says when a run touches the bytes of the memory in `start..end`, which may reach outside it.
 pub fn Spread.accesses(self, start: Int, end: Int) -> Accesses {
+  claim never panics
+  claim terminates
+
+  // Each tick that it names does touch the range.
+  claim if result.first_write is some(n) { n < @ticks.size and @writes_any(@ticks[n], start, end) }
+  claim if result.last_write is some(n) { n < @ticks.size and @writes_any(@ticks[n], start, end) }
+  claim if result.last_read is some(n) { n < @ticks.size and @reads_any(@ticks[n], start, end) }
+
+  // No tick writes the range earlier or later than that, or reads it later.
+  claim every number, tick in @ticks {
+    if @writes_any(tick, start, end) {
+      result.first_write is some(first)
+        and result.last_write is some(last)
+        and first <= number <= last
+    }
+  }
+
+  claim every number, tick in @ticks {
+    if @reads_any(tick, start, end) { result.last_read is some(last) and number <= last }
+  }
+
+  prove every step in @plan.steps {
+    step.written().overlaps(start, end) == (any at in start..end { plans.writes_to(step, at) })
+      and step.read().overlaps(start, end) == any at in start..end { plans.reads_from(step, at) }
+  } by {
+    prove if step.written().overlaps(start, end) {
+      plans.writes_to(step, max(step.written().start, start))
+    }
+
+    prove if step.read().overlaps(start, end) {
+      plans.reads_from(step, max(step.read().start, start))
+    }
+  }
+
   Accesses {
     first_write: @writes.find_first(start, end).map(index => @tick_of(index)),
     last_write: @writes.find_last(start, end).map(index => @tick_of(index)),
