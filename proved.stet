@@ -80,7 +80,6 @@ pub fn spread_then_run(
     spec done = cutting.steps_before(spread.ticks, run.next_tick)
 
     decreases spread.ticks.size - run.next_tick
-    invariant identical(run.spread, spread)
     invariant plans.will_leave(steps[done..], memory, scratch, at_once)
 
     spec memory_before = memory

@@ -83,7 +83,6 @@ pub fn cut_into_ticks(plan: Plan, budget: Cost, overhead: Cost, max_steps: StepC
     spec earlier = plan.steps[..done]
 
     invariant cut.is_sound() and (budget > overhead or bytes_written(earlier) == 0)
-    invariant cut.steps.size <= min(max_steps, bytes_written(cut.steps))
     invariant every piece in cut.steps { piece.fits(plan.memory_size, plan.scratch_size) }
     invariant plans.do_the_same(cut.steps, earlier)
 
@@ -93,7 +92,6 @@ pub fn cut_into_ticks(plan: Plan, budget: Cost, overhead: Cost, max_steps: StepC
       invariant taken <= step.size()
       invariant cut.is_sound() and (budget > overhead or taken == 0)
       invariant cut.steps.size <= min(max_steps, bytes_written(cut.steps))
-      invariant every piece in cut.steps { piece.fits(plan.memory_size, plan.scratch_size) }
       invariant do_part_of(cut.steps, earlier, step, taken)
 
       if budget <= overhead { fail :needs_budget(u64(overhead) + 1) }

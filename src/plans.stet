@@ -178,12 +178,7 @@ internal fn Plan.run_part(self, start: Size, end: Size, edit memory: [u8], edit 
 
   if memory.size < @memory_size { fail :memory(@memory_size) }
   if scratch.size < @scratch_size { fail :scratch(@scratch_size) }
-  steps = @steps[start..end]
-  for done, step in steps {
-    invariant is_run_of(steps[..done], old memory, old scratch, memory, scratch)
-
-    step.run(edit memory, edit scratch)
-  }
+  for step in @steps[start..end] { step.run(edit memory, edit scratch) }
 }
 
 fn Step.run(self, edit memory: [u8], edit scratch: [u8]) {

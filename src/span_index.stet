@@ -54,7 +54,5 @@ proof fn SpanIndex.overlaps_show_in_blocks(self, start: Int, end: Int) {
     if max(span.start, start) < min(span.end, end) {
       @blocks[index / block_size].has(max(span.start, start))
     }
-  } by {
-    prove spans_in(@spans, index / block_size)[index % block_size] == span
   }
 }

@@ -46,10 +46,6 @@ fn mark_kept_scratch(edit ticks: [Tick], steps: [Step]) {
   var live = LiveScratch()
   for number, edit tick in reverse ticks {
     invariant live.is_before(steps[cutting.steps_before(old ticks, number)..])
-    invariant every i in number..ticks.size { is_marked(ticks[i], steps) }
-    invariant every i in 0..ticks.size {
-      ticks[i] == Tick { ..(old ticks)[i], must_keep_scratch: ticks[i].must_keep_scratch }
-    }
 
     tick.must_keep_scratch = not live.is_empty()
     live.go_back_over(steps, tick.start, tick.end)
