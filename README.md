@@ -35,6 +35,35 @@ demo/main.stet is a longer example, which prints its plan.
 
 A Step has no stored format. To keep steps as JSON or bytes, copy them into a variant of your own, which can hold the same `Transfer` and `Constant` records.
 
+## Spreading a plan over ticks
+If a whole run takes too long, spread any plan over ticks that each keep within a budget. A step costs the overhead plus the bytes that it writes.
+
+```stet
+plan = remap.plan([Move.range(from: 0, to: 2, size: 8)], memory_size: 10, scratch_size: 0)
+spread = remap.spread(plan, budget: 5, overhead: 2)
+var run = spread.start(), memory = copy "abcdefghij".bytes, scratch = List<u8>()
+loop {
+  is_finished = run.take_tick(edit memory, edit scratch)  // Call this once in each tick.
+  Console.print(memory.utf8_lossy())  // abcdefgfgh, then abcdcdefgh, then ababcdefgh
+  if is_finished { break }
+}
+```
+
+| Call | What it does |
+|-|-|
+| `remap.spread(plan, budget, overhead, max_steps)` | Returns a Spread. The overhead is 0 if you leave it out, and `max_steps` is 4,000,000. It fails with `:needs_budget(least)` if the plan writes anything and the budget is no more than the overhead, or else with `:too_many_steps(limit)` if there are more steps than that after cutting. |
+| `spread.ticks[n]` | Has the tick's `cost`, and says whether you `must_keep_scratch` after it. If you needn't, other code may have the scratch until the next tick. Ticks are numbered from 0. |
+| `spread.steps_in(n)` | The tick's steps. `n` has to be less than `spread.ticks.size`. |
+| `spread.accesses(start, end)` | Gives the ticks of the `first_write`, the `last_write` and the `last_read` of any of the memory's bytes in `start..end`. Each may be none. |
+| `spread.plan` | All of the cut steps, as a Plan. It's frozen so that runs can share it, and `spread.plan.value` is the plain one. |
+| `spread.start()` | Returns a Run, without copying the steps. One spread serves any number of runs at once. A Run can be stored, but not copied. |
+| `run.take_tick(edit memory, edit scratch)` | Takes the next tick, and returns whether the run is now finished. If either area is too small for the whole cut plan, it fails, changes nothing and keeps its place. After the end, it just returns true. |
+| `run.next_tick`, `run.is_finished()` | Say how far the run has got. |
+
+Ticks are filled with the steps in order, and steps of no bytes are dropped. If a step doesn't fit, as many of its bytes as do become a step of their own, and the rest start the next tick. Every piece pays the overhead. A copy to a higher address in the memory gives up its highest bytes first, and any other step its lowest.
+
+Between ticks, the memory is partly old and partly new. A range has its final bytes after its last write, but a later tick may still read them, so don't change it until its last read has passed too.
+
 ## How it plans
 1. It merges moves that touch and travel together.
 2. It copies each range once nothing needs its destination. Only ranges that wait for each other in a circle are split.
@@ -47,7 +76,7 @@ Each byte that changes is written once. One byte of scratch is always enough, an
 The number of steps isn't always the smallest possible, and it can be large. Because scratch is a last resort, a cycle that has been opened is followed to its end, however narrow the opening is. Shuffling many fields of uneven sizes can take about a step for each byte. Even two moves can take thousands, if a long table slides and only part of the room in front of it can be freed. Set `max_steps` to the most that you can hold. It counts the steps after they're joined, and never changes which steps a plan has. A limit of `3 * memory_size` is always large enough.
 
 ## What's proved
-These hold for all moves and sizes, as long as memory doesn't run out. The main claims are on `plan` in remap.stet and in proved.stet, and src/meaning.stet defines their terms.
+These hold for all moves and sizes, as long as memory doesn't run out. The main claims are in remap.stet, proved.stet and src/spreads.stet, and src/meaning.stet defines their terms.
 
 **Planning**
 - Running a plan from `remap.plan` gives the same bytes as copying from an untouched snapshot, whatever the memory and the scratch hold. None of its steps writes to memory outside the destinations. You don't have to call `check` to get this.
@@ -70,13 +99,24 @@ These hold for all moves and sizes, as long as memory doesn't run out. The main 
 - `from_steps` accepts exactly the steps that are in bounds and whose bytes can be counted. The plan's `scratch_size` is as far as they reach.
 - `check`, `trace` and `from_steps` end, and never panic.
 
+**Spreading, for any plan**
+- No tick costs more than the budget, and its `cost` is exactly that of its steps. No tick is empty, and only the last may have room for another step.
+- Taking all the ticks leaves the same memory as running the plan at once, whatever you put in the scratch after the ticks where you needn't keep it.
+- `must_keep_scratch` is true exactly when a later tick reads a scratch byte that no step writes in between.
+- `accesses` names exactly the first tick that writes to the range, the last that does, and the last that reads it.
+- The cut plan has the same byte count, needs no more scratch, writes to the same addresses, and passes `check` exactly when the original does. It never has more than `max_steps` steps.
+- `:needs_budget` is given exactly when the plan writes something and the budget is no more than the overhead. Any other plan is spread if `max_steps` is at least its `byte_count`.
+- `take_tick` does what the next tick's steps do, and moves on by one. It fails exactly when a tick is left and an area is too small for the cut plan. A call that fails, or comes after the end, changes nothing.
+- `spread`, `accesses` and `take_tick` end, and none of this package's code panics in them. `take_tick` never allocates.
+
 **Where the proofs stop**
 - `plan` isn't proved not to panic inside the `graph` library's search for cycles, or if a `SortedMap` reaches 2^48 entries. No other proof rests on what that search answers, since it only chooses which ranges to keep whole.
-- No proof limits the time or the memory that planning or checking takes.
+- `spread` could also panic if a `SortedMap` reached 2^48 entries.
+- No proof limits the time or the memory that planning, checking or spreading takes.
 - `stet add` still counts guards, panics and loops that may not end, because it doesn't use the claims. The claims above are what rule them out.
 
 ## What's only tested
-Tests compare the planner with a byte-by-byte model, on every way to fill five bytes and on thousands of random layouts. They try the rules above too, on memories of up to 200,000 bytes, and that a layout which is scaled up to 2^56 bytes takes the same steps. Another model checks the checker, in memories of up to 2^56 bytes. Only the tests cover:
+Tests compare the planner with a byte-by-byte model, on every way to fill five bytes and on thousands of random layouts. They try the rules above too, on memories of up to 200,000 bytes, and that a layout which is scaled up to 2^56 bytes takes the same steps. Another model checks the checker, in memories of up to 2^56 bytes, and a third fills ticks a byte at a time. Only the tests cover:
 - that every limit that a plan is within gives that same plan. The proofs are about one call, and don't compare two limits
 - that a refusal's work follows the moves and the limit, on drawn layouts with tables of 2^40 bytes (test/cost.sh)
 - that untouched bytes cost `check` nothing (test/check_cost.sh), and which flaw it names if there are several
@@ -85,6 +125,8 @@ Tests compare the planner with a byte-by-byte model, on every way to fill five b
 - that a sliding table isn't cut into many steps where a few would do, on drawn layouts with one such table
 - that planning's work follows the moves and the steps, on drawn layouts whose bytes have few readers (test/cost.sh)
 - that the order of the moves doesn't affect the plan
+- exactly which pieces a step is cut into, and that a spread within its limit is never refused for its length
+- that spreading's work and memory follow the steps, or for a refusal the original steps and the limit, and what `accesses` costs (test/spread_cost.sh)
 - the text of steps and errors
 
 ## Speed
@@ -102,3 +144,5 @@ These are from bench/main.stet, on one core, with 64 bytes of scratch.
 Planning works on ranges, so its cost follows the moves, their overlaps and the steps, and not the memory's size. It needs about 80 bytes for each step, and 4 for each pair of ranges in which one reads the other's destination. It stops soon after the limit is passed. At the default limit, refusing to swap two 2^40-byte ranges takes 0.4 s and 0.4 GB, and refusing a table of that size that creeps through a narrow gap takes 3 s and 0.8 GB.
 
 `check` works on bytes, but only on those that a step or a move reads or writes, in the memory or the scratch. It needs up to 16 bytes for each of those, and up to about 200 for each move and step. It takes a few nanoseconds for each byte of each move and step, and up to about a microsecond more for each one if they're scattered. Checking a swap of two 256 MiB ranges took 5 s and 4.6 GiB, so a move of many gigabytes can still run out of memory. The other bytes cost nothing, wherever they lie. `trace` needs up to 16 bytes for every byte of the memory, since it returns them all.
+
+Spreading works on ranges too. It needs up to about 200 bytes and a microsecond for each cut step, and one copy of any constants. Spreading 100,000 scattered steps took 40 ms, and `accesses` for 10,000 fields in them took 0.15 s. With 4,000,000 steps, those took 4 s and 3 s, and 0.7 GB. At the default limit, refusing to cut 2^56 bytes into single ones takes 0.3 s and 0.3 GB.
