@@ -1,7 +1,9 @@
 # Notes
 
 ## Open questions about the spec
-None.
+- What if a step has more bytes in one word than even an empty tick has room for? The ticket on
+  words doesn't say. Taking them would break rule 8 or rule 10, so the spread is refused with
+  `:needs_budget`, which names the least budget that would do for that plan.
 
 ## Rules that must always hold
 1. Running a plan gives the same bytes as copying from an untouched snapshot.
@@ -17,6 +19,9 @@ None.
 8. No tick costs more than my budget, and its stated cost is exactly that of the steps it takes.
 9. Taking all the ticks gives the same bytes as running the plan at once, even if I overwrite the
    scratch wherever I needn't keep it.
+10. Spreading cuts a step only between words.
+11. With a word size of 1, or none given, a step may be cut at any byte, and every spread and refusal
+    is as it was before there were word sizes.
 
 ## Other rules
 - Destinations that overlap and agree are no conflict, so a move that's listed twice is accepted.
@@ -42,12 +47,15 @@ None.
   toward the cut plan's.
 - With more than 2^30 separate ranges, even one that isn't on a circle may be split.
 - A step costs the overhead plus the bytes that it writes, and so does each piece of a cut one.
-- Ticks are filled in order, each with as many bytes as fit. Steps of no bytes are dropped, and no
-  tick is empty.
+- Ticks are filled in order. A step, or the rest of one, goes in whole if it fits. Otherwise its
+  largest piece that fits and is cut between words goes in, if any, and the rest starts the next
+  tick. Steps of no bytes are dropped, and no tick is empty.
+- Words lie end to end from address 0 of the memory, and may be larger than it. A save is cut by the
+  words that it reads, and any other step by those that it writes.
 - A copy from memory to a higher address in memory is cut from its highest bytes down. Every other
   step is cut from its lowest up.
-- A plan that writes nothing has no ticks. Any other is refused if the budget is no more than the
-  overhead, and that's reported before the limit.
+- A plan that writes nothing has no ticks. Any other is refused if the budget is less than the
+  overhead plus the most bytes that one step has in one word, and that's reported before the limit.
 - Spreading's time and memory follow the steps, and not the bytes that they cover. A refusal's
   follow the original steps and the limit.
 - I must keep the scratch after a tick exactly when a later tick reads a scratch byte that no step
