@@ -37,6 +37,7 @@ pub type Run = spreads.Run
 pub type Tick = cutting.Tick
 pub type Accesses = spreads.Accesses
 pub type Cost = cutting.Cost
+pub type WordSize = cutting.WordSize
 pub type SpreadRefusal = cutting.SpreadRefusal
 
 const default_max_steps = 4_000_000
@@ -116,11 +117,13 @@ pub fn plan(
 
 // Spreads a plan over ticks that each cost at most `budget`, and cuts the steps that don't fit. A
 // step costs `overhead` plus the bytes that it writes. `max_steps` limits the steps after cutting.
+// A step is only cut between the memory's words, which have `word_size` bytes and start at 0.
 pub fn spread(
   original: Plan,
   budget: Cost,
   overhead: Cost = 0,
   max_steps: StepCount = default_max_steps,
+  word_size: WordSize = 1,
 ) -> Spread fails SpreadRefusal {
   claim terminates
   claim never panics except [sorted.SortedMap.count_one_more]
@@ -151,5 +154,5 @@ pub fn spread(
       and result.plan.scratch_size <= original.scratch_size
   }
 
-  spreads.spread(original, budget, overhead, max_steps)
+  spreads.spread(original, budget, overhead, max_steps, word_size)
 }

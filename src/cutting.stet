@@ -1,4 +1,5 @@
 // Fills ticks with a plan's steps, and cuts each step that doesn't fit in what's left of its tick.
+// It only cuts between words.
 
 part proofs/cutting
 
@@ -10,6 +11,9 @@ import ./plans {
 
 // A step costs the overhead plus the bytes that it writes.
 pub type Cost = Int where it >= 0
+
+// Words lie end to end in the memory, from address 0.
+pub type WordSize = Int where it >= 1
 
 // A tick takes the cut steps whose indexes are in `start..end`.
 pub data Tick {
@@ -46,7 +50,7 @@ pub spec fn fill_budget(ticks: [Tick], steps: [Step], budget: Int, overhead: Int
 
 // Why a plan can't be spread.
 pub type SpreadRefusal =
-  | needs_budget(u64)          // The least that would do, which may be one more than any Int.
+  | needs_budget(u64)          // The least that would do, which may be more than any Int.
   | too_many_steps(StepCount)  // The cut plan would have more steps than this limit.
 
 SpreadRefusal is Shown {
@@ -64,8 +68,13 @@ pub spec fn Cut.is_sound(self) -> Bool {
   take_in_order(@ticks, @steps.size) and fill_budget(@ticks, @steps, @budget, @overhead)
 }
 
-pub fn cut_into_ticks(plan: Plan, budget: Cost, overhead: Cost, max_steps: StepCount) -> Cut
-    fails SpreadRefusal {
+pub fn cut_into_ticks(
+  plan: Plan,
+  budget: Cost,
+  overhead: Cost,
+  max_steps: StepCount,
+  word_size: WordSize,
+) -> Cut fails SpreadRefusal {
   claim (fails :needs_budget(_)) == (plan.byte_count > 0 and budget <= overhead)
   claim if fails :needs_budget(least) { Int(least - 1) == overhead }
   claim if fails :too_many_steps(limit) { limit == max_steps and max_steps < plan.byte_count }
@@ -77,6 +86,9 @@ pub fn cut_into_ticks(plan: Plan, budget: Cost, overhead: Cost, max_steps: StepC
       and plans.do_the_same(result.steps, plan.steps)
       and every piece in result.steps { piece.fits(plan.memory_size, plan.scratch_size) }
   }
+
+  needed = least_room(plan, word_size)
+  if needed > 0 and needed > budget - overhead { fail :needs_budget(u64(overhead) + u64(needed)) }
 
   var cut = Cut { budget, overhead }
   for done, step in plan.steps {
@@ -94,9 +106,11 @@ pub fn cut_into_ticks(plan: Plan, budget: Cost, overhead: Cost, max_steps: StepC
       invariant cut.steps.size <= min(max_steps, bytes_written(cut.steps))
       invariant do_part_of(cut.steps, earlier, step, taken)
 
-      if budget <= overhead { fail :needs_budget(u64(overhead) + 1) }
       if cut.steps.size >= max_steps { fail :too_many_steps(max_steps) }
-      size = min(step.size() - taken, cut.room())
+      rest = step.size() - taken
+      smallest = smallest_piece(step, taken, word_size)
+      room = cut.room(smallest)
+      size = if rest <= room { rest } else { room - (room - smallest) % word_size }
       cut.add(piece_of(step, taken, size))
       taken += size
     }
@@ -105,22 +119,50 @@ pub fn cut_into_ticks(plan: Plan, budget: Cost, overhead: Cost, max_steps: StepC
   cut
 }
 
-// Returns the last tick, if at least one more byte fits in it.
-fn Cut.open_tick(self) -> Tick? {
-  last = try @ticks.last()
-  if @budget - last.cost > @overhead { last } else { none }
+// Returns the most bytes that one step has in one word. An empty tick needs room for that many.
+fn least_room(plan: Plan, word_size: WordSize) -> Size {
+  var most: Size = 0
+  for step in plan.steps {
+    in_first_word = smallest_piece(step, 0, word_size)
+    in_second_word = min(step.size() - in_first_word, word_size)
+    most = max(most, max(in_first_word, in_second_word))
+  }
+
+  most
 }
 
-// Returns the most bytes that the next piece may have.
-fn Cut.room(self) -> Int { @budget - (@open_tick()?.cost else 0) - @overhead }
+// Returns how many bytes a step has in its next word, once it has given up `taken` of them.
+fn smallest_piece(step: Step, taken: Size, word_size: WordSize) -> Size {
+  rest = step.size() - taken
+  to_boundary = match step {
+    :direct(t) if t.to > t.from => (t.to + rest - 1) % word_size + 1
+    :direct(t) | :restore(t) => word_size - (t.to + taken) % word_size
+    :save(t) => word_size - (t.from + taken) % word_size
+    :write(c) => word_size - (c.to + taken) % word_size
+  }
+
+  min(rest, to_boundary)
+}
+
+// Returns the last tick, if a piece of this size fits in it.
+fn Cut.open_tick(self, size: Size) -> Tick? {
+  last = try @ticks.last()
+  if @budget - last.cost - size >= @overhead { last } else { none }
+}
+
+// Returns the most bytes that the next piece may have, if it can't have fewer than `smallest`.
+fn Cut.room(self, smallest: Size) -> Int {
+  @budget - (@open_tick(smallest)?.cost else 0) - @overhead
+}
 
 fn Cut.add(edit self, take piece: Step) {
-  proved require @is_sound() and piece.size() <= @room()
+  proved require @is_sound() and piece.size() <= @budget - @overhead
   claim @is_sound() and @steps == old @steps + [old piece]
 
-  cost = @overhead + piece.size()
+  size = piece.size()
+  cost = @overhead + size
   @steps.push(piece)
-  if @open_tick() is some(tick) {
+  if @open_tick(size) is some(tick) {
     @ticks[@ticks.size - 1] = Tick { ..tick, end: @steps.size, cost: tick.cost + cost }
   } else {
     @ticks.push(Tick { start: @steps.size - 1, end: @steps.size, cost })

@@ -1,6 +1,6 @@
 // A plan that's spread over ticks, and what's known of it before it runs.
 
-import ./cutting { Cost, SpreadRefusal, Tick }
+import ./cutting { Cost, SpreadRefusal, Tick, WordSize }
 import ./live_scratch { LiveScratch }
 import ./merge { StepCount }
 import ./plans { Plan, Step, TooSmall }
@@ -25,9 +25,14 @@ spec fn is_marked(tick: Tick, steps: [Step]) -> Bool {
   tick.end <= steps.size and tick.must_keep_scratch == plans.needs_old_scratch(steps[tick.end..])
 }
 
-pub fn spread(plan: Plan, budget: Cost, overhead: Cost, max_steps: StepCount) -> Spread
-    fails SpreadRefusal {
-  var cut = cutting.cut_into_ticks(plan, budget, overhead, max_steps)
+pub fn spread(
+  plan: Plan,
+  budget: Cost,
+  overhead: Cost,
+  max_steps: StepCount,
+  word_size: WordSize,
+) -> Spread fails SpreadRefusal {
+  var cut = cutting.cut_into_ticks(plan, budget, overhead, max_steps, word_size)
   mark_kept_scratch(edit cut.ticks, cut.steps)
   cut_plan = Plan.from_steps(cut.steps, plan.memory_size, plan.scratch_size) catch _ { never }
   reads = Frozen.of(SpanIndex(cut_plan.steps.map(step => step.read())))

@@ -10,8 +10,8 @@ fn costs(spread: Spread) -> List<Int> { spread.ticks.map(tick => tick.cost) }
 
 fn keeps(spread: Spread) -> List<Bool> { spread.ticks.map(tick => tick.must_keep_scratch) }
 
-fn refusal(plan: Plan, budget: Int, overhead: Int, max_steps: Int) -> Text? {
-  _ = remap.spread(plan, budget, overhead, max_steps) catch e { return "{e}" }
+fn refusal(plan: Plan, budget: Int, overhead: Int, max_steps: Int, word_size: Int = 1) -> Text? {
+  _ = remap.spread(plan, budget, overhead, max_steps, word_size) catch e { return "{e}" }
   none
 }
 
@@ -174,4 +174,111 @@ test "a range may be read after it's written, and nothing past the memory's end 
   expect touches(spread, 0, 1) == [0, 0, 1]
   expect touches(spread, 2, 100) == [1, 1, 0]
   expect touches(spread, 3, 100) == [none, none, none]
+}
+
+test "a long copy is cut between words, so that each is written in one tick" {
+  spread = remap.spread(rotation(4096), budget: 2000, overhead: 10, word_size: 4)
+  expect texts(spread) == [
+    ["save 0..4 to scratch 0..4", "copy 4..1980 to 0..1976"],
+    ["copy 1980..3968 to 1976..3964"],
+    ["copy 3968..4096 to 3964..4092", "restore scratch 0..4 to 4092..4096"],
+  ]
+
+  expect costs(spread) == [2000, 1998, 152] and touches(spread, 3964, 3968) == [2, 2, 1]
+
+  by_bytes = remap.spread(rotation(4096), budget: 2000, overhead: 10, word_size: 1)
+  expect costs(by_bytes) == [2000, 2000, 150] and touches(by_bytes, 3964, 3968) == [1, 2, 1]
+}
+
+test "a copy to a higher address gives up its highest words first" {
+  spread = remap.spread(slide_up(), 5, word_size: 4)
+  expect texts(spread) == [["copy 6..8 to 8..10"], ["copy 2..6 to 4..8"], ["copy 0..2 to 2..4"]]
+
+  var run = spread.start(), memory = copy "abcdefghij".bytes, scratch = List<u8>()
+  expect not run.take_tick(edit memory, edit scratch) and memory == "abcdefghgh".bytes
+  expect not run.take_tick(edit memory, edit scratch) and memory == "abcdcdefgh".bytes
+  expect run.take_tick(edit memory, edit scratch) and memory == "ababcdefgh".bytes
+}
+
+test "a step is only cut if one of its words fits" {
+  swap_halves = remap.plan([Move.range(0, 8, 8), Move.range(8, 0, 8)], 16, 4)
+  whole = remap.spread(swap_halves, budget: 23, overhead: 2, word_size: 4)
+  expect whole.plan.steps == swap_halves.steps and whole.steps_in(0).size == 3
+  expect costs(whole) == [18, 18] and keeps(whole) == [false, false]
+
+  cut = remap.spread(swap_halves, budget: 23, overhead: 2, word_size: 2)
+  expect texts(cut)[0].last() == "save 4..6 to scratch 0..2"
+  expect texts(cut)[1].first() == "save 6..8 to scratch 2..4"
+  expect costs(cut) == [22, 16] and keeps(cut) == [true, false]
+}
+
+test "saves and restores are cut by the memory's words, and not the scratch's" {
+  steps: List<Step> = [
+    :save(Transfer { from: 2, to: 1, size: 8 }),
+    :restore(Transfer { from: 1, to: 15, size: 8 }),
+  ]
+
+  spread = remap.spread(Plan.from_steps(steps, 24, 9), 7, word_size: 4)
+  expect texts(spread) == [
+    ["save 2..8 to scratch 1..7"],
+    ["save 8..10 to scratch 7..9", "restore scratch 1..6 to 15..20"],
+    ["restore scratch 6..9 to 20..23"],
+  ]
+
+  expect costs(spread) == [6, 7, 3]
+}
+
+test "constants are cut between words, and the limit counts those pieces" {
+  plan = remap.plan([Move.bytes(1, [1, 2, 3, 4, 5, 6, 7, 8])], 9, 0)
+  expect texts(remap.spread(plan, 4, word_size: 3))
+    == [["write 0102 to 1..3"], ["write 030405 to 3..6"], ["write 060708 to 6..9"]]
+  expect refusal(plan, 4, 0, max_steps: 2, word_size: 3) == "the plan needs more than 2 steps"
+  expect refusal(plan, 4, 0, max_steps: 2, word_size: 1) is none
+}
+
+test "no later step is brought forward to fill a tick" {
+  steps: List<Step> = [
+    :direct(Transfer { from: 12, to: 1, size: 2 }),
+    :direct(Transfer { from: 12, to: 4, size: 4 }),
+    :direct(Transfer { from: 12, to: 9, size: 1 }),
+  ]
+
+  spread = remap.spread(Plan.from_steps(steps, 16, 0), 4, word_size: 4)
+  expect spread.plan.steps == steps and costs(spread) == [2, 4, 1]
+}
+
+test "a huge plan is cut between huge words at once" {
+  budget = 1 << 39
+  word_size = 1 << 20
+  spread = remap.spread(rotation(1 << 40), budget, word_size: word_size)
+  expect spread.plan.steps.size == 5
+  expect costs(spread) == [budget - word_size + 4, budget, word_size]
+}
+
+test "a budget that can't hold a word is refused, and that's reported before the limit" {
+  plan = rotation(4096)
+  expect refusal(plan, each(0, 10, 14, 17), 10, each(0, 5000), word_size: 8)
+    == "a tick needs a budget of at least 18"
+  expect refusal(plan, 18, 10, 5000, word_size: 8) is none
+}
+
+test "a budget only has to hold as much of a word as one step has" {
+  plan = remap.plan([Move.range(each(0, 10), 6, 5)], 16, 0)
+  expect remap.spread(plan, each(0..3), word_size: 8) fails :needs_budget(3)
+  expect costs(remap.spread(plan, 3, word_size: 8)).sorted() == [2, 3]
+}
+
+test "a word may be as large as any Int, and then no step is cut" {
+  most = Int.max_value()
+  plan = rotation(4096)
+  expect costs(remap.spread(plan, 4092, word_size: most)) == [4, 4092, 4]
+  expect remap.spread(plan, 4091, word_size: most) fails :needs_budget(4092)
+  expect refusal(slide_up(), each(0, most), most, most, word_size: most)
+    == "a tick needs a budget of at least 9,223,372,036,854,775,815"
+}
+
+test "a tick still ends inside a word where one of the plan's own steps does" {
+  swap_words = remap.plan([Move.range(0, 4, 4), Move.range(4, 0, 4)], 8, 2)
+  spread = remap.spread(swap_words, 6, word_size: 4)
+  expect spread.plan.steps == swap_words.steps and touches(spread, 0, 4) == [0, 1, 1]
 }
