@@ -26,8 +26,26 @@ fn one_by_one(t: Transfer) -> List<Transfer> {
   List.filled_by(t.size, i => Transfer { from: t.from + i, to: t.to + i, size: 1 })
 }
 
-fn with_byte(piece: Step, byte: Step) -> Step {
-  match (piece, byte) {
+// Returns the number of the word that a step of one byte counts as being in.
+fn word_of(byte: Step, word_size: Int) -> Int {
+  match byte {
+    :direct(t) | :restore(t) => t.to / word_size
+    :save(t) => t.from / word_size
+    :write(c) => c.to / word_size
+  }
+}
+
+// Returns a step for each word's bytes, in the order in which they're given up.
+fn single_words(step: Step, word_size: Int) -> List<Step> {
+  single_bytes(step).chunks_by(byte => word_of(byte, word_size)).map(bytes => {
+    var word = copy bytes[0]
+    for byte in bytes[1..] { word = joined(word, byte) }
+    word
+  })
+}
+
+fn joined(piece: Step, next: Step) -> Step {
+  match (piece, next) {
     (:direct(a), :direct(b)) => :direct(together(a, b))
     (:save(a), :save(b)) => :save(together(a, b))
     (:restore(a), :restore(b)) => :restore(together(a, b))
@@ -40,30 +58,34 @@ fn together(a: Transfer, b: Transfer) -> Transfer {
   Transfer { from: min(a.from, b.from), to: min(a.to, b.to), size: a.size + b.size }
 }
 
+fn size_of(step: Step) -> Size { single_bytes(step).size }
+
 data ModelTick { steps: List<Step>, cost: Int }
 
-// Each byte joins the piece before it, or else starts a piece, or else starts a tick.
-fn model_ticks(steps: [Step], budget: Int, overhead: Int) -> List<ModelTick> {
+// Each word joins the piece before it, or else starts a piece, or else starts a tick.
+fn model_ticks(steps: [Step], budget: Int, overhead: Int, word_size: Int = 1) -> List<ModelTick> {
   var ticks = List<ModelTick>()
   for step in steps {
-    for index, byte in single_bytes(step) {
-      price = if index == 0 { overhead + 1 } else { 1 }
+    for index, word in single_words(step, word_size) {
+      size = size_of(word)
+      price = if index == 0 { overhead + size } else { size }
       if edit ticks.last() is some(tick) and tick.cost + price <= budget {
-        piece = if index > 0 and tick.steps.pop() is some(last) {
-          with_byte(last, byte)
-        } else {
-          byte
-        }
+        piece = if index > 0 and tick.steps.pop() is some(last) { joined(last, word) } else { word }
 
         tick.steps.push(piece)
         tick.cost += price
       } else {
-        ticks.push(ModelTick { steps: [byte], cost: overhead + 1 })
+        ticks.push(ModelTick { steps: [word], cost: overhead + size })
       }
     }
   }
 
   ticks
+}
+
+// The most bytes that have to go in one tick, which is at least 1.
+fn widest_word(steps: [Step], word_size: Int) -> Size {
+  steps.flat_map(step => single_words(step, word_size)).map(size_of).max() else 1
 }
 
 fn reads_scratch_before_writing(ticks: [ModelTick]) -> Bool {
@@ -124,17 +146,27 @@ fn random_bytes(edit rng: random.Rng, size: Size) -> List<u8> {
   List.filled_by(size, _ => u8(rng.below(256)))
 }
 
-data Sample { plan: Plan, budget: Int, overhead: Int, spread: Spread, model: List<ModelTick> }
+data Sample {
+  plan: Plan,
+  budget: Int,
+  overhead: Int,
+  word_size: Int,
+  spread: Spread,
+  model: List<ModelTick>,
+}
 
+// Half of them have words of one byte.
 fn samples(seed: u64) -> List<Sample> {
   var rng = random.new(seed)
-  List.filled_by(30, _ => {
+  List.filled_by(60, index => {
     steps = List.filled_by(rng.below(12), _ => random_step(edit rng))
     plan = Plan.from_steps(steps, memory_size, scratch_size)
     overhead = rng.below(4)
-    budget = overhead + 1 + rng.below([4, 30][rng.below(2)])
-    spread = remap.spread(plan, budget, overhead)
-    Sample { plan, budget, overhead, spread, model: model_ticks(steps, budget, overhead) }
+    word_size = if index % 2 == 0 { 1 } else { 2 + rng.below([3, 30][rng.below(2)]) }
+    budget = overhead + widest_word(steps, word_size) + rng.below([4, 30][rng.below(2)])
+    spread = remap.spread(plan, budget, overhead, word_size: word_size)
+    model = model_ticks(steps, budget, overhead, word_size)
+    Sample { plan, budget, overhead, word_size, spread, model }
   })
 }
 
@@ -186,13 +218,59 @@ test "each range has the model's accesses in a long spread" {
 }
 
 test "a spread is refused just if it has more steps than the limit" (seed: u64) {
-  for Sample { plan, budget, overhead, spread, model } in samples(seed) {
+  for Sample { plan, budget, overhead, word_size, spread, model } in samples(seed) {
     count = model.sum(tick => tick.steps.size)
-    expect remap.spread(plan, budget, overhead, count).plan.steps == spread.plan.steps
+    expect remap.spread(plan, budget, overhead, count, word_size).plan.steps == spread.plan.steps
     if count > 0 {
-      expect remap.spread(plan, budget, overhead, count - 1) fails :too_many_steps(_)
+      expect remap.spread(plan, budget, overhead, count - 1, word_size) fails :too_many_steps(_)
     }
   }
+}
+
+test "a refusal names the least budget that would do, whatever the limit" (seed: u64) {
+  for Sample { plan, overhead, word_size, model, .. } in samples(seed) {
+    if model.is_empty() { continue }
+    least = overhead + widest_word(plan.steps, word_size)
+    spread = remap.spread(plan, least, overhead, word_size: word_size)
+    expect spread.ticks.map(tick => tick.cost).max() == least
+    for budget in 0..least {
+      expect budget_asked_for(plan, budget, overhead, word_size) == u64(least)
+    }
+  }
+}
+
+fn budget_asked_for(plan: Plan, budget: Int, overhead: Int, word_size: Int) -> u64? {
+  _ = remap.spread(plan, budget, overhead, 0, word_size) catch :needs_budget(least) { return least }
+  none
+}
+
+test "in a shuffle of whole words, each word is all old or all new after every tick" (seed: u64) {
+  var rng = random.new(seed), fields = List<(Size, Size)>(), size = 0
+  for _ in 0..60 {
+    width = 4 * (1 + rng.below(12))
+    fields.push((size, width))
+    size += width
+  }
+
+  rng.shuffle(edit fields)
+  var moves = List<Move>(), to = 0
+  for (from, width) in fields {
+    moves.push(Move.range(from, to, width))
+    to += width
+  }
+
+  before = random_bytes(edit rng, size)
+  after = fields.flat_map(((from, width)) => copy before[from..from + width])
+  var run = remap.spread(remap.plan(moves, size, 64), 500, 10, word_size: 4).start()
+  var memory = copy before, scratch = [u8(0); 64]
+  while not run.take_tick(edit memory, edit scratch) {
+    for at in 0..size by 4 {
+      word = memory[at..at + 4]
+      expect word == before[at..at + 4] or word == after[at..at + 4]
+    }
+  }
+
+  expect memory == after
 }
 
 fn passes(plan: Plan, moves: [Move]) -> Bool {
