@@ -7,9 +7,11 @@ set -eu
 calls='3000 scattered_steps(1000, 1)
 3000 scattered_steps(400_000, 1)
 3000 scattered_steps(100_000, 1 << 38)
+3000 word_pieces(100_000, 1 << 38)
 500 constant_pieces(400_000)
 200 refused_steps(0)
 200 refused_steps(100_000)
+200 refused_steps(100_000, 1 << 20)
 10000 queried_steps(100_000)'
 heap=400  # Bytes for each step.
 

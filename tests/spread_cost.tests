@@ -22,14 +22,20 @@ fn scattered_steps(count: Size, width: Size) -> Int {
   remap.spread(scattered(count, width), width).plan.steps.size
 }
 
+// Each step is two words, and each tick has room for one and a half.
+fn word_pieces(count: Size, word_size: Size) -> Int {
+  plan = scattered(count / 2, 2 * word_size)
+  remap.spread(plan, word_size * 3 / 2, word_size: word_size).plan.steps.size
+}
+
 fn constant_pieces(count: Size) -> Int {
   steps: List<Step> = [:write(Constant { to: 0, bytes: List.filled(count, u8(1)) })]
   remap.spread(Plan.from_steps(steps, count, 0), 1).plan.steps.size
 }
 
-fn refused_steps(limit: Size) -> Int {
+fn refused_steps(limit: Size, word_size: Size = 1) -> Int {
   plan = scattered(100, 1 << 40)
-  _ = remap.spread(plan, 100, max_steps: limit) catch :too_many_steps(_) {
+  _ = remap.spread(plan, 100 * word_size, 0, limit, word_size) catch :too_many_steps(_) {
     return plan.steps.size + limit
   }
 
