@@ -87,8 +87,11 @@ pub fn cut_into_ticks(
       and every piece in result.steps { piece.fits(plan.memory_size, plan.scratch_size) }
   }
 
-  needed = least_room(plan, word_size)
-  if needed > 0 and needed > budget - overhead { fail :needs_budget(u64(overhead) + u64(needed)) }
+  // If a tick has no room for a whole word, the steps may still need less than that.
+  if budget - overhead < word_size {
+    needed = least_room(plan, word_size)
+    if needed > 0 and needed > budget - overhead { fail :needs_budget(u64(overhead) + u64(needed)) }
+  }
 
   var cut = Cut { budget, overhead }
   for done, step in plan.steps {
@@ -110,7 +113,7 @@ pub fn cut_into_ticks(
       rest = step.size() - taken
       smallest = smallest_piece(step, taken, word_size)
       room = cut.room(smallest)
-      size = if rest <= room { rest } else { room - (room - smallest) % word_size }
+      size = if rest <= room { rest } else { room - odd_bytes(room - smallest, word_size) }
       cut.add(piece_of(step, taken, size))
       taken += size
     }
@@ -135,13 +138,19 @@ fn least_room(plan: Plan, word_size: WordSize) -> Size {
 fn smallest_piece(step: Step, taken: Size, word_size: WordSize) -> Size {
   rest = step.size() - taken
   to_boundary = match step {
-    :direct(t) if t.to > t.from => (t.to + rest - 1) % word_size + 1
-    :direct(t) | :restore(t) => word_size - (t.to + taken) % word_size
-    :save(t) => word_size - (t.from + taken) % word_size
-    :write(c) => word_size - (c.to + taken) % word_size
+    :direct(t) if t.to > t.from => odd_bytes(t.to + rest - 1, word_size) + 1
+    :direct(t) | :restore(t) => word_size - odd_bytes(t.to + taken, word_size)
+    :save(t) => word_size - odd_bytes(t.from + taken, word_size)
+    :write(c) => word_size - odd_bytes(c.to + taken, word_size)
   }
 
   min(rest, to_boundary)
+}
+
+// Returns what's left of this many bytes after whole words. Dividing by 1 would double the time
+// that cutting takes.
+fn odd_bytes(count: Int, word_size: WordSize) -> Int {
+  if word_size == 1 { 0 } else { count % word_size }
 }
 
 // Returns the last tick, if a piece of this size fits in it.
