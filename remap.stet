@@ -128,8 +128,20 @@ pub fn spread(
   claim terminates
   claim never panics except [sorted.SortedMap.count_one_more]
 
-  claim (fails :needs_budget(_)) == (original.byte_count > 0 and budget <= overhead)
-  claim if fails :needs_budget(least) { Int(least - 1) == overhead }
+  // A budget is refused just if it's too small for what one step has in one word, and the refusal
+  // names the least that isn't.
+  claim (fails :needs_budget(_))
+    == cutting.is_too_small(budget, overhead, original.steps, word_size)
+  claim if fails :needs_budget(least) {
+    cutting.is_too_small(least - 1, overhead, original.steps, word_size)
+      and not cutting.is_too_small(least, overhead, original.steps, word_size)
+  }
+
+  claim if word_size == 1 {
+    (fails :needs_budget(_)) == (original.byte_count > 0 and budget <= overhead)
+  }
+
+  claim if word_size == 1 and fails :needs_budget(least) { Int(least - 1) == overhead }
 
   // No spread is over the limit, and a step for each byte that's written is always enough.
   claim if succeeds { result.plan.steps.size <= max_steps }
@@ -142,9 +154,12 @@ pub fn spread(
     }
   }
 
-  // Only the last tick may have room for another step.
+  // No tick has room for another step with the next tick's first word.
   claim if succeeds {
-    every number in 0..result.ticks.size - 1 { result.ticks[number].cost + overhead >= budget }
+    every number in 0..result.ticks.size - 1 {
+      tick = result.ticks[number]
+      tick.cost + overhead + cutting.in_first_word(result.plan.steps[tick.end], word_size) > budget
+    }
   }
 
   claim if succeeds {

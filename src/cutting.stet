@@ -38,13 +38,22 @@ pub spec fn take_in_order(ticks: [Tick], count: Int) -> Bool {
     }
 }
 
-// Each tick's cost is right and within the budget, and only the last may have room for a new step.
-pub spec fn fill_budget(ticks: [Tick], steps: [Step], budget: Int, overhead: Int) -> Bool {
+// Each tick's cost is right and within the budget, and leaves no room for a step with the next
+// word.
+pub spec fn fill_budget(
+  ticks: [Tick],
+  steps: [Step],
+  budget: Int,
+  overhead: Int,
+  word_size: WordSize,
+) -> Bool {
   every number, tick in ticks {
     tick.start <= tick.end <= steps.size
       and tick.cost == plans.cost_of(steps[tick.start..tick.end], overhead)
       and tick.cost <= budget
-      and (number == ticks.size - 1 or tick.cost + overhead >= budget)
+      and (number == ticks.size - 1
+        or (tick.end < steps.size
+          and tick.cost + overhead + in_first_word(steps[tick.end], word_size) > budget))
   }
 }
 
@@ -62,10 +71,16 @@ SpreadRefusal is Shown {
   }
 }
 
-pub data Cut { budget: Cost, overhead: Cost, steps: List<Step> = [], ticks: List<Tick> = [] }
+pub data Cut {
+  budget: Cost,
+  overhead: Cost,
+  word_size: WordSize,
+  steps: List<Step> = [],
+  ticks: List<Tick> = [],
+}
 
 pub spec fn Cut.is_sound(self) -> Bool {
-  take_in_order(@ticks, @steps.size) and fill_budget(@ticks, @steps, @budget, @overhead)
+  take_in_order(@ticks, @steps.size) and fill_budget(@ticks, @steps, @budget, @overhead, @word_size)
 }
 
 pub fn cut_into_ticks(
@@ -75,12 +90,22 @@ pub fn cut_into_ticks(
   max_steps: StepCount,
   word_size: WordSize,
 ) -> Cut fails SpreadRefusal {
-  claim (fails :needs_budget(_)) == (plan.byte_count > 0 and budget <= overhead)
-  claim if fails :needs_budget(least) { Int(least - 1) == overhead }
+  claim (fails :needs_budget(_)) == is_too_small(budget, overhead, plan.steps, word_size)
+  claim if fails :needs_budget(least) {
+    is_too_small(least - 1, overhead, plan.steps, word_size)
+      and not is_too_small(least, overhead, plan.steps, word_size)
+  }
+
+  claim if word_size == 1 {
+    (fails :needs_budget(_)) == (plan.byte_count > 0 and budget <= overhead)
+  }
+
+  claim if fails :needs_budget(least) { overhead < least <= overhead + word_size }
   claim if fails :too_many_steps(limit) { limit == max_steps and max_steps < plan.byte_count }
   claim if succeeds {
     result.budget == budget
       and result.overhead == overhead
+      and result.word_size == word_size
       and result.is_sound()
       and result.steps.size <= max_steps
       and plans.do_the_same(result.steps, plan.steps)
@@ -93,11 +118,11 @@ pub fn cut_into_ticks(
     if needed > 0 and needed > budget - overhead { fail :needs_budget(u64(overhead) + u64(needed)) }
   }
 
-  var cut = Cut { budget, overhead }
+  var cut = Cut { budget, overhead, word_size }
   for done, step in plan.steps {
     spec earlier = plan.steps[..done]
 
-    invariant cut.is_sound() and (budget > overhead or bytes_written(earlier) == 0)
+    invariant cut.is_sound()
     invariant every piece in cut.steps { piece.fits(plan.memory_size, plan.scratch_size) }
     invariant plans.do_the_same(cut.steps, earlier)
 
@@ -105,11 +130,13 @@ pub fn cut_into_ticks(
     while taken < step.size() {
       decreases step.size() - taken
       invariant taken <= step.size()
-      invariant cut.is_sound() and (budget > overhead or taken == 0)
+      invariant cut.is_sound()
       invariant cut.steps.size <= min(max_steps, bytes_written(cut.steps))
       invariant do_part_of(cut.steps, earlier, step, taken)
 
       if cut.steps.size >= max_steps { fail :too_many_steps(max_steps) }
+
+      // The piece is all the rest, or else the smallest one and as many more whole words as fit.
       rest = step.size() - taken
       smallest = smallest_piece(step, taken, word_size)
       room = cut.room(smallest)
@@ -124,11 +151,20 @@ pub fn cut_into_ticks(
 
 // Returns the most bytes that one step has in one word. An empty tick needs room for that many.
 fn least_room(plan: Plan, word_size: WordSize) -> Size {
+  claim result <= word_size and (result == 0) == (plan.byte_count == 0)
+  claim result == 0 or any step in plan.steps { most_in_a_word(step, word_size) == result }
+  claim every step in plan.steps { most_in_a_word(step, word_size) <= result }
+
   var most: Size = 0
-  for step in plan.steps {
-    in_first_word = smallest_piece(step, 0, word_size)
-    in_second_word = min(step.size() - in_first_word, word_size)
-    most = max(most, max(in_first_word, in_second_word))
+  for done, step in plan.steps {
+    invariant most <= word_size and (most == 0) == (bytes_written(plan.steps[..done]) == 0)
+    invariant most == 0
+      or any earlier in plan.steps[..done] { most_in_a_word(earlier, word_size) == most }
+    invariant every earlier in plan.steps[..done] { most_in_a_word(earlier, word_size) <= most }
+
+    first = smallest_piece(step, 0, word_size)
+    second = min(step.size() - first, word_size)
+    most = max(most, max(first, second))
   }
 
   most
@@ -136,15 +172,18 @@ fn least_room(plan: Plan, word_size: WordSize) -> Size {
 
 // Returns how many bytes a step has in its next word, once it has given up `taken` of them.
 fn smallest_piece(step: Step, taken: Size, word_size: WordSize) -> Size {
+  proved require step.is_addressable() and taken <= step.size()
+  claim result == min(step.size() - taken, to_boundary(step, taken, word_size))
+
   rest = step.size() - taken
-  to_boundary = match step {
+  left_in_word = match step {
     :direct(t) if t.to > t.from => odd_bytes(t.to + rest - 1, word_size) + 1
     :direct(t) | :restore(t) => word_size - odd_bytes(t.to + taken, word_size)
     :save(t) => word_size - odd_bytes(t.from + taken, word_size)
     :write(c) => word_size - odd_bytes(c.to + taken, word_size)
   }
 
-  min(rest, to_boundary)
+  min(rest, left_in_word)
 }
 
 // Returns what's left of this many bytes after whole words. Dividing by 1 would double the time
@@ -155,17 +194,26 @@ fn odd_bytes(count: Int, word_size: WordSize) -> Int {
 
 // Returns the last tick, if a piece of this size fits in it.
 fn Cut.open_tick(self, size: Size) -> Tick? {
+  proved require size <= @budget - @overhead
+
   last = try @ticks.last()
-  if @budget - last.cost - size >= @overhead { last } else { none }
+  if last.cost <= @budget - @overhead - size { last } else { none }
 }
 
 // Returns the most bytes that the next piece may have, if it can't have fewer than `smallest`.
 fn Cut.room(self, smallest: Size) -> Int {
+  proved require smallest <= @budget - @overhead
+
   @budget - (@open_tick(smallest)?.cost else 0) - @overhead
 }
 
 fn Cut.add(edit self, take piece: Step) {
   proved require @is_sound() and piece.size() <= @budget - @overhead
+  proved require if @ticks.last() is some(last) {
+    room = @budget - last.cost - @overhead
+    piece.size() <= room or in_first_word(piece, @word_size) > room
+  }
+
   claim @is_sound() and @steps == old @steps + [old piece]
 
   size = piece.size()
@@ -182,6 +230,7 @@ fn Cut.add(edit self, take piece: Step) {
 fn piece_of(step: Step, taken: Size, size: Size) -> Step {
   proved require step.is_addressable() and taken + size <= step.size()
   claim result.size() == size
+  claim goes_down(result) == goes_down(step) and edge(result, 0) == edge(step, taken)
   claim every memory_size: Size {
     every scratch_size: Size {
       if step.fits(memory_size, scratch_size) { result.fits(memory_size, scratch_size) }

@@ -1,4 +1,5 @@
-// What the first pieces of a step do, before its other bytes have been given up.
+// What the first pieces of a step do, before its other bytes have been given up, and how they lie
+// among the words.
 
 part of cutting
 
@@ -28,4 +29,42 @@ spec fn do_part_of(pieces: [Step], earlier: [Step], step: Step, taken: Int) -> B
       is_written(pieces, at)
         == (is_written(earlier, at) or (writes_to(step, at) and rank(step, at) < taken))
     }
+}
+
+// The lowest of the addresses whose words count.
+spec fn low_end(step: Step) -> Int {
+  if step is :save(t) { t.from } else { plans.first_written(step) }
+}
+
+spec fn high_end(step: Step) -> Int { low_end(step) + step.size() }
+
+spec fn goes_down(step: Step) -> Bool { step is :direct(t) and t.to > t.from }
+
+// The address at which a step is cut after `taken` bytes.
+spec fn edge(step: Step, taken: Int) -> Int {
+  if goes_down(step) { high_end(step) - taken } else { low_end(step) + taken }
+}
+
+// How far it is from there to the next place that's between two words.
+spec fn to_boundary(step: Step, taken: Int, word_size: WordSize) -> Int {
+  at = edge(step, taken)
+  if goes_down(step) { (at - 1) % word_size + 1 } else { word_size - at % word_size }
+}
+
+// How many bytes a step has in the word that it gives up first.
+pub spec fn in_first_word(step: Step, word_size: WordSize) -> Int {
+  min(step.size(), to_boundary(step, 0, word_size))
+}
+
+// The most bytes that a step has in one word.
+pub spec fn most_in_a_word(step: Step, word_size: WordSize) -> Int {
+  first = in_first_word(step, word_size)
+  max(first, min(step.size() - first, word_size))
+}
+
+// Whether some step has more bytes in one word than an empty tick has room for.
+pub spec fn is_too_small(budget: Int, overhead: Int, steps: [Step], word_size: WordSize) -> Bool {
+  any step in steps {
+    step.size() > 0 and overhead + most_in_a_word(step, word_size) > budget
+  }
 }
