@@ -1,6 +1,6 @@
 // This file is only here for its proofs. It has no "pub module" line, so the package's users can't
 // import it.
-import ./remap { Cost, StepCount }
+import ./remap { Cost, Spread, StepCount, WordSize }
 import ./src/cutting
 import ./src/moves { Move, Transfer }
 import ./src/plans { Plan, Step }
@@ -60,20 +60,21 @@ pub fn spread_then_run(
   budget: Cost,
   overhead: Cost,
   max_steps: StepCount,
+  word_size: WordSize,
   leftovers: [List<u8>],
   edit memory: [u8],
   edit scratch: [u8],
 ) -> List<u8> {
   claim terminates
   claim if succeeds { memory == result }
-  claim if budget > overhead and max_steps >= plan.byte_count {
+  claim if budget >= overhead + word_size and max_steps >= plan.byte_count {
     succeeds == (memory.size >= plan.memory_size and scratch.size >= plan.scratch_size)
   }
 
   var at_once = copy memory, spare = copy scratch
   plan.run(edit at_once, edit spare)
 
-  spread = remap.spread(plan, budget, overhead, max_steps)
+  spread = remap.spread(plan, budget, overhead, max_steps, word_size)
   spec steps = spread.plan.steps
   var run = spread.start()
   loop {
@@ -111,17 +112,40 @@ pub fn spread_then_check(
   budget: Cost,
   overhead: Cost,
   max_steps: StepCount,
+  word_size: WordSize,
   moves: [Move],
 ) -> (Bool, Bool) {
   claim if succeeds { result.0 == result.1 }
 
-  spread = remap.spread(plan, budget, overhead, max_steps)
+  spread = remap.spread(plan, budget, overhead, max_steps, word_size)
   (passes(spread.plan, moves), passes(plan, moves))
 }
 
 fn passes(plan: Plan, moves: [Move]) -> Bool {
   plan.check(moves) catch _ { return false }
   true
+}
+
+// Spreading tears no word. If the plan always writes two neighbors in a word together, so does each
+// piece, and so each tick.
+pub fn spread_keeps_words_whole(
+  plan: Plan,
+  budget: Cost,
+  overhead: Cost,
+  max_steps: StepCount,
+  word_size: WordSize,
+) -> Spread {
+  claim if succeeds {
+    every at: Size {
+      if at % word_size != 0 and tears_at(result.plan.steps, at) { tears_at(plan.steps, at) }
+    }
+  }
+
+  remap.spread(plan, budget, overhead, max_steps, word_size)
+}
+
+spec fn tears_at(steps: [Step], at: Int) -> Bool {
+  any step in steps { plans.writes_to(step, at - 1) != plans.writes_to(step, at) }
 }
 
 // The next four show that the terms in `plan`'s claims about scratch do rule out needless uses.

@@ -154,6 +154,10 @@ pub fn spread(
     }
   }
 
+  claim if succeeds {
+    cutting.are_cut_between_words(result.plan.steps, original.steps, word_size)
+  }
+
   // No tick has room for another step with the next tick's first word.
   claim if succeeds {
     every number in 0..result.ticks.size - 1 {

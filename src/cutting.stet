@@ -109,6 +109,7 @@ pub fn cut_into_ticks(
       and result.is_sound()
       and result.steps.size <= max_steps
       and plans.do_the_same(result.steps, plan.steps)
+      and are_cut_between_words(result.steps, plan.steps, word_size)
       and every piece in result.steps { piece.fits(plan.memory_size, plan.scratch_size) }
   }
 
@@ -125,6 +126,7 @@ pub fn cut_into_ticks(
     invariant cut.is_sound()
     invariant every piece in cut.steps { piece.fits(plan.memory_size, plan.scratch_size) }
     invariant plans.do_the_same(cut.steps, earlier)
+    invariant are_cut_between_words(cut.steps, plan.steps, word_size)
 
     var taken: Size = 0
     while taken < step.size() {
@@ -133,6 +135,8 @@ pub fn cut_into_ticks(
       invariant cut.is_sound()
       invariant cut.steps.size <= min(max_steps, bytes_written(cut.steps))
       invariant do_part_of(cut.steps, earlier, step, taken)
+      invariant are_cut_between_words(cut.steps, plan.steps, word_size)
+      invariant may_end_at(step, edge(step, taken), word_size)
 
       if cut.steps.size >= max_steps { fail :too_many_steps(max_steps) }
 
@@ -141,7 +145,16 @@ pub fn cut_into_ticks(
       smallest = smallest_piece(step, taken, word_size)
       room = cut.room(smallest)
       size = if rest <= room { rest } else { room - odd_bytes(room - smallest, word_size) }
-      cut.add(piece_of(step, taken, size))
+      prove may_end_at(step, edge(step, taken + size), word_size) by {
+        if rest > room {
+          whole_words_end_at_a_boundary(step, taken, room - smallest, word_size)
+        }
+      }
+
+      spec before = cut.steps
+      piece = piece_of(step, taken, size)
+      proof one_more_piece(before, piece, plan.steps, done, word_size)
+      cut.add(piece)
       taken += size
     }
   }
@@ -230,6 +243,7 @@ fn Cut.add(edit self, take piece: Step) {
 fn piece_of(step: Step, taken: Size, size: Size) -> Step {
   proved require step.is_addressable() and taken + size <= step.size()
   claim result.size() == size
+  claim (result is :save(_)) == (step is :save(_))
   claim goes_down(result) == goes_down(step) and edge(result, 0) == edge(step, taken)
   claim every memory_size: Size {
     every scratch_size: Size {

@@ -68,3 +68,59 @@ pub spec fn is_too_small(budget: Int, overhead: Int, steps: [Step], word_size: W
     step.size() > 0 and overhead + most_in_a_word(step, word_size) > budget
   }
 }
+
+// A piece may only start or end where its step does, or between two words.
+spec fn may_end_at(step: Step, at: Int, word_size: WordSize) -> Bool {
+  low_end(step) <= at <= high_end(step)
+    and (at == low_end(step) or at == high_end(step) or at % word_size == 0)
+}
+
+spec fn is_cut_from(piece: Step, step: Step, word_size: WordSize) -> Bool {
+  (piece is :save(_)) == (step is :save(_))
+    and may_end_at(step, low_end(piece), word_size)
+    and may_end_at(step, high_end(piece), word_size)
+}
+
+// Whether a run is at the step that has this number, once it has written this many bytes.
+spec fn is_at_step(steps: [Step], number: Int, written: Int) -> Bool {
+  0 <= number < steps.size and 0 <= written - bytes_written(steps[..number]) < steps[number].size()
+}
+
+pub spec fn are_cut_between_words(pieces: [Step], steps: [Step], word_size: WordSize) -> Bool {
+  every index, piece in pieces {
+    any number, step in steps {
+      is_at_step(steps, number, bytes_written(pieces[..index]))
+        and is_cut_from(piece, step, word_size)
+    }
+  }
+}
+
+proof fn one_more_piece(
+  pieces: [Step],
+  piece: Step,
+  steps: [Step],
+  number: Int,
+  word_size: WordSize,
+) {
+  require are_cut_between_words(pieces, steps, word_size)
+  require is_at_step(steps, number, bytes_written(pieces)),
+    is_cut_from(piece, steps[number], word_size)
+  claim are_cut_between_words(pieces + [piece], steps, word_size)
+}
+
+proof fn whole_words_end_at_a_boundary(step: Step, taken: Int, more: Int, word_size: WordSize) {
+  spec size = to_boundary(step, taken, word_size) + more - more % word_size
+
+  require taken >= 0, more >= 0, taken + size <= step.size()
+
+  claim edge(step, taken + size) % word_size == 0
+
+  at = edge(step, taken)
+  words = if goes_down(step) {
+    (at - 1) / word_size - more / word_size
+  } else {
+    at / word_size + 1 + more / word_size
+  }
+
+  division_is_unique(edge(step, taken + size), word_size, words, 0)
+}
