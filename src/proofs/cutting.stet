@@ -124,3 +124,25 @@ proof fn whole_words_end_at_a_boundary(step: Step, taken: Int, more: Int, word_s
 
   division_is_unique(edge(step, taken + size), word_size, words, 0)
 }
+
+// How many of a step's bytes are in the word that starts at this address.
+spec fn in_word(step: Step, start: Int, word_size: WordSize) -> Int {
+  max(0, min(high_end(step), start + word_size) - max(low_end(step), start))
+}
+
+// The next two show that the terms in the claims about budgets mean what their names say.
+
+pub proof fn no_word_has_more(step: Step, start: Size, word_size: WordSize) {
+  require start % word_size == 0
+  claim in_word(step, start, word_size) <= most_in_a_word(step, word_size)
+}
+
+pub proof fn first_words_have_that_many(step: Step, word_size: WordSize) {
+  spec byte = if goes_down(step) { high_end(step) - 1 } else { low_end(step) }
+  spec first = byte / word_size * word_size
+  spec second = if goes_down(step) { first - word_size } else { first + word_size }
+
+  claim in_first_word(step, word_size) == in_word(step, first, word_size)
+  claim most_in_a_word(step, word_size)
+    == max(in_word(step, first, word_size), in_word(step, second, word_size))
+}
