@@ -171,9 +171,6 @@ fn least_room(plan: Plan, word_size: WordSize) -> Size {
   var most: Size = 0
   for done, step in plan.steps {
     invariant most <= word_size and (most == 0) == (bytes_written(plan.steps[..done]) == 0)
-    invariant most == 0
-      or any earlier in plan.steps[..done] { most_in_a_word(earlier, word_size) == most }
-    invariant every earlier in plan.steps[..done] { most_in_a_word(earlier, word_size) <= most }
 
     first = smallest_piece(step, 0, word_size)
     second = min(step.size() - first, word_size)

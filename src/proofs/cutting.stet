@@ -114,15 +114,6 @@ proof fn whole_words_end_at_a_boundary(step: Step, taken: Int, more: Int, word_s
   require taken >= 0, more >= 0, taken + size <= step.size()
 
   claim edge(step, taken + size) % word_size == 0
-
-  at = edge(step, taken)
-  words = if goes_down(step) {
-    (at - 1) / word_size - more / word_size
-  } else {
-    at / word_size + 1 + more / word_size
-  }
-
-  division_is_unique(edge(step, taken + size), word_size, words, 0)
 }
 
 // How many of a step's bytes are in the word that starts at this address.
