@@ -51,7 +51,7 @@ loop {
 
 | Call | What it does |
 |-|-|
-| `remap.spread(plan, budget, overhead, max_steps)` | Returns a Spread. The overhead is 0 if you leave it out, and `max_steps` is 4,000,000. It fails with `:needs_budget(least)` if the plan writes anything and the budget is no more than the overhead, or else with `:too_many_steps(limit)` if there are more steps than that after cutting. |
+| `remap.spread(plan, budget, overhead, max_steps, word_size)` | Returns a Spread. The overhead is 0 if you leave it out, `max_steps` is 4,000,000 and `word_size` is 1. It fails with `:needs_budget(least)` if a piece that can't be cut any further wouldn't fit in an empty tick, or else with `:too_many_steps(limit)` if there are more steps than that after cutting. |
 | `spread.ticks[n]` | Has the tick's `cost`, and says whether you `must_keep_scratch` after it. If you needn't, other code may have the scratch until the next tick. Ticks are numbered from 0. |
 | `spread.steps_in(n)` | The tick's steps. `n` has to be less than `spread.ticks.size`. |
 | `spread.accesses(start, end)` | Gives the ticks of the `first_write`, the `last_write` and the `last_read` of any of the memory's bytes in `start..end`. Each may be none. |
@@ -60,9 +60,16 @@ loop {
 | `run.take_tick(edit memory, edit scratch)` | Takes the next tick, and returns whether the run is now finished. If either area is too small for the whole cut plan, it fails, changes nothing and keeps its place. After the end, it just returns true. |
 | `run.next_tick`, `run.is_finished()` | Say how far the run has got. |
 
-Ticks are filled with the steps in order, and steps of no bytes are dropped. If a step doesn't fit, as many of its bytes as do become a step of their own, and the rest start the next tick. Every piece pays the overhead. A copy to a higher address in the memory gives up its highest bytes first, and any other step its lowest.
+Ticks are filled with the steps in order, and steps of no bytes are dropped. A step that fits goes in whole, and so does the rest of one that has been cut. Any other is cut between two words: the largest such piece that fits becomes a step of its own, and the rest starts the next tick. If no piece fits, the step starts the next tick, and no later one is brought forward. Every piece pays the overhead. A copy to a higher address in the memory gives up its highest bytes first, and any other step its lowest.
 
 Between ticks, the memory is partly old and partly new. A range has its final bytes after its last write, but a later tick may still read them, so don't change it until its last read has passed too.
+
+### Words
+By default a word is one byte, so a step may be cut anywhere. If other code reads 4-byte words between ticks, write `remap.spread(plan, budget: 500, overhead: 10, word_size: 4)`. Words lie end to end in the memory, from address 0. Those that count are the ones that a step writes, or for a save, the ones that it reads. Scratch addresses don't count. A piece may be shorter than a word, if its step starts or ends inside one.
+
+**A tick can still end inside a word where one of the plan's own steps does,** since planning knows nothing of words. That can happen even if you only move whole words. For example, swapping two 4-byte words through 2 bytes of scratch takes steps of 2 bytes.
+
+The budget has to cover the overhead plus the most bytes that one step has in one word. If it doesn't, `:needs_budget` names that sum. A budget of `overhead + word_size` is always enough.
 
 ## How it plans
 1. It merges moves that touch and travel together.
@@ -76,7 +83,7 @@ Each byte that changes is written once. One byte of scratch is always enough, an
 The number of steps isn't always the smallest possible, and it can be large. Because scratch is a last resort, a cycle that has been opened is followed to its end, however narrow the opening is. Shuffling many fields of uneven sizes can take about a step for each byte. Even two moves can take thousands, if a long table slides and only part of the room in front of it can be freed. Set `max_steps` to the most that you can hold. It counts the steps after they're joined, and never changes which steps a plan has. A limit of `3 * memory_size` is always large enough.
 
 ## What's proved
-These hold for all moves and sizes, as long as memory doesn't run out. The main claims are in remap.stet, proved.stet and src/spreads.stet, and src/meaning.stet defines their terms.
+These hold for all moves and sizes, as long as memory doesn't run out. The main claims are in remap.stet, proved.stet and src/spreads.stet, and src/meaning.stet and src/proofs/cutting.stet define their terms.
 
 **Planning**
 - Running a plan from `remap.plan` gives the same bytes as copying from an untouched snapshot, whatever the memory and the scratch hold. None of its steps writes to memory outside the destinations. You don't have to call `check` to get this.
@@ -99,13 +106,14 @@ These hold for all moves and sizes, as long as memory doesn't run out. The main 
 - `from_steps` accepts exactly the steps that are in bounds and whose bytes can be counted. The plan's `scratch_size` is as far as they reach.
 - `check`, `trace` and `from_steps` end, and never panic.
 
-**Spreading, for any plan**
-- No tick costs more than the budget, and its `cost` is exactly that of its steps. No tick is empty, and only the last may have room for another step.
+**Spreading, for any plan and word size**
+- Each piece starts and ends where its step does, or between two words. So if the plan's steps always write two neighboring bytes of a word together, the pieces do too.
+- No tick costs more than the budget, and its `cost` is exactly that of its steps. No tick is empty, and none has room for another step with the next tick's first word, or as much of it as that tick's first step has.
 - Taking all the ticks leaves the same memory as running the plan at once, whatever you put in the scratch after the ticks where you needn't keep it.
 - `must_keep_scratch` is true exactly when a later tick reads a scratch byte that no step writes in between.
 - `accesses` names exactly the first tick that writes to the range, the last that does, and the last that reads it.
 - The cut plan has the same byte count, needs no more scratch, writes to the same addresses, and passes `check` exactly when the original does. It never has more than `max_steps` steps.
-- `:needs_budget` is given exactly when the plan writes something and the budget is no more than the overhead. Any other plan is spread if `max_steps` is at least its `byte_count`.
+- `:needs_budget` is given exactly when the plan writes something and the budget is less than the overhead plus the most bytes that one step has in one word. It names the least budget that would do. Any other plan is spread if `max_steps` is at least its `byte_count`.
 - `take_tick` does what the next tick's steps do, and moves on by one. It fails exactly when a tick is left and an area is too small for the cut plan. A call that fails, or comes after the end, changes nothing.
 - `spread`, `accesses` and `take_tick` end, and none of this package's code panics in them. `take_tick` never allocates.
 
@@ -116,7 +124,7 @@ These hold for all moves and sizes, as long as memory doesn't run out. The main 
 - `stet add` still counts guards, panics and loops that may not end, because it doesn't use the claims. The claims above are what rule them out.
 
 ## What's only tested
-Tests compare the planner with a byte-by-byte model, on every way to fill five bytes and on thousands of random layouts. They try the rules above too, on memories of up to 200,000 bytes, and that a layout which is scaled up to 2^56 bytes takes the same steps. Another model checks the checker, in memories of up to 2^56 bytes, and a third fills ticks a byte at a time. Only the tests cover:
+Tests compare the planner with a byte-by-byte model, on every way to fill five bytes and on thousands of random layouts. They try the rules above too, on memories of up to 200,000 bytes, and that a layout which is scaled up to 2^56 bytes takes the same steps. Another model checks the checker, in memories of up to 2^56 bytes, and a third fills ticks a word at a time. Only the tests cover:
 - that every limit that a plan is within gives that same plan. The proofs are about one call, and don't compare two limits
 - that a refusal's work follows the moves and the limit, on drawn layouts with tables of 2^40 bytes (test/cost.sh)
 - that untouched bytes cost `check` nothing (test/check_cost.sh), and which flaw it names if there are several
@@ -125,7 +133,7 @@ Tests compare the planner with a byte-by-byte model, on every way to fill five b
 - that a sliding table isn't cut into many steps where a few would do, on drawn layouts with one such table
 - that planning's work follows the moves and the steps, on drawn layouts whose bytes have few readers (test/cost.sh)
 - that the order of the moves doesn't affect the plan
-- exactly which pieces a step is cut into, and that a spread within its limit is never refused for its length
+- exactly which pieces a step is cut into, such as that each is the largest that fits, and that a spread within its limit is never refused for its length
 - that spreading's work and memory follow the steps, or for a refusal the original steps and the limit, and what `accesses` costs (test/spread_cost.sh)
 - the text of steps and errors
 
