@@ -90,7 +90,7 @@ These hold for all moves and sizes, as long as memory doesn't run out. The main 
 - Moves that conflict or don't fit are always refused. An `:out_of_bounds` names a move that doesn't fit, and a `:conflict` names two moves that want different things in its byte.
 - Any other moves get a plan, if you offer at least one byte of scratch and `max_steps` is at least `3 * memory_size`. With that limit and no scratch, they're only refused for a cycle of bytes whose values aren't wanted anywhere else.
 - A plan never has more than `max_steps` steps. A `:too_many_steps` names your limit, and is only given for moves that fit and agree.
-- The test that stops planning early only fails if the steps chosen so far would be over the limit after joining, whatever steps followed them (src/limit.stet).
+- The early check on the limit (src/limit.stet) only stops planning once the plan is sure to be too long, however later steps might be joined.
 - A plan saves to scratch only when some bytes are unfinished, and each of them holds the memory's only copy of a value that's still needed.
 - A plan's `scratch_size` is no more than you offered, and some step uses its last byte.
 - `plan` ends, and none of this package's code panics in it. See below for the libraries that it calls.
@@ -107,8 +107,9 @@ These hold for all moves and sizes, as long as memory doesn't run out. The main 
 - `check`, `trace` and `from_steps` end, and never panic.
 
 **Spreading, for any plan and word size**
-- Each piece starts and ends where its step does, or between two words. So if the plan's steps always write two neighboring bytes of a word together, the pieces do too.
-- No tick costs more than the budget, and its `cost` is exactly that of its steps. No tick is empty, and none has room for another step with the next tick's first word, or as much of it as that tick's first step has.
+- Each piece starts and ends where its step does, or between two words. So spreading leaves no word half written, unless one of the plan's own steps writes just part of it.
+- No tick costs more than the budget, and its `cost` is exactly that of its steps.
+- No tick is empty, and none ends early: the next piece wouldn't fit in it, even if it were cut down to its first word.
 - Taking all the ticks leaves the same memory as running the plan at once, whatever you put in the scratch after the ticks where you needn't keep it.
 - `must_keep_scratch` is true exactly when a later tick reads a scratch byte that no step writes in between.
 - `accesses` names exactly the first tick that writes to the range, the last that does, and the last that reads it.
@@ -118,10 +119,12 @@ These hold for all moves and sizes, as long as memory doesn't run out. The main 
 - `spread`, `accesses` and `take_tick` end, and none of this package's code panics in them. `take_tick` never allocates.
 
 **Where the proofs stop**
+- A plan or a spread that's within your limit is never refused for its length. That's proved if the limit is at least `3 * memory_size` for a plan, or the `byte_count` for a spread. For smaller limits it's only tested, and so it is for the default limit if you plan more than 1,333,333 bytes of memory.
+- Sizes and addresses have to be from 0 to 2^56, a budget, overhead or limit at least 0, and a word size at least 1. Any other value panics in your call, and isn't refused, so test numbers that come from outside. `accesses` takes any Int.
 - `plan` isn't proved not to panic inside the `graph` library's search for cycles, or if a `SortedMap` reaches 2^48 entries. No other proof rests on what that search answers, since it only chooses which ranges to keep whole.
 - `spread` could also panic if a `SortedMap` reached 2^48 entries.
-- No proof limits the time or the memory that planning, checking or spreading takes.
-- `stet add` still counts guards, panics and loops that may not end, because it doesn't use the claims. The claims above are what rule them out.
+- No proof limits the time or the memory that planning, checking or spreading takes. Running out of memory ends your program, and `check` and `trace` can do that on a short plan (see Speed).
+- `stet add` still counts guards, panics and loops that may not end, because it doesn't use the claims. The claims rule them out just for the calls named above. For example, `steps_in` does panic if there's no such tick.
 
 ## What's only tested
 Tests compare the planner with a byte-by-byte model, on every way to fill five bytes and on thousands of random layouts. They try the rules above too, on memories of up to 200,000 bytes, and that a layout which is scaled up to 2^56 bytes takes the same steps. Another model checks the checker, in memories of up to 2^56 bytes, and a third fills ticks a word at a time. Only the tests cover:
@@ -130,10 +133,10 @@ Tests compare the planner with a byte-by-byte model, on every way to fill five b
 - that untouched bytes cost `check` nothing (test/check_cost.sh), and which flaw it names if there are several
 - that just the ranges on a circle are split, and that no steps are left that could be joined
 - that each byte that changes is written once, that every saved byte is restored, and what each cycle costs. So the proofs say that `byte_count` is exact, but not that it's small
-- that a sliding table isn't cut into many steps where a few would do, on drawn layouts with one such table
+- that a sliding table isn't cut into many steps where a few would do, on drawn layouts with one such table that can move without scratch. It doesn't always hold for a table that needs scratch (REVIEWS.md)
 - that planning's work follows the moves and the steps, on drawn layouts whose bytes have few readers (test/cost.sh)
 - that the order of the moves doesn't affect the plan
-- exactly which pieces a step is cut into, such as that each is the largest that fits, and that a spread within its limit is never refused for its length
+- exactly which pieces a step is cut into, such as that each is the largest that fits
 - that spreading's work and memory follow the steps, or for a refusal the original steps and the limit, and what `accesses` costs (test/spread_cost.sh)
 - the text of steps and errors
 
