@@ -189,3 +189,17 @@ test "a limit of 0 allows an empty plan, and other faults are reported before it
   expect plan(moves[..2], 8, 0, max_steps: 0) fails Refusal.conflict(conflict)
   expect plan(moves, 8, 0, max_steps: 0) fails :out_of_bounds(2)
 }
+
+fn rotation_by_4(size: Size) -> List<Move> {
+  [Move.range(4, 0, size - 4), Move.range(0, size - 4, 4)]
+}
+
+test "checking a huge rotation fails, and doesn't end the program" {
+  moves = rotation_by_4(1 << 40)
+  plan(moves, 1 << 40, 4).check(moves) catch failure {
+    expect "{failure}" == "checking would touch more than 250,000,000 bytes"
+    return
+  }
+
+  panic("the rotation was checked")
+}
