@@ -135,6 +135,9 @@ pub fn Plan.check(self, moves: [Move]) fails Flaw {
     == ((every move in moves { move.fits(@memory_size) and carries_out(@steps, move) })
       and writes_only_destinations(@steps, moves))
 
+  // It only gives a verdict on the steps if there are few enough bytes to trace.
+  claim if not (fails :move_out_of_bounds(_)) { bytes_touched(@steps, moves) <= 250_000_000 }
+
   // What a flaw says is true.
   claim if fails :move_out_of_bounds(index) {
     index < moves.size and not moves[index].fits(@memory_size)

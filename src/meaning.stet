@@ -191,6 +191,22 @@ pub spec fn writes_only_destinations(steps: [Step], moves: [Move]) -> Bool {
   }
 }
 
+// Whether a step or a move reads or writes this byte of the memory.
+spec fn is_touched(steps: [Step], moves: [Move], at: Int) -> Bool {
+  (any step in steps { reads_from(step, at) or writes_to(step, at) })
+    or any move in moves { covers(move, at) or (move is :transfer(t) and t.reads(at)) }
+}
+
+pub spec fn is_scratch_used(steps: [Step], at: Int) -> Bool {
+  any step in steps { uses_scratch(step, at) }
+}
+
+// How many different bytes the steps and the moves read or write, in both areas together.
+pub spec fn bytes_touched(steps: [Step], moves: [Move]) -> Int {
+  range_list(0, 1 << 56).count(at => is_touched(steps, moves, at))
+    + range_list(0, 1 << 56).count(at => is_scratch_used(steps, at))
+}
+
 // Whether a byte that isn't finished after these steps has to get this source's value.
 pub spec fn is_needed(steps: [Step], moves: [Move], source: Source) -> Bool {
   any at: Int {
