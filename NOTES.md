@@ -13,7 +13,7 @@
    than I offered. The pieces of a cut save count as one use.
 5. The byte count is exactly what a run writes, whatever the memory holds.
 6. The checker accepts a plan only if every byte comes from where I asked and nothing else is
-   written, however large the memory is.
+   written, however large the memory is. It never traces more bytes than my limit.
 7. I never get a plan with more steps than my limit, and a plan that's within it is never refused
    for its length. A spread's limit counts the steps after cutting.
 8. No tick costs more than my budget, and its stated cost is exactly that of the steps it takes.
@@ -39,8 +39,10 @@
   then the limit. A cycle that lacks scratch may get either refusal once the limit is passed.
 - The order in which moves are listed doesn't affect the plan.
 - Bytes that no step or move reads or writes cost `check` no time or memory, wherever they lie.
-- If a plan has several flaws, `check` names the first move that's out of bounds, or else the first
-  stray write, or else the lowest wrong byte of the first move that has one.
+- If a plan has several flaws, `check` names the first move that's out of bounds. Or else it fails
+  for its limit, or names the first stray write, or the lowest wrong byte of the first move that has
+  one.
+- `check`'s limit counts a move's source even if no step reads it, and a stray write's bytes too.
 - A run accepts a larger memory or scratch area than the plan needs, and leaves the rest alone.
 - Handwritten steps that are out of bounds are reported before a byte count that's too large.
 - A handwritten save or restore of no bytes still counts toward the plan's scratch size, but not

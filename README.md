@@ -30,7 +30,7 @@ demo/main.stet is a longer example, which prints its plan.
 | `plan.scratch_size` | The scratch that a run really uses. |
 | `plan.steps` | Each is a `:direct` copy, a `:save`, a `:restore` or a `:write` of constants. Copies behave as memmove does. |
 | `plan.trace()` | Says, for each address, which old byte or constant ends up there. |
-| `plan.check(moves)` | Fails, naming a byte, unless the plan carries out these moves and writes nowhere else. |
+| `plan.check(moves, max_bytes)` | Fails with a `Flaw`, naming a byte, unless the plan carries out these moves and writes nowhere else. If the steps and the moves read or write more than `max_bytes` different bytes, of memory and scratch together, it fails at once with `TooMuchToCheck { limit }`, which says nothing of the plan. Only a move that's out of bounds is reported before that. The limit may be 0, and is 250,000,000 if you leave it out. |
 | `Plan.from_steps(steps, memory_size, scratch_size)` | Makes a Plan from stored or handwritten steps, which you can then check. It fails with `StepOutOfBounds`, or with `TooManyBytes` if the byte count wouldn't fit in an Int. |
 
 A Step has no stored format. To keep steps as JSON or bytes, copy them into a variant of your own, which can hold the same `Transfer` and `Constant` records.
@@ -102,7 +102,8 @@ These hold for all moves and sizes, as long as memory doesn't run out. The main 
 
 **Checking, and steps of your own**
 - Any plan that passes `check` gives the snapshot's bytes too, and writes only to the destinations.
-- `check` rejects a plan only if a move is out of bounds, a byte comes from the wrong place, or a step writes outside the destinations. The move, byte and origins that it names are true, and so is each origin from `trace`.
+- `check` fails with `TooMuchToCheck` exactly when the moves fit and more than `max_bytes` bytes are touched. It names your limit, and never traces more bytes than that.
+- `check` finds a flaw only if a move is out of bounds, a byte comes from the wrong place, or a step writes outside the destinations. The move, byte and origins that it names are true, and so is each origin from `trace`.
 - `from_steps` accepts exactly the steps that are in bounds and whose bytes can be counted. The plan's `scratch_size` is as far as they reach.
 - `check`, `trace` and `from_steps` end, and never panic.
 
@@ -113,7 +114,7 @@ These hold for all moves and sizes, as long as memory doesn't run out. The main 
 - Taking all the ticks leaves the same memory as running the plan at once, whatever you put in the scratch after the ticks where you needn't keep it.
 - `must_keep_scratch` is true exactly when a later tick reads a scratch byte that no step writes in between.
 - `accesses` names exactly the first tick that writes to the range, the last that does, and the last that reads it.
-- The cut plan has the same byte count, needs no more scratch, writes to the same addresses, and passes `check` exactly when the original does. It never has more than `max_steps` steps.
+- The cut plan has the same byte count, needs no more scratch, writes to the same addresses, and passes `check` exactly when the original does, under any limit. It never has more than `max_steps` steps.
 - `:needs_budget` is given exactly when the plan writes something and the budget is less than the overhead plus the most bytes that one step has in one word. It names the least budget that would do. Any other plan is spread if `max_steps` is at least its `byte_count`.
 - `take_tick` does what the next tick's steps do, and moves on by one. It fails exactly when a tick is left and an area is too small for the cut plan. A call that fails, or comes after the end, changes nothing.
 - `spread`, `accesses` and `take_tick` end, and none of this package's code panics in them. `take_tick` never allocates.
@@ -123,7 +124,7 @@ These hold for all moves and sizes, as long as memory doesn't run out. The main 
 - Sizes and addresses have to be from 0 to 2^56, a budget, overhead or limit at least 0, and a word size at least 1. Any other value panics in your call, and isn't refused, so test numbers that come from outside. `accesses` takes any Int.
 - `plan` isn't proved not to panic inside the `graph` library's search for cycles, or if a `SortedMap` reaches 2^48 entries. No other proof rests on what that search answers, since it only chooses which ranges to keep whole.
 - `spread` could also panic if a `SortedMap` reached 2^48 entries.
-- No proof limits the time or the memory that planning, checking or spreading takes. Running out of memory ends your program, and `check` and `trace` can do that on a short plan (see Speed).
+- No proof limits the time or the memory that planning, checking or spreading takes. Running out of memory ends your program, and `trace` can do that on a short plan, as can `check` if its limit is more than your machine can hold (see Speed).
 - `stet add` still counts guards, panics and loops that may not end, because it doesn't use the claims. The claims rule them out just for the calls named above. For example, `steps_in` does panic if there's no such tick.
 
 ## What's only tested
@@ -154,6 +155,6 @@ These are from bench/main.stet, on one core, with 64 bytes of scratch.
 
 Planning works on ranges, so its cost follows the moves, their overlaps and the steps, and not the memory's size. It needs about 80 bytes for each step, and 4 for each pair of ranges in which one reads the other's destination. It stops soon after the limit is passed. At the default limit, refusing to swap two 2^40-byte ranges takes 0.4 s and 0.4 GB, and refusing a table of that size that creeps through a narrow gap takes 3 s and 0.8 GB.
 
-`check` works on bytes, but only on those that a step or a move reads or writes, in the memory or the scratch. It needs up to 16 bytes for each of those, and up to about 200 for each move and step. It takes a few nanoseconds for each byte of each move and step, and up to about a microsecond more for each one if they're scattered. Checking a swap of two 256 MiB ranges took 5 s and 4.6 GiB, so a move of many gigabytes can still run out of memory. The other bytes cost nothing, wherever they lie. `trace` needs up to 16 bytes for every byte of the memory, since it returns them all.
+`check` works on bytes, but only on those that a step or a move reads or writes, in the memory or the scratch. It needs up to 16 bytes for each of those, and up to about 200 for each move and step. It takes a few nanoseconds for each byte of each move and step, and up to about a microsecond more for each one if they're scattered. So at the default limit it can need 4 GB, and failing for the limit costs only what the moves and steps do. The other bytes cost nothing, wherever they lie. `trace` needs up to 16 bytes for every byte of the memory, since it returns them all.
 
 Spreading works on ranges too. It needs up to about 200 bytes and a microsecond for each cut step, and one copy of any constants. Spreading 100,000 scattered steps took 40 ms, and `accesses` for 10,000 fields in them took 0.15 s. With 4,000,000 steps, those took 4 s and 3 s, and 0.7 GB. At the default limit, refusing to cut 2^56 bytes into single ones takes 0.3 s and 0.3 GB.

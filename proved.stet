@@ -1,12 +1,18 @@
 // This file is only here for its proofs. It has no "pub module" line, so the package's users can't
 // import it.
-import ./remap { Cost, Spread, StepCount, WordSize }
+import ./remap { ByteCount, Cost, Spread, StepCount, WordSize }
 import ./src/cutting
 import ./src/moves { Move, Transfer }
 import ./src/plans { Plan, Step }
 
 // A plan that passes the checker gives the same bytes as copying from an untouched snapshot.
-pub fn check_then_run(plan: Plan, moves: [Move], edit memory: [u8], edit scratch: [u8]) {
+pub fn check_then_run(
+  plan: Plan,
+  moves: [Move],
+  max_bytes: ByteCount,
+  edit memory: [u8],
+  edit scratch: [u8],
+) {
   spec snapshot = old memory
 
   claim if succeeds {
@@ -22,7 +28,7 @@ pub fn check_then_run(plan: Plan, moves: [Move], edit memory: [u8], edit scratch
     memory[at] == snapshot[at] or any move in moves { plans.covers(move, at) }
   }
 
-  plan.check(moves)
+  plan.check(moves, max_bytes)
   plan.run(edit memory, edit scratch)
 }
 
@@ -106,7 +112,7 @@ pub fn spread_then_run(
   }
 }
 
-// A cut plan passes the checker exactly when the original does.
+// A cut plan passes the checker exactly when the original does, under any limit.
 pub fn spread_then_check(
   plan: Plan,
   budget: Cost,
@@ -114,15 +120,17 @@ pub fn spread_then_check(
   max_steps: StepCount,
   word_size: WordSize,
   moves: [Move],
+  max_bytes: ByteCount,
 ) -> (Bool, Bool) {
   claim if succeeds { result.0 == result.1 }
 
   spread = remap.spread(plan, budget, overhead, max_steps, word_size)
-  (passes(spread.plan, moves), passes(plan, moves))
+  proof plans.as_many_are_touched(spread.plan.steps, plan.steps, moves)
+  (passes(spread.plan, moves, max_bytes), passes(plan, moves, max_bytes))
 }
 
-fn passes(plan: Plan, moves: [Move]) -> Bool {
-  plan.check(moves) catch _ { return false }
+fn passes(plan: Plan, moves: [Move], max_bytes: ByteCount) -> Bool {
+  plan.check(moves, max_bytes) catch _ { return false }
   true
 }
 

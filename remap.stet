@@ -31,6 +31,8 @@ pub type TooSmall = plans.TooSmall
 pub type Origin = requests.Origin
 pub type Flaw = plans.Flaw
 pub type WrongOrigin = plans.WrongOrigin
+pub type ByteCount = plans.ByteCount
+pub type TooMuchToCheck = plans.TooMuchToCheck
 
 pub type Spread = spreads.Spread
 pub type Run = spreads.Run
@@ -80,7 +82,7 @@ pub fn plan(
     result.memory_size == memory_size and result.scratch_size <= scratch_size
   }
 
-  // The plan carries out every move, and writes nowhere else, so `check` would accept it.
+  // The plan carries out every move, and writes nowhere else, so `check` finds no flaw in it.
   claim if succeeds {
     (every move in moves { plans.carries_out(result.steps, move) })
       and plans.writes_only_destinations(result.steps, moves)

@@ -203,3 +203,13 @@ test "checking a huge rotation fails, and doesn't end the program" {
 
   panic("the rotation was checked")
 }
+
+test "checking's limit counts the memory and the scratch together" {
+  moves = rotation_by_4(4096)
+  planned = plan(moves, 4096, 4)
+  planned.check(moves, max_bytes: each(4100, Int.max_value()))
+  expect planned.check(moves, max_bytes: 4099) fails TooMuchToCheck { limit: 4099 }
+}
+
+expect "{TooMuchToCheck { limit: 4099 }}" == "checking would touch more than 4,099 bytes"
+expect "{TooMuchToCheck { limit: 1 }}" == "checking would touch more than 1 byte"

@@ -87,6 +87,27 @@ pub spec fn Addresses.index(self, at: Int) -> Int {
   at - @runs[found].skipped
 }
 
+pub proof fn Addresses.size_is_count(self, is_member: fn(Int) -> Bool) {
+  require every at: Int { @has(at) == is_member(at) }
+  claim @size == range_list(0, 1 << 56).count(is_member)
+
+  @count_below(1 << 56, @runs.size, is_member)
+}
+
+// Counts the addresses below `end`, given how many runs start there.
+proof fn Addresses.count_below(self, end: Size, started: Size, is_member: fn(Int) -> Bool) {
+  require every at: Int { @has(at) == is_member(at) }
+  require started <= @runs.size, every i, run in @runs { (i < started) == (run.start < end) }
+  decreases end
+  claim range_list(0, end).count(is_member)
+    == if @runs.get(started - 1) is some(run) { min(run.end, end) - run.skipped } else { 0 }
+
+  if end > 0 {
+    starts_here = @runs.get(started - 1)?.start == end - 1
+    @count_below(end - 1, started - Int(starts_here), is_member)
+  }
+}
+
 // The spans may overlap or be empty, and come in any order.
 pub fn Addresses.new(take spans: List<Span>) -> Addresses {
   claim every at: Int { result.has(at) == is_in(old spans, at) }

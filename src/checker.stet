@@ -16,15 +16,17 @@ pub fn Plan.trace(self) -> List<Origin> {
   claim result.size == @memory_size
   claim every at, origin in result { as_source(origin) == source_of(@steps, :memory(at)) }
 
-  @trace_within(Addresses.below(@memory_size)).origins
+  @trace_within(Addresses.below(@memory_size), @scratch_addresses()).origins
 }
 
-// Traces just these bytes of the memory, which include all that the steps read or write.
-fn Plan.trace_within(self, take in_memory: Addresses) -> Area {
-  proved require every step in @steps { step.stays_within(in_memory) }
+// Traces just these bytes, which include all that the steps read or write.
+fn Plan.trace_within(self, take in_memory: Addresses, take in_scratch: Addresses) -> Area {
+  proved require every step in @steps {
+    step.stays_within(in_memory) and in_scratch.has_all(step.scratch_span())
+  }
+
   claim result.addresses == old in_memory and result.is_trace_of(@steps)
 
-  in_scratch = @scratch_addresses()
   var tracer = Tracer {
     memory: Area { origins: in_memory.map(at => Origin.memory(at)), addresses: in_memory },
     scratch: Area { origins: in_scratch.map(at => Origin.scratch(at)), addresses: in_scratch },
@@ -40,15 +42,11 @@ fn Plan.trace_within(self, take in_memory: Addresses) -> Area {
 }
 
 fn Plan.scratch_addresses(self) -> Addresses {
-  claim every step in @steps { result.has_all(step.scratch_span()) }
+  claim every at: Int { result.has(at) == is_scratch_used(@steps, at) }
 
   var spans = List<Span>()
   for done, step in @steps {
-    invariant every i in 0..done {
-      every at: Int {
-        if @steps[i].scratch_span().has(at) { is_in(spans, at) }
-      }
-    }
+    invariant every at: Int { is_in(spans, at) == is_scratch_used(@steps[..done], at) }
 
     if step is :save(_) | :restore(_) { spans.push(step.scratch_span()) }
   }
@@ -125,18 +123,41 @@ Flaw is Shown {
   }
 }
 
+pub type ByteCount = Int where it >= 0
+
+// The steps and the moves touch more bytes than this limit, so the plan may be right or wrong.
+pub data TooMuchToCheck { limit: ByteCount }
+
+TooMuchToCheck is Shown {
+  fn text(self) -> Text {
+    "checking would touch more than {@limit.with_noun("byte", "bytes")}"
+  }
+}
+
+const default_max_bytes = 250_000_000
+
 // Succeeds if a run carries out these moves, whatever the memory and the scratch area hold, and
 // writes nowhere else in the memory. It needs 16 bytes for each byte that a step or a move touches,
-// and nothing for the others.
-pub fn Plan.check(self, moves: [Move]) fails Flaw {
+// in either area, so it gives up at once if there are more of those than `max_bytes`.
+pub fn Plan.check(self, moves: [Move], max_bytes: ByteCount = default_max_bytes)
+    fails Flaw | TooMuchToCheck {
+  spec all_fit = every move in moves { move.fits(@memory_size) }
+  spec is_within_limit = bytes_touched(@steps, moves) <= max_bytes
+
   claim never panics
   claim terminates
   claim succeeds
-    == ((every move in moves { move.fits(@memory_size) and carries_out(@steps, move) })
+    == (all_fit
+      and is_within_limit
+      and (every move in moves { carries_out(@steps, move) })
       and writes_only_destinations(@steps, moves))
 
-  // It only gives a verdict on the steps if there are few enough bytes to trace.
-  claim if not (fails :move_out_of_bounds(_)) { bytes_touched(@steps, moves) <= 250_000_000 }
+  // Only a move that's out of bounds is reported before the limit, and no byte is traced beyond it.
+  claim (fails TooMuchToCheck(_)) == (all_fit and not is_within_limit)
+  claim if fails TooMuchToCheck(failure) { failure.limit == max_bytes }
+  claim before Plan.trace_within(_, in_memory, in_scratch) {
+    in_memory.size + in_scratch.size <= max_bytes
+  }
 
   // What a flaw says is true.
   claim if fails :move_out_of_bounds(index) {
@@ -155,8 +176,14 @@ pub fn Plan.check(self, moves: [Move]) fails Flaw {
   }
 
   destinations = destinations_of(moves)
-  if @find_stray_write(destinations) is some(address) { fail :stray_write(address) }
-  traced = @trace_within(@with_sources(destinations))
+  stray = @find_stray_write(destinations)
+  in_memory = @touched_addresses(moves, destinations, has_strays: stray is not none)
+  in_scratch = @scratch_addresses()
+  proof sizes_are_bytes_touched(@steps, moves, in_memory, in_scratch)
+  if in_memory.size + in_scratch.size > max_bytes { fail TooMuchToCheck { limit: max_bytes } }
+
+  if stray is some(address) { fail :stray_write(address) }
+  traced = @trace_within(in_memory, in_scratch)
   for move in moves {
     if traced.find_wrong_origin(move) is some(wrong) { fail :wrong_origin(wrong) }
   }
@@ -183,24 +210,49 @@ fn Plan.find_stray_write(self, destinations: Addresses) -> Size? {
   none
 }
 
-// Returns these addresses, and all the others in the memory that a step reads.
-fn Plan.with_sources(self, destinations: Addresses) -> Addresses {
-  claim every step in @steps { result.has_all(step.read()) }
-  claim every at: Int {
-    if destinations.has(at) { result.has(at) }
-  }
+// Returns all the addresses in the memory that a step or a move reads or writes.
+fn Plan.touched_addresses(
+  self,
+  moves: [Move],
+  destinations: Addresses,
+  has_strays: Bool,
+) -> Addresses {
+  proved require every move in moves { move.fits(1 << 56) }
+  proved require every at: Int { destinations.has(at) == is_covered(moves, at) }
+  proved require has_strays or every step in @steps { destinations.has_all(step.written()) }
+  claim every at: Int { result.has(at) == is_touched(@steps, moves, at) }
 
-  // Most sources are destinations too, and leaving those out saves sorting them.
-  var sources = List<Span>()
+  var others = List<Span>()
   for done, step in @steps {
-    invariant every i in 0..done {
-      destinations.has_all(@steps[i].read()) or sources.has(@steps[i].read())
+    invariant every at: Int {
+      (destinations.has(at) or is_in(others, at))
+        == (destinations.has(at) or is_touched(@steps[..done], [], at))
     }
 
-    if destinations.first_missing(step.read()) is not none { sources.push(step.read()) }
+    add_unless_within(edit others, step.read(), destinations)
+    if has_strays { add_unless_within(edit others, step.written(), destinations) }
   }
 
-  destinations.union(sources)
+  for done, move in moves {
+    invariant every at: Int {
+      (destinations.has(at) or is_in(others, at))
+        == (destinations.has(at) or is_touched(@steps, moves[..done], at))
+    }
+
+    :transfer(t) = move else continue
+    add_unless_within(edit others, Span { start: t.from, end: t.from + t.size }, destinations)
+  }
+
+  destinations.union(others)
+}
+
+// Most spans lie within the destinations, and leaving those out saves sorting them.
+fn add_unless_within(edit spans: List<Span>, added: Span, destinations: Addresses) {
+  claim every at: Int {
+    destinations.has(at) or is_in(spans, at) == (is_in(old spans, at) or added.has(at))
+  }
+
+  if destinations.first_missing(added) is not none { spans.push(added) }
 }
 
 // What the step writes in the memory.

@@ -6,7 +6,8 @@ part proofs/cutting
 import ./merge { Refusal, StepCount }
 import ./moves { Constant, Transfer }
 import ./plans {
-  Plan, Source, Step, bytes_written, is_written, source_before, source_of, writes_to,
+  Plan, Source, Step, bytes_written, is_read, is_scratch_used, is_written, reads_from,
+  source_before, source_of, uses_scratch, writes_to,
 }
 
 // A step costs the overhead plus the bytes that it writes.
@@ -250,6 +251,16 @@ fn piece_of(step: Step, taken: Size, size: Size) -> Step {
 
   claim every at: Int {
     writes_to(result, at) == (writes_to(step, at) and taken <= rank(step, at) < taken + size)
+  }
+
+  claim every at: Int {
+    reads_from(result, at)
+      == (reads_from(step, at) and taken <= source_rank(step, at) < taken + size)
+  }
+
+  claim every at: Int {
+    uses_scratch(result, at)
+      == (uses_scratch(step, at) and taken <= scratch_rank(step, at) < taken + size)
   }
 
   // It reads nothing that the earlier pieces have overwritten.

@@ -193,7 +193,8 @@ pub spec fn writes_only_destinations(steps: [Step], moves: [Move]) -> Bool {
 
 // Whether a step or a move reads or writes this byte of the memory.
 spec fn is_touched(steps: [Step], moves: [Move], at: Int) -> Bool {
-  (any step in steps { reads_from(step, at) or writes_to(step, at) })
+  is_read(steps, at)
+    or is_written(steps, at)
     or any move in moves { covers(move, at) or (move is :transfer(t) and t.reads(at)) }
 }
 
@@ -261,11 +262,17 @@ pub spec fn is_written(steps: [Step], at: Int) -> Bool {
   any step in steps { writes_to(step, at) }
 }
 
-// Both leave the same bytes in both areas, write as many, and write to the same addresses.
+pub spec fn is_read(steps: [Step], at: Int) -> Bool {
+  any step in steps { reads_from(step, at) }
+}
+
+// Both leave the same bytes in both areas, write as many, and use the same addresses.
 pub spec fn do_the_same(a: [Step], b: [Step]) -> Bool {
   have_same_effect(a, b)
     and bytes_written(a) == bytes_written(b)
-    and every at: Int { is_written(a, at) == is_written(b, at) }
+    and (every at: Int { is_written(a, at) == is_written(b, at) })
+    and (every at: Int { is_read(a, at) == is_read(b, at) })
+    and every at: Int { is_scratch_used(a, at) == is_scratch_used(b, at) }
 }
 
 pub spec fn cost_of(steps: [Step], overhead: Int) -> Int {

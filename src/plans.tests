@@ -8,6 +8,11 @@ fn rotation() -> List<Step> {
   ]
 }
 
+fn flaw_in(plan: Plan, moves: [Move], max_bytes: ByteCount = default_max_bytes) -> Flaw? {
+  plan.check(moves, max_bytes) catch Flaw(flaw) { return flaw }
+  none
+}
+
 test "a plan knows its cost, and can be run again" {
   plan = Plan.from_steps(rotation(), 6, 16)
   expect plan.byte_count == 9 and plan.scratch_size == 2
@@ -88,33 +93,24 @@ test "the checker accepts a plan for its own moves, and for no others" {
 
   expect plan.check(copies) fails :stray_write(0)
   expect plan.check([Move.range(5, 0, 2)]) fails :move_out_of_bounds(0)
-  expect plan.check([Move.bytes(0, ['+']), copies[0], copies[1]]) fails wrong_origin(
-    0,
-    :constant('+'),
-    :constant('*'),
-  )
+  expect flaw_in(plan, [Move.bytes(0, ['+']), copies[0], copies[1]])
+    == wrong_origin(0, :constant('+'), :constant('*'))
 }
 
 test "the checker finds a source that was overwritten too early" {
   plan = Plan.from_steps([direct(0, 1, 1), direct(1, 0, 1)], 2, 0)
-  expect plan.check([Move.range(0, 1, 1), Move.range(1, 0, 1)]) fails wrong_origin(
-    0,
-    :memory(1),
-    :memory(0),
-  )
+  expect flaw_in(plan, [Move.range(0, 1, 1), Move.range(1, 0, 1)])
+    == wrong_origin(0, :memory(1), :memory(0))
 }
 
 test "the checker finds a move that was left out" {
-  expect Plan.from_steps([], 2, 0).check([Move.range(0, 1, 1)]) fails wrong_origin(
-    1,
-    :memory(0),
-    :memory(1),
-  )
+  expect flaw_in(Plan.from_steps([], 2, 0), [Move.range(0, 1, 1)])
+    == wrong_origin(1, :memory(0), :memory(1))
 }
 
 test "the checker finds a byte that's restored without having been saved" {
   plan = Plan.from_steps([:restore(Transfer { from: 0, to: 1, size: 1 })], 2, 1)
-  expect plan.check([Move.range(0, 1, 1)]) fails wrong_origin(1, :memory(0), :scratch(0))
+  expect flaw_in(plan, [Move.range(0, 1, 1)]) == wrong_origin(1, :memory(0), :scratch(0))
 }
 
 test "the checker refuses a write outside the destinations, even one that's undone" {
@@ -126,14 +122,27 @@ test "the checker names the flaws of small steps in the largest memory" {
   b = 1 << 40
   moves = [Move.range(b, b + 8, 4)]
   off_by_one = Plan.from_steps([direct(b + 1, b + 8, 4)], 1 << 56, 0)
-  expect off_by_one.check(moves) fails wrong_origin(b + 8, :memory(b), :memory(b + 1))
+  expect flaw_in(off_by_one, moves) == wrong_origin(b + 8, :memory(b), :memory(b + 1))
 
   too_long = Plan.from_steps([direct(b, b + 8, 5)], 1 << 56, 0)
   expect too_long.check(moves) fails Flaw.stray_write(b + 12)
 
   swap = [Move.range(b, b + 4, 4), Move.range(b + 4, b, 4)]
   unsaved = Plan.from_steps([direct(b, b + 4, 4), direct(b + 4, b, 4)], 1 << 56, 0)
-  expect unsaved.check(swap) fails wrong_origin(b, :memory(b + 4), :memory(b))
+  expect flaw_in(unsaved, swap) == wrong_origin(b, :memory(b + 4), :memory(b))
+}
+
+test "the checker's limit comes after a move that's out of bounds, and before any other flaw" {
+  b = 1 << 40
+  moves = [Move.range(b, b + 8, 4)]
+  plan = Plan.from_steps([direct(b + 1, b + 8, 4)], 1 << 56, 0)
+  expect flaw_in(plan, moves, 9) == wrong_origin(b + 8, :memory(b), :memory(b + 1))
+  for limit in [8, 1] {
+    expect plan.check(moves, limit) fails TooMuchToCheck { limit }
+  }
+
+  expect plan.check(moves + [Move.range(0, (1 << 56) - 1, 2)], 0) fails :move_out_of_bounds(1)
+  expect Plan.from_steps([], 1 << 56, 0).check([], 0) succeeds
 }
 
 expect "{wrong_origin(4, :constant(7), :memory(2))}"

@@ -2,7 +2,7 @@
 // a few small islands of bytes, which may lie anywhere in the largest memory and scratch area.
 
 import random
-import remap { Constant, Flaw, Move, Origin, Plan, Step, Transfer, WrongOrigin }
+import remap { Constant, Flaw, Move, Origin, Plan, Step, TooMuchToCheck, Transfer, WrongOrigin }
 
 const island_count = 3
 const island_size = 12
@@ -40,6 +40,29 @@ fn Model.first_flaw(self, moves: [Move]) -> Flaw? {
 
   (address, wanted) = try wishes.first_where(((at, origin)) => @origin(at) != origin)
   :wrong_origin(WrongOrigin { address, wanted, found: @origin(address) })
+}
+
+// Counts the different bytes that are read or written, in the memory and in the scratch.
+fn bytes_touched(moves: [Move], steps: [Step]) -> Size {
+  var memory = Set<Int>(), scratch = Set<Int>()
+  move_steps = moves.map(move => match move {
+    :transfer(t) => Step.direct(t)
+    :constant(c) => Step.write(c)
+  })
+
+  for step in steps + move_steps {
+    match step {
+      :write(c) => memory.extend(List.filled_by(c.bytes.size, i => c.to + i))
+      :direct(t) | :save(t) | :restore(t) => {
+        edit source = if step is :restore(_) { scratch } else { memory }
+        source.extend(List.filled_by(t.size, i => t.from + i))
+        edit destination = if step is :save(_) { scratch } else { memory }
+        destination.extend(List.filled_by(t.size, i => t.to + i))
+      }
+    }
+  }
+
+  memory.size + scratch.size
 }
 
 // Draws ranges that each lie within an island. The same seed draws the same ones at any stride.
@@ -92,8 +115,8 @@ fn Islands.moves_and_steps(edit self) -> (List<Move>, List<Step>) {
   (moves, steps)
 }
 
-fn flaw_in(plan: Plan, moves: [Move]) -> Flaw? {
-  plan.check(moves) catch flaw { return flaw }
+fn flaw_in(plan: Plan, moves: [Move], max_bytes: Size = 1 << 56) -> Flaw? {
+  plan.check(moves, max_bytes) catch Flaw(flaw) { return flaw }
   none
 }
 
@@ -108,6 +131,14 @@ test "the checker names the model's flaw, however far apart the bytes lie" {
     plan = Plan.from_steps(steps, islands.end(), islands.end())
     flaw = flaw_in(plan, moves)
     expect flaw == model.first_flaw(moves)
+
+    // A limit that's just met changes nothing, and a lower one hides any flaw.
+    touched = bytes_touched(moves, steps)
+    expect flaw_in(plan, moves, touched) == flaw
+    if Size.of(touched - 1) is some(limit) {
+      expect plan.check(moves, limit) fails TooMuchToCheck { limit }
+    }
+
     if stride < 100 {
       expect plan.trace() == List.filled_by(islands.end(), at => model.origin(at))
     }

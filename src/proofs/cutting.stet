@@ -12,6 +12,18 @@ spec fn rank(step: Step, at: Int) -> Int {
   }
 }
 
+// The same, for the byte that it reads from this address.
+spec fn source_rank(step: Step, at: Int) -> Int {
+  match step {
+    :direct(t) | :save(t) | :restore(t) => rank(step, at + t.shift())
+    :write(_) => 0
+  }
+}
+
+spec fn scratch_rank(step: Step, at: Int) -> Int {
+  if step is :save(_) { rank(step, at) } else { source_rank(step, at) }
+}
+
 spec fn source_before_part(step: Step, taken: Int, place: Source) -> Source {
   match place {
     :memory(at) | :scratch(at) if rank(step, at) < taken => source_before(step, place)
@@ -25,9 +37,18 @@ spec fn do_part_of(pieces: [Step], earlier: [Step], step: Step, taken: Int) -> B
     and (every place: Source {
       source_of(pieces, place) == source_of(earlier, source_before_part(step, taken, place))
     })
-    and every at: Int {
+    and (every at: Int {
       is_written(pieces, at)
         == (is_written(earlier, at) or (writes_to(step, at) and rank(step, at) < taken))
+    })
+    and (every at: Int {
+      is_read(pieces, at)
+        == (is_read(earlier, at) or (reads_from(step, at) and source_rank(step, at) < taken))
+    })
+    and every at: Int {
+      is_scratch_used(pieces, at)
+        == (is_scratch_used(earlier, at)
+          or (uses_scratch(step, at) and scratch_rank(step, at) < taken))
     }
 }
 
