@@ -112,3 +112,20 @@ test "most huge layouts are refused, and the others' plans are within the limit"
 
   expect refused > 150
 }
+
+// Reverses some words, and copies all of them to as many other places.
+fn copied_reversal(words: Size) -> List<Move> {
+  size = 4 * words
+  List.filled_by(words, i => Move.range(4 * (words - 1 - i), 4 * i, 4))
+    + List.filled_by(words, i => Move.range(0, size * (i + 1), size))
+}
+
+// Plans the moves, and adds up them and their steps, or them and the limit if they're refused.
+// test/plan_memory.sh compares the sum with the memory.
+fn moves_and_length(moves: [Move], limit: Size) -> Int {
+  plan = remap.plan(moves, 1 << 56, 64, limit) catch :too_many_steps(_) {
+    return moves.size + limit
+  }
+
+  moves.size + plan.steps.size
+}
