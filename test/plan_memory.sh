@@ -4,7 +4,10 @@
 set -eu
 
 heap=600  # Bytes for each move or step, which is about twice what any of these layouts needs.
-calls=$(printf 'moves_and_length(copied_reversal(2000), %s)\n' 0 4_000_000)
+calls=$(for limit in 0 20_000; do
+  echo "moves_and_length(copied_reversal(2000), $limit)"
+  seq -f "moves_and_length(many_readers(%g), $limit)" 24
+done)
 
 echo "$calls" | stet eval tests/cost.tests --cost |
   awk -v calls="$(echo "$calls" | wc -l)" -v heap="$heap" '

@@ -129,3 +129,26 @@ fn moves_and_length(moves: [Move], limit: Size) -> Int {
 
   moves.size + plan.steps.size
 }
+
+// Rearranges a buffer of words, while many windows onto it are copied elsewhere. Some words may
+// come from those copies' places, so that the windows and the words wait for each other.
+fn many_readers(seed: u64) -> List<Move> {
+  var rng = random.new(seed)
+  words = 1500
+  size = 4 * words
+  var sources = List.filled_by(words, word => 4 * word)
+  if rng.below(2) == 0 { sources.reverse() } else { rng.shuffle(edit sources) }
+
+  var moves = List<Move>()
+  width = [size, size / 2][rng.below(2)]
+  odds = [0, 1, 8][rng.below(3)]
+  for i, source in sources {
+    window = size * (i + 1)
+    moves.push(Move.range(4 * rng.below((size - width) / 4 + 1), window, width))
+    moves.push(Move.range(if rng.below(10) < odds { window } else { source }, 4 * i, 4))
+  }
+
+  // One more copy may wait for nothing.
+  if rng.below(2) == 0 { moves.push(Move.range(0, size * (words + 1), size)) }
+  moves
+}
