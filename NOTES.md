@@ -30,6 +30,7 @@
 - Scratch is never used early to save steps, not even to meet the limit.
 - A plan has no stored format.
 - The limit counts the finished plan's steps, after joining, and never changes which they are.
+- Planning's memory follows the moves and the steps, however many moves read the same bytes.
 - A refusal's time and memory follow the moves and the limit, and not the plan's full length.
 - A refusal's text writes the limit with commas, as in "the plan needs more than 4,000,000 steps".
 - A copy of a range onto itself costs nothing, but it conflicts with any move that would change it.
@@ -47,7 +48,7 @@
 - Handwritten steps that are out of bounds are reported before a byte count that's too large.
 - A handwritten save or restore of no bytes still counts toward the plan's scratch size, but not
   toward the cut plan's.
-- With more than 2^30 separate ranges, even one that isn't on a circle may be split.
+- With more than 2^29 separate ranges, even one that isn't on a circle may be split.
 - A step costs the overhead plus the bytes that it writes, and so does each piece of a cut one.
 - Ticks are filled in order. A step, or the rest of one, goes in whole if it fits. Otherwise its
   largest piece that fits and is cut between words goes in, if any, and the rest starts the next

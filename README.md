@@ -136,6 +136,7 @@ Tests compare the planner with a byte-by-byte model, on every way to fill five b
 - that each byte that changes is written once, that every saved byte is restored, and what each cycle costs. So the proofs say that `byte_count` is exact, but not that it's small
 - that a sliding table isn't cut into many steps where a few would do, on drawn layouts with one such table that can move without scratch. It doesn't always hold for a table that needs scratch (REVIEWS.md)
 - that planning's work follows the moves and the steps, on drawn layouts whose bytes have few readers (test/cost.sh)
+- that planning's memory follows the moves and the steps, or for a refusal the limit, on drawn layouts whose bytes have many readers (test/plan_memory.sh)
 - that the order of the moves doesn't affect the plan
 - exactly which pieces a step is cut into, such as that each is the largest that fits
 - that spreading's work and memory follow the steps, or for a refusal the original steps and the limit, and what `accesses` costs (test/spread_cost.sh)
@@ -153,7 +154,7 @@ These are from bench/main.stet, on one core, with 64 bytes of scratch.
 | The same, with a gap after each word | 1,000,012 | 2 s | 0.35 s | 7 ms |
 | 1,000,000 8-byte reads from anywhere | 3,117,923 | 9 s | 0.2 s | 14 ms |
 
-Planning works on ranges, so its cost follows the moves, their overlaps and the steps, and not the memory's size. It needs about 80 bytes for each step, and 4 for each pair of ranges in which one reads the other's destination. It stops soon after the limit is passed. At the default limit, refusing to swap two 2^40-byte ranges takes 0.4 s and 0.4 GB, and refusing a table of that size that creeps through a narrow gap takes 3 s and 0.8 GB.
+Planning works on ranges, so its cost follows the moves, their overlaps and the steps, and not the memory's size. It needs about 80 bytes for each step and a few hundred for each move, however many moves read the same bytes. Its time does grow with each pair of ranges in which one reads the other's destination. It stops soon after the limit is passed. At the default limit, refusing to swap two 2^40-byte ranges takes 0.4 s and 0.4 GB, and refusing a table of that size that creeps through a narrow gap takes 3 s and 0.8 GB.
 
 `check` works on bytes, but only on those that a step or a move reads or writes, in the memory or the scratch. It needs up to 16 bytes for each of those, and up to about 200 for each move and step. It takes a few nanoseconds for each byte of each move and step, and up to about a microsecond more for each one if they're scattered. So at the default limit it can need 4 GB, and failing for the limit costs only what the moves and steps do. The other bytes cost nothing, wherever they lie. `trace` needs up to 16 bytes for every byte of the memory, since it returns them all.
 

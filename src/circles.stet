@@ -3,8 +3,9 @@
 import graph { Graph }
 import ./moves { Transfer }
 
-// A Graph panics if it's given more nodes than this.
-const graph_limit = 1 << 30
+// A Graph panics if it's given more than 2^30 nodes, and some of them are needed for groups.
+const graph_limit = 1 << 29
+const group_size = 8
 
 type Limit = Int where 0 <= it <= graph_limit
 
@@ -24,26 +25,64 @@ pub fn may_split(transfers: [Transfer], limit: Limit = graph_limit) -> List<Bool
 }
 
 // Returns a graph that leads from each transfer to the others whose destinations it reads.
+//
+// An edge for each such pair could take gigabytes. So the nodes after the transfers' each lead to a
+// group of neighboring nodes, which may be groups themselves, and a few edges reach a long range.
 fn read_graph(transfers: [Transfer]) -> Graph {
+  spec node_count = transfers.size + transfers.size / (group_size - 1)
+
   proved require transfers.size <= graph_limit
-  claim result.node_count == transfers.size
+  claim result.node_count == node_count
 
   // A search panics, in `Graph.checked`, unless every edge leads to a node.
-  claim result.targets.all(owner => owner < transfers.size)
+  claim result.targets.all(node => node < node_count)
 
+  count = transfers.size
   var reads = Graph()
   for reader, t in transfers {
     invariant reads.node_count == reader
-    invariant reads.targets.all(owner => owner < transfers.size)
+    invariant reads.targets.all(node => node < node_count)
 
     first = transfers.partition_point(other => other.to + other.size <= t.from)
-    for owner in first..transfers.size {
-      if transfers[owner].to >= t.from + t.size { break }
-      if owner != reader { reads.add(owner) }
-    }
+    end = transfers.partition_point(other => other.to < t.from + t.size)
+    add_edges(edit reads, first, min(end, reader), count)
+    add_edges(edit reads, max(first, reader + 1), end, count)
+    reads.end_node()
+  }
 
+  for group in 0..count / (group_size - 1) {
+    invariant reads.node_count == count + group
+    invariant reads.targets.all(node => node < node_count)
+
+    for member in 0..group_size { reads.add(group * group_size + member) }
     reads.end_node()
   }
 
   reads
+}
+
+// Adds edges that lead to the transfers in `first..end`, of which there are `count` in all.
+fn add_edges(edit reads: Graph, first: Size, end: Size, count: Limit) {
+  spec node_count = count + count / (group_size - 1)
+
+  proved require end <= count and reads.targets.all(node => node < node_count)
+  claim reads.node_count == old reads.node_count and reads.targets.all(node => node < node_count)
+
+  var low = first, high = end
+  while low < high {
+    invariant high <= node_count and reads.node_count == old reads.node_count
+    invariant reads.targets.all(node => node < node_count)
+    decreases high - low
+
+    if low % group_size != 0 {
+      reads.add(low)
+      low += 1
+    } else if high % group_size != 0 {
+      high -= 1
+      reads.add(high)
+    } else {
+      low = count + low / group_size
+      high = count + high / group_size
+    }
+  }
 }
