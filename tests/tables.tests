@@ -1,0 +1,36 @@
+// Worked examples with a long table, whose plans have to stay short however long it is.
+
+import remap { Move, Plan, Transfer }
+
+fn range(from: Size, to: Size, size: Size) -> Transfer { Transfer { from, to, size } }
+
+fn each_table_size() -> Size { each(4096, 1 << 24, 1 << 40) }
+
+// Plans the transfers, and then their mirror image. Each plan is checked, unless it's huge.
+fn both_plans(transfers: [Transfer], size: Size, scratch_size: Size, limit: Size) -> List<Plan> {
+  mirrored = transfers.map(t => range(size - t.from - t.size, size - t.to - t.size, t.size))
+  var plans = List<Plan>()
+  for layout in [transfers, mirrored] {
+    moves = layout.map(t => Move.transfer(t))
+    plan = remap.plan(moves, size, scratch_size, limit)
+    if size < 1 << 30 { plan.check(moves) }
+    plans.push(plan)
+  }
+
+  plans
+}
+
+test "small fields are reordered around a table" {
+  set_time_limit(120s)
+  n = each_table_size()
+  fields = [range(9, 0, 2), range(5, 2, 4), range(3, 6, 2), range(0, n + 8, 3)]
+  expect both_plans(fields + [range(11, 8, n)], n + 11, each(3, 64), limit: 30) succeeds
+}
+
+test "two fields pass two tables" {
+  set_time_limit(120s)
+  n = each_table_size()
+  m = n / 2
+  transfers = [range(4, 0, n), range(n + 8, n, m), range(0, n + m, 4), range(n + 4, n + m + 4, 4)]
+  expect both_plans(transfers, n + m + 8, 64, limit: 10) succeeds
+}
