@@ -103,3 +103,39 @@ test "a long table isn't cut into many steps if a few would do" {
 
   expect tried > 2000
 }
+
+// Shuffles a table and a few fields, some of which may be long enough to slide over themselves.
+// Returns the table's transfer first.
+fn reordered(edit rng: random.Rng, size: Size) -> List<Transfer> {
+  longest = [4, 16, 200][rng.below(3)]
+  var transfers = List.filled_by(2 + rng.below(7), i => {
+    Transfer { from: 0, to: 0, size: if i == 0 { size } else { 1 + rng.below(longest) } }
+  })
+
+  var order = List.filled_by(transfers.size, i => i)
+  rng.shuffle(edit order)
+  for place, i in order {
+    transfers[i].from = order[..place].sum(other => transfers[other].size)
+  }
+
+  rng.shuffle(edit order)
+  for place, i in order {
+    transfers[i].to = order[..place].sum(other => transfers[other].size)
+  }
+
+  transfers
+}
+
+test "a table that's only reordered among fields moves in one step, if the scratch holds its slide" {
+  set_time_limit(120s)
+  var rng = random.new(2)
+  size: Size = each(4096, 1 << 40)
+  for _ in 0..10_000 {
+    transfers = reordered(edit rng, size)
+    field_bytes = transfers[1..].sum(t => t.size)
+    scratch_size = max(transfers[0].shift().abs(), 1) + [0, 1, 64][rng.below(3)]
+    moves = transfers.map(t => Move.transfer(t))
+    plan = remap.plan(moves, size + field_bytes, scratch_size, 1 + 2 * field_bytes)
+    expect plan.steps.count(step => step.size() >= size) == Int(transfers[0].shift() != 0)
+  }
+}
