@@ -28,6 +28,9 @@
 - One save may take a range, up to the size of the scratch area.
 - A duplicate that the moves have made breaks a cycle before scratch does, even at more steps.
 - Scratch is never used early to save steps, not even to meet the limit.
+- If one long table and a few small fields are only reordered, and my scratch holds the distance
+  that the table slides, the plan's length doesn't follow the table's. A field is small if the table
+  is over 8 times as long.
 - A plan has no stored format.
 - The limit counts the finished plan's steps, after joining, and never changes which they are.
 - Planning's memory follows the moves and the steps, however many moves read the same bytes.

@@ -75,7 +75,7 @@ The budget has to cover the overhead plus the most bytes that one step has in on
 1. It merges moves that touch and travel together.
 2. It copies each range once nothing needs its destination. Only ranges that wait for each other in a circle are split.
 3. It breaks a cycle through a duplicate, if the moves have made one. Then it writes the constants.
-4. Only when no byte can be copied directly does it save a range to scratch, and unwind the cycles that pass through it.
+4. Only when no byte can be copied directly does it save a range to scratch, and unwind the cycles that pass through it. It makes room for the widest slide first, unless that takes more than about two steps for each move. Then the longest tables go first.
 5. It joins consecutive steps that one step can do.
 
 Each byte that changes is written once. One byte of scratch is always enough, and then each cycle that needs it costs one extra byte. More scratch usually gives fewer, longer steps.
@@ -134,7 +134,8 @@ Tests compare the planner with a byte-by-byte model, on every way to fill five b
 - that untouched bytes cost `check` nothing (test/check_cost.sh), and which flaw it names if there are several
 - that just the ranges on a circle are split, and that no steps are left that could be joined
 - that each byte that changes is written once, that every saved byte is restored, and what each cycle costs. So the proofs say that `byte_count` is exact, but not that it's small
-- that a sliding table isn't cut into many steps where a few would do, on drawn layouts with one such table that can move without scratch. It doesn't always hold for a table that needs scratch (REVIEWS.md)
+- that a table which is only reordered among a few fields takes few steps if the scratch holds its slide, on drawn layouts
+- that a sliding table isn't cut into many steps where a few would do, on drawn layouts with one such table that can move without scratch
 - that planning's work follows the moves and the steps, on drawn layouts whose bytes have few readers (test/cost.sh)
 - that planning's memory follows the moves and the steps, or for a refusal the limit, on drawn layouts whose bytes have many readers (test/plan_memory.sh)
 - that the order of the moves doesn't affect the plan

@@ -6,6 +6,9 @@ pub data Transfer { from: Size, to: Size, size: Size }
 // Returns how far the bytes travel, which is negative if they go to lower addresses.
 pub fn Transfer.shift(self) -> Int { @to - @from }
 
+// Whether the destination overlaps the source.
+internal fn Transfer.slides(self) -> Bool { @shift().abs() < @size }
+
 internal spec fn Transfer.reads(self, at: Int) -> Bool { @from <= at < @from + @size }
 
 internal spec fn Transfer.writes(self, at: Int) -> Bool { @to <= at < @to + @size }

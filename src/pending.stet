@@ -441,7 +441,7 @@ fn Pending.is_narrow(self, cell: Cell) -> Bool {
   proved require cell.owner < @transfers.size
 
   transfer = @transfers[cell.owner]
-  cell.size() < transfer.shift().abs() < transfer.size
+  transfer.slides() and cell.size() < transfer.shift().abs()
 }
 
 // Whether a gap's source has been cut out already, as it is behind the gap that makes up the rest

@@ -57,7 +57,8 @@ pub fn schedule(
   if not scheduler.pending.is_empty() {
     proof what_remains_is_closed_cycles(scheduler)
     if scratch_size == 0 { fail :needs_scratch }
-    scheduler.unwind_through_scratch(scratch_size, edit limit)
+    owners = scheduler.saving_order(scratch_size)
+    scheduler.unwind_through_scratch(owners, scratch_size, edit limit)
   }
 
   proof nothing_pending_is_the_goal(scheduler)
@@ -203,8 +204,13 @@ fn Scheduler.add_harmless_step(edit self, take step: Step) {
   @steps.push(step)
 }
 
-fn Scheduler.unwind_through_scratch(edit self, scratch_size: Size, edit limit: Limit)
-    fails OverLimit {
+fn Scheduler.unwind_through_scratch(
+  edit self,
+  owners: [Size],
+  scratch_size: Size,
+  edit limit: Limit,
+) fails OverLimit {
+  proved require is_order_of(owners, @pending.transfers)
   proved require @has_only_cycles_left()
     and 0 < scratch_size
     and scratch_size == @request.scratch_size
@@ -218,7 +224,6 @@ fn Scheduler.unwind_through_scratch(edit self, scratch_size: Size, edit limit: L
 
   claim if fails { limit.value() < (old self).most_bytes() }
 
-  owners = saving_order(@pending.transfers)
   for done, owner in owners {
     invariant @has_only_cycles_left()
       and @follows(old self)
@@ -268,25 +273,60 @@ fn Scheduler.detour_through_scratch(edit self, start: Size, end: Size) {
   proof same_bytes_have_same_readers(old @pending, @pending)
 }
 
-// Returns the transfers' indexes, in the order in which room is made for them.
-fn saving_order(transfers: [Transfer]) -> List<Size> {
-  claim every owner in result { owner < transfers.size }
-  claim every owner, _ in transfers { result.has(owner) }
+// A transfer that slides over itself is a table unless another is over this many times as long.
+const table_ratio = 8
 
-  var ranked =
-    List.filled_by(transfers.size, owner => (Size(owner), saving_priority(transfers[owner])))
-  ranked.sort_by_int(((_, priority)) => -priority)
-  ranked.map(((owner, _)) => owner)
+// A plan is short if it has no more than this many steps for each transfer.
+const few_steps = 2
+
+// Returns the transfers' indexes, in the order in which room is made for them.
+//
+// A transfer that slides over itself takes one step if it gets a gap as wide as its slide, and very
+// many if it gets a narrower one. The widest slide's gap often does for all the others, but a small
+// field's may leave a table to creep. So tables go first, unless a trial shows that they needn't.
+fn Scheduler.saving_order(self, scratch_size: Size) -> List<Size> {
+  proved require @has_only_cycles_left() and 0 < scratch_size
+  proved require scratch_size == @request.scratch_size
+  claim is_order_of(result, @pending.transfers)
+
+  transfers = @pending.transfers
+  var longest: Size = 0
+  for owner, t in transfers {
+    if t.slides() and @pending.leading_bytes(owner, 1) is not none {
+      longest = max(longest, t.size)
+    }
+  }
+
+  widest_first = ranked(transfers, table_size: 0)
+  tables_first = ranked(transfers, table_size: longest.ceil_div(table_ratio))
+  if tables_first == widest_first { return widest_first }
+
+  var trial = copy self, limit = Limit(@steps.size + few_steps * transfers.size)
+  trial.unwind_through_scratch(widest_first, scratch_size, edit limit) catch _ {
+    return tables_first
+  }
+
+  widest_first
 }
 
-type Priority = Int where 0 <= it <= 1 << 57
+fn ranked(transfers: [Transfer], table_size: Size) -> List<Size> {
+  claim is_order_of(result, transfers)
 
-// A transfer that slides over itself takes one step if it gets a gap as wide as its slide, and very
-// many if it gets a narrower one. So room is made for those first, beginning with the widest slide.
-// The others follow, longest first.
-fn saving_priority(transfer: Transfer) -> Priority {
-  slide = transfer.shift().abs()
-  if slide < transfer.size { (1 << 56) + slide } else { transfer.size }
+  var owners = List.filled_by(transfers.size, owner => {
+    (Size(owner), saving_priority(transfers[owner], table_size))
+  })
+
+  owners.sort_by_int(((_, priority)) => -priority)
+  owners.map(((owner, _)) => owner)
+}
+
+type Priority = Int where 0 <= it <= 3 << 56
+
+// Slides of at least `table_size` bytes come first and then the other slides, each beginning with
+// the widest. The rest follow, longest first.
+fn saving_priority(transfer: Transfer, table_size: Size) -> Priority {
+  if not transfer.slides() { return transfer.size }
+  transfer.shift().abs() + if transfer.size >= table_size { 2 << 56 } else { 1 << 56 }
 }
 
 // Adds the steps for a piece: one, unless its source meets a detour.

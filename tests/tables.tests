@@ -34,3 +34,9 @@ test "two fields pass two tables" {
   transfers = [range(4, 0, n), range(n + 8, n, m), range(0, n + m, 4), range(n + 4, n + m + 4, 4)]
   expect both_plans(transfers, n + m + 8, 64, limit: 10) succeeds
 }
+
+test "a short table that slides further goes first, if that makes room for the long one too" {
+  n = each_table_size()
+  transfers = [range(4, 0, n), range(n + 8, n, 256), range(0, n + 256, 4), range(n + 4, n + 260, 4)]
+  expect both_plans(transfers, n + 264, 64, limit: 6) succeeds
+}
