@@ -40,3 +40,27 @@ test "a short table that slides further goes first, if that makes room for the l
   transfers = [range(4, 0, n), range(n + 8, n, 256), range(0, n + 256, 4), range(n + 4, n + 260, 4)]
   expect both_plans(transfers, n + 264, 64, limit: 6) succeeds
 }
+
+test "a table slides, and one of its words is copied to the room that it leaves" {
+  set_time_limit(120s)
+  n = each_table_size()
+  for plan in both_plans([range(8, 0, n), range(16, n, 4)], n + 8, each(0, 64), limit: 10) {
+    expect plan.byte_count == n + 4 and plan.scratch_size == 0
+  }
+}
+
+test "any of a sliding table's words may be the one that's copied" {
+  for word in 0..1024 {
+    transfers = [range(8, 0, 4096), range(8 + 4 * word, 4096, 4)]
+    expect both_plans(transfers, 4104, each(0, 64), limit: 10) succeeds
+  }
+}
+
+test "a table slides over a word that's copied twice to the room behind it" {
+  set_time_limit(120s)
+  n = each_table_size()
+  transfers = [range(8, 0, n), range(0, n, 4), range(0, n + 8, 4)]
+  for plan in both_plans(transfers, n + 12, each(0, 64), limit: 10) {
+    expect plan.byte_count == n + 8 and plan.scratch_size == 0
+  }
+}
