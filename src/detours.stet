@@ -1,5 +1,6 @@
 // Old bytes that are read from somewhere else, so that their own place can be overwritten.
 
+import sorted { SortedMap }
 import ./moves { Transfer }
 import ./plans { Source, Step }
 
@@ -34,59 +35,134 @@ pub spec fn Detour.fits(self, memory_size: Size, scratch_size: Size) -> Bool {
   }
 }
 
-pub spec fn are_disjoint(detours: [Detour]) -> Bool {
-  (every detour in detours { detour.start < detour.end }) and every j in 0..detours.size {
-    every i in 0..j {
-      detours[i].end <= detours[j].start or detours[j].end <= detours[i].start
+// Whether the detour starts where `lower` ends, and so does the duplicate that it leads to.
+fn Detour.continues(self, lower: Detour) -> Bool {
+  @start == lower.end
+    and @place is :duplicate(address)
+    and lower.place is :duplicate(lower_address)
+    and address - @start == lower_address - lower.start
+}
+
+pub type Detours { by_end: SortedMap<Int, Detour> }
+  claim is_orderly(@by_end)
+
+// No detour is empty, and no two overlap.
+spec fn is_orderly(by_end: SortedMap<Int, Detour>) -> Bool {
+  opaque
+
+  entries = by_end.entries()
+  by_end.is_valid()
+    and (every a in entries { a.key == a.value.end and a.value.fits(1 << 56, 1 << 56) })
+    and every a in entries {
+      every b in entries { a.key >= b.key or a.key <= b.value.start }
     }
-  }
 }
 
-pub spec fn are_in_order(detours: [Detour]) -> Bool {
-  every j in 0..detours.size {
-    every i in 0..j { detours[i].end <= detours[j].start }
-  }
+// Where a detour leads from this address, if one does.
+pub spec fn Detours.at(self, at: Int) -> Source? {
+  opaque
+
+  index = @by_end.entries().find_where(entry => entry.value.has(at)) else return none
+  @by_end.entries()[index].value.location(at)
 }
 
-pub spec fn is_detoured(detours: [Detour], at: Int) -> Bool {
-  any detour in detours { detour.has(at) }
+pub spec fn Detours.has(self, at: Int) -> Bool { @at(at) is not none }
+
+pub spec fn Detours.is_empty(self) -> Bool {
+  every at: Int { not @has(at) }
 }
 
 // Where the old byte at this address is to be read.
-pub spec fn location(detours: [Detour], at: Int) -> Source {
-  opaque
+pub spec fn Detours.location(self, at: Int) -> Source { @at(at) else :memory(at) }
 
-  claim if is_detoured(detours, at) {
-    any detour in detours { detour.has(at) and result == detour.location(at) }
-  } else {
-    result == :memory(at)
-  }
-
-  index = detours.find_where(detour => detour.has(at)) else return :memory(at)
-  detours[index].location(at)
+pub spec fn Detours.holds(self, detour: Detour) -> Bool {
+  detour.fits(1 << 56, 1 << 56)
+    and every at in detour.start..detour.end { @at(at) == detour.location(at) }
 }
 
-pub fn add_disjoint(edit detours: List<Detour>, detour: Detour) {
-  proved require are_disjoint(detours) and detour.start < detour.end
-  proved require every at in detour.start..detour.end { not is_detoured(detours, at) }
-  claim are_disjoint(detours) and detours == old detours + [detour]
+pub spec fn Detours.has_added(self, before: Detours, detour: Detour) -> Bool {
+  every at: Int {
+    @at(at) == if detour.has(at) { detour.location(at) } else { before.at(at) }
+  }
+}
+
+proof fn Detours.entries_are_held(self) {
+  spec entries = @by_end.entries()
+
+  claim @by_end.is_valid()
+  claim every entry in entries { entry.key == entry.value.end and @holds(entry.value) }
   claim every at: Int {
-    is_detoured(detours, at) == (is_detoured(old detours, at) or detour.has(at))
+    @has(at) == any entry in entries { entry.value.has(at) }
+  }
+}
+
+pub fn Detours.new() -> Detours {
+  claim result.is_empty()
+
+  Detours { by_end: SortedMap() }
+}
+
+pub fn Detours.clear(edit self) {
+  claim @is_empty()
+
+  @by_end.clear()
+}
+
+// Returns the first detour that has a byte at or above the address.
+pub fn Detours.first_from(self, address: Size) -> Detour? {
+  claim if result is some(detour) { @holds(detour) and address < detour.end }
+  claim if result is some(detour) { @by_end.get(detour.end) == detour }
+  claim every at: Int {
+    if address <= at and @has(at) { result is some(detour) and detour.start <= at }
   }
 
-  prove every other in detours { not (other.has(detour.start) or detour.has(other.start)) }
-
-  detours.push(detour)
+  proof @entries_are_held()
+  var above = @by_end.iter().greater_than(address)
+  (try above.next()).value
 }
 
-pub fn sort_by_start(edit detours: List<Detour>) {
-  proved require are_disjoint(detours)
-  claim are_in_order(detours) and are_the_same(detours, old detours)
+// Neighbors that lead to one duplicate become one detour. Otherwise each of many readers would take
+// a step for each of them, and those steps would fill the memory before they were joined.
+pub fn Detours.add(edit self, detour: Detour) {
+  proved require detour.fits(1 << 56, 1 << 56)
+  proved require every at in detour.start..detour.end { not @has(at) }
+  claim @has_added(old self, detour)
 
-  detours.sort_by_int(detour => detour.start)
+  var whole = detour
+  if detour.place is :duplicate(_) {
+    if @first_from(whole.end) is some(upper) and upper.continues(whole) {
+      @remove(upper)
+      whole.end = upper.end
+    }
+
+    proof @entries_are_held()
+    if @by_end.get(whole.start) is some(lower) and whole.continues(lower) {
+      whole = Detour { ..lower, end: whole.end }
+      @remove(lower)
+    }
+  }
+
+  @insert(whole)
 }
 
-pub spec fn are_the_same(a: [Detour], b: [Detour]) -> Bool {
-  (every detour in a { b.has(detour) })
-    and every at: Int { is_detoured(a, at) == is_detoured(b, at) }
+fn Detours.insert(edit self, detour: Detour) {
+  proved require detour.fits(1 << 56, 1 << 56)
+  proved require every at in detour.start..detour.end { not @has(at) }
+  claim @has_added(old self, detour)
+
+  proof @entries_are_held()
+  prove not @has(detour.start)
+  _ = @by_end.put(detour.end, detour)
+  proof @entries_are_held()
+}
+
+fn Detours.remove(edit self, detour: Detour) {
+  proved require @by_end.is_valid() and @by_end.get(detour.end) == detour
+  claim every at: Int {
+    @at(at) == if detour.has(at) { none } else { (old self).at(at) }
+  }
+
+  proof @entries_are_held()
+  _ = @by_end.remove(detour.end)
+  proof @entries_are_held()
 }

@@ -282,6 +282,11 @@ pub spec fn cost_of(steps: [Step], overhead: Int) -> Int {
 // What the caller asked the planner for.
 pub spec data Request { moves: List<Move>, memory_size: Size, scratch_size: Size }
 
+pub spec fn Request.has_place(self, place: Source) -> Bool {
+  (place is :memory(at) and 0 <= at < @memory_size)
+    or (place is :scratch(at) and 0 <= at < @scratch_size)
+}
+
 // Whether a step does something, stays within both areas, and writes only to destinations.
 pub spec fn Request.allows(self, step: Step) -> Bool {
   step.size() > 0 and step.fits(@memory_size, @scratch_size) and every at: Int {

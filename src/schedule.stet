@@ -6,10 +6,7 @@
 
 part proofs/schedule
 
-import ./detours {
-  Detour, add_disjoint, are_disjoint, are_in_order, are_the_same, is_detoured, location,
-  sort_by_start,
-}
+import ./detours { Detour, Detours }
 import ./limit { Limit, OverLimit }
 import ./merge { Merged, Refusal, are_asked_for, are_tidy, are_wanted }
 import ./moves { Constant, Transfer }
@@ -22,7 +19,7 @@ import ./plans {
 type Scheduler {
   request: ProofOnly<Request>,
   pending: Pending,
-  detours: List<Detour> = [],  // These are sorted and disjoint.
+  detours: Detours = Detours(),
   steps: List<Step> = [],
 }
 
@@ -78,7 +75,7 @@ fn Scheduler.copy_all_safe_bytes(edit self, edit limit: Limit) fails OverLimit {
   proved require @is_sound()
   claim @follows(old self) and @total_bytes() == (old self).total_bytes()
   claim if succeeds {
-    @is_stuck() and every at: Int { not (@pending.has(at) and is_detoured(old @detours, at)) }
+    @is_stuck() and every at: Int { not (@pending.has(at) and (old @detours).has(at)) }
   }
 
   claim if (old self).has_taken_no_detour() { @has_taken_no_detour() }
@@ -136,9 +133,7 @@ fn Scheduler.unwind_through_duplicates(edit self, edit limit: Limit) fails OverL
     if @steps[index] is :direct(t) { @detour_through(t, proof_only(old self)) }
   }
 
-  spec unsorted = self
-  sort_by_start(edit @detours)
-  proof duplicates_are_all_detoured(old self, unsorted, self)
+  proof duplicates_are_all_detoured(old self, self)
   @copy_all_safe_bytes(edit limit)
 }
 
@@ -152,15 +147,13 @@ fn Scheduler.detour_through(edit self, t: Transfer, stuck: ProofOnly<Scheduler>)
 
   parts = @pending.rescue(t.from, t.from + t.size)
   for done, (start, end) in parts {
+    invariant stuck.can_follow(@detours)
     invariant every at: Int {
-      is_detoured(@detours, at)
-        == (is_detoured(old @detours, at) or any i in 0..done { parts[i].0 <= at < parts[i].1 })
+      @detours.has(at)
+        == ((old @detours).has(at) or any i in 0..done { parts[i].0 <= at < parts[i].1 })
     }
 
-    detour = Detour { start, end, place: :duplicate(start + t.shift()) }
-    prove stuck.can_read(detour)
-
-    add_disjoint(edit @detours, detour)
+    @detours.add(Detour { start, end, place: :duplicate(start + t.shift()) })
   }
 }
 
@@ -264,12 +257,13 @@ fn Scheduler.save_and_unwind(edit self, start: Size, end: Size, edit limit: Limi
 }
 
 fn Scheduler.detour_through_scratch(edit self, start: Size, end: Size) {
-  proved require @is_stuck() and @can_read(Detour { start, end, place: :scratch })
+  proved require @is_stuck() and start < end <= start + @request.scratch_size
+  proved require every at in start..end { @can_read(at, :scratch(at - start)) }
   claim @is_sound() and @follows(old self) and @remaining() == (old self).remaining()
-  claim every at in start..end { is_detoured(@detours, at) }
+  claim every at in start..end { @detours.has(at) }
 
   _ = @pending.rescue(start, end)
-  @detours.push(Detour { start, end, place: :scratch })
+  @detours.add(Detour { start, end, place: :scratch })
   proof same_bytes_have_same_readers(old @pending, @pending)
 }
 
@@ -337,28 +331,28 @@ fn Scheduler.copy_piece(edit self, piece: Piece) {
   t = piece.transfer
   source_end: Size = t.from + t.size
   first_step = @steps.size
-  var at = t.from, next = @detours.partition_point(detour => detour.end <= t.from)
+  var at = t.from
   spec var batch = List<Step>()
   while at < source_end {
-    invariant t.from <= at <= source_end and 0 <= next <= @detours.size
-    invariant at == source_end or every i, detour in @detours { (detour.end <= at) == (i < next) }
+    invariant t.from <= at <= source_end
     invariant @steps == old @steps + batch and (old self).is_batch(batch, t, at)
     invariant @has_released(old self, piece, at)
     decreases source_end - at
 
     to = at + t.shift()
-    if @detours.get(next) is some(detour) and detour.start <= at {
+    next = @detours.first_from(at)
+    if next is some(detour) and detour.start <= at {
       end = min(detour.end, source_end)
       step = detour.step_for(Transfer { from: at, to, size: end - at })
+      prove @request.has_place(@detours.location(end - 1))
       proof batch_grows(old self, batch, step, t, at, end)
       spec batch = batch + [step]
       @steps.push(step)
-      next += 1
       at = end
     } else {
-      end = min(@detours.get(next)?.start else source_end, source_end)
+      end = min(next?.start else source_end, source_end)
       step = Step.direct(Transfer { from: at, to, size: end - at })
-      prove every from in at..end { not is_detoured(@detours, from) }
+      prove every from in at..end { not @detours.has(from) }
       proof batch_grows(old self, batch, step, t, at, end)
       spec batch = batch + [step]
       @steps.push(step)

@@ -15,26 +15,29 @@ spec fn Scheduler.is_sound(self) -> Bool {
     and are_tidy(@pending.transfers, @request.memory_size)
     and are_asked_for(@pending.transfers, @request.moves)
     and @request.is_kept_by(@steps)
-    and are_in_order(@detours)
-    and (every detour in @detours { @can_read(detour) })
+    and @can_follow(@detours)
     and @knows_the_readers()
     and @has_lost_nothing()
 }
 
-// The detour leads to the right bytes, and no copy will overwrite them.
-spec fn Scheduler.can_read(self, detour: Detour) -> Bool {
-  detour.fits(@request.memory_size, @request.scratch_size)
-    and every at in detour.start..detour.end {
-      source_of(@steps, detour.location(at)) == :memory(at)
-        and not (detour.location(at) is :memory(other) and @pending.has(other))
-    }
+// The old byte from this address lies at the place, and no copy will overwrite it there.
+spec fn Scheduler.can_read(self, at: Int, place: Source) -> Bool {
+  @request.has_place(place)
+    and source_of(@steps, place) == :memory(at)
+    and not (place is :memory(other) and @pending.has(other))
+}
+
+spec fn Scheduler.can_follow(self, detours: Detours) -> Bool {
+  every at: Int {
+    if detours.at(at) is some(place) { @can_read(at, place) }
+  }
 }
 
 spec fn Scheduler.knows_the_readers(self) -> Bool {
   every at: Int {
     if @pending.has(at) {
       @is_copied_to(at)
-        and if is_detoured(@detours, at) {
+        and if @detours.has(at) {
           not @pending.is_blocked(at)
         } else {
           @pending.has_true_readers(at)
@@ -52,7 +55,7 @@ spec fn Scheduler.has_lost_nothing(self) -> Bool {
   })
     and every t in @pending.transfers {
       every at: Int {
-        if @pending.still_reads(t, at) { is_detoured(@detours, at) or @held(at) == :memory(at) }
+        if @pending.still_reads(t, at) { @detours.has(at) or @held(at) == :memory(at) }
       }
     }
 }
@@ -173,29 +176,26 @@ proof fn same_bytes_have_same_readers(before: Pending, after: Pending) {
 spec fn Scheduler.has_room_for(self, t: Transfer) -> Bool {
   t.from != t.to
     and @request.allows(:direct(t))
-    and (every detour in @detours { detour.fits(@request.memory_size, @request.scratch_size) })
+    and (every at: Int {
+      if @detours.at(at) is some(place) { @request.has_place(place) }
+    })
     and every at: Int {
-      if location(@detours, at) is :memory(other) { other == at or not t.writes(other) }
+      if @detours.location(at) is :memory(other) { other == at or not t.writes(other) }
     }
 }
 
 spec fn Scheduler.can_copy(self, piece: Piece) -> Bool {
   whole = @pending.transfers.get(piece.owner) else return false
-  @pending.is_ready()
-    and are_in_order(@detours)
-    and @has_room_for(piece.transfer)
-    and every at: Int {
-      if piece.transfer.reads(at) and not is_detoured(@detours, at) {
-        @pending.counts_reader(whole, at)
-      }
-    }
+  @pending.is_ready() and @has_room_for(piece.transfer) and every at: Int {
+    if piece.transfer.reads(at) and not @detours.has(at) { @pending.counts_reader(whole, at) }
+  }
 }
 
 // The piece no longer counts as a reader of its source, up to `end`.
 spec fn Scheduler.has_released(self, before: Scheduler, piece: Piece, end: Int) -> Bool {
   whole = before.pending.transfers.get(piece.owner) else return false
   @pending.is_ready() and @pending.transfers == before.pending.transfers and every at: Int {
-    if piece.transfer.from <= at < end and not is_detoured(before.detours, at) {
+    if piece.transfer.from <= at < end and not before.detours.has(at) {
       @pending.lost_reader(before.pending, whole, at)
     } else {
       @pending.is_same_at(before.pending, at)
@@ -204,9 +204,9 @@ spec fn Scheduler.has_released(self, before: Scheduler, piece: Piece, end: Int) 
 }
 
 // Where the byte at a place comes from, if a transfer's source is copied all at once, up to `end`.
-spec fn source_by(detours: [Detour], t: Transfer, end: Int, place: Source) -> Source {
+spec fn source_by(detours: Detours, t: Transfer, end: Int, place: Source) -> Source {
   if place is :memory(at) and t.to <= at < end + t.shift() {
-    location(detours, at - t.shift())
+    detours.location(at - t.shift())
   } else {
     place
   }
@@ -308,7 +308,7 @@ proof fn batch_copies_piece(before: Scheduler, after: Scheduler, batch: [Step], 
 
 spec fn Scheduler.has_taken(self, before: Scheduler, piece: Piece) -> Bool {
   @request == before.request
-    and @detours == before.detours
+    and identical(@detours, before.detours)
     and @steps == before.steps
     and @pending.transfers == before.pending.transfers
     and @pending.is_ready()
@@ -333,7 +333,7 @@ proof fn piece_can_be_copied(before: Scheduler, taken: Scheduler, piece: Piece) 
 
   whole = before.pending.transfers[piece.owner]
   prove every at: Int {
-    if piece.transfer.reads(at) and not is_detoured(before.detours, at) and taken.pending.has(at) {
+    if piece.transfer.reads(at) and not before.detours.has(at) and taken.pending.has(at) {
       taken.pending.counts_reader(whole, at)
     }
   } by {
@@ -346,7 +346,7 @@ spec fn is_one_piece(before: Scheduler, taken: Scheduler, after: Scheduler, piec
     and taken.has_taken(before, piece)
     and after.has_copied(taken, piece)
     and after.request == before.request
-    and after.detours == before.detours
+    and identical(after.detours, before.detours)
 }
 
 proof fn piece_keeps_readers_true(
@@ -358,7 +358,7 @@ proof fn piece_keeps_readers_true(
 ) {
   require is_one_piece(before, taken, after, piece),
     after.pending.has(at),
-    not is_detoured(before.detours, at)
+    not before.detours.has(at)
   claim after.pending.has_true_readers(at)
 
   transfers = before.pending.transfers
@@ -396,7 +396,7 @@ proof fn piece_loses_nothing(before: Scheduler, taken: Scheduler, after: Schedul
 
   // Nothing needs the bytes that it overwrites.
   prove every at in t.to..t.to + t.size {
-    if not is_detoured(before.detours, at) {
+    if not before.detours.has(at) {
       every other in before.pending.transfers { not after.pending.still_reads(other, at) }
     }
   } by {
@@ -415,9 +415,7 @@ proof fn piece_keeps_it_sound(before: Scheduler, taken: Scheduler, after: Schedu
   count_falls(before.pending, after.pending, t.to, t.to + t.size, before.request.memory_size)
   piece_loses_nothing(before, taken, after, piece)
   prove every at: Int {
-    if after.pending.has(at) and not is_detoured(before.detours, at) {
-      after.pending.has_true_readers(at)
-    }
+    if after.pending.has(at) and not before.detours.has(at) { after.pending.has_true_readers(at) }
   } by {
     piece_keeps_readers_true(before, taken, after, piece, at)
   }
@@ -578,17 +576,16 @@ proof fn what_remains_is_closed_cycles(scheduler: Scheduler) {
 
 // Finding duplicates.
 
-// Since it was stuck, it has only added detours, which aren't sorted yet.
+// Since it was stuck, it has only added detours.
 spec fn Scheduler.is_detouring(self, stuck: Scheduler) -> Bool {
   @request == stuck.request
     and @steps == stuck.steps
     and @pending.transfers == stuck.pending.transfers
     and @pending.is_ready()
-    and are_disjoint(@detours)
-    and (every detour in @detours { stuck.can_read(detour) })
+    and stuck.can_follow(@detours)
     and every at: Int {
       @pending.has(at) == stuck.pending.has(at)
-        and if is_detoured(@detours, at) {
+        and if @detours.has(at) {
           not @pending.is_blocked(at)
         } else {
           @pending.is_same_at(stuck.pending, at)
@@ -615,10 +612,8 @@ proof fn duplicate_has_a_step(stuck: Scheduler, at: Size) {
   }
 }
 
-proof fn duplicates_are_all_detoured(stuck: Scheduler, unsorted: Scheduler, after: Scheduler) {
-  require stuck.is_stuck(), stuck.has_taken_no_detour(), unsorted.is_detouring(stuck)
-  require identical(after, Scheduler { ..unsorted, detours: after.detours })
-  require are_in_order(after.detours), are_the_same(after.detours, unsorted.detours)
+proof fn duplicates_are_all_detoured(stuck: Scheduler, after: Scheduler) {
+  require stuck.is_stuck(), stuck.has_taken_no_detour(), after.is_detouring(stuck)
   require every step in stuck.steps {
     every at: Int {
       if step is :direct(t) and t.reads(at) { not after.pending.is_blocked(at) }
@@ -628,7 +623,7 @@ proof fn duplicates_are_all_detoured(stuck: Scheduler, unsorted: Scheduler, afte
   claim after.is_sound() and after.follows(stuck) and after.remaining() == stuck.remaining()
   claim every at: Int {
     if stuck.pending.has(at) and is_read_twice(stuck.pending.transfers, at) {
-      is_detoured(after.detours, at)
+      after.detours.has(at)
     }
   } by {
     duplicate_has_a_step(stuck, at)
