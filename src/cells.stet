@@ -13,11 +13,19 @@ pub data Cell {
   owner: Size,  // The index of the transfer that writes it.
   other_readers: Size,
   is_read_by_owner: Bool,
+  duplicate: Shift? = none,  // How far away a finished copy of it lies, unless it's free.
 }
+
+pub type Shift = Int where -(1 << 56) <= it <= 1 << 56
 
 pub fn Cell.size(self) -> Int { @end - @start }
 
 pub fn Cell.is_free(self) -> Bool { @other_readers == 0 and not @is_read_by_owner }
+
+// Returns the cell as it is once its bytes can be read from somewhere else.
+pub fn Cell.rescued(self) -> Cell {
+  Cell { ..self, other_readers: 0, is_read_by_owner: false, duplicate: none }
+}
 
 // Returns the part of the cell that's in this range.
 pub fn Cell.within(self, start: Size, end: Size) -> Cell {
@@ -26,15 +34,19 @@ pub fn Cell.within(self, start: Size, end: Size) -> Cell {
 
 pub spec fn Cell.has(self, at: Int) -> Bool { @start <= at < @end }
 
-// Whether the cell starts where `lower` ends, and has the same owner and count of readers.
+// Whether the cell starts where `lower` ends, and is otherwise the same.
 pub fn Cell.continues(self, lower: Cell) -> Bool {
   self == Cell { ..lower, start: lower.end, end: @end }
 }
 
-// Whether the cell lies within this range, and will still wait for another transfer once `reader`
+// Whether the cell lies within this range, and only its count of readers will change once `reader`
 // is done with it.
 pub fn Cell.outlasts(self, reader: Size, start: Size, end: Size) -> Bool {
-  start <= @start and @end <= end and @owner != reader and @other_readers > 1
+  start <= @start
+    and @end <= end
+    and @owner != reader
+    and @other_readers > 1
+    and @duplicate is not none
 }
 
 // The map only has each cell's index, so that a loop can edit the cells as it walks over the map.
@@ -113,14 +125,14 @@ pub fn Cells.first_from(self, address: Size) -> Cell? {
   @slots[(try above.next()).value]
 }
 
-// Returns the first cell that has a byte in this range and still has a reader.
-pub fn Cells.first_needed(self, start: Size, end: Size) -> Cell? {
+// Returns the first cell that has a byte in this range and passes the test.
+pub fn Cells.first_where(self, start: Size, end: Size, passes: pure fn(Cell) -> Bool) -> Cell? {
   claim if result is some(cell) {
-    @holds(cell) and not cell.is_free() and start < cell.end and cell.start < end
+    @holds(cell) and passes(cell) and start < cell.end and cell.start < end
   }
 
   claim every at in start..end {
-    if @at(at) is some(other) and not other.is_free() { result is some(cell) and cell.start <= at }
+    if @at(at) is some(other) and passes(other) { result is some(cell) and cell.start <= at }
   }
 
   proof entries_are_the_cells(self)
@@ -131,11 +143,11 @@ pub fn Cells.first_needed(self, start: Size, end: Size) -> Cell? {
 
     invariant _rest.is_valid() and not _rest.is_reversed()
     invariant 0 <= done and _rest.entries() == walk[done..]
-    invariant every i in 0..done { @slots[walk[i].value].is_free() }
+    invariant every i in 0..done { not passes(@slots[walk[i].value]) }
 
     cell = @slots[entry.value]
     if cell.start >= end { return none }
-    if not cell.is_free() { return cell }
+    if passes(cell) { return cell }
   }
 
   none

@@ -1,5 +1,5 @@
 fn cell(start: Size, end: Size, other_readers: Size = 1) -> Cell {
-  Cell { start, end, owner: 0, other_readers, is_read_by_owner: false }
+  Cell { start, end, owner: 0, other_readers, is_read_by_owner: false, duplicate: 20 }
 }
 
 test "cells are found from either side, until they're removed" {

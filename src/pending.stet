@@ -5,6 +5,7 @@ part proofs/pending
 
 import ./cells { Cell, Cells }
 import ./circles
+import ./detours { Detour }
 import ./merge { are_tidy }
 import ./moves { Transfer }
 import ./sweep { Sweep, reader_count }
@@ -45,6 +46,10 @@ pub spec fn Pending.is_read_by_owner(self, at: Int) -> Bool {
   @cells.at(at)?.is_read_by_owner else false
 }
 
+pub spec fn Pending.duplicate(self, at: Int) -> Int? {
+  if @cells.at(at)?.duplicate is some(shift) and @is_blocked(at) { shift } else { none }
+}
+
 // Whether this byte is recorded as having a reader.
 pub spec fn Pending.is_blocked(self, at: Int) -> Bool {
   @other_readers(at) > 0 or @is_read_by_owner(at)
@@ -54,18 +59,28 @@ pub spec fn Pending.is_same_at(self, before: Pending, at: Int) -> Bool {
   @has(at) == before.has(at)
     and @other_readers(at) == before.other_readers(at)
     and @is_read_by_owner(at) == before.is_read_by_owner(at)
+    and @duplicate(at) == before.duplicate(at)
 }
 
 pub spec fn Pending.still_reads(self, t: Transfer, at: Int) -> Bool {
   t.reads(at) and @has(at + t.shift())
 }
 
-// Whether the readers that are recorded for this byte are the real ones.
+// Whether the readers and the duplicate that are recorded for this byte are the real ones.
 pub spec fn Pending.has_true_readers(self, at: Int) -> Bool {
   opaque
 
   @other_readers(at) == @transfers.count(t => @still_reads(t, at) and not t.writes(at))
-    and @is_read_by_owner(at) == any t in @transfers { @still_reads(t, at) and t.writes(at) }
+    and @is_read_by_owner(at) == (any t in @transfers { @still_reads(t, at) and t.writes(at) })
+    and @has_true_duplicate(at)
+}
+
+pub spec fn Pending.has_true_duplicate(self, at: Int) -> Bool {
+  if @duplicate(at) is some(shift) {
+    not @has(at + shift) and any t in @transfers { t.reads(at) and t.shift() == shift }
+  } else {
+    not @is_blocked(at) or every t in @transfers { t.reads(at) == @still_reads(t, at) }
+  }
 }
 
 // Whether every free cell is in a queue. That's only false while a run is being taken.
@@ -220,7 +235,7 @@ fn Pending.remove(edit self, run: Cell) {
   @unwritten[run.owner] -= run.size()
 }
 
-// Records that a transfer no longer needs the old bytes in this range, which weren't rescued.
+// Records that a transfer has copied the old bytes in this range, which weren't rescued.
 pub fn Pending.release(edit self, reader: Size, start: Size, end: Size) {
   proved require @is_ready() and reader < @transfers.size and start <= end
   proved require every at in start..end { @counts_reader(@transfers[reader], at) }
@@ -255,6 +270,12 @@ pub fn Pending.release(edit self, reader: Size, start: Size, end: Size) {
     var part = cell.within(next, end)
     prove @cells.at(part.start) == cell and @counts_reader(@transfers[reader], part.start)
     if cell.owner == reader { part.is_read_by_owner = false } else { part.other_readers -= 1 }
+    part.duplicate = if part.is_free() {
+      none
+    } else {
+      cell.duplicate else @transfers[reader].shift()
+    }
+
     @drop_readers(cell, part)
     next = part.end
   }
@@ -265,11 +286,12 @@ pub spec fn Pending.counts_reader(self, t: Transfer, at: Int) -> Bool {
   not @has(at) or if t.writes(at) { @is_read_by_owner(at) } else { @other_readers(at) > 0 }
 }
 
-// This byte is as it was before, except that the transfer no longer counts as its reader.
+// This byte is as it was before, except that the transfer has copied it.
 pub spec fn Pending.lost_reader(self, before: Pending, t: Transfer, at: Int) -> Bool {
   @has(at) == before.has(at)
     and @other_readers(at) == before.other_readers(at) - Int(@has(at) and not t.writes(at))
     and @is_read_by_owner(at) == (before.is_read_by_owner(at) and not t.writes(at))
+    and (not @is_blocked(at) or @duplicate(at) == (before.duplicate(at) else t.shift()))
 }
 
 fn Pending.release_shared(edit self, first: Cell, reader: Size, end: Size) -> Size {
@@ -284,46 +306,63 @@ fn Pending.release_shared(edit self, first: Cell, reader: Size, end: Size) -> Si
 }
 
 // Records that the old bytes in this range can be read somewhere else, so that they may now be
-// overwritten. Returns the start and the end of each part that still had a reader.
-pub fn Pending.rescue(edit self, start: Size, end: Size) -> List<(Size, Size)> {
+// overwritten.
+pub fn Pending.rescue(edit self, start: Size, end: Size) {
   proved require @is_ready() and start <= end
-  claim @is_ready() and @has_rescued(old self, start, end, result)
+  claim @is_ready() and @has_rescued(old self, start, end)
 
-  var rescued = List<(Size, Size)>(), next = start
-  while next < end and @cells.first_needed(next, end) is some(cell) {
-    invariant start <= next <= end and @is_ready() and @has_rescued(old self, start, next, rescued)
+  var next = start
+  while next < end and @cells.first_where(next, end, cell => not cell.is_free()) is some(cell) {
+    invariant start <= next <= end and @is_ready() and @has_rescued(old self, start, next)
     decreases end - next
 
-    part = Cell { ..cell.within(next, end), other_readers: 0, is_read_by_owner: false }
+    part = cell.within(next, end).rescued()
     @drop_readers(cell, part)
-    rescued.push((part.start, part.end))
     next = part.end
   }
-
-  rescued
 }
 
-pub spec fn Pending.has_rescued(
-  self,
-  before: Pending,
-  start: Size,
-  end: Size,
-  parts: [(Size, Size)],
-) -> Bool {
-  (every at: Int {
+// Rescues the first bytes from `start` on that have a duplicate, and returns the way to it.
+pub fn Pending.rescue_next_duplicate(edit self, start: Size) -> Detour? {
+  proved require @is_ready()
+  proved require every at: Int {
+    if @duplicate(at) is some(shift) { 0 <= at + shift < 1 << 56 }
+  }
+
+  claim @is_ready() and @has_rescued(old self, result?.start else 0, result?.end else 0)
+  claim every at in start..(result?.start else (1 << 56)) { (old self).duplicate(at) is none }
+  claim if result is some(detour) {
+    start <= detour.start < detour.end and (old self).leads_to_duplicates(detour)
+  }
+
+  cell = try @cells.first_where(
+    start,
+    1 << 56,
+    cell => cell.duplicate is not none and not cell.is_free(),
+  )
+  part = cell.within(start, cell.end)
+  prove @duplicate(part.start) == cell.duplicate
+  @drop_readers(cell, part.rescued())
+  Detour {
+    start: part.start,
+    end: part.end,
+    place: :duplicate(part.start + (cell.duplicate else never)),
+  }
+}
+
+pub spec fn Pending.leads_to_duplicates(self, detour: Detour) -> Bool {
+  detour.place is :duplicate(address)
+    and every at in detour.start..detour.end { @duplicate(at) == address - detour.start }
+}
+
+pub spec fn Pending.has_rescued(self, before: Pending, start: Size, end: Size) -> Bool {
+  every at: Int {
     if start <= at < end {
       @has(at) == before.has(at) and not @is_blocked(at)
     } else {
       @is_same_at(before, at)
     }
-  })
-    and (every part in parts { start <= part.0 < part.1 <= end })
-    and (every j in 0..parts.size {
-      every i in 0..j { parts[i].1 <= parts[j].0 }
-    })
-    and every at in start..end {
-      before.is_blocked(at) == any part in parts { part.0 <= at < part.1 }
-    }
+  }
 }
 
 // Gives a part of a cell fewer readers, and queues whatever that sets free.

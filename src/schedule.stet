@@ -78,7 +78,6 @@ fn Scheduler.copy_all_safe_bytes(edit self, edit limit: Limit) fails OverLimit {
     @is_stuck() and every at: Int { not (@pending.has(at) and (old @detours).has(at)) }
   }
 
-  claim if (old self).has_taken_no_detour() { @has_taken_no_detour() }
   claim if fails {
     limit.rules_out(@steps) and limit.value() < bytes_written(@steps)
   }
@@ -102,7 +101,6 @@ fn Scheduler.copy_next_piece(edit self) -> Bool {
   proved require @is_sound()
   claim @is_sound() and @follows(old self) and @total_bytes() == (old self).total_bytes()
   claim if result { @remaining() < (old self).remaining() } else { @is_all_blocked() }
-  claim if (old self).has_taken_no_detour() { @has_taken_no_detour() }
 
   piece = @pending.take_next() else {
     proof same_bytes_have_same_readers(old @pending, @pending)
@@ -117,44 +115,51 @@ fn Scheduler.copy_next_piece(edit self) -> Bool {
 }
 
 fn Scheduler.unwind_through_duplicates(edit self, edit limit: Limit) fails OverLimit {
-  proved require @is_stuck() and @has_taken_no_detour()
+  proved require @is_stuck()
   claim if succeeds { @is_stuck() and @has_no_duplicates() } else { limit.value() < @total_bytes() }
   claim @follows(old self) and @total_bytes() == (old self).total_bytes()
 
-  // Each step so far has left a lasting copy of its source, since no byte is written twice.
-  for index in 0..@steps.size {
-    // Every byte that has been copied somewhere may now be overwritten.
-    invariant every done in 0..index {
-      every at: Int {
-        if @steps[done] is :direct(t) and t.reads(at) { not @pending.is_blocked(at) }
+  var next: Size = 0
+  while @detour_through_duplicate(next) is some(end) {
+    invariant @is_sound() and @follows(old self) and @total_bytes() == (old self).total_bytes()
+    invariant every at: Int {
+      if (old @pending).duplicate(at) is not none {
+        @detours.has(at) or (next <= at and @pending.duplicate(at) is not none)
       }
     }
 
-    if @steps[index] is :direct(t) { @detour_through(t, proof_only(old self)) }
+    decreases (1 << 56) - next
+
+    next = end
   }
 
-  proof duplicates_are_all_detoured(old self, self)
+  proof byte_read_twice_has_a_duplicate(old self)
   @copy_all_safe_bytes(edit limit)
 }
 
-// Lets the bytes that a finished step read be read from its destination.
-fn Scheduler.detour_through(edit self, t: Transfer, stuck: ProofOnly<Scheduler>) {
-  proved require @is_detouring(stuck) and stuck.is_sound() and stuck.is_finished_part(t)
-  claim @is_detouring(stuck)
+// Lets the first bytes from `start` on that have a duplicate be read there, and returns their end.
+fn Scheduler.detour_through_duplicate(edit self, start: Size) -> Size? {
+  proved require @is_sound()
+  claim @is_sound() and @follows(old self) and @total_bytes() == (old self).total_bytes()
+  claim if result is some(end) { start < end }
   claim every at: Int {
-    @pending.is_blocked(at) == ((old @pending).is_blocked(at) and not t.reads(at))
+    if (old @detours).has(at) { @detours.has(at) }
   }
 
-  parts = @pending.rescue(t.from, t.from + t.size)
-  for done, (start, end) in parts {
-    invariant stuck.can_follow(@detours)
-    invariant every at: Int {
-      @detours.has(at)
-        == ((old @detours).has(at) or any i in 0..done { parts[i].0 <= at < parts[i].1 })
+  claim every at: Int {
+    if start <= at and (old @pending).duplicate(at) is not none {
+      @detours.has(at) or (result is some(end) and end <= at and @pending.duplicate(at) is not none)
     }
-
-    @detours.add(Detour { start, end, place: :duplicate(start + t.shift()) })
   }
+
+  proof duplicates_can_be_read(self)
+  rescued = @pending.rescue_next_duplicate(start)
+  proof same_bytes_have_same_readers(old @pending, @pending)
+  proof count_falls(old @pending, @pending, 0, 0, @request.memory_size)
+  detour = try rescued
+  prove (old @pending).duplicate(detour.end - 1) is not none
+  @detours.add(detour)
+  detour.end
 }
 
 fn Scheduler.write_constants(edit self, take constants: List<Constant>) {
@@ -262,7 +267,7 @@ fn Scheduler.detour_through_scratch(edit self, start: Size, end: Size) {
   claim @is_sound() and @follows(old self) and @remaining() == (old self).remaining()
   claim every at in start..end { @detours.has(at) }
 
-  _ = @pending.rescue(start, end)
+  @pending.rescue(start, end)
   @detours.add(Detour { start, end, place: :scratch })
   proof same_bytes_have_same_readers(old @pending, @pending)
 }

@@ -151,6 +151,7 @@ spec fn Pending.is_filled_below(self, end: Int) -> Bool {
     @has(at) == (at < end and any t in @transfers { t.writes(at) })
       and if @has(at) {
         @other_readers(at) == others_reading(@transfers, at)
+          and @duplicate(at) is none
           and @is_read_by_owner(at) == any t in @transfers { t.reads(at) and t.writes(at) }
       }
   }

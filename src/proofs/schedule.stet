@@ -82,14 +82,6 @@ spec fn Scheduler.has_finished(self, t: Transfer) -> Bool {
   every at in t.to..t.to + t.size { not @pending.has(at) }
 }
 
-spec fn Scheduler.is_finished_part(self, t: Transfer) -> Bool {
-  @has_finished(t) and any whole in @pending.transfers { t.is_part_of(whole) }
-}
-
-spec fn Scheduler.has_taken_no_detour(self) -> Bool {
-  @detours.is_empty() and every step in @steps { step is :direct(t) and @is_finished_part(t) }
-}
-
 spec fn is_read_twice(transfers: [Transfer], at: Int) -> Bool {
   opaque
 
@@ -216,10 +208,8 @@ spec fn in_safe_order(batch: [Step], t: Transfer) -> [Step] {
   if t.shift() > 0 { batch.reversed() } else { batch }
 }
 
-spec fn Scheduler.is_step_for(self, step: Step, t: Transfer) -> Bool {
-  @request.allows(step)
-    and step is not :save(_)
-    and if @detours.is_empty() { step is :direct(part) and part.is_part_of(t) }
+spec fn Scheduler.may_copy_by(self, step: Step) -> Bool {
+  @request.allows(step) and step is not :save(_)
 }
 
 // These steps copy a transfer's source up to `end`, once they're put in a safe order.
@@ -227,7 +217,7 @@ spec fn Scheduler.is_batch(self, batch: [Step], t: Transfer, end: Int) -> Bool {
   opaque
 
   bytes_written(batch) == end - t.from
-    and (every step in batch { @is_step_for(step, t) })
+    and (every step in batch { @may_copy_by(step) })
     and every place: Source {
       source_of(in_safe_order(batch, t), place) == source_by(@detours, t, end, place)
     }
@@ -240,7 +230,7 @@ spec fn Scheduler.has_copied(self, before: Scheduler, piece: Piece) -> Bool {
   @has_released(before, piece, t.from + t.size)
     and bytes_written(@steps) == bytes_written(before.steps) + t.size
     and before.steps.is_prefix_of(@steps)
-    and (every i in before.steps.size..@steps.size { before.is_step_for(@steps[i], t) })
+    and (every i in before.steps.size..@steps.size { before.may_copy_by(@steps[i]) })
     and every place: Source {
       source_of(@steps, place)
         == source_of(before.steps, source_by(before.detours, t, t.from + t.size, place))
@@ -266,7 +256,7 @@ proof fn batch_grows(
   require scheduler.has_room_for(t),
     scheduler.is_batch(batch, t, start),
     t.from <= start < end <= t.from + t.size
-  require scheduler.is_step_for(step, t), step.size() == end - start
+  require scheduler.may_copy_by(step), step.size() == end - start
   require every place: Source {
     source_before(step, place)
       == if place is :memory(at) and at < start + t.shift() {
@@ -408,7 +398,6 @@ proof fn piece_keeps_it_sound(before: Scheduler, taken: Scheduler, after: Schedu
   require is_one_piece(before, taken, after, piece)
   claim after.is_sound() and after.follows(before)
   claim after.total_bytes() == before.total_bytes() and after.remaining() < before.remaining()
-  claim if before.has_taken_no_detour() { after.has_taken_no_detour() }
 
   t = piece.transfer
 
@@ -576,59 +565,27 @@ proof fn what_remains_is_closed_cycles(scheduler: Scheduler) {
 
 // Finding duplicates.
 
-// Since it was stuck, it has only added detours.
-spec fn Scheduler.is_detouring(self, stuck: Scheduler) -> Bool {
-  @request == stuck.request
-    and @steps == stuck.steps
-    and @pending.transfers == stuck.pending.transfers
-    and @pending.is_ready()
-    and stuck.can_follow(@detours)
-    and every at: Int {
-      @pending.has(at) == stuck.pending.has(at)
-        and if @detours.has(at) {
-          not @pending.is_blocked(at)
-        } else {
-          @pending.is_same_at(stuck.pending, at)
-        }
-    }
-}
-
-proof fn changed_byte_was_written(steps: [Step], at: Int) {
-  claim source_of(steps, :memory(at)) == :memory(at) or any step in steps { writes_to(step, at) }
-}
-
-proof fn duplicate_has_a_step(stuck: Scheduler, at: Size) {
-  require stuck.is_stuck(), stuck.has_taken_no_detour(), is_read_twice(stuck.pending.transfers, at)
-  claim any step in stuck.steps { step is :direct(t) and t.reads(at) }
-
-  transfers = stuck.pending.transfers
-  prove any t in transfers { t.reads(at) and not stuck.pending.still_reads(t, at) } by {
-    only_cycles_remain(stuck)
-  }
-
-  if transfers.find_where(t => t.reads(at) and not stuck.pending.still_reads(t, at))
-      is some(owner) {
-    changed_byte_was_written(stuck.steps, at + transfers[owner].shift())
-  }
-}
-
-proof fn duplicates_are_all_detoured(stuck: Scheduler, after: Scheduler) {
-  require stuck.is_stuck(), stuck.has_taken_no_detour(), after.is_detouring(stuck)
-  require every step in stuck.steps {
-    every at: Int {
-      if step is :direct(t) and t.reads(at) { not after.pending.is_blocked(at) }
-    }
-  }
-
-  claim after.is_sound() and after.follows(stuck) and after.remaining() == stuck.remaining()
+proof fn duplicates_can_be_read(scheduler: Scheduler) {
+  require scheduler.is_sound()
   claim every at: Int {
-    if stuck.pending.has(at) and is_read_twice(stuck.pending.transfers, at) {
-      after.detours.has(at)
+    if scheduler.pending.duplicate(at) is some(shift) {
+      scheduler.can_read(at, :memory(at + shift))
     }
   } by {
-    duplicate_has_a_step(stuck, at)
+    prove scheduler.pending.has_true_readers(at)
+    prove scheduler.pending.has_true_duplicate(at)
   }
+}
 
-  same_bytes_have_same_readers(stuck.pending, after.pending)
-  count_falls(stuck.pending, after.pending, 0, 0, stuck.request.memory_size)
+// An unwritten byte has just one reader left, so any other has copied it.
+proof fn byte_read_twice_has_a_duplicate(stuck: Scheduler) {
+  require stuck.is_stuck()
+  claim every at: Int {
+    if stuck.pending.has(at) and is_read_twice(stuck.pending.transfers, at) {
+      stuck.pending.duplicate(at) is not none
+    }
+  } by {
+    only_cycles_remain(stuck)
+    prove stuck.pending.has_true_duplicate(at)
+  }
 }
