@@ -22,6 +22,9 @@
 10. Spreading cuts a step only between words.
 11. With a word size of 1, or none given, a step may be cut at any byte, and every spread and refusal
     is as it was before there were word sizes.
+12. If the moves can be taken one at a time with no scratch, reading each old byte from wherever it
+    lies by then, the plan's length doesn't follow their sizes. Moves that overlap or touch, and
+    travel together, count as one.
 
 ## Other rules
 - Destinations that overlap and agree are no conflict, so a move that's listed twice is accepted.

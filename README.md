@@ -73,7 +73,7 @@ The budget has to cover the overhead plus the most bytes that one step has in on
 
 ## How it plans
 1. It merges moves that touch and travel together.
-2. It copies each range once nothing needs its destination. Only ranges that wait for each other in a circle are split.
+2. It copies each range once nothing needs its destination. If there's none, it copies one that would lose nothing, because what's needed in its destination has been copied already, or will be by the range itself. Those bytes are then read from their new places. Failing that, it copies a part of a range. Only ranges that wait for each other in a circle are split.
 3. It breaks a cycle through a duplicate, if the moves have made one. Then it writes the constants.
 4. Only when no byte can be copied directly does it save a range to scratch, and unwind the cycles that pass through it. It makes room for the widest slide first, unless that takes more than about two steps for each move. Then the longest tables go first.
 5. It joins consecutive steps that one step can do.
@@ -134,6 +134,7 @@ Tests compare the planner with a byte-by-byte model, on every way to fill five b
 - that untouched bytes cost `check` nothing (test/check_cost.sh), and which flaw it names if there are several
 - that just the ranges on a circle are split, and that no steps are left that could be joined
 - that each byte that changes is written once, that every saved byte is restored, and what each cycle costs. So the proofs say that `byte_count` is exact, but not that it's small
+- that moves which can be taken one at a time get a plan whose length doesn't follow their sizes, on drawn layouts with up to three tables of 2^40 bytes
 - that a table which is only reordered among a few fields takes few steps if the scratch holds its slide, on drawn layouts
 - that a sliding table isn't cut into many steps where a few would do, on drawn layouts with one such table that can move without scratch
 - that planning's work follows the moves and the steps, on drawn layouts whose bytes have few readers (test/cost.sh)

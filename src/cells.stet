@@ -4,6 +4,7 @@
 part proofs/cells
 
 import sorted { Entry, SortedMap }
+import ./moves { Shift }
 
 // A part of one transfer's destination that hasn't been written, and whose bytes all have the same
 // readers. A reader is an unfinished copy that needs the byte's old value.
@@ -16,11 +17,14 @@ pub data Cell {
   duplicate: Shift? = none,  // How far away a finished copy of it lies, unless it's free.
 }
 
-pub type Shift = Int where -(1 << 56) <= it <= 1 << 56
-
 pub fn Cell.size(self) -> Int { @end - @start }
 
 pub fn Cell.is_free(self) -> Bool { @other_readers == 0 and not @is_read_by_owner }
+
+// Whether another transfer needs these bytes, and they'd lie nowhere once the owner was finished.
+pub fn Cell.is_irreplaceable(self) -> Bool {
+  @other_readers > 0 and not @is_read_by_owner and @duplicate is none
+}
 
 // Returns the cell as it is once its bytes can be read from somewhere else.
 pub fn Cell.rescued(self) -> Cell {

@@ -9,19 +9,34 @@ const group_size = 8
 
 type Limit = Int where 0 <= it <= graph_limit
 
-// Says, for each transfer, whether it waits for a chain of others that leads back to it. Any other
-// transfer comes free as a whole, sooner or later, so it never has to be split.
-//
-// If there are too many to search, it lets every transfer be split, which can only cost more steps.
-pub fn may_split(transfers: [Transfer], limit: Limit = graph_limit) -> List<Bool> {
-  claim result.size == transfers.size
+pub data Circles {
+  // Whether each transfer waits for a chain of others that leads back to it. Any other transfer
+  // comes free as a whole, sooner or later, so it never has to be split.
+  may_split: List<Bool>,
 
-  if transfers.size > limit { return List.filled(transfers.size, true) }
+  // The transfers' indexes. Each comes before those that it waits for, unless they share a circle.
+  last_to_first: List<Size>,
+}
+
+// If there are too many to search, it lets every transfer be split, which can only cost more steps.
+pub fn find(transfers: [Transfer], limit: Limit = graph_limit) -> Circles {
+  claim result.may_split.size == transfers.size
+  claim every owner in result.last_to_first { owner < transfers.size }
+
+  count = transfers.size
+  if count > limit {
+    return Circles {
+      may_split: List.filled(count, true),
+      last_to_first: List.filled_by(count, owner => Size(owner)),
+    }
+  }
+
   reads = read_graph(transfers)
   components = reads.strongly_connected_components()
-  var flags = List.filled(transfers.size, false)
-  for node in 0..transfers.size { flags[node] = reads.is_on_cycle(components, node) }
-  flags
+  Circles {
+    may_split: List.filled_by(count, node => reads.is_on_cycle(components, node)),
+    last_to_first: components.order.filter(node => node < count).map(node => Size(node)),
+  }
 }
 
 // Returns a graph that leads from each transfer to the others whose destinations it reads.

@@ -5,8 +5,9 @@ const transfers: List<Transfer> = [
   Transfer { from: 0, to: 4, size: 2 },
 ]
 
-expect may_split(transfers, limit: 3) == [true, true, false]
-expect may_split(transfers, limit: 2) == [true, true, true]
+expect find(transfers, limit: 3).may_split == [true, true, false]
+expect find(transfers, limit: 3).last_to_first.last() == 2
+expect find(transfers, limit: 2).may_split == [true, true, true]
 
 test "a transfer leads to just the others that it reads, through a few edges" {
   for count in [1, 6, 7, 8, 14, 63, 64, 65, 70, 600] {

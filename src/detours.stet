@@ -1,21 +1,23 @@
 // Old bytes that are read from somewhere else, so that their own place can be overwritten.
 
 import sorted { SortedMap }
-import ./moves { Transfer }
+import ./moves { Shift, Transfer }
 import ./plans { Source, Step }
 
 // The old bytes of `start..end` are to be read from another place.
 pub data Detour { start: Size, end: Size, place: Place }
-pub type Place = duplicate(Size) | scratch
+
+pub type Place =
+  | duplicate(Shift)  // They lie this far away in the memory.
+  | scratch
 
 // Returns the step that carries out a transfer whose source lies within the detour.
 pub fn Detour.step_for(self, transfer: Transfer) -> Step {
   proved require @fits(1 << 56, 1 << 56) and @has(transfer.from)
 
-  offset = transfer.from - @start
   match @place {
-    :duplicate(address) => :direct(Transfer { ..transfer, from: address + offset })
-    :scratch => :restore(Transfer { ..transfer, from: offset })
+    :duplicate(shift) => :direct(Transfer { ..transfer, from: transfer.from + shift })
+    :scratch => :restore(Transfer { ..transfer, from: transfer.from - @start })
   }
 }
 
@@ -23,24 +25,21 @@ pub spec fn Detour.has(self, at: Int) -> Bool { @start <= at < @end }
 
 pub spec fn Detour.location(self, at: Int) -> Source {
   match @place {
-    :duplicate(address) => :memory(address + at - @start)
+    :duplicate(shift) => :memory(at + shift)
     :scratch => :scratch(at - @start)
   }
 }
 
 pub spec fn Detour.fits(self, memory_size: Size, scratch_size: Size) -> Bool {
   @start < @end and match @place {
-    :duplicate(address) => address + @end - @start <= memory_size
+    :duplicate(shift) => 0 <= @start + shift and @end + shift <= memory_size
     :scratch => @end - @start <= scratch_size
   }
 }
 
 // Whether the detour starts where `lower` ends, and so does the duplicate that it leads to.
 fn Detour.continues(self, lower: Detour) -> Bool {
-  @start == lower.end
-    and @place is :duplicate(address)
-    and lower.place is :duplicate(lower_address)
-    and address - @start == lower_address - lower.start
+  @start == lower.end and @place == lower.place and @place is :duplicate(_)
 }
 
 pub type Detours { by_end: SortedMap<Int, Detour> }
@@ -83,6 +82,12 @@ pub spec fn Detours.holds(self, detour: Detour) -> Bool {
 pub spec fn Detours.has_added(self, before: Detours, detour: Detour) -> Bool {
   every at: Int {
     @at(at) == if detour.has(at) { detour.location(at) } else { before.at(at) }
+  }
+}
+
+pub spec fn Detours.has_added_all(self, before: Detours, added: [Detour]) -> Bool {
+  (every detour in added { @holds(detour) }) and every at: Int {
+    @at(at) == before.at(at) or (not before.has(at) and any detour in added { detour.has(at) })
   }
 }
 
@@ -143,6 +148,25 @@ pub fn Detours.add(edit self, detour: Detour) {
   }
 
   @insert(whole)
+}
+
+pub fn Detours.add_all(edit self, added: [Detour]) {
+  proved require every detour in added { detour.fits(1 << 56, 1 << 56) }
+  proved require every j in 0..added.size {
+    every i in 0..j { added[j].end <= added[i].start }
+  }
+
+  proved require every at: Int {
+    not (@has(at) and any detour in added { detour.has(at) })
+  }
+
+  claim @has_added_all(old self, added)
+
+  for done, detour in added {
+    invariant @has_added_all(old self, added[..done])
+
+    @add(detour)
+  }
 }
 
 fn Detours.insert(edit self, detour: Detour) {

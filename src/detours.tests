@@ -1,5 +1,5 @@
 fn duplicate(start: Size, end: Size, address: Size) -> Detour {
-  Detour { start, end, place: :duplicate(address) }
+  Detour { start, end, place: :duplicate(address - start) }
 }
 
 test "neighbors become one detour only if their duplicates are neighbors too" {

@@ -3,6 +3,8 @@
 // The `size` bytes that start at `from` go to `to`. The two ranges may overlap.
 pub data Transfer { from: Size, to: Size, size: Size }
 
+internal type Shift = Int where -(1 << 56) <= it <= 1 << 56
+
 // Returns how far the bytes travel, which is negative if they go to lower addresses.
 pub fn Transfer.shift(self) -> Int { @to - @from }
 

@@ -4,14 +4,15 @@
 part proofs/pending
 
 import ./cells { Cell, Cells }
-import ./circles
+import ./circles { Circles }
 import ./detours { Detour }
 import ./merge { are_tidy }
 import ./moves { Transfer }
 import ./sweep { Sweep, reader_count }
 
-// A part of the transfer at index `owner`.
-pub data Piece { owner: Size, transfer: Transfer }
+// A part of the transfer at index `owner`. Once it's copied, any old bytes that it has overwritten
+// and that are still needed have to be read through the detours.
+pub data Piece { owner: Size, transfer: Transfer, detours: List<Detour> = [] }
 
 pub type Pending {
   pub readonly transfers: List<Transfer>,
@@ -19,21 +20,32 @@ pub type Pending {
 
   // For each transfer, how many bytes of its destination other transfers have yet to read.
   waits: List<Int>,
-  unwritten: List<Int>,  // For each transfer, how many bytes it has left.
+  irreplaceable: List<Int>,  // How many of those would be lost if it didn't wait.
+  unwritten: List<Int>,      // For each transfer, how many bytes it has left.
   may_split: List<Bool>,
+
+  // A transfer that goes before its readers may split them. So it's only allowed to once each
+  // transfer before it in this line is finished or may be split. The front is the list's end.
+  line: List<Size>,
+  may_go_early: List<Bool>,
 
   // These are the candidates, best first. One that has since been written is skipped.
   free_transfers: Deque<Size> = Deque(),
+  early_transfers: Deque<Size> = Deque(),
   free_cells: Deque<Size> = Deque(),
   narrow_cells: Deque<Size> = Deque(),
   held_cells: Deque<Size> = Deque(),
 }
   claim are_tidy(@transfers, 1 << 56) and @may_split.size == @transfers.size
   claim @waits.size == @transfers.size and @unwritten.size == @transfers.size
+  claim @irreplaceable.size == @transfers.size and @may_go_early.size == @transfers.size
+  claim every owner in @line { owner < @transfers.size }
   claim are_owned(@cells, @transfers)
-  claim are_tallies(@unwritten, @cells, @transfers, 0)
-    and are_tallies(@waits, @cells, @transfers, 1)
+  claim are_tallies(@unwritten, @cells, @transfers, :unwritten)
+    and are_tallies(@waits, @cells, @transfers, :awaited)
+    and are_tallies(@irreplaceable, @cells, @transfers, :irreplaceable)
   claim every owner in @free_transfers.items() { @waits.get(owner) == 0 }
+  claim every owner in @early_transfers.items() { @irreplaceable.get(owner) == 0 }
   claim are_free(@free_cells.items(), @cells)
   claim are_free(@narrow_cells.items(), @cells) and are_free(@held_cells.items(), @cells)
 
@@ -97,12 +109,16 @@ pub fn Pending.new(transfers: [Transfer]) -> Pending {
     if result.has(at) { result.has_true_readers(at) }
   }
 
+  Circles { may_split, last_to_first } = circles.find(transfers)
   var pending = Pending {
     transfers: copy transfers,
     cells: Cells(),
     waits: List.filled(transfers.size, 0),
     unwritten: List.filled(transfers.size, 0),
-    may_split: circles.may_split(transfers),
+    irreplaceable: List.filled(transfers.size, 0),
+    may_split,
+    line: last_to_first,
+    may_go_early: List.filled(transfers.size, false),
   }
 
   pending.add_cells()
@@ -116,7 +132,7 @@ pub fn Pending.new(transfers: [Transfer]) -> Pending {
 
 // Cuts the destinations into cells, in one sweep over the places where a source starts or ends.
 fn Pending.add_cells(edit self) {
-  proved require @is_ready() and @is_filled_below(0) and @free_transfers.items().is_empty()
+  proved require @is_ready() and @is_filled_below(0) and @queues_no_transfer()
   claim @is_ready() and @is_filled_below(1 << 56)
 
   var sweep = Sweep(@transfers)
@@ -156,17 +172,17 @@ fn Pending.add_cells(edit self) {
 fn Pending.add_cell(edit self, cell: Cell) {
   proved require cell.start < cell.end and is_owned(cell, @transfers)
   proved require every at in cell.start..cell.end { not @has(at) }
-  proved require @is_ready() and @queues_end_by(cell.start) and @free_transfers.items().is_empty()
+  proved require @is_ready() and @queues_end_by(cell.start) and @queues_no_transfer()
   claim @is_ready() and @queues_end_by(cell.end)
   claim every at: Int {
     @cells.at(at) == if cell.has(at) { cell } else { (old @cells).at(at) }
   }
 
   @cells.add(cell)
-  proof tallies_follow(old @cells, @cells, @transfers, cell, 0, 1)
-  proof tallies_follow(old @cells, @cells, @transfers, cell, 1, Int(cell.other_readers > 0))
+  proof tallies_follow(old @cells, @cells, @transfers, cell, none, cell)
   @unwritten[cell.owner] += cell.size()
   if cell.other_readers > 0 { @waits[cell.owner] += cell.size() }
+  if cell.is_irreplaceable() { @irreplaceable[cell.owner] += cell.size() }
   if cell.is_free() { @free_cells.push_back(cell.end) }
 }
 
@@ -176,7 +192,7 @@ pub fn Pending.is_empty(self) -> Bool {
   @cells.is_empty()
 }
 
-// Removes and returns a piece that's safe to copy in one step. Returns none if every byte that's
+// Removes and returns a piece that's safe to copy at once. If it returns none, every byte that's
 // left has a reader. The caller has to release the piece's source before it asks again.
 pub fn Pending.take_next(edit self) -> Piece? {
   proved require @is_ready()
@@ -188,51 +204,109 @@ pub fn Pending.take_next(edit self) -> Piece? {
   claim if result is some(piece) { @has_given(old self, piece) }
 
   run = try @next_run()
-  @remove(run)
+  detours = @remove(run)
   from = run.start - @transfers[run.owner].shift()
-  Piece { owner: run.owner, transfer: Transfer { from, to: run.start, size: run.size() } }
+  Piece { owner: run.owner, transfer: Transfer { from, to: run.start, size: run.size() }, detours }
 }
 
-// The piece has been removed, and any copy that's recorded as needing its destination is within it.
+// The piece has been removed. Any copy that's recorded as needing its destination is within it, or
+// can follow one of its detours.
 pub spec fn Pending.has_given(self, before: Pending, piece: Piece) -> Bool {
   whole = @transfers.get(piece.owner) else return false
   t = piece.transfer
-  t.is_part_of(whole) and every at: Int {
-    if t.writes(at) {
-      before.has(at)
-        and not @has(at)
-        and before.other_readers(at) == 0
-        and not (before.is_read_by_owner(at) and @still_reads(whole, at))
-    } else {
-      @is_same_at(before, at)
+  t.is_part_of(whole)
+    and before.are_detours_for(piece.detours, whole, t.to, t.to + t.size)
+    and every at: Int {
+      if t.writes(at) {
+        before.has(at)
+          and not @has(at)
+          and not (before.is_read_by_owner(at) and @still_reads(whole, at))
+      } else {
+        @is_same_at(before, at)
+      }
     }
-  }
 }
 
-fn Pending.remove(edit self, run: Cell) {
+// Where the old byte at this address will lie once its owner has overwritten it. The owner's own
+// copy is preferred, since that keeps all the bytes of a sliding table together.
+pub spec fn Pending.refuge(self, owner: Transfer, at: Int) -> Int? {
+  if @is_read_by_owner(at) { at + owner.shift() } else { at + try @duplicate(at) }
+}
+
+// The detours are for just the bytes in this range that have other readers, highest first.
+pub spec fn Pending.are_detours_for(
+  self,
+  detours: [Detour],
+  owner: Transfer,
+  start: Int,
+  end: Int,
+) -> Bool {
+  (every detour in detours { start <= detour.start < detour.end <= end })
+    and (every j in 0..detours.size {
+      every i in 0..j { detours[j].end <= detours[i].start }
+    })
+    and (every at in start..end {
+      (@other_readers(at) > 0) == any detour in detours { detour.has(at) }
+    })
+    and every detour in detours {
+      every at in detour.start..detour.end {
+        detour.place is :duplicate(shift) and @refuge(owner, at) == at + shift
+      }
+    }
+}
+
+// Removes a run's cells, and returns the detours that their other readers will need.
+fn Pending.remove(edit self, run: Cell) -> List<Detour> {
   proved require can_write(@cells, @transfers, run)
   claim every at: Int {
     @cells.at(at) == if run.has(at) { none } else { (old @cells).at(at) }
   }
 
   claim if (old self).is_ready_without(run) { @is_ready() }
+  claim (old self).are_detours_for(result, @transfers[run.owner], run.start, run.end)
 
-  var end = run.end
+  var detours = List<Detour>(), end = run.end
   while end > run.start {
     invariant run.start <= end <= run.end and (old @cells).is_boundary(end)
     invariant every at: Int {
       @cells.at(at) == if end <= at < run.end { none } else { (old @cells).at(at) }
     }
 
+    invariant (old self).are_detours_for(detours, @transfers[run.owner], end, run.end)
     decreases end
 
     proof { (old @cells).is_whole_at(end - 1) }
-    end = @cells.remove(end).start
+    cell = @remove_cell(end)
+    if cell.other_readers > 0 {
+      shift = if cell.is_read_by_owner {
+        @transfers[cell.owner].shift()
+      } else {
+        cell.duplicate else never
+      }
+
+      detours.push(Detour { start: cell.start, end, place: :duplicate(shift) })
+    }
+
+    end = cell.start
   }
 
-  proof tallies_follow(old @cells, @cells, @transfers, run, 0, -1)
-  proof tallies_follow(old @cells, @cells, @transfers, run, 1, 0)
-  @unwritten[run.owner] -= run.size()
+  detours
+}
+
+fn Pending.remove_cell(edit self, end: Size) -> Cell {
+  proved require @cells.at(end - 1) is some(cell)
+    and cell.end == end
+    and not cell.is_irreplaceable()
+  claim (old @cells).holds(result) and result.end == end
+  claim every at: Int {
+    @cells.at(at) == if result.has(at) { none } else { (old @cells).at(at) }
+  }
+
+  cell = @cells.remove(end)
+  proof tallies_follow(old @cells, @cells, @transfers, cell, cell, none)
+  @unwritten[cell.owner] -= cell.size()
+  if cell.other_readers > 0 { @waits[cell.owner] -= cell.size() }
+  cell
 }
 
 // Records that a transfer has copied the old bytes in this range, which weren't rescued.
@@ -300,8 +374,7 @@ fn Pending.release_shared(edit self, first: Cell, reader: Size, end: Size) -> Si
   claim @cells.lost_reader(old @cells, reader, first.start, result)
 
   reached = @cells.drop_reader(first, reader, end)
-  proof tallies_follow(old @cells, @cells, @transfers, first, 0, 0)
-  proof tallies_follow(old @cells, @cells, @transfers, first, 1, 0)
+  proof tallies_follow(old @cells, @cells, @transfers, first, none, none)
   reached
 }
 
@@ -325,10 +398,6 @@ pub fn Pending.rescue(edit self, start: Size, end: Size) {
 // Rescues the first bytes from `start` on that have a duplicate, and returns the way to it.
 pub fn Pending.rescue_next_duplicate(edit self, start: Size) -> Detour? {
   proved require @is_ready()
-  proved require every at: Int {
-    if @duplicate(at) is some(shift) { 0 <= at + shift < 1 << 56 }
-  }
-
   claim @is_ready() and @has_rescued(old self, result?.start else 0, result?.end else 0)
   claim every at in start..(result?.start else (1 << 56)) { (old self).duplicate(at) is none }
   claim if result is some(detour) {
@@ -341,18 +410,13 @@ pub fn Pending.rescue_next_duplicate(edit self, start: Size) -> Detour? {
     cell => cell.duplicate is not none and not cell.is_free(),
   )
   part = cell.within(start, cell.end)
-  prove @duplicate(part.start) == cell.duplicate
   @drop_readers(cell, part.rescued())
-  Detour {
-    start: part.start,
-    end: part.end,
-    place: :duplicate(part.start + (cell.duplicate else never)),
-  }
+  Detour { start: part.start, end: part.end, place: :duplicate(cell.duplicate else never) }
 }
 
 pub spec fn Pending.leads_to_duplicates(self, detour: Detour) -> Bool {
-  detour.place is :duplicate(address)
-    and every at in detour.start..detour.end { @duplicate(at) == address - detour.start }
+  detour.place is :duplicate(shift)
+    and every at in detour.start..detour.end { @duplicate(at) == shift }
 }
 
 pub spec fn Pending.has_rescued(self, before: Pending, start: Size, end: Size) -> Bool {
@@ -370,21 +434,45 @@ fn Pending.drop_readers(edit self, cell: Cell, part: Cell) {
   proved require @is_ready() and @cells.holds(cell) and not cell.is_free()
   proved require cell.start <= part.start < part.end <= cell.end
   proved require part.owner == cell.owner and part.other_readers <= cell.other_readers
+  proved require not part.is_irreplaceable()
   claim @is_ready()
   claim every at: Int {
     if part.has(at) { @cells.at(at) == part } else { @is_same_at(old self, at) }
   }
 
   @cells.replace_part(cell, part)
-  lost_last_other = cell.other_readers > 0 and part.other_readers == 0
-  proof tallies_follow(old @cells, @cells, @transfers, part, 0, 0)
-  proof tallies_follow(old @cells, @cells, @transfers, part, 1, -Int(lost_last_other))
-  if lost_last_other {
+  proof tallies_follow(old @cells, @cells, @transfers, part, cell, part)
+  if cell.is_irreplaceable() { @irreplaceable[cell.owner] -= part.size() }
+  if cell.other_readers > 0 and part.other_readers == 0 {
     @waits[cell.owner] -= part.size()
     if @waits[cell.owner] == 0 { @free_transfers.push_back(cell.owner) }
   }
 
   if part.is_free() { @free_cells.push_back(part.end) }
+  if cell.is_irreplaceable() and @can_go_early(cell.owner) {
+    @early_transfers.push_back(cell.owner)
+  }
+}
+
+// Whether a transfer still has readers, but could be finished now without losing what they need.
+fn Pending.can_go_early(self, owner: Size) -> Bool {
+  proved require owner < @transfers.size
+
+  @irreplaceable[owner] == 0 and @waits[owner] > 0 and @may_go_early[owner]
+}
+
+fn Pending.advance_line(edit self) {
+  proved require @is_ready()
+  claim @is_ready()
+
+  while @line.last() is some(owner) and (@may_split[owner] or @unwritten[owner] == 0) {
+    invariant @is_ready()
+    decreases @line.size
+
+    @may_go_early[owner] = true
+    if @can_go_early(owner) { @early_transfers.push_back(owner) }
+    _ = @line.pop()
+  }
 }
 
 // Returns the start and the end of the bytes that a transfer has to write first, up to `limit` of
@@ -431,13 +519,24 @@ fn Pending.next_run(edit self) -> Cell? {
 
   claim every at: Int { @is_same_at(old self, at) }
 
-  // A transfer is only split when there's none that can be finished.
+  // A transfer is only split when there's none that can be finished. Finishing one never holds up
+  // another, so none is split here if they can all be taken one at a time.
   while @free_transfers.first() is some(owner) {
     invariant @is_ready()
     decreases @free_transfers.items().size
 
     if @leading_cell(owner) is some(cell) { return @grown(cell) }
     _ = @free_transfers.pop_front()
+  }
+
+  // These come second, because their readers may then need a step for each detour.
+  @advance_line()
+  while @early_transfers.first() is some(owner) {
+    invariant @is_ready()
+    decreases @early_transfers.items().size
+
+    if @leading_cell(owner) is some(cell) { return @grown(cell, is_early: true) }
+    _ = @early_transfers.pop_front()
   }
 
   // A transfer that slides over itself can creep forward through any gap, at a step for each gap's
@@ -523,9 +622,8 @@ fn Pending.fuse(edit self, lower: Cell, upper: Cell) -> Cell {
 
   both = @cells.fuse(lower, upper)
 
-  // Neither the count of unwritten bytes nor that of awaited ones changes.
-  proof tallies_follow(old @cells, @cells, @transfers, both, 0, 0)
-  proof tallies_follow(old @cells, @cells, @transfers, both, 1, 0)
+  // None of the tallies changes.
+  proof tallies_follow(old @cells, @cells, @transfers, both, none, none)
   both
 }
 
@@ -538,16 +636,19 @@ fn Pending.leading_cell(self, owner: Size) -> Cell? {
   }
 
   claim if result is some(cell) { @cells.holds(cell) }
-  claim if result is some(cell) and @waits[owner] == 0 { is_unneeded(@cells, @transfers, cell) }
+  claim if result is some(cell) and (@waits[owner] == 0 or @irreplaceable[owner] == 0) {
+    is_expendable(@cells, @transfers, cell)
+  }
 
   t = @transfers[owner]
   if @unwritten[owner] == 0 { return none }
   if t.shift() < 0 { @cells.first_from(t.to) } else { @cells.last_below(t.to + t.size) }
 }
 
-// Returns the longest range around a free cell that one step can write.
-fn Pending.grown(self, cell: Cell) -> Cell {
-  proved require @cells.holds(cell) and is_unneeded(@cells, @transfers, cell)
+// Returns the longest range around a cell that can be written at once. If the owner goes early,
+// that includes bytes that still have other readers.
+fn Pending.grown(self, cell: Cell, is_early: Bool = false) -> Cell {
+  proved require @cells.holds(cell) and is_expendable(@cells, @transfers, cell)
   claim can_write(@cells, @transfers, result) and result.has(cell.end - 1)
 
   proof @cells.is_whole_at(cell.start)
@@ -556,13 +657,13 @@ fn Pending.grown(self, cell: Cell) -> Cell {
 
   // The side that the bytes travel toward goes first, since it reads the other side.
   if shift < 0 {
-    @grown_up(@grown_down(cell, shift), shift)
+    @grown_up(@grown_down(cell, shift, is_early), shift, is_early)
   } else {
-    @grown_down(@grown_up(cell, shift), shift)
+    @grown_down(@grown_up(cell, shift, is_early), shift, is_early)
   }
 }
 
-fn Pending.grown_up(self, take run: Cell, shift: Int) -> Cell {
+fn Pending.grown_up(self, take run: Cell, shift: Int, is_early: Bool) -> Cell {
   proved require can_write(@cells, @transfers, run) and @transfers.get(run.owner)?.shift() == shift
   claim can_write(@cells, @transfers, result) and extends(result, run)
 
@@ -570,14 +671,14 @@ fn Pending.grown_up(self, take run: Cell, shift: Int) -> Cell {
     decreases (1 << 56) - run.end
 
     proof @cells.is_whole_at(next.start)
-    if next.start != run.end or not can_take(run, next, next.start + shift) { break }
+    if next.start != run.end or not can_take(run, next, next.start + shift, is_early) { break }
     run.end = next.end
   }
 
   run
 }
 
-fn Pending.grown_down(self, take run: Cell, shift: Int) -> Cell {
+fn Pending.grown_down(self, take run: Cell, shift: Int, is_early: Bool) -> Cell {
   proved require can_write(@cells, @transfers, run) and @transfers.get(run.owner)?.shift() == shift
   claim can_write(@cells, @transfers, result) and extends(result, run)
 
@@ -585,7 +686,7 @@ fn Pending.grown_down(self, take run: Cell, shift: Int) -> Cell {
     decreases run.start
 
     proof @cells.is_whole_at(next.start)
-    if not can_take(run, next, next.end - 1 + shift) { break }
+    if not can_take(run, next, next.end - 1 + shift, is_early) { break }
     run.start = next.start
   }
 
@@ -594,8 +695,8 @@ fn Pending.grown_down(self, take run: Cell, shift: Int) -> Cell {
 
 // Whether a run can grow over the cell beside it, whose nearest byte the owner would copy to
 // `reader`. A step reads before it writes, so a reader that's inside the run is no obstacle.
-fn can_take(run: Cell, next: Cell, reader: Int) -> Bool {
+fn can_take(run: Cell, next: Cell, reader: Int, is_early: Bool) -> Bool {
   next.owner == run.owner
-    and next.other_readers == 0
+    and (next.other_readers == 0 or (is_early and not next.is_irreplaceable()))
     and (not next.is_read_by_owner or run.start <= reader < run.end)
 }

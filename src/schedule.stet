@@ -1,8 +1,10 @@
 // Puts merged moves in a safe order.
 //
-// It first copies every byte whose destination nobody needs. What's left is cycles, in which each
-// byte has exactly one reader. A cycle unwinds once one of its old bytes can be read from somewhere
-// else, which we call a detour. That's a duplicate if there is one, and otherwise scratch.
+// An old byte that's still needed may be overwritten once it can be read from somewhere else, which
+// we call a detour. It first finishes the transfers that it can, with detours to the duplicates
+// that they make, and copies every other byte whose destination nobody needs. What's left is
+// cycles, in which each byte has exactly one reader. One detour unwinds a cycle, and it leads to a
+// duplicate if there is one, and otherwise to scratch.
 
 part proofs/schedule
 
@@ -85,6 +87,7 @@ fn Scheduler.copy_all_safe_bytes(edit self, edit limit: Limit) fails OverLimit {
   while @copy_next_piece() {
     // These hold between any two pieces, so they still do if the limit stops the work.
     invariant @is_sound() and @follows(old self) and @total_bytes() == (old self).total_bytes()
+    invariant @keeps_detours_of(old self)
     decreases @remaining()
 
     proof plans.each_step_writes_a_byte(@request, @steps)
@@ -101,6 +104,7 @@ fn Scheduler.copy_next_piece(edit self) -> Bool {
   proved require @is_sound()
   claim @is_sound() and @follows(old self) and @total_bytes() == (old self).total_bytes()
   claim if result { @remaining() < (old self).remaining() } else { @is_all_blocked() }
+  claim @keeps_detours_of(old self)
 
   piece = @pending.take_next() else {
     proof same_bytes_have_same_readers(old @pending, @pending)
@@ -110,6 +114,8 @@ fn Scheduler.copy_next_piece(edit self) -> Bool {
   spec taken = self
   proof piece_can_be_copied(old self, taken, piece)
   @copy_piece(piece)
+  proof piece_leaves_duplicates(old self, taken, piece)
+  @detours.add_all(piece.detours)
   proof piece_keeps_it_sound(old self, taken, self, piece)
   true
 }
@@ -142,10 +148,7 @@ fn Scheduler.detour_through_duplicate(edit self, start: Size) -> Size? {
   proved require @is_sound()
   claim @is_sound() and @follows(old self) and @total_bytes() == (old self).total_bytes()
   claim if result is some(end) { start < end }
-  claim every at: Int {
-    if (old @detours).has(at) { @detours.has(at) }
-  }
-
+  claim @keeps_detours_of(old self)
   claim every at: Int {
     if start <= at and (old @pending).duplicate(at) is not none {
       @detours.has(at) or (result is some(end) and end <= at and @pending.duplicate(at) is not none)

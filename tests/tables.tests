@@ -50,9 +50,10 @@ test "a table slides, and one of its words is copied to the room that it leaves"
 }
 
 test "any of a sliding table's words may be the one that's copied" {
+  scratch_size: Size = each(0, 64)
   for word in 0..1024 {
     transfers = [range(8, 0, 4096), range(8 + 4 * word, 4096, 4)]
-    expect both_plans(transfers, 4104, each(0, 64), limit: 10) succeeds
+    expect both_plans(transfers, 4104, scratch_size, limit: 10) succeeds
   }
 }
 

@@ -23,6 +23,10 @@ spec fn Pending.is_queued(self, end: Size) -> Bool {
   @free_cells.items().has(end) or @narrow_cells.items().has(end) or @held_cells.items().has(end)
 }
 
+spec fn Pending.queues_no_transfer(self) -> Bool {
+  @free_transfers.items().is_empty() and @early_transfers.items().is_empty()
+}
+
 spec fn Pending.queues_end_by(self, limit: Int) -> Bool {
   every end: Size { end <= limit or not @is_queued(end) }
 }
@@ -45,52 +49,61 @@ spec fn Pending.is_ready_without(self, run: Cell) -> Bool {
   @is_ready() or any end: Size { @queues_all_but(end) and run.has(end - 1) }
 }
 
-// No byte outside the run is recorded as waiting to read one inside it.
-spec fn is_unneeded(cells: Cells, transfers: [Transfer], run: Cell) -> Bool {
+// Once the run is written, each old byte of it that's recorded as needed lies somewhere else.
+spec fn is_expendable(cells: Cells, transfers: [Transfer], run: Cell) -> Bool {
   t = transfers.get(run.owner) else return false
   is_owned(run, transfers) and every at in run.start..run.end {
     reader = at + t.shift()
     cells.at(at) is some(cell)
-      and cell.other_readers == 0
+      and not cell.is_irreplaceable()
       and not (cell.is_read_by_owner and t.reads(at) and cells.has(reader) and not run.has(reader))
   }
 }
 
-// The run is made of whole cells, and one step can write it.
+// The run is made of whole cells, and can be written at once.
 spec fn can_write(cells: Cells, transfers: [Transfer], run: Cell) -> Bool {
-  is_unneeded(cells, transfers, run) and cells.is_boundary(run.start) and cells.is_boundary(run.end)
+  is_expendable(cells, transfers, run)
+    and cells.is_boundary(run.start)
+    and cells.is_boundary(run.end)
 }
 
 spec fn extends(run: Cell, inner: Cell) -> Bool {
   run.owner == inner.owner and run.start <= inner.start and inner.end <= run.end
 }
 
-spec fn is_counted(cells: Cells, at: Int, least: Int) -> Bool {
-  cells.at(at) is some(cell) and cell.other_readers >= least
+spec type Tallied = unwritten | awaited | irreplaceable
+
+spec fn counts_as(found: Cell?, kind: Tallied) -> Bool {
+  cell = found else return false
+  match kind {
+    :unwritten => true
+    :awaited => cell.other_readers > 0
+    :irreplaceable => cell.is_irreplaceable()
+  }
 }
 
-// How many bytes in a range are unwritten, and have at least this many other readers.
-spec fn tally(cells: Cells, start: Int, end: Int, least: Int) -> Int {
+spec fn is_counted(cells: Cells, at: Int, kind: Tallied) -> Bool { counts_as(cells.at(at), kind) }
+
+// How many bytes in a range are of this kind.
+spec fn tally(cells: Cells, start: Int, end: Int, kind: Tallied) -> Int {
   opaque
 
   decreases end - start
   claim 0 <= result <= max(end - start, 0)
-  claim (result == 0) == every at in start..end { not is_counted(cells, at, least) }
+  claim (result == 0) == every at in start..end { not is_counted(cells, at, kind) }
 
   if end <= start { return 0 }
-  tally(cells, start, end - 1, least) + Int(is_counted(cells, end - 1, least))
+  tally(cells, start, end - 1, kind) + Int(is_counted(cells, end - 1, kind))
 }
 
-spec fn are_tallies(totals: [Int], cells: Cells, transfers: [Transfer], least: Int) -> Bool {
-  every owner, t in transfers {
-    totals.get(owner) == tally(cells, t.to, t.to + t.size, least)
-  }
+spec fn are_tallies(totals: [Int], cells: Cells, transfers: [Transfer], kind: Tallied) -> Bool {
+  every owner, t in transfers { totals.get(owner) == tally(cells, t.to, t.to + t.size, kind) }
 }
 
 // Each byte of the part adds `change` to a tally, and no other byte adds anything.
-spec fn differ_by(before: Cells, after: Cells, part: Cell, least: Int, change: Int) -> Bool {
+spec fn differ_by(before: Cells, after: Cells, part: Cell, kind: Tallied, change: Int) -> Bool {
   every at: Int {
-    Int(is_counted(after, at, least)) - Int(is_counted(before, at, least))
+    Int(is_counted(after, at, kind)) - Int(is_counted(before, at, kind))
       == if part.has(at) { change } else { 0 }
   }
 }
@@ -101,38 +114,48 @@ proof fn tally_follows(
   start: Size,
   end: Size,
   part: Cell,
-  least: Int,
+  kind: Tallied,
   change: Int,
 ) {
-  require -1 <= change <= 1, differ_by(before, after, part, least, change)
+  require -1 <= change <= 1, differ_by(before, after, part, kind, change)
   decreases end
-  claim tally(after, start, end, least)
-    == tally(before, start, end, least)
+  claim tally(after, start, end, kind)
+    == tally(before, start, end, kind)
       + change * max(min(end, part.end) - max(start, part.start), 0)
 
   if start < end {
-    tally_follows(before, after, start, end - 1, part, least, change)
+    tally_follows(before, after, start, end - 1, part, kind, change)
   }
 }
 
-// A change to a part of one transfer only shows in that transfer's tally.
+// The bytes of one transfer's `part` have gone from being like `was` to being like `now`. That only
+// shows in its own tallies.
 proof fn tallies_follow(
   before: Cells,
   after: Cells,
   transfers: [Transfer],
   part: Cell,
-  least: Int,
-  change: Int,
+  was: Cell?,
+  now: Cell?,
 ) {
   require are_tidy(transfers, 1 << 56), is_owned(part, transfers)
-  require -1 <= change <= 1, differ_by(before, after, part, least, change)
-  claim every owner, t in transfers {
-    tally(after, t.to, t.to + t.size, least)
-      == tally(before, t.to, t.to + t.size, least)
-        + if owner == part.owner { change * part.size() } else { 0 }
-  } by {
-    tally_follows(before, after, t.to, t.to + t.size, part, least, change)
+  require every kind: Tallied {
+    differ_by(before, after, part, kind, change_in(kind, was, now))
   }
+
+  claim every kind: Tallied {
+    every owner, t in transfers {
+      tally(after, t.to, t.to + t.size, kind)
+        == tally(before, t.to, t.to + t.size, kind)
+          + if owner == part.owner { change_in(kind, was, now) * part.size() } else { 0 }
+    }
+  } by {
+    tally_follows(before, after, t.to, t.to + t.size, part, kind, change_in(kind, was, now))
+  }
+}
+
+spec fn change_in(kind: Tallied, was: Cell?, now: Cell?) -> Int {
+  Int(counts_as(now, kind)) - Int(counts_as(was, kind))
 }
 
 spec fn others_reading(transfers: [Transfer], at: Int) -> Int {

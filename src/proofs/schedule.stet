@@ -78,6 +78,12 @@ spec fn Scheduler.follows(self, before: Scheduler) -> Bool {
     and every at: Int { @is_copied_to(at) or @held(at) == before.held(at) }
 }
 
+spec fn Scheduler.keeps_detours_of(self, before: Scheduler) -> Bool {
+  every at: Int {
+    if before.detours.has(at) { @detours.has(at) }
+  }
+}
+
 spec fn Scheduler.has_finished(self, t: Transfer) -> Bool {
   every at in t.to..t.to + t.size { not @pending.has(at) }
 }
@@ -331,12 +337,34 @@ proof fn piece_can_be_copied(before: Scheduler, taken: Scheduler, piece: Piece) 
   }
 }
 
+// The piece's detours are new, and lead to bytes that are finished once it has been copied.
+proof fn piece_leaves_duplicates(before: Scheduler, taken: Scheduler, piece: Piece) {
+  require before.is_sound(), taken.has_taken(before, piece)
+  claim every detour in piece.detours {
+    every at in detour.start..detour.end {
+      not before.detours.has(at)
+        and detour.location(at) is :memory(other)
+        and not taken.pending.has(other)
+        and any t in before.pending.transfers { t.reads(at) and other == at + t.shift() }
+    }
+  } by {
+    prove before.pending.other_readers(at) > 0
+    prove before.pending.has_true_readers(at)
+    prove before.pending.has_true_duplicate(at)
+  }
+
+  claim every detour in piece.detours { detour.fits(1 << 56, 1 << 56) } by {
+    prove detour.location(detour.start) is :memory(first) and first >= 0
+    prove detour.location(detour.end - 1) is :memory(last) and last < 1 << 56
+  }
+}
+
 spec fn is_one_piece(before: Scheduler, taken: Scheduler, after: Scheduler, piece: Piece) -> Bool {
   before.is_sound()
     and taken.has_taken(before, piece)
     and after.has_copied(taken, piece)
     and after.request == before.request
-    and identical(after.detours, before.detours)
+    and after.detours.has_added_all(before.detours, piece.detours)
 }
 
 proof fn piece_keeps_readers_true(
@@ -384,9 +412,9 @@ proof fn piece_loses_nothing(before: Scheduler, taken: Scheduler, after: Schedul
     prove before.pending.still_reads(whole, at - t.shift())
   }
 
-  // Nothing needs the bytes that it overwrites.
+  // Nothing needs the bytes that it overwrites, unless there's a detour.
   prove every at in t.to..t.to + t.size {
-    if not before.detours.has(at) {
+    if not after.detours.has(at) {
       every other in before.pending.transfers { not after.pending.still_reads(other, at) }
     }
   } by {
@@ -394,15 +422,33 @@ proof fn piece_loses_nothing(before: Scheduler, taken: Scheduler, after: Schedul
   }
 }
 
+proof fn piece_keeps_detours_true(
+  before: Scheduler,
+  taken: Scheduler,
+  after: Scheduler,
+  piece: Piece,
+) {
+  require is_one_piece(before, taken, after, piece), after.has_lost_nothing()
+  claim after.can_follow(after.detours)
+
+  piece_leaves_duplicates(before, taken, piece)
+  prove every at: Int { after.pending.has(at) == taken.pending.has(at) }
+  prove after.can_follow(before.detours)
+  prove every detour in piece.detours {
+    every at in detour.start..detour.end { after.can_read(at, detour.location(at)) }
+  }
+}
+
 proof fn piece_keeps_it_sound(before: Scheduler, taken: Scheduler, after: Scheduler, piece: Piece) {
   require is_one_piece(before, taken, after, piece)
-  claim after.is_sound() and after.follows(before)
+  claim after.is_sound() and after.follows(before) and after.keeps_detours_of(before)
   claim after.total_bytes() == before.total_bytes() and after.remaining() < before.remaining()
 
   t = piece.transfer
 
   count_falls(before.pending, after.pending, t.to, t.to + t.size, before.request.memory_size)
   piece_loses_nothing(before, taken, after, piece)
+  piece_keeps_detours_true(before, taken, after, piece)
   prove every at: Int {
     if after.pending.has(at) and not before.detours.has(at) { after.pending.has_true_readers(at) }
   } by {
