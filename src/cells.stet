@@ -26,6 +26,12 @@ pub fn Cell.is_irreplaceable(self) -> Bool {
   @other_readers > 0 and not @is_read_by_owner and @duplicate is none
 }
 
+// Returns how far away these bytes will lie once the owner has overwritten them. The owner's own
+// copy is preferred, since that keeps all the bytes of a sliding table together.
+pub fn Cell.refuge(self, owner_shift: Shift) -> Shift? {
+  if @is_read_by_owner { owner_shift } else { @duplicate }
+}
+
 // Returns the cell as it is once its bytes can be read from somewhere else.
 pub fn Cell.rescued(self) -> Cell {
   Cell { ..self, other_readers: 0, is_read_by_owner: false, duplicate: none }

@@ -8,6 +8,7 @@ import ./circles { Circles }
 import ./detours { Detour }
 import ./merge { are_tidy }
 import ./moves { Transfer }
+import ./patience { Patience }
 import ./sweep { Sweep, reader_count }
 
 // A part of the transfer at index `owner`. Once it's copied, any old bytes that it has overwritten
@@ -28,6 +29,7 @@ pub type Pending {
   // transfer before it in this line is finished or may be split. The front is the list's end.
   line: List<Size>,
   may_go_early: List<Bool>,
+  patience: Patience,
 
   // These are the candidates, best first. One that has since been written is skipped.
   free_transfers: Deque<Size> = Deque(),
@@ -119,6 +121,7 @@ pub fn Pending.new(transfers: [Transfer]) -> Pending {
     may_split,
     line: last_to_first,
     may_go_early: List.filled(transfers.size, false),
+    patience: Patience(transfers.size),
   }
 
   pending.add_cells()
@@ -227,8 +230,7 @@ pub spec fn Pending.has_given(self, before: Pending, piece: Piece) -> Bool {
     }
 }
 
-// Where the old byte at this address will lie once its owner has overwritten it. The owner's own
-// copy is preferred, since that keeps all the bytes of a sliding table together.
+// Where the old byte at this address will lie once its owner has overwritten it.
 pub spec fn Pending.refuge(self, owner: Transfer, at: Int) -> Int? {
   if @is_read_by_owner(at) { at + owner.shift() } else { at + try @duplicate(at) }
 }
@@ -278,12 +280,7 @@ fn Pending.remove(edit self, run: Cell) -> List<Detour> {
     proof { (old @cells).is_whole_at(end - 1) }
     cell = @remove_cell(end)
     if cell.other_readers > 0 {
-      shift = if cell.is_read_by_owner {
-        @transfers[cell.owner].shift()
-      } else {
-        cell.duplicate else never
-      }
-
+      shift = cell.refuge(@transfers[cell.owner].shift()) else never
       detours.push(Detour { start: cell.start, end, place: :duplicate(shift) })
     }
 
@@ -519,8 +516,8 @@ fn Pending.next_run(edit self) -> Cell? {
 
   claim every at: Int { @is_same_at(old self, at) }
 
-  // A transfer is only split when there's none that can be finished. Finishing one never holds up
-  // another, so none is split here if they can all be taken one at a time.
+  // Finishing a transfer never holds up another. So if they can all be taken one at a time, these
+  // first two queues find an order for them.
   while @free_transfers.first() is some(owner) {
     invariant @is_ready()
     decreases @free_transfers.items().size
@@ -530,14 +527,8 @@ fn Pending.next_run(edit self) -> Cell? {
   }
 
   // These come second, because their readers may then need a step for each detour.
-  @advance_line()
-  while @early_transfers.first() is some(owner) {
-    invariant @is_ready()
-    decreases @early_transfers.items().size
-
-    if @leading_cell(owner) is some(cell) { return @grown(cell, is_early: true) }
-    _ = @early_transfers.pop_front()
-  }
+  if @next_early_run() is some(run) { return run }
+  @patience.count_split()
 
   // A transfer that slides over itself can creep forward through any gap, at a step for each gap's
   // width. So a gap that's narrower than the slide waits, in case other work widens it.
@@ -572,6 +563,49 @@ fn Pending.next_run(edit self) -> Cell? {
   }
 
   none
+}
+
+fn Pending.next_early_run(edit self) -> Cell? {
+  proved require @is_ready()
+  claim @is_ready() and identical(@cells, old @cells)
+  claim if result is some(run) { can_write(@cells, @transfers, run) }
+
+  @advance_line()
+  while not @patience.prefers_splitting() and @early_transfers.first() is some(owner) {
+    invariant @is_ready()
+    decreases @early_transfers.items().size
+
+    if @leading_cell(owner) is some(cell) {
+      run = @grown(cell, is_early: true)
+      @count_cuts(run)
+      return if @patience.prefers_splitting() { none } else { run }
+    }
+
+    _ = @early_transfers.pop_front()
+  }
+
+  none
+}
+
+// Counts the readers that may be cut at each end of the run, and where its detours part.
+fn Pending.count_cuts(edit self, run: Cell) {
+  proved require run.owner < @transfers.size
+  claim identical(self, Pending { ..old self, patience: @patience })
+
+  owner = @transfers[run.owner]
+  var lower = @cells.first_from(run.start) else return
+  @patience.count_cuts(lower.other_readers)
+  while lower.end < run.end and @cells.first_from(lower.end) is some(upper) {
+    decreases run.end - lower.end
+
+    if upper.refuge(owner.shift()) != lower.refuge(owner.shift()) {
+      @patience.count_cuts(min(lower.other_readers, upper.other_readers))
+    }
+
+    lower = upper
+  }
+
+  @patience.count_cuts(lower.other_readers)
 }
 
 // Whether the cell's owner slides over itself, by more than the cell's size.

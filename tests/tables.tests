@@ -65,3 +65,9 @@ test "a table slides over a word that's copied twice to the room behind it" {
     expect plan.byte_count == n + 8 and plan.scratch_size == 0
   }
 }
+
+test "a table slides in one step, however many fields are copied from it" {
+  n = 1 << 40
+  fields = List.filled_by(100, i => range(1600 + i, n + 8 * i, 8))
+  expect both_plans(fields + [range(800, 0, n)], n + 800, 0, limit: 101) succeeds
+}
