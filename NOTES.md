@@ -25,6 +25,8 @@
 12. If the moves can be taken one at a time with no scratch, reading each old byte from wherever it
     lies by then, the plan's length doesn't follow their sizes. Moves that overlap or touch, and
     travel together, count as one.
+13. If every move reads and writes whole words, and I offer whole words of scratch, every step takes
+    whole words. So spreading that plan by words never tears one.
 
 ## Other rules
 - Destinations that overlap and agree are no conflict, so a move that's listed twice is accepted.

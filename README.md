@@ -67,7 +67,9 @@ Between ticks, the memory is partly old and partly new. A range has its final by
 ### Words
 By default a word is one byte, so a step may be cut anywhere. If other code reads 4-byte words between ticks, write `remap.spread(plan, budget: 500, overhead: 10, word_size: 4)`. Words lie end to end in the memory, from address 0. Those that count are the ones that a step writes, or for a save, the ones that it reads. Scratch addresses don't count. A piece may be shorter than a word, if its step starts or ends inside one.
 
-**A tick can still end inside a word where one of the plan's own steps does,** since planning knows nothing of words. That can happen even if you only move whole words. For example, swapping two 4-byte words through 2 bytes of scratch takes steps of 2 bytes.
+**Round your scratch down to whole words,** as in `remap.plan(moves, size, scratch_size: room - room % 4)`. If you do, and every move reads and writes whole words, then so does every step, and after each tick every word is all old or all new.
+
+Otherwise a tick can end inside a word where one of the plan's own steps does, since planning knows nothing of words. For example, swapping `0..8` and `8..16` through 6 bytes of scratch takes steps of 6 bytes and of 2, which leave the word `4..8` half new for a while.
 
 The budget has to cover the overhead plus the most bytes that one step has in one word. If it doesn't, `:needs_budget` names that sum. A budget of `overhead + word_size` is always enough.
 
@@ -140,6 +142,7 @@ Tests compare the planner with a byte-by-byte model, on every way to fill five b
 - that planning's work follows the moves and the steps, on drawn layouts whose bytes have few readers (test/cost.sh)
 - that planning's memory follows the moves and the steps, or for a refusal the limit, on drawn layouts whose bytes have many readers (test/plan_memory.sh)
 - that the order of the moves doesn't affect the plan
+- that moves of whole words, with whole words of scratch, get steps of whole words. That spreading tears no word of such a plan is proved
 - exactly which pieces a step is cut into, such as that each is the largest that fits
 - that spreading's work and memory follow the steps, or for a refusal the original steps and the limit, and what `accesses` costs (test/spread_cost.sh)
 - the text of steps and errors

@@ -326,6 +326,50 @@ test "a layout that's scaled up to the largest memory takes the same steps" {
   }
 }
 
+fn in_words(move: Move, word_size: Size) -> Move {
+  match move {
+    :transfer(t) => :transfer(scaled(t, word_size))
+    :constant(c) =>
+      Move.bytes(c.to * word_size, c.bytes.flat_map(byte => List.filled(word_size, byte)))
+  }
+}
+
+fn takes_whole_words(step: Step, word_size: Size) -> Bool {
+  match step {
+    :direct(t) | :save(t) | :restore(t) => [t.from, t.to, t.size].all(n => n % word_size == 0)
+    :write(c) => c.to % word_size == 0 and c.bytes.size % word_size == 0
+  }
+}
+
+test "moves of whole words, with whole words of scratch, never tear a word" {
+  set_time_limit(120s)
+  var rng = random.new(5)
+  word_size: Size = each(2, 3, 4, 8)
+  for round in 0..1500 {
+    words = 1 + rng.below(64)
+    size = words * word_size
+    moves = random_layout(edit rng, words, noise: round % 11, longest: 1 + rng.below(words))
+      .map(move => in_words(move, word_size))
+    plan = remap.plan(moves, size, word_size * (1 + rng.below(8)))
+    expect plan.steps.all(step => takes_whole_words(step, word_size))
+
+    before = List.filled_by(size, _ => u8(rng.below(256)))
+    var after = copy before, memory = copy before, scratch = [u8(0); 64]
+    plan.run(edit after, edit scratch)
+    overhead = rng.below(4)
+    budget = overhead + word_size + rng.below(30)
+    var run = remap.spread(plan, budget, overhead, word_size: word_size).start()
+    while not run.take_tick(edit memory, edit scratch) {
+      for at in 0..size by word_size {
+        word = memory[at..at + word_size]
+        expect word == before[at..at + word_size] or word == after[at..at + word_size]
+      }
+    }
+
+    expect memory == after
+  }
+}
+
 // These are too large for the model's searches for cycles, so those are left out.
 test "large layouts give the same bytes as a snapshot, and use scratch as a last resort" {
   set_time_limit(120s)

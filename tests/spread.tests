@@ -212,6 +212,16 @@ test "a step is only cut if one of its words fits" {
   expect costs(cut) == [22, 16] and keeps(cut) == [true, false]
 }
 
+test "a swap through whole words of scratch leaves each word all old or all new" {
+  plan = remap.plan([Move.range(0, 8, 8), Move.range(8, 0, 8)], 16, 4)
+  spread = remap.spread(plan, budget: 12, word_size: 4)
+  expect costs(spread) == [12, 12]
+
+  var run = spread.start(), memory = copy "aaaabbbbccccdddd".bytes, scratch = [u8(0); 4]
+  expect not run.take_tick(edit memory, edit scratch) and memory == "ccccbbbbaaaadddd".bytes
+  expect run.take_tick(edit memory, edit scratch) and memory == "ccccddddaaaabbbb".bytes
+}
+
 test "saves and restores are cut by the memory's words, and not the scratch's" {
   steps: List<Step> = [
     :save(Transfer { from: 2, to: 1, size: 8 }),
