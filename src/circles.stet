@@ -55,9 +55,6 @@ fn read_graph(transfers: [Transfer]) -> Graph {
   count = transfers.size
   var reads = Graph()
   for reader, t in transfers {
-    invariant reads.node_count == reader
-    invariant reads.targets.all(node => node < node_count)
-
     first = transfers.partition_point(other => other.to + other.size <= t.from)
     end = transfers.partition_point(other => other.to < t.from + t.size)
     add_edges(edit reads, first, min(end, reader), count)
@@ -66,9 +63,6 @@ fn read_graph(transfers: [Transfer]) -> Graph {
   }
 
   for group in 0..count / (group_size - 1) {
-    invariant reads.node_count == count + group
-    invariant reads.targets.all(node => node < node_count)
-
     for member in 0..group_size { reads.add(group * group_size + member) }
     reads.end_node()
   }
@@ -86,7 +80,6 @@ fn add_edges(edit reads: Graph, first: Size, end: Size, count: Limit) {
   var low = first, high = end
   while low < high {
     invariant high <= node_count and reads.node_count == old reads.node_count
-    invariant reads.targets.all(node => node < node_count)
     decreases high - low
 
     if low % group_size != 0 {

@@ -177,7 +177,6 @@ fn Detours.insert(edit self, detour: Detour) {
   proof @entries_are_held()
   prove not @has(detour.start)
   _ = @by_end.put(detour.end, detour)
-  proof @entries_are_held()
 }
 
 fn Detours.remove(edit self, detour: Detour) {

@@ -463,7 +463,6 @@ fn Pending.advance_line(edit self) {
   claim @is_ready()
 
   while @line.last() is some(owner) and (@may_split[owner] or @unwritten[owner] == 0) {
-    invariant @is_ready()
     decreases @line.size
 
     @may_go_early[owner] = true

@@ -127,7 +127,6 @@ fn Scheduler.unwind_through_duplicates(edit self, edit limit: Limit) fails OverL
 
   var next: Size = 0
   while @detour_through_duplicate(next) is some(end) {
-    invariant @is_sound() and @follows(old self) and @total_bytes() == (old self).total_bytes()
     invariant every at: Int {
       if (old @pending).duplicate(at) is not none {
         @detours.has(at) or (next <= at and @pending.duplicate(at) is not none)
@@ -360,7 +359,6 @@ fn Scheduler.copy_piece(edit self, piece: Piece) {
     } else {
       end = min(next?.start else source_end, source_end)
       step = Step.direct(Transfer { from: at, to, size: end - at })
-      prove every from in at..end { not @detours.has(from) }
       proof batch_grows(old self, batch, step, t, at, end)
       spec batch = batch + [step]
       @steps.push(step)

@@ -618,7 +618,6 @@ proof fn duplicates_can_be_read(scheduler: Scheduler) {
       scheduler.can_read(at, :memory(at + shift))
     }
   } by {
-    prove scheduler.pending.has_true_readers(at)
     prove scheduler.pending.has_true_duplicate(at)
   }
 }
@@ -632,6 +631,5 @@ proof fn byte_read_twice_has_a_duplicate(stuck: Scheduler) {
     }
   } by {
     only_cycles_remain(stuck)
-    prove stuck.pending.has_true_duplicate(at)
   }
 }
