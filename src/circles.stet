@@ -56,7 +56,10 @@ fn read_graph(transfers: [Transfer]) -> Graph {
   var reads = Graph()
   for reader, t in transfers {
     first = transfers.partition_point(other => other.to + other.size <= t.from)
-    end = transfers.partition_point(other => other.to < t.from + t.size)
+
+    // Most sources are short, so a walk misses the cache less than a second search would.
+    var end = first
+    while end < count and transfers[end].to < t.from + t.size { end += 1 }
     add_edges(edit reads, first, min(end, reader), count)
     add_edges(edit reads, max(first, reader + 1), end, count)
     reads.end_node()
