@@ -25,6 +25,16 @@ fn can_take_in_turn(transfers: [Transfer]) -> Bool {
   waiting.is_empty()
 }
 
+// Moves that touch and travel together count as one.
+fn add(edit transfers: List<Transfer>, t: Transfer) {
+  if edit transfers.last() is some(last)
+      and (last.from + last.size, last.to + last.size) == (t.from, t.to) {
+    last.size += t.size
+  } else {
+    transfers.push(t)
+  }
+}
+
 // Lays out up to three tables among some fields. The fields are moved about, and may be dropped, or
 // be read from near the edge of any block or from anywhere. Now and then a table is copied as well.
 fn layout(edit rng: random.Rng, table_size: Size) -> List<Transfer> {
@@ -49,15 +59,7 @@ fn layout(edit rng: random.Rng, table_size: Size) -> List<Transfer> {
 
   var transfers = List<Transfer>(), to = 0
   for (from, size) in placed {
-    // Moves that touch and travel together count as one.
-    if edit transfers.last() is some(last)
-        and last.to + last.size == to
-        and last.from + last.size == from {
-      last.size += size
-    } else {
-      transfers.push(Transfer { from, to, size })
-    }
-
+    add(edit transfers, Transfer { from, to, size })
     to += size + [0, 0, 0, 4][rng.below(4)]
   }
 
@@ -82,4 +84,35 @@ test "moves that can be taken one at a time get a short plan, whatever their siz
   }
 
   expect tried > 2000
+}
+
+// Cuts the memory near a few multiples of a huge size, and fills most parts from near another. So
+// huge ranges may cross or overlap each other, as well as slide.
+fn crossing_layout(edit rng: random.Rng) -> List<Transfer> {
+  unit = 1 << 40
+  var cuts = List.filled_by(3 + rng.below(10), _ => unit * rng.below(5) + rng.below(16))
+  cuts.sort()
+  cuts.dedup()
+  var transfers = List<Transfer>()
+  for i in 1..cuts.size {
+    if rng.below(8) == 0 { continue }
+    from = unit * rng.below(4) + rng.below(16)
+    add(edit transfers, Transfer { from, to: cuts[i - 1], size: cuts[i] - cuts[i - 1] })
+  }
+
+  transfers
+}
+
+test "huge ranges that cross each other get a short plan too, if they can go one at a time" {
+  set_time_limit(120s)
+  var rng = random.new(2), tried = 0
+  for _ in 0..10_000 {
+    transfers = crossing_layout(edit rng)
+    if not can_take_in_turn(transfers) { continue }
+    tried += 1
+    moves = transfers.map(t => Move.transfer(t))
+    expect remap.plan(moves, 1 << 56, 0, max_steps: 5 * moves.size) succeeds
+  }
+
+  expect tried > 5000
 }
