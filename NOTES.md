@@ -1,9 +1,9 @@
 # Notes
 
 ## Open questions about the spec
-- What if a step has more bytes in one word than even an empty tick has room for? The ticket on
-  words doesn't say. Taking them would break rule 8 or rule 10, so the spread is refused with
-  `:needs_budget`, which names the least budget that would do for that plan.
+- Is a table "only reordered" if the layout also has unused bytes that the fields move into? I take
+  it that it isn't. Those can free part of the room in front of the table, and then rule 4 makes it
+  creep through that part, however much scratch there is.
 
 ## Rules that must always hold
 1. Running a plan gives the same bytes as copying from an untouched snapshot.
@@ -32,6 +32,7 @@
 - Destinations that overlap and agree are no conflict, so a move that's listed twice is accepted.
 - One save may take a range, up to the size of the scratch area.
 - A duplicate that the moves have made breaks a cycle before scratch does, even at more steps.
+- A step may read an old byte from a place that an earlier step copied it to.
 - Scratch is never used early to save steps, not even to meet the limit.
 - If one long table and a few small fields are only reordered, and my scratch holds the distance
   that the table slides, the plan's length doesn't follow the table's. A field is small if the table
@@ -39,7 +40,8 @@
 - A plan has no stored format.
 - The limit counts the finished plan's steps, after joining, and never changes which they are.
 - Planning's memory follows the moves and the steps, however many moves read the same bytes.
-- A refusal's time and memory follow the moves and the limit, and not the plan's full length.
+- A refusal's time and memory follow the moves and the limit, and not the plan's full length. As in
+  any planning, its time also grows with each pair of moves in which one reads what the other writes.
 - A refusal's text writes the limit with commas, as in "the plan needs more than 4,000,000 steps".
 - A copy of a range onto itself costs nothing, but it conflicts with any move that would change it.
 - A move of no bytes does nothing, but it still has to lie within the memory.

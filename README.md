@@ -82,7 +82,19 @@ The budget has to cover the overhead plus the most bytes that one step has in on
 
 Each byte that changes is written once. One byte of scratch is always enough, and then each cycle that needs it costs one extra byte. More scratch usually gives fewer, longer steps.
 
-The number of steps isn't always the smallest possible, and it can be large. Because scratch is a last resort, a cycle that has been opened is followed to its end, however narrow the opening is. Shuffling many fields of uneven sizes can take about a step for each byte. Even two moves can take thousands, if a long table slides and only part of the room in front of it can be freed. Set `max_steps` to the most that you can hold. It counts the steps after they're joined, and never changes which steps a plan has. A limit of `3 * memory_size` is always large enough.
+### How long a plan is
+The number of steps isn't always the smallest possible. In two kinds of layout, it doesn't follow the sizes:
+- **The moves can be taken one at a time,** each finished before the next begins, with no scratch, reading each old byte from wherever it lies by then. Moves that overlap or touch, and travel together, count as one. A move then usually takes a step for each place that its bytes lie in, and up to a few more if many moves read the same bytes.
+- **One long table and a few small fields are only reordered,** so that each of their bytes is both read and written once, and your scratch holds the distance that the table slides. The steps may follow the fields' sizes, but not the table's. A field is small if the table is over 8 times as long.
+
+Otherwise a plan can be long. Because scratch is a last resort, a cycle that has been opened is followed to its end, however narrow the opening is. Shuffling many fields of uneven sizes can take about a step for each byte. A table that slides can still take a step for every few of its bytes:
+- if only part of the room in front of it can be freed without scratch, as when `8..N+8` goes to 0 and `0..8` to N + 2
+- if it's on a cycle, and only some of the bytes in front of it have a duplicate, as when a rotation's first byte is also copied elsewhere
+- if your scratch is smaller than its slide
+- if several tables are reordered, and the room that's made for one is too narrow for another
+- if it could go whole, but other moves can't be taken one at a time and have to be split first
+
+Set `max_steps` to the most that you can hold. It counts the steps after they're joined, and never changes which steps a plan has. A limit of `3 * memory_size` is always large enough.
 
 ## What's proved
 These hold for all moves and sizes, as long as memory doesn't run out. The main claims are in remap.stet, proved.stet and src/spreads.stet, and src/meaning.stet and src/proofs/cutting.stet define their terms.
@@ -124,7 +136,7 @@ These hold for all moves and sizes, as long as memory doesn't run out. The main 
 **Where the proofs stop**
 - A plan or a spread that's within your limit is never refused for its length. That's proved if the limit is at least `3 * memory_size` for a plan, or the `byte_count` for a spread. For smaller limits it's only tested, and so it is for the default limit if you plan more than 1,333,333 bytes of memory.
 - Sizes and addresses have to be from 0 to 2^56, a budget, overhead or limit at least 0, and a word size at least 1. Any other value panics in your call, and isn't refused, so test numbers that come from outside. `accesses` takes any Int.
-- `plan` isn't proved not to panic inside the `graph` library's search for cycles, or if a `SortedMap` reaches 2^48 entries. No other proof rests on what that search answers, since it only chooses which ranges to keep whole.
+- `plan` isn't proved not to panic inside the `graph` library's search for cycles, or if a `SortedMap` reaches 2^48 entries. No other proof rests on what that search answers, since it only chooses which ranges to keep whole, and which may go before their readers.
 - `spread` could also panic if a `SortedMap` reached 2^48 entries.
 - No proof limits the time or the memory that planning, checking or spreading takes. Running out of memory ends your program, and `trace` can do that on a short plan, as can `check` if its limit is more than your machine can hold (see Speed).
 - `stet add` still counts guards, panics and loops that may not end, because it doesn't use the claims. The claims rule them out just for the calls named above. For example, `steps_in` does panic if there's no such tick.
@@ -133,7 +145,7 @@ These hold for all moves and sizes, as long as memory doesn't run out. The main 
 Tests compare the planner with a byte-by-byte model, on every way to fill five bytes and on thousands of random layouts. They try the rules above too, on memories of up to 200,000 bytes, and that a layout which is scaled up to 2^56 bytes takes the same steps. Another model checks the checker, in memories of up to 2^56 bytes, and a third fills ticks a word at a time. Only the tests cover:
 - that every limit that a plan is within gives that same plan. The proofs are about one call, and don't compare two limits
 - that a refusal's work follows the moves and the limit, on drawn layouts with tables of 2^40 bytes (test/cost.sh)
-- that untouched bytes cost `check` nothing (test/check_cost.sh), and which flaw it names if there are several
+- that untouched bytes cost `check` nothing (test/check_cost.sh), that failing for its limit costs nothing for each byte, and which flaw it names if there are several
 - that just the ranges on a circle are split, and that no steps are left that could be joined
 - that each byte that changes is written once, that every saved byte is restored, and what each cycle costs. So the proofs say that `byte_count` is exact, but not that it's small
 - that moves which can be taken one at a time get a plan whose length doesn't follow their sizes, on drawn layouts with up to three tables of 2^40 bytes
@@ -157,9 +169,9 @@ These are from bench/main.stet, on one core, with 64 bytes of scratch.
 | 16 MiB rotated by 4 bytes | 3 | 20 µs | 34 ms | 0.7 ms |
 | 1,000,000 shuffled 4-byte words | 1,000,010 | 2 s | 80 ms | 4 ms |
 | The same, with a gap after each word | 1,000,012 | 2 s | 0.35 s | 7 ms |
-| 1,000,000 8-byte reads from anywhere | 3,117,923 | 9 s | 0.2 s | 14 ms |
+| 1,000,000 8-byte reads from anywhere | 1,280,985 | 5 s | 0.2 s | 14 ms |
 
-Planning works on ranges, so its cost follows the moves, their overlaps and the steps, and not the memory's size. It needs about 80 bytes for each step and a few hundred for each move, however many moves read the same bytes. Its time does grow with each pair of ranges in which one reads the other's destination. It stops soon after the limit is passed. At the default limit, refusing to swap two 2^40-byte ranges takes 0.4 s and 0.4 GB, and refusing a table of that size that creeps through a narrow gap takes 3 s and 0.8 GB.
+Planning works on ranges, so its cost follows the moves, their overlaps and the steps, and not the memory's size. It needs about 80 bytes for each step and a few hundred for each move, however many moves read the same bytes. Its time does grow with each pair of ranges in which one reads the other's destination. It stops soon after the limit is passed. At the default limit, refusing to swap two 2^40-byte ranges takes 0.4 s and 0.4 GB, and refusing a table of that size that creeps through a narrow gap takes 3 s and 0.9 GB. Reversing 32,000 words while copying them all to 32,000 other places takes 2 s and 20 MB.
 
 `check` works on bytes, but only on those that a step or a move reads or writes, in the memory or the scratch. It needs up to 16 bytes for each of those, and up to about 200 for each move and step. It takes a few nanoseconds for each byte of each move and step, and up to about a microsecond more for each one if they're scattered. So at the default limit it can need 4 GB, and failing for the limit costs only what the moves and steps do. The other bytes cost nothing, wherever they lie. `trace` needs up to 16 bytes for every byte of the memory, since it returns them all.
 

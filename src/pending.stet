@@ -25,8 +25,9 @@ pub type Pending {
   unwritten: List<Int>,      // For each transfer, how many bytes it has left.
   may_split: List<Bool>,
 
-  // A transfer that goes before its readers may split them. So it's only allowed to once each
-  // transfer before it in this line is finished or may be split. The front is the list's end.
+  // A transfer goes early if it overwrites bytes that others have yet to read, which can split
+  // those readers. So it has to wait until each transfer ahead of it in this line is finished or
+  // may be split. The line's front is the list's end.
   line: List<Size>,
   may_go_early: List<Bool>,
   patience: Patience,

@@ -3,7 +3,7 @@
 # however many moves read the same bytes.
 set -eu
 
-heap=600  # Bytes for each move or step, which is about twice what any of these layouts needs.
+heap=600  # Bytes for each move or step, of which none of these layouts needs more than 400.
 calls=$(for limit in 0 20_000; do
   echo "moves_and_length(copied_reversal(2000), $limit)"
   seq -f "moves_and_length(many_readers(%g), $limit)" 24
