@@ -85,7 +85,7 @@ Each byte that changes is written once. One byte of scratch is always enough, an
 ### How long a plan is
 The number of steps isn't always the smallest possible. In two kinds of layout, it doesn't follow the sizes:
 - **The moves can be taken one at a time,** each finished before the next begins, with no scratch, reading each old byte from wherever it lies by then. Moves that overlap or touch, and travel together, count as one. A move then usually takes a step for each place that its bytes lie in, and up to a few more if many moves read the same bytes.
-- **One long table and a few small fields are only reordered,** so that each of their bytes is both read and written once, and your scratch holds the distance that the table slides. The steps may follow the fields' sizes, but not the table's. A field is small if the table is over 8 times as long.
+- **One long table and a few small fields are only reordered,** so that each of their bytes is both read and written once, and your scratch holds the distance that the table slides. The steps may follow the fields' sizes, but not the table's. A field is small if the table is over 8 times as long. If fields move into unused bytes, the table isn't only reordered, and it may creep.
 
 Otherwise a plan can be long. Because scratch is a last resort, a cycle that has been opened is followed to its end, however narrow the opening is. Shuffling many fields of uneven sizes can take about a step for each byte. A table that slides can still take a step for every few of its bytes:
 - if only part of the room in front of it can be freed without scratch, as when `8..N+8` goes to 0 and `0..8` to N + 2
