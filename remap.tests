@@ -1,5 +1,7 @@
 // Worked examples, with the exact steps that each should take.
 
+import ./tests/layouts { rotation, swap_of }
+
 fn steps_for(moves: [Move], memory_size: Size, scratch_size: Size = 16) -> List<Text> {
   planned = plan(moves, memory_size, scratch_size)
   planned.check(moves)
@@ -61,7 +63,7 @@ test "the cost of planning doesn't depend on the ranges' sizes" {
   expect huge.steps.size == 2 and huge.byte_count == 1 << 51
 }
 
-expect plan([Move.range(0, 1, 1), Move.range(1, 0, 1)], 2, 0) fails :needs_scratch
+expect plan(swap_of(0, 1, 1), 2, 0) fails :needs_scratch
 
 test "a cycle is broken through a duplicate, with no scratch" {
   expect steps_for([Move.range(0, 4, 4), Move.range(4, 0, 4), Move.range(0, 8, 4)], 12)
@@ -80,7 +82,7 @@ test "a duplicate of one byte frees its whole cycle" {
 }
 
 test "a swap goes through as much scratch as it's offered" {
-  swap = [Move.range(0, 3, 3), Move.range(3, 0, 3)]
+  swap = swap_of(0, 3, 3)
   expect steps_for(swap, 6)
     == ["save 0..3 to scratch 0..3", "copy 3..6 to 0..3", "restore scratch 0..3 to 3..6"]
   expect steps_for(swap, 6, 2) == [
@@ -94,12 +96,12 @@ test "a swap goes through as much scratch as it's offered" {
 }
 
 test "a rotation saves only the bytes that wrap around" {
-  expect steps_for([Move.range(4, 0, 1001), Move.range(0, 1001, 4)], 1005) == [
+  expect steps_for(rotation(1005, 4), 1005) == [
     "save 0..4 to scratch 0..4",
     "copy 4..1005 to 0..1001",
     "restore scratch 0..4 to 1001..1005",
   ]
-  expect steps_for([Move.range(0, 4, 1001), Move.range(1001, 0, 4)], 1005) == [
+  expect steps_for(rotation(1005, 1001), 1005) == [
     "save 1001..1005 to scratch 0..4",
     "copy 0..1001 to 4..1005",
     "restore scratch 0..4 to 0..4",
@@ -121,10 +123,6 @@ test "everything that can be written directly comes before the first save" {
   moves = [Move.range(0, 1, 1), Move.range(1, 0, 1), Move.bytes(2, [9]), Move.range(2, 3, 1)]
   expect steps_for(moves, 4)[..3]
     == ["copy 2..3 to 3..4", "write 09 to 2..3", "save 0..1 to scratch 0..1"]
-}
-
-fn swap_of(a: Size, b: Size, size: Size) -> List<Move> {
-  [Move.range(a, b, size), Move.range(b, a, size)]
 }
 
 test "a swap of two words in the largest memory is planned and checked" {
@@ -190,12 +188,8 @@ test "a limit of 0 allows an empty plan, and other faults are reported before it
   expect plan(moves, 8, 0, max_steps: 0) fails :out_of_bounds(2)
 }
 
-fn rotation_by_4(size: Size) -> List<Move> {
-  [Move.range(4, 0, size - 4), Move.range(0, size - 4, 4)]
-}
-
 test "checking a huge rotation fails, and doesn't end the program" {
-  moves = rotation_by_4(1 << 40)
+  moves = rotation(1 << 40, 4)
   plan(moves, 1 << 40, 4).check(moves) catch failure {
     expect "{failure}" == "checking would touch more than 250,000,000 bytes"
     return
@@ -205,7 +199,7 @@ test "checking a huge rotation fails, and doesn't end the program" {
 }
 
 test "checking's limit counts the memory and the scratch together" {
-  moves = rotation_by_4(4096)
+  moves = rotation(4096, 4)
   planned = plan(moves, 4096, 4)
   planned.check(moves, max_bytes: each(4100, Int.max_value()))
   expect planned.check(moves, max_bytes: 4099) fails TooMuchToCheck { limit: 4099 }

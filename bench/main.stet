@@ -2,26 +2,15 @@
 
 import random
 import remap { Move, Plan }
+import /tests/layouts { as_moves, rotation }
 
 const scratch_size = 64
 
 // Shuffles fields of 1 to 16 bytes.
 fn shuffled_fields(count: Size) -> List<Move> {
-  var rng = random.new(1), fields = List<(Size, Size)>(), from = 0
-  for _ in 0..count {
-    size = 1 + rng.below(16)
-    fields.push((from, size))
-    from += size
-  }
-
-  rng.shuffle(edit fields)
-  var moves = List<Move>(), to = 0
-  for (source, size) in fields {
-    moves.push(Move.range(source, to, size))
-    to += size
-  }
-
-  moves
+  var rng = random.new(1)
+  sizes = List.filled_by(count, _ => 1 + rng.below(16))
+  as_moves(layouts.shuffled_fields(edit rng, sizes))
 }
 
 // Shuffles 4-byte words that start `stride` bytes apart.
@@ -40,10 +29,6 @@ fn scattered_reads(count: Size) -> List<Move> {
 // Shuffles words, and also makes many copies of them all, so that each word has many readers.
 fn copied_words(count: Size, copies: Size) -> List<Move> {
   shuffled_words(count) + List.filled_by(copies, i => Move.range(0, 4 * count * (i + 1), 4 * count))
-}
-
-fn rotation(size: Size, distance: Size) -> List<Move> {
-  [Move.range(distance, 0, size - distance), Move.range(0, size - distance, distance)]
 }
 
 fn measure(name: Str, moves: [Move]) {

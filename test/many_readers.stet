@@ -1,6 +1,7 @@
 // Plans 64,000 moves, with a billion pairs in which one reads the other's destination.
 
 import remap { Move }
+import /tests/layouts { copied_reversal }
 
 const words = 32_000
 const size = 4 * words
@@ -11,8 +12,7 @@ fn is_refused(moves: [Move], max_steps: Size) -> Bool {
 }
 
 fn main() -> u8 {
-  moves = List.filled_by(words, i => Move.range(4 * (words - 1 - i), 4 * i, 4))
-    + List.filled_by(words, i => Move.range(0, size * (i + 1), size))
+  moves = copied_reversal(words)
   plan = remap.plan(moves, size * (words + 1), 64)
   Console.print("{plan.steps.size} steps write {plan.byte_count} bytes")
   is_right = plan.steps.size <= 64_000 and plan.byte_count == 4_096_128_000

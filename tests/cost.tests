@@ -2,16 +2,16 @@
 // the same on every machine.
 
 import random
-import remap { Move }
+import remap { Move, Transfer }
+import ./layouts { copied_reversal, rotation, shuffled_fields }
 
 // This sets no time limit, so that the usual limit on a test's work applies.
 test "a buffer is rotated, and the words that wrap around are also copied out in reverse" {
   words = 30_000
   wrapped = 8 * words
   size = 4 * wrapped
-  rotation = [Move.range(wrapped, 0, size - wrapped), Move.range(0, size - wrapped, wrapped)]
   copies = List.filled_by(words, i => Move.range(4 * (words - 1 - i), size + 4 * i, 4))
-  moves = rotation + copies
+  moves = rotation(size, wrapped) + copies
 
   plan = remap.plan(moves, size + 4 * words, 64)
   plan.check(moves)
@@ -22,16 +22,10 @@ const words_per_unit = 2048
 // Shuffles a few blocks, and adds some that come from anywhere. Each block moves whole or word by
 // word, so long ranges and many short ones get in each other's way. No byte has many readers.
 fn mixed_layout(edit rng: random.Rng) -> List<Move> {
-  var blocks = List<(Int, Int)>(), units = 0
-  for _ in 0..2 + rng.below(3) {
-    size = 1 + rng.below(4)
-    blocks.push((units, size))
-    units += size
-  }
-
-  rng.shuffle(edit blocks)
+  sizes = List.filled_by(2 + rng.below(3), _ => 1 + rng.below(4))
+  var blocks = shuffled_fields(edit rng, sizes).map(t => (t.from, t.size))
   for _ in 0..rng.below(3) {
-    blocks.insert(rng.below(blocks.size + 1), (rng.below(units), 1))
+    blocks.insert(rng.below(blocks.size + 1), (rng.below(sizes.sum()), 1))
   }
 
   unit = 4 * words_per_unit
@@ -71,13 +65,12 @@ fn huge_layout(edit rng: random.Rng) -> List<Move> {
     sizes.insert(rng.below(sizes.size + 1), (1 << 40) + rng.below(3))
   }
 
-  var blocks = List.filled_by(sizes.size, i => (sizes[..i].sum(), sizes[i]))
-  rng.shuffle(edit blocks)
+  blocks = shuffled_fields(edit rng, sizes)
   noise = rng.below(4)
   var moves = List<Move>(), to = 0
-  for (start, size) in blocks {
+  for Transfer { from: start, size, .. } in blocks {
     from = if rng.below(8) < noise {
-      blocks[rng.below(blocks.size)].0 + rng.below(8)
+      blocks[rng.below(blocks.size)].from + rng.below(8)
     } else {
       start
     }
@@ -111,13 +104,6 @@ test "most huge layouts are refused, and the others' plans are within the limit"
   }
 
   expect refused > 150
-}
-
-// Reverses some words, and copies all of them to as many other places.
-fn copied_reversal(words: Size) -> List<Move> {
-  size = 4 * words
-  List.filled_by(words, i => Move.range(4 * (words - 1 - i), 4 * i, 4))
-    + List.filled_by(words, i => Move.range(0, size * (i + 1), size))
 }
 
 // Plans the moves, and adds up them and their steps, or them and the limit if they're refused.

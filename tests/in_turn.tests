@@ -2,7 +2,8 @@
 // sizes. A model, which calls none of the package's code, finds the layouts where they can.
 
 import random
-import remap { Move, Transfer }
+import remap { Transfer }
+import ./layouts { as_moves, end_to_end }
 
 fn reads(t: Transfer, at: Int) -> Bool { t.from <= at < t.from + t.size }
 
@@ -43,7 +44,7 @@ fn layout(edit rng: random.Rng, table_size: Size) -> List<Transfer> {
     sizes.insert(rng.below(sizes.size + 1), table_size * (1 + rng.below(2)))
   }
 
-  blocks = List.filled_by(sizes.size, i => (sizes[..i].sum(), sizes[i]))
+  blocks = end_to_end(sizes)
   var placed = blocks.filter(((_, size)) => size >= table_size)
   for (start, size) in blocks {
     is_added = if size < table_size { rng.below(4) > 0 } else { rng.below(6) == 0 }
@@ -76,7 +77,7 @@ test "moves that can be taken one at a time get a short plan, whatever their siz
     tried += 1
 
     // Each move may have to read its bytes from a few places.
-    moves = transfers.map(t => Move.transfer(t))
+    moves = as_moves(transfers)
     plan = remap.plan(moves, 1 << 56, [0, 64][rng.below(2)], max_steps: 3 * moves.size)
     expect plan.scratch_size == 0
     expect plan.byte_count == transfers.sum(t => if t.from == t.to { 0 } else { t.size })
@@ -110,7 +111,7 @@ test "huge ranges that cross each other get a short plan too, if they can go one
     transfers = crossing_layout(edit rng)
     if not can_take_in_turn(transfers) { continue }
     tried += 1
-    moves = transfers.map(t => Move.transfer(t))
+    moves = as_moves(transfers)
     expect remap.plan(moves, 1 << 56, 0, max_steps: 5 * moves.size) succeeds
   }
 

@@ -4,6 +4,7 @@
 import graph
 import random
 import remap { Move, Plan, Step, Transfer }
+import ./layouts { as_moves, shuffled_fields }
 
 // A value is modeled by a label, which is an old byte's address, or negative for a constant.
 fn constant_label(byte: u8) -> Int { -1 - Int(byte) }
@@ -252,27 +253,24 @@ test "moves that may collide agree with the model" (requests: List<Request>, scr
 // Cuts a memory into fields and shuffles them. Then about `noise` in ten of the fields are changed
 // to be left out, to be constants, or to come from anywhere.
 fn random_layout(edit rng: random.Rng, size: Size, noise: Int, longest: Int) -> List<Move> {
-  var fields = List<(Int, Int)>(), from = 0
-  while from < size {
-    field_size = 1 + rng.below(min(longest, size - from))
-    fields.push((from, field_size))
-    from += field_size
+  var sizes = List<Int>(), left = size
+  while left > 0 {
+    field_size = 1 + rng.below(min(longest, left))
+    sizes.push(field_size)
+    left -= field_size
   }
 
-  rng.shuffle(edit fields)
-  var moves = List<Move>(), to = 0
-  for (source, field_size) in fields {
+  var moves = List<Move>()
+  for t in shuffled_fields(edit rng, sizes) {
     if rng.below(10) >= noise {
-      moves.push(Move.range(source, to, field_size))
+      moves.push(:transfer(t))
     } else {
       match rng.below(5) {
         0 => {}
-        1 => moves.push(Move.bytes(to, List.filled_by(field_size, i => u8(i % 10))))
-        else => moves.push(Move.range(rng.below(size - field_size + 1), to, field_size))
+        1 => moves.push(Move.bytes(t.to, List.filled_by(t.size, i => u8(i % 10))))
+        else => moves.push(Move.range(rng.below(size - t.size + 1), t.to, t.size))
       }
     }
-
-    to += field_size
   }
 
   moves
@@ -313,7 +311,7 @@ test "a layout that's scaled up to the largest memory takes the same steps" {
     transfers = random_layout(edit rng, 64, noise: round % 11, longest: 1 + rng.below(64))
       .filter_map(move => if move is :transfer(t) { t } else { none })
     scratch_size = 1 + rng.below(8)
-    small = remap.plan(transfers.map(t => Move.transfer(t)), 64, scratch_size)
+    small = remap.plan(as_moves(transfers), 64, scratch_size)
     moves = transfers.map(t => Move.transfer(scaled(t, factor)))
     expected = small.steps.map(step => match step {
       :direct(t) => Step.direct(scaled(t, factor))

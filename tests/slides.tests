@@ -2,7 +2,8 @@
 // would do. A slow model, which calls none of the package's code, finds the layouts where they do.
 
 import random
-import remap { Move, Transfer }
+import remap { Transfer }
+import ./layouts { as_moves, mirror_image, shuffled_fields }
 
 const table_size = 2000
 const memory_size = table_size + 48
@@ -22,11 +23,8 @@ fn table_layout(edit rng: random.Rng) -> (Transfer, List<Transfer>) {
     to += size
   }
 
-  if rng.below(2) == 0 { (long, fields) } else { (mirrored(long), fields.map(mirrored)) }
-}
-
-fn mirrored(t: Transfer) -> Transfer {
-  Transfer { from: memory_size - t.from - t.size, to: memory_size - t.to - t.size, size: t.size }
+  if rng.below(2) == 0 { return (long, fields) }
+  (mirror_image([long], memory_size)[0], mirror_image(fields, memory_size))
 }
 
 // The bytes that have yet to be copied, and how many of them need each old byte.
@@ -97,7 +95,7 @@ test "a long table isn't cut into many steps if a few would do" {
     tried += 1
 
     // The steps may follow the fields' sizes, but not the table's.
-    plan = remap.plan(([long] + fields).map(t => Move.transfer(t)), memory_size, 8)
+    plan = remap.plan(as_moves([long] + fields), memory_size, 8)
     expect plan.steps.size <= 20 + 3 * fields.sum(t => t.size)
   }
 
@@ -108,22 +106,9 @@ test "a long table isn't cut into many steps if a few would do" {
 // Returns the table's transfer first.
 fn reordered(edit rng: random.Rng, size: Size) -> List<Transfer> {
   longest = [4, 16, 200][rng.below(3)]
-  var transfers = List.filled_by(2 + rng.below(7), i => {
-    Transfer { from: 0, to: 0, size: if i == 0 { size } else { 1 + rng.below(longest) } }
-  })
-
-  var order = List.filled_by(transfers.size, i => i)
-  rng.shuffle(edit order)
-  for place, i in order {
-    transfers[i].from = order[..place].sum(other => transfers[other].size)
-  }
-
-  rng.shuffle(edit order)
-  for place, i in order {
-    transfers[i].to = order[..place].sum(other => transfers[other].size)
-  }
-
-  transfers
+  var sizes: List<Int> = [size] + List.filled_by(1 + rng.below(7), _ => 1 + rng.below(longest))
+  rng.shuffle(edit sizes)
+  shuffled_fields(edit rng, sizes).sorted_by(t => -t.size)
 }
 
 test "a table that's only reordered among fields takes few steps, if the scratch holds its slide" {
@@ -134,7 +119,7 @@ test "a table that's only reordered among fields takes few steps, if the scratch
     transfers = reordered(edit rng, size)
     field_bytes = transfers[1..].sum(t => t.size)
     scratch_size = max(transfers[0].shift().abs(), 1) + [0, 1, 64][rng.below(3)]
-    moves = transfers.map(t => Move.transfer(t))
+    moves = as_moves(transfers)
     plan = remap.plan(moves, size + field_bytes, scratch_size, 1 + 2 * field_bytes)
     is_whole = plan.steps.any(step => step.size() >= size) or transfers[0].shift() == 0
     expect is_whole or plan.steps.size <= 3 * transfers.size

@@ -1,6 +1,7 @@
 // Worked examples of spreading, with the exact ticks that each should have.
 
 import remap { Constant, Move, Plan, Spread, Step, Transfer }
+import ./layouts { rotation, swap_of }
 
 fn texts(spread: Spread) -> List<List<Text>> {
   List.filled_by(spread.ticks.size, tick => spread.steps_in(tick).map(step => "{step}"))
@@ -15,15 +16,12 @@ fn refusal(plan: Plan, budget: Int, overhead: Int, max_steps: Int, word_size: In
   none
 }
 
-// Moves the first four bytes to the end.
-fn rotation(size: Size) -> Plan {
-  remap.plan([Move.range(4, 0, size - 4), Move.range(0, size - 4, 4)], size, 4)
-}
+fn rotating_plan(size: Size) -> Plan { remap.plan(rotation(size, 4), size, 4) }
 
 fn slide_up() -> Plan { remap.plan([Move.range(0, 2, 8)], 10, 0) }
 
 test "a long copy is cut to fill each tick, and every piece pays the overhead" {
-  spread = remap.spread(rotation(4096), budget: 2000, overhead: 10)
+  spread = remap.spread(rotating_plan(4096), budget: 2000, overhead: 10)
   expect texts(spread) == [
     ["save 0..4 to scratch 0..4", "copy 4..1980 to 0..1976"],
     ["copy 1980..3970 to 1976..3966"],
@@ -40,7 +38,7 @@ test "a copy to a higher address gives up its highest bytes first" {
 }
 
 test "a step is only cut if one of its bytes fits" {
-  swap_halves = remap.plan([Move.range(0, 8, 8), Move.range(8, 0, 8)], 16, 4)
+  swap_halves = remap.plan(swap_of(0, 8, 8), 16, 4)
   whole = remap.spread(swap_halves, budget: each(18, 20), overhead: 2)
   expect whole.plan.steps == swap_halves.steps and costs(whole) == [18, 18]
   expect keeps(whole) == [false, false]
@@ -88,7 +86,7 @@ test "the scratch must be kept for one byte of a huge area, even if no step save
 }
 
 test "a budget has to be more than the overhead, and that's reported before the limit" {
-  plan = rotation(4096)
+  plan = rotating_plan(4096)
   expect refusal(plan, 10, 10, each(0, 5000)) == "a tick needs a budget of at least 11"
   expect refusal(plan, 5, 999, 0) == "a tick needs a budget of at least 1,000"
   expect remap.spread(plan, 0) fails :needs_budget(1)
@@ -97,20 +95,20 @@ test "a budget has to be more than the overhead, and that's reported before the 
 
 test "the budget and the overhead may be as large as any Int" {
   most = Int.max_value()
-  expect costs(remap.spread(rotation(1 << 56), most)) == [(1 << 56) + 4]
+  expect costs(remap.spread(rotating_plan(1 << 56), most)) == [(1 << 56) + 4]
   expect costs(remap.spread(slide_up(), most, most - 5)) == [most, most - 2]
   expect refusal(slide_up(), each(0, most), most, most)
     == "a tick needs a budget of at least 9,223,372,036,854,775,808"
 }
 
 test "the limit counts the steps after cutting" {
-  expect remap.spread(rotation(4096), 2000, 10, max_steps: 5).plan.steps.size == 5
-  expect refusal(rotation(4096), 2000, 10, max_steps: 4) == "the plan needs more than 4 steps"
+  expect remap.spread(rotating_plan(4096), 2000, 10, max_steps: 5).plan.steps.size == 5
+  expect refusal(rotating_plan(4096), 2000, 10, max_steps: 4) == "the plan needs more than 4 steps"
 }
 
 test "the limit is 4,000,000 steps by default" {
   set_time_limit(120s)
-  expect remap.spread(rotation(1 << 40), 1) fails :too_many_steps(4_000_000)
+  expect remap.spread(rotating_plan(1 << 40), 1) fails :too_many_steps(4_000_000)
 }
 
 test "a plan that writes nothing has no ticks, whatever the budget" {
@@ -124,7 +122,7 @@ test "a plan that writes nothing has no ticks, whatever the budget" {
 }
 
 test "a huge plan is spread or refused at once" {
-  plan = rotation(1 << 40)
+  plan = rotating_plan(1 << 40)
   spread = remap.spread(plan, 1 << 39)
   expect spread.plan.steps.size == 4 and costs(spread) == [1 << 39, 1 << 39, 4]
   expect refusal(plan, 100, 0, max_steps: 1000) == "the plan needs more than 1,000 steps"
@@ -147,7 +145,7 @@ test "a run takes each tick once, and keeps its place if a call fails" {
 }
 
 test "a tick that uses no scratch still needs the cut plan's" {
-  var run = remap.spread(rotation(12), 4).start()
+  var run = remap.spread(rotating_plan(12), 4).start()
   var memory = copy "abcdefghijkl".bytes, scratch = [u8(0); 4]
   expect not run.take_tick(edit memory, edit scratch)
   expect run.take_tick(edit memory, edit scratch[..3]) fails :scratch(4)
@@ -161,7 +159,7 @@ fn touches(spread: Spread, start: Int, end: Int) -> List<Size?> {
 }
 
 test "a range is touched by each tick that touches any of it" {
-  spread = remap.spread(rotation(4096), budget: 2000, overhead: 10)
+  spread = remap.spread(rotating_plan(4096), budget: 2000, overhead: 10)
   expect touches(spread, 1976, 1980) == [1, 1, 0]
   expect touches(spread, 1900, 4000) == [0, 2, 2]
   expect touches(spread, Int.min_value(), Int.max_value()) == [0, 2, 2]
@@ -177,7 +175,7 @@ test "a range may be read after it's written, and nothing past the memory's end 
 }
 
 test "a long copy is cut between words, so that each is written in one tick" {
-  spread = remap.spread(rotation(4096), budget: 2000, overhead: 10, word_size: 4)
+  spread = remap.spread(rotating_plan(4096), budget: 2000, overhead: 10, word_size: 4)
   expect texts(spread) == [
     ["save 0..4 to scratch 0..4", "copy 4..1980 to 0..1976"],
     ["copy 1980..3968 to 1976..3964"],
@@ -186,7 +184,7 @@ test "a long copy is cut between words, so that each is written in one tick" {
 
   expect costs(spread) == [2000, 1998, 152] and touches(spread, 3964, 3968) == [2, 2, 1]
 
-  by_bytes = remap.spread(rotation(4096), budget: 2000, overhead: 10, word_size: 1)
+  by_bytes = remap.spread(rotating_plan(4096), budget: 2000, overhead: 10, word_size: 1)
   expect costs(by_bytes) == [2000, 2000, 150] and touches(by_bytes, 3964, 3968) == [1, 2, 1]
 }
 
@@ -201,7 +199,7 @@ test "a copy to a higher address gives up its highest words first" {
 }
 
 test "a step is only cut if one of its words fits" {
-  swap_halves = remap.plan([Move.range(0, 8, 8), Move.range(8, 0, 8)], 16, 4)
+  swap_halves = remap.plan(swap_of(0, 8, 8), 16, 4)
   whole = remap.spread(swap_halves, budget: 23, overhead: 2, word_size: 4)
   expect whole.plan.steps == swap_halves.steps and whole.steps_in(0).size == 3
   expect costs(whole) == [18, 18] and keeps(whole) == [false, false]
@@ -213,7 +211,7 @@ test "a step is only cut if one of its words fits" {
 }
 
 test "a swap through whole words of scratch leaves each word all old or all new" {
-  plan = remap.plan([Move.range(0, 8, 8), Move.range(8, 0, 8)], 16, 4)
+  plan = remap.plan(swap_of(0, 8, 8), 16, 4)
   spread = remap.spread(plan, budget: 12, word_size: 4)
   expect costs(spread) == [12, 12]
 
@@ -260,13 +258,13 @@ test "no later step is brought forward to fill a tick" {
 test "a huge plan is cut between huge words at once" {
   budget = 1 << 39
   word_size = 1 << 20
-  spread = remap.spread(rotation(1 << 40), budget, word_size: word_size)
+  spread = remap.spread(rotating_plan(1 << 40), budget, word_size: word_size)
   expect spread.plan.steps.size == 5
   expect costs(spread) == [budget - word_size + 4, budget, word_size]
 }
 
 test "a budget that can't hold a word is refused, and that's reported before the limit" {
-  plan = rotation(4096)
+  plan = rotating_plan(4096)
   expect refusal(plan, each(0, 10, 14, 17), 10, each(0, 5000), word_size: 8)
     == "a tick needs a budget of at least 18"
   expect refusal(plan, 18, 10, 5000, word_size: 8) is none
@@ -280,7 +278,7 @@ test "a budget only has to hold as much of a word as one step has" {
 
 test "a word may be as large as any Int, and then no step is cut" {
   most = Int.max_value()
-  plan = rotation(4096)
+  plan = rotating_plan(4096)
   expect costs(remap.spread(plan, 4092, word_size: most)) == [4, 4092, 4]
   expect remap.spread(plan, 4091, word_size: most) fails :needs_budget(4092)
   expect refusal(slide_up(), each(0, most), most, most, word_size: most)
@@ -288,7 +286,7 @@ test "a word may be as large as any Int, and then no step is cut" {
 }
 
 test "a tick still ends inside a word where one of the plan's own steps does" {
-  swap_words = remap.plan([Move.range(0, 4, 4), Move.range(4, 0, 4)], 8, 2)
+  swap_words = remap.plan(swap_of(0, 4, 4), 8, 2)
   spread = remap.spread(swap_words, 6, word_size: 4)
   expect spread.plan.steps == swap_words.steps and touches(spread, 0, 4) == [0, 1, 1]
 }

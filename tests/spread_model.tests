@@ -4,6 +4,7 @@
 import cores
 import random
 import remap { Accesses, Constant, Move, Plan, Run, Spread, Step, Transfer }
+import ./layouts { as_moves, rotation, shuffled_fields }
 
 const memory_size = 24
 const scratch_size = 10
@@ -245,23 +246,13 @@ fn budget_asked_for(plan: Plan, budget: Int, overhead: Int, word_size: Int) -> u
 }
 
 test "in a shuffle of whole words, each word is all old or all new after every tick" (seed: u64) {
-  var rng = random.new(seed), fields = List<(Size, Size)>(), size = 0
-  for _ in 0..60 {
-    width = 4 * (1 + rng.below(12))
-    fields.push((size, width))
-    size += width
-  }
-
-  rng.shuffle(edit fields)
-  var moves = List<Move>(), to = 0
-  for (from, width) in fields {
-    moves.push(Move.range(from, to, width))
-    to += width
-  }
-
+  var rng = random.new(seed)
+  sizes = List.filled_by(60, _ => 4 * (1 + rng.below(12)))
+  fields = shuffled_fields(edit rng, sizes)
+  size = sizes.sum()
   before = random_bytes(edit rng, size)
-  after = fields.flat_map(((from, width)) => copy before[from..from + width])
-  var run = remap.spread(remap.plan(moves, size, 64), 500, 10, word_size: 4).start()
+  after = fields.flat_map(t => copy before[t.from..t.from + t.size])
+  var run = remap.spread(remap.plan(as_moves(fields), size, 64), 500, 10, word_size: 4).start()
   var memory = copy before, scratch = [u8(0); 64]
   while not run.take_tick(edit memory, edit scratch) {
     for at in 0..size by 4 {
@@ -340,7 +331,7 @@ test "interleaved runs that lend out their scratch give the plan's bytes" (seed:
 }
 
 test "runs on several cores share one spread" {
-  plan = remap.plan([Move.range(0, 17, 7), Move.range(7, 0, 17)], memory_size, 3)
+  plan = remap.plan(rotation(memory_size, 7), memory_size, 3)
   spread = remap.spread(plan, budget: 5, overhead: 1)
   seeds: List<u64> = [1, 2, 3]
   simulate(only: [], () => {

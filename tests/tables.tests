@@ -1,6 +1,7 @@
 // Worked examples with a long table, whose plans have to stay short however long it is.
 
-import remap { Move, Plan, Transfer }
+import remap { Plan, Transfer }
+import ./layouts { as_moves, mirror_image }
 
 fn range(from: Size, to: Size, size: Size) -> Transfer { Transfer { from, to, size } }
 
@@ -8,10 +9,9 @@ fn each_table_size() -> Size { each(4096, 1 << 24, 1 << 40) }
 
 // Plans the transfers, and then their mirror image. Each plan is checked, unless it's huge.
 fn both_plans(transfers: [Transfer], size: Size, scratch_size: Size, limit: Size) -> List<Plan> {
-  mirrored = transfers.map(t => range(size - t.from - t.size, size - t.to - t.size, t.size))
   var plans = List<Plan>()
-  for layout in [transfers, mirrored] {
-    moves = layout.map(t => Move.transfer(t))
+  for layout in [transfers, mirror_image(transfers, size)] {
+    moves = as_moves(layout)
     plan = remap.plan(moves, size, scratch_size, limit)
     if size < 1 << 30 { plan.check(moves) }
     plans.push(plan)
