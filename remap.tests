@@ -1,12 +1,7 @@
 // Worked examples, with the exact steps that each should take.
 
+import ./tests/helpers { steps_for, texts_of }
 import ./tests/layouts { rotation, swap_of }
-
-fn steps_for(moves: [Move], memory_size: Size, scratch_size: Size = 16) -> List<Text> {
-  planned = plan(moves, memory_size, scratch_size)
-  planned.check(moves)
-  planned.steps.map(step => "{step}")
-}
 
 expect steps_for([], 0).is_empty()
 expect steps_for([Move.range(2, 2, 4)], 8).is_empty()
@@ -173,7 +168,7 @@ test "a huge plan is refused at once under a low limit, with or without a cycle"
 
 test "the limit counts steps after they're joined" {
   moves = [Move.range(1, 0, 2), Move.range(1, 2, 1)]
-  expect plan(moves, 3, 0, max_steps: 2).steps.map(step => "{step}")
+  expect texts_of(plan(moves, 3, 0, max_steps: 2).steps)
     == ["copy 1..3 to 0..2", "copy 0..1 to 2..3"]
   expect plan(moves, 3, 0, max_steps: 1) fails :too_many_steps(1)
 }

@@ -1,4 +1,4 @@
-fn direct(from: Size, to: Size, size: Size) -> Step { :direct(Transfer { from, to, size }) }
+import /tests/helpers { direct }
 
 fn restore(from: Size, to: Size, size: Size) -> Step { :restore(Transfer { from, to, size }) }
 

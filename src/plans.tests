@@ -1,5 +1,7 @@
+import /tests/helpers { direct, flaw_in, texts_of }
+
 // Moves the first two of six bytes to the end, and then writes over the new first byte.
-fn rotation() -> List<Step> {
+fn sample_steps() -> List<Step> {
   [
     :save(Transfer { from: 0, to: 0, size: 2 }),
     :direct(Transfer { from: 2, to: 0, size: 4 }),
@@ -8,13 +10,8 @@ fn rotation() -> List<Step> {
   ]
 }
 
-fn flaw_in(plan: Plan, moves: [Move], max_bytes: ByteCount = default_max_bytes) -> Flaw? {
-  plan.check(moves, max_bytes) catch Flaw(flaw) { return flaw }
-  none
-}
-
 test "a plan knows its cost, and can be run again" {
-  plan = Plan.from_steps(rotation(), 6, 16)
+  plan = Plan.from_steps(sample_steps(), 6, 16)
   expect plan.byte_count == 9 and plan.scratch_size == 2
 
   var memory = copy "abcdef".bytes, scratch = [u8(0); 2]
@@ -26,12 +23,12 @@ test "a plan knows its cost, and can be run again" {
 
 test "larger areas keep their extra bytes" {
   var memory = copy "abcdefgh".bytes, scratch = copy "wxyz".bytes
-  Plan.from_steps(rotation(), 6, 2).run(edit memory, edit scratch)
+  Plan.from_steps(sample_steps(), 6, 2).run(edit memory, edit scratch)
   expect memory == "*defabgh".bytes and scratch == "abyz".bytes
 }
 
 test "an area that's too small is refused before anything changes" {
-  plan = Plan.from_steps(rotation(), 6, 2)
+  plan = Plan.from_steps(sample_steps(), 6, 2)
   var memory = copy "abcdef".bytes, scratch = copy "yz".bytes
   expect plan.run(edit memory[..5], edit scratch) fails :memory(6)
   expect plan.run(edit memory, edit scratch[..1]) fails :scratch(2)
@@ -39,8 +36,8 @@ test "an area that's too small is refused before anything changes" {
 }
 
 test "steps that reach outside either area are refused" {
-  expect Plan.from_steps(rotation(), 5, 2) fails StepOutOfBounds { index: 1 }
-  expect Plan.from_steps(rotation(), 6, 1) fails StepOutOfBounds { index: 0 }
+  expect Plan.from_steps(sample_steps(), 5, 2) fails StepOutOfBounds { index: 1 }
+  expect Plan.from_steps(sample_steps(), 6, 1) fails StepOutOfBounds { index: 0 }
 }
 
 test "steps whose bytes can't be counted are refused" {
@@ -53,7 +50,7 @@ test "steps whose bytes can't be counted are refused" {
 
 expect "{TooManyBytes {}}" == "the steps write more than 9223372036854775807 bytes"
 
-expect rotation().map(step => "{step}") == [
+expect texts_of(sample_steps()) == [
   "save 0..2 to scratch 0..2",
   "copy 2..6 to 0..4",
   "restore scratch 0..2 to 4..6",
@@ -63,14 +60,12 @@ expect rotation().map(step => "{step}") == [
 expect "{TooSmall.scratch(1)}" == "the plan needs 1 byte of scratch"
 expect "{TooSmall.memory(6)}" == "the plan needs 6 bytes of memory"
 
-fn direct(from: Size, to: Size, size: Size) -> Step { :direct(Transfer { from, to, size }) }
-
 fn wrong_origin(address: Int, wanted: Origin, found: Origin) -> Flaw {
   :wrong_origin(WrongOrigin { address, wanted, found })
 }
 
 test "a trace follows bytes through scratch" {
-  expect Plan.from_steps(rotation(), 7, 2).trace()
+  expect Plan.from_steps(sample_steps(), 7, 2).trace()
     == [:constant('*'), :memory(3), :memory(4), :memory(5), :memory(0), :memory(1), :memory(6)]
 }
 
@@ -87,7 +82,7 @@ test "a trace follows bytes through scratch that's beyond the memory's size" {
 }
 
 test "the checker accepts a plan for its own moves, and for no others" {
-  plan = Plan.from_steps(rotation(), 6, 2)
+  plan = Plan.from_steps(sample_steps(), 6, 2)
   copies = [Move.range(3, 1, 3), Move.range(0, 4, 2)]
   plan.check([Move.bytes(0, ['*']), copies[0], copies[1]])
 

@@ -3,6 +3,7 @@
 
 import random
 import remap { Constant, Flaw, Move, Origin, Plan, Step, TooMuchToCheck, Transfer, WrongOrigin }
+import ./helpers { flaw_in }
 
 const island_count = 3
 const island_size = 12
@@ -113,11 +114,6 @@ fn Islands.moves_and_steps(edit self) -> (List<Move>, List<Step>) {
 
   @rng.shuffle(edit moves)
   (moves, steps)
-}
-
-fn flaw_in(plan: Plan, moves: [Move], max_bytes: Size = 1 << 56) -> Flaw? {
-  plan.check(moves, max_bytes) catch Flaw(flaw) { return flaw }
-  none
 }
 
 test "the checker names the model's flaw, however far apart the bytes lie" {

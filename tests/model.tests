@@ -4,6 +4,7 @@
 import graph
 import random
 import remap { Move, Plan, Step, Transfer }
+import ./helpers { expect_no_torn_word }
 import ./layouts { as_moves, shuffled_fields }
 
 // A value is modeled by a label, which is an old byte's address, or negative for a constant.
@@ -352,19 +353,12 @@ test "moves of whole words, with whole words of scratch, never tear a word" {
     expect plan.steps.all(step => takes_whole_words(step, word_size))
 
     before = List.filled_by(size, _ => u8(rng.below(256)))
-    var after = copy before, memory = copy before, scratch = [u8(0); 64]
+    var after = copy before, scratch = [u8(0); 64]
     plan.run(edit after, edit scratch)
     overhead = rng.below(4)
     budget = overhead + word_size + rng.below(30)
-    var run = remap.spread(plan, budget, overhead, word_size: word_size).start()
-    while not run.take_tick(edit memory, edit scratch) {
-      for at in 0..size by word_size {
-        word = memory[at..at + word_size]
-        expect word == before[at..at + word_size] or word == after[at..at + word_size]
-      }
-    }
-
-    expect memory == after
+    spread = remap.spread(plan, budget, overhead, word_size: word_size)
+    expect_no_torn_word(spread, word_size, before, after)
   }
 }
 

@@ -1,10 +1,11 @@
 // Worked examples of spreading, with the exact ticks that each should have.
 
 import remap { Constant, Move, Plan, Spread, Step, Transfer }
+import ./helpers { direct, texts_of }
 import ./layouts { rotation, swap_of }
 
 fn texts(spread: Spread) -> List<List<Text>> {
-  List.filled_by(spread.ticks.size, tick => spread.steps_in(tick).map(step => "{step}"))
+  List.filled_by(spread.ticks.size, tick => texts_of(spread.steps_in(tick)))
 }
 
 fn costs(spread: Spread) -> List<Int> { spread.ticks.map(tick => tick.cost) }
@@ -52,7 +53,7 @@ test "a step is only cut if one of its bytes fits" {
 test "handwritten constants are cut, and steps of no bytes are dropped" {
   steps: List<Step> = [
     :save(Transfer { from: 0, to: 0, size: 2 }),
-    :direct(Transfer { from: 0, to: 1, size: 0 }),
+    direct(0, 1, 0),
     :write(Constant { to: 0, bytes: [1, 2, 3] }),
     :save(Transfer { from: 4, to: 0, size: 2 }),
     :restore(Transfer { from: 0, to: 6, size: 2 }),
@@ -75,7 +76,7 @@ test "the scratch must be kept for one byte of a huge area, even if no step save
   half = 1 << 55
   gap = each(0, 1)
   steps: List<Step> = [
-    :direct(Transfer { from: half, to: 0, size: half }),
+    direct(half, 0, half),
     :save(Transfer { from: 0, to: 0, size: half }),
     :save(Transfer { from: 0, to: half + gap, size: half - gap }),
     :restore(Transfer { from: 0, to: 0, size: 2 * half }),
@@ -245,11 +246,7 @@ test "constants are cut between words, and the limit counts those pieces" {
 }
 
 test "no later step is brought forward to fill a tick" {
-  steps: List<Step> = [
-    :direct(Transfer { from: 12, to: 1, size: 2 }),
-    :direct(Transfer { from: 12, to: 4, size: 4 }),
-    :direct(Transfer { from: 12, to: 9, size: 1 }),
-  ]
+  steps: List<Step> = [direct(12, 1, 2), direct(12, 4, 4), direct(12, 9, 1)]
 
   spread = remap.spread(Plan.from_steps(steps, 16, 0), 4, word_size: 4)
   expect spread.plan.steps == steps and costs(spread) == [2, 4, 1]

@@ -4,6 +4,7 @@
 import cores
 import random
 import remap { Accesses, Constant, Move, Plan, Run, Spread, Step, Transfer }
+import ./helpers { expect_no_torn_word }
 import ./layouts { as_moves, rotation, shuffled_fields }
 
 const memory_size = 24
@@ -252,16 +253,8 @@ test "in a shuffle of whole words, each word is all old or all new after every t
   size = sizes.sum()
   before = random_bytes(edit rng, size)
   after = fields.flat_map(t => copy before[t.from..t.from + t.size])
-  var run = remap.spread(remap.plan(as_moves(fields), size, 64), 500, 10, word_size: 4).start()
-  var memory = copy before, scratch = [u8(0); 64]
-  while not run.take_tick(edit memory, edit scratch) {
-    for at in 0..size by 4 {
-      word = memory[at..at + 4]
-      expect word == before[at..at + 4] or word == after[at..at + 4]
-    }
-  }
-
-  expect memory == after
+  spread = remap.spread(remap.plan(as_moves(fields), size, 64), 500, 10, word_size: 4)
+  expect_no_torn_word(spread, 4, before, after)
 }
 
 fn passes(plan: Plan, moves: [Move]) -> Bool {
