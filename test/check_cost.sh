@@ -3,7 +3,7 @@
 # bytes at several strides, and none may take more work or memory than a stride of 64 does.
 set -eu
 
-printf 'accepted_count(1 << %s)\n' 6 4 10 16 32 54 | stet eval tests/checker.tests --cost |
+printf 'accepted_count(1 << %s)\n' 6 4 10 16 32 54 | stet eval tests/check_cost.tests --cost |
   awk '
     $4 == "=>" { call = $1 " " $2 " " $3 }
     $1 == "cost:" {

@@ -8,7 +8,7 @@ layouts=400  # Of each kind.
 limit=6000  # Units for each move or step, which is about twice what any of these layouts needs.
 
 for name in moves_and_steps moves_and_limit; do seq -f "$name(%g)" "$layouts"; done |
-  stet eval tests/cost.tests --cost |
+  stet eval tests/plan_cost.tests --cost |
   awk -v layouts="$((2 * layouts))" -v limit="$limit" '
     $2 == "=>" { call = $1; count = $3 }
     $1 == "cost:" && count ~ /^[0-9]+$/ {

@@ -9,7 +9,7 @@ calls=$(for limit in 0 20_000; do
   seq -f "moves_and_length(many_readers(%g), $limit)" 24
 done)
 
-echo "$calls" | stet eval tests/cost.tests --cost |
+echo "$calls" | stet eval tests/plan_cost.tests --cost |
   awk -v calls="$(echo "$calls" | wc -l)" -v heap="$heap" '
     NF > 1 && $(NF - 1) == "=>" { call = $0; count = $NF }
     $1 == "cost:" {

@@ -1,8 +1,18 @@
 // Helpers that several files of tests share.
 
-import remap { ByteCount, Flaw, Move, Plan, Spread, Step, Transfer }
+import remap { ByteCount, Constant, Flaw, Move, Plan, Spread, Step, Transfer }
 
 pub fn direct(from: Size, to: Size, size: Size) -> Step { :direct(Transfer { from, to, size }) }
+
+// Moves the first two of six bytes to the end, and then writes over the new first byte.
+pub fn sample_steps() -> List<Step> {
+  [
+    :save(Transfer { from: 0, to: 0, size: 2 }),
+    :direct(Transfer { from: 2, to: 0, size: 4 }),
+    :restore(Transfer { from: 0, to: 4, size: 2 }),
+    :write(Constant { to: 0, bytes: ['*'] }),
+  ]
+}
 
 pub fn texts_of(steps: [Step]) -> List<Text> { steps.map(step => "{step}") }
 

@@ -1,7 +1,8 @@
-// Worked examples, with the exact steps that each should take.
+// Worked examples of planning, with the exact steps that each should take, or the refusal.
 
-import ./tests/helpers { steps_for, texts_of }
-import ./tests/layouts { rotation, swap_of }
+import remap { Conflict, Move, Refusal, plan }
+import ./helpers { steps_for, texts_of }
+import ./layouts { rotation, swap_of }
 
 expect steps_for([], 0).is_empty()
 expect steps_for([Move.range(2, 2, 4)], 8).is_empty()
@@ -35,27 +36,6 @@ test "a long slide waits for its gap to open fully" {
     "copy 0..96 to 4..100",
     "copy 104..106 to 100..102",
   ]
-}
-
-// A table slides up by 2. One byte of its gap opens a few steps after the other, because a short
-// range has to creep out of the way. Two of the table's bytes are also copied to where it started.
-fn late_opening(size: Size) -> List<Move> {
-  [
-    Move.range(0, 2, size),
-    Move.range(10, 0, 2),
-    Move.range(size + 11, size + 2, 16),
-    Move.range(size + 3, size + 18, 8),
-    Move.range(size, size + 26, 1),
-  ]
-}
-
-test "a long slide whose gap opens late takes no more steps than a shorter one" {
-  expect steps_for(late_opening(100_000), 100_027).size == steps_for(late_opening(100), 127).size
-}
-
-test "the cost of planning doesn't depend on the ranges' sizes" {
-  huge = plan([Move.range(1, 0, 1 << 50), Move.range(0, 1 << 51, 1 << 50)], 1 << 52, 0)
-  expect huge.steps.size == 2 and huge.byte_count == 1 << 51
 }
 
 expect plan(swap_of(0, 1, 1), 2, 0) fails :needs_scratch
@@ -101,17 +81,6 @@ test "a rotation saves only the bytes that wrap around" {
     "copy 0..1001 to 4..1005",
     "restore scratch 0..4 to 0..4",
   ]
-}
-
-test "two fields that pass the same long blocks take a few steps" {
-  moves = [
-    Move.range(4, 0, 2000),
-    Move.range(2008, 2000, 1000),
-    Move.range(0, 3000, 4),
-    Move.range(2004, 3004, 4),
-  ]
-
-  expect steps_for(moves, 3008).size == 6
 }
 
 test "everything that can be written directly comes before the first save" {
@@ -182,23 +151,3 @@ test "a limit of 0 allows an empty plan, and other faults are reported before it
   expect plan(moves[..2], 8, 0, max_steps: 0) fails Refusal.conflict(conflict)
   expect plan(moves, 8, 0, max_steps: 0) fails :out_of_bounds(2)
 }
-
-test "checking a huge rotation fails, and doesn't end the program" {
-  moves = rotation(1 << 40, 4)
-  plan(moves, 1 << 40, 4).check(moves) catch failure {
-    expect "{failure}" == "checking would touch more than 250,000,000 bytes"
-    return
-  }
-
-  panic("the rotation was checked")
-}
-
-test "checking's limit counts the memory and the scratch together" {
-  moves = rotation(4096, 4)
-  planned = plan(moves, 4096, 4)
-  planned.check(moves, max_bytes: each(4100, Int.max_value()))
-  expect planned.check(moves, max_bytes: 4099) fails TooMuchToCheck { limit: 4099 }
-}
-
-expect "{TooMuchToCheck { limit: 4099 }}" == "checking would touch more than 4,099 bytes"
-expect "{TooMuchToCheck { limit: 1 }}" == "checking would touch more than 1 byte"

@@ -1,6 +1,8 @@
-// Worked examples with a long table, whose plans have to stay short however long it is.
+// Worked examples whose plans have to stay short, whichever steps they take. A layout that's found
+// to take too many steps belongs here.
 
-import remap { Plan, Transfer }
+import remap { Move, Plan, Transfer }
+import ./helpers { steps_for }
 import ./layouts { as_moves, mirror_image }
 
 fn range(from: Size, to: Size, size: Size) -> Transfer { Transfer { from, to, size } }
@@ -70,4 +72,59 @@ test "a table slides in one step, however many fields are copied from it" {
   n = 1 << 40
   fields = List.filled_by(100, i => range(1600 + i, n + 8 * i, 8))
   expect both_plans(fields + [range(800, 0, n)], n + 800, 0, limit: 101) succeeds
+}
+
+// A table slides up by 2. One byte of its gap opens a few steps after the other, because a short
+// range has to creep out of the way. Two of the table's bytes are also copied to where it started.
+fn late_opening(size: Size) -> List<Move> {
+  [
+    Move.range(0, 2, size),
+    Move.range(10, 0, 2),
+    Move.range(size + 11, size + 2, 16),
+    Move.range(size + 3, size + 18, 8),
+    Move.range(size, size + 26, 1),
+  ]
+}
+
+test "a long slide whose gap opens late takes no more steps than a shorter one" {
+  expect steps_for(late_opening(100_000), 100_027).size == steps_for(late_opening(100), 127).size
+}
+
+test "the cost of planning doesn't depend on the ranges' sizes" {
+  huge = remap.plan([Move.range(1, 0, 1 << 50), Move.range(0, 1 << 51, 1 << 50)], 1 << 52, 0)
+  expect huge.steps.size == 2 and huge.byte_count == 1 << 51
+}
+
+test "two fields that pass the same long blocks take a few steps" {
+  moves = [
+    Move.range(4, 0, 2000),
+    Move.range(2008, 2000, 1000),
+    Move.range(0, 3000, 4),
+    Move.range(2004, 3004, 4),
+  ]
+
+  expect steps_for(moves, 3008).size == 6
+}
+
+// Each word of a buffer is copied out, and then filled from one of many copies of the whole buffer.
+// If the words all went first, each of those copies would have to gather them one by one.
+fn scattered_buffer(words: Size, at: Size = 0) -> List<Move> {
+  size = 4 * words
+  List.filled_by(words, i => i).flat_map(i => [
+    Move.range(at + 4 * i, at + size * (words + 1) + 8 * i, 4),
+    Move.range(at + size * (i + 1) + 4 * (words - 1 - i), at + 4 * i, 4),
+    Move.range(at, at + size * (i + 1), size),
+  ])
+}
+
+test "many readers of the same bytes aren't each cut into many steps" {
+  moves = scattered_buffer(300)
+  remap.plan(moves, 1 << 56, 0, max_steps: 4 * moves.size).check(moves)
+}
+
+test "a table that creeps while those readers are split doesn't do so for long" {
+  (at, size) = (1 << 50, 1 << 40)
+  slide = [Move.range(8, 0, size), Move.range(16, size, 4)]
+  moves = scattered_buffer(300, at) + slide
+  expect remap.plan(moves, 1 << 56, 0, max_steps: 12 * moves.size) succeeds
 }

@@ -67,9 +67,9 @@ fn bytes_touched(moves: [Move], steps: [Step]) -> Size {
 }
 
 // Draws ranges that each lie within an island. The same seed draws the same ones at any stride.
-data Islands { rng: random.Rng, stride: Size }
+pub data Islands { rng: random.Rng, stride: Size }
 
-fn Islands.end(self) -> Size { island_count * @stride }
+pub fn Islands.end(self) -> Size { island_count * @stride }
 
 fn Islands.address(edit self, size: Size) -> Size {
   (1 + @rng.below(island_count)) * @stride - size - @rng.below(island_size - size + 1)
@@ -87,7 +87,7 @@ fn Islands.constant(edit self) -> Constant {
 
 // Returns some moves, and steps that would carry out each by itself. They may spoil each other,
 // and now and then a move has no step, or a step has no move.
-fn Islands.moves_and_steps(edit self) -> (List<Move>, List<Step>) {
+pub fn Islands.moves_and_steps(edit self) -> (List<Move>, List<Step>) {
   var moves = List<Move>(), steps = List<Step>()
   for _ in 0..@rng.below(7) {
     t = @transfer()
@@ -145,16 +145,4 @@ test "the checker names the model's flaw, however far apart the bytes lie" {
   expect flaws.count(flaw => flaw is none) > 300
   expect flaws.count(flaw => flaw is some(:stray_write(_))) > 300
   expect flaws.count(flaw => flaw is some(:wrong_origin(_))) > 300
-}
-
-// Checks drawn plans, and counts those that pass. test/check_cost.sh compares what that costs at
-// several strides.
-fn accepted_count(stride: Size) -> Int {
-  var islands = Islands { rng: random.new(2), stride }, count = 0
-  for _ in 0..200 {
-    (moves, steps) = islands.moves_and_steps()
-    if flaw_in(Plan.from_steps(steps, islands.end(), islands.end()), moves) is none { count += 1 }
-  }
-
-  count
 }

@@ -1,5 +1,5 @@
-// Layouts that try the work that planning takes. It's counted, and not timed, so the results are
-// the same on every machine.
+// Layouts that try the work and the memory that planning takes. Those are counted, and not timed,
+// so the results are the same on every machine.
 
 import random
 import remap { Move, Transfer }
@@ -137,27 +137,4 @@ fn many_readers(seed: u64) -> List<Move> {
   // One more copy may wait for nothing.
   if rng.below(2) == 0 { moves.push(Move.range(0, size * (words + 1), size)) }
   moves
-}
-
-// Each word of a buffer is copied out, and then filled from one of many copies of the whole buffer.
-// If the words all went first, each of those copies would have to gather them one by one.
-fn scattered_buffer(words: Size, at: Size = 0) -> List<Move> {
-  size = 4 * words
-  List.filled_by(words, i => i).flat_map(i => [
-    Move.range(at + 4 * i, at + size * (words + 1) + 8 * i, 4),
-    Move.range(at + size * (i + 1) + 4 * (words - 1 - i), at + 4 * i, 4),
-    Move.range(at, at + size * (i + 1), size),
-  ])
-}
-
-test "many readers of the same bytes aren't each cut into many steps" {
-  moves = scattered_buffer(300)
-  remap.plan(moves, 1 << 56, 0, max_steps: 4 * moves.size).check(moves)
-}
-
-test "a table that creeps while those readers are split doesn't do so for long" {
-  (at, size) = (1 << 50, 1 << 40)
-  slide = [Move.range(8, 0, size), Move.range(16, size, 4)]
-  moves = scattered_buffer(300, at) + slide
-  expect remap.plan(moves, 1 << 56, 0, max_steps: 12 * moves.size) succeeds
 }

@@ -236,10 +236,10 @@ test "every way to fill five bytes agrees with the model" {
 }
 
 type Small = Int where 0 <= it <= 8
-type Request = range(Small, Small, Small) | bytes(Small, Bool, Bool)
+type SmallMove = range(Small, Small, Small) | bytes(Small, Bool, Bool)
 
-test "moves that may collide agree with the model" (requests: List<Request>, scratch_size: Small) {
-  moves = requests.map(request => match request {
+test "moves that may collide agree with the model" (drawn: List<SmallMove>, scratch_size: Small) {
+  moves = drawn.map(move => match move {
     :range(from, to, size) => Move.range(from, to, size)
     :bytes(to, a, b) => Move.bytes(to, [u8(Int(a)), u8(Int(b))])
   })
