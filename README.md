@@ -144,14 +144,14 @@ These hold for all moves and sizes, as long as memory doesn't run out. The main 
 ## What's only tested
 Tests compare the planner with a byte-by-byte model, on every way to fill five bytes and on thousands of random layouts. They try the rules above too, on memories of up to 200,000 bytes, and that a layout which is scaled up to 2^56 bytes takes the same steps. Another model checks the checker, in memories of up to 2^56 bytes, and a third fills ticks a word at a time. Only the tests cover:
 - that every limit that a plan is within gives that same plan. The proofs are about one call, and don't compare two limits
-- that a refusal's work follows the moves and the limit, on drawn layouts with tables of 2^40 bytes (test/cost.sh)
+- that a refusal's work follows the moves and the limit, on drawn layouts with tables of 2^40 bytes (test/plan_cost.sh)
 - that untouched bytes cost `check` nothing (test/check_cost.sh), that failing for its limit costs nothing for each byte, and which flaw it names if there are several
 - that just the ranges on a circle are split, and that no steps are left that could be joined
 - that each byte that changes is written once, that every saved byte is restored, and what each cycle costs. So the proofs say that `byte_count` is exact, but not that it's small
 - that moves which can be taken one at a time get a plan whose length doesn't follow their sizes, on drawn layouts with up to three tables of 2^40 bytes
 - that a table which is only reordered among a few fields takes few steps if the scratch holds its slide, on drawn layouts
 - that a sliding table isn't cut into many steps where a few would do, on drawn layouts with one such table that can move without scratch
-- that planning's work follows the moves and the steps, on drawn layouts whose bytes have few readers (test/cost.sh)
+- that planning's work follows the moves and the steps, on drawn layouts whose bytes have few readers (test/plan_cost.sh)
 - that planning's memory follows the moves and the steps, or for a refusal the limit, on drawn layouts whose bytes have many readers (test/plan_memory.sh)
 - that the order of the moves doesn't affect the plan
 - that moves of whole words, with whole words of scratch, get steps of whole words. That spreading tears no word of such a plan is proved

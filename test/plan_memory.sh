@@ -2,22 +2,10 @@
 # The memory that planning takes follows the moves and the steps, or for a refusal the limit,
 # however many moves read the same bytes.
 set -eu
+. test/expect_costs.sh
 
-heap=600  # Bytes for each move or step, of which none of these layouts needs more than 400.
-calls=$(for limit in 0 20_000; do
+# None of these layouts needs more than 400 bytes for each move or step.
+for limit in 0 20_000; do
   echo "moves_and_length(copied_reversal(2000), $limit)"
   seq -f "moves_and_length(many_readers(%g), $limit)" 24
-done)
-
-echo "$calls" | stet eval tests/plan_cost.tests --cost |
-  awk -v calls="$(echo "$calls" | wc -l)" -v heap="$heap" '
-    NF > 1 && $(NF - 1) == "=>" { call = $0; count = $NF }
-    $1 == "cost:" {
-      if (count ~ /^[0-9]+$/ && $7 <= heap * count) passed++
-      else printf "%s: %d bytes\n", call, $7
-      count = ""
-    }
-    END {
-      printf "%d of %d layouts were planned within the limit\n", passed, calls
-      exit passed != calls
-    }'
+done | expect_costs tests/plan_cost.tests 'heap <= 600 * count'

@@ -49,7 +49,8 @@ fn mixed_layout(edit rng: random.Rng) -> List<Move> {
   moves
 }
 
-// Plans a drawn layout, and counts its moves and steps. test/cost.sh compares that with the work.
+// Plans a drawn layout, and counts its moves and steps. test/plan_cost.sh compares that with the
+// work.
 fn moves_and_steps(seed: u64) -> Int {
   var rng = random.new(seed)
   moves = mixed_layout(edit rng)
@@ -82,8 +83,8 @@ fn huge_layout(edit rng: random.Rng) -> List<Move> {
   moves
 }
 
-// Plans a drawn layout under a limit, and adds that to its moves. test/cost.sh compares the sum
-// with the work.
+// Plans a drawn layout under a limit, and adds that to its moves. test/plan_cost.sh compares the
+// sum with the work.
 fn moves_and_limit(seed: u64) -> Int {
   var rng = random.new(seed)
   moves = huge_layout(edit rng)
