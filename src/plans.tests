@@ -38,6 +38,15 @@ test "steps whose bytes can't be counted are refused" {
   expect Plan.from_steps(most, 1 << 56, 0).byte_count == Int.max_value()
 }
 
+test "a step that's out of bounds is reported before a byte count that's too large" {
+  steps =
+    List.filled(128, direct(0, 0, 1 << 56)) + [Step.save(Transfer { from: 0, to: 0, size: 1 })]
+  expect Plan.from_steps(steps, 1 << 56, 0) fails StepOutOfBounds { index: 128 }
+}
+
+expect "{StepOutOfBounds { index: 128 }}"
+  == "step 128 reaches outside the memory or the scratch area"
+
 expect "{TooManyBytes {}}" == "the steps write more than 9223372036854775807 bytes"
 
 expect texts_of(sample_steps()) == [

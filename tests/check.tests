@@ -8,6 +8,11 @@ fn wrong_origin(address: Int, wanted: Origin, found: Origin) -> Flaw {
   :wrong_origin(WrongOrigin { address, wanted, found })
 }
 
+fn failure_of(plan: Plan, moves: [Move], max_bytes: Size) -> Text? {
+  plan.check(moves, max_bytes) catch failure { return "{failure}" }
+  none
+}
+
 test "a trace follows bytes through scratch" {
   expect Plan.from_steps(sample_steps(), 7, 2).trace()
     == [:constant('*'), :memory(3), :memory(4), :memory(5), :memory(0), :memory(1), :memory(6)]
@@ -108,6 +113,19 @@ test "checking's limit counts the memory and the scratch together" {
   planned = remap.plan(moves, 4096, 4)
   planned.check(moves, max_bytes: each(4100, Int.max_value()))
   expect planned.check(moves, max_bytes: 4099) fails TooMuchToCheck { limit: 4099 }
+}
+
+test "the limit counts a move's source even if no step reads it" {
+  plan = Plan.from_steps([], 12, 0)
+  moves = [Move.range(0, 8, 4)]
+  expect failure_of(plan, moves, 8) == "byte 8 gets old byte 8, but should get old byte 0"
+  expect failure_of(plan, moves, 7) == "checking would touch more than 7 bytes"
+}
+
+test "the limit counts a stray write's bytes" {
+  plan = Plan.from_steps([direct(0, 4, 2)], 12, 0)
+  expect failure_of(plan, [], 4) == "byte 4 is written, but it's outside all destinations"
+  expect failure_of(plan, [], 3) == "checking would touch more than 3 bytes"
 }
 
 expect "{TooMuchToCheck { limit: 4099 }}" == "checking would touch more than 4,099 bytes"

@@ -56,6 +56,18 @@ test "a duplicate of one byte frees its whole cycle" {
   ]
 }
 
+test "a duplicate of one byte comes before scratch, even if the table then creeps" {
+  moves = rotation(4096, 4) + [Move.range(0, 4096, 1)]
+  planned = plan(moves, 4097, 16)
+  expect planned.steps.size == 2050 and planned.byte_count == 4100 and planned.scratch_size == 3
+  expect plan(moves, 4097, 0) fails :needs_scratch
+}
+
+test "a word that a table slides over is read from its duplicate, and joins the table's step" {
+  expect steps_for([Move.range(8, 0, 16), Move.range(0, 16, 4), Move.range(0, 24, 4)], 28, 0)
+    == ["copy 0..4 to 24..28", "copy 8..28 to 0..20"]
+}
+
 test "a swap goes through as much scratch as it's offered" {
   swap = swap_of(0, 3, 3)
   expect steps_for(swap, 6)

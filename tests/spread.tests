@@ -122,6 +122,14 @@ test "a plan that writes nothing has no ticks, whatever the budget" {
   expect run.take_tick(edit memory, edit scratch)
 }
 
+test "a save of no bytes counts toward the plan's scratch, but not toward the cut plan's" {
+  plan = Plan.from_steps([:save(Transfer { from: 0, to: 3, size: 0 })], 8, 4)
+  expect plan.byte_count == 0 and plan.scratch_size == 3
+
+  spread = remap.spread(plan, 1)
+  expect spread.ticks.is_empty() and spread.plan.scratch_size == 0
+}
+
 test "a huge plan is spread or refused at once" {
   plan = rotating_plan(1 << 40)
   spread = remap.spread(plan, 1 << 39)
@@ -175,6 +183,14 @@ test "a range may be read after it's written, and nothing past the memory's end 
   expect touches(spread, 3, 100) == [none, none, none]
 }
 
+test "a word that has slid is read again from its new place, in a later tick" {
+  plan = remap.plan([Move.range(8, 0, 24), Move.range(16, 24, 4)], 32, 0)
+  spread = remap.spread(plan, budget: 12, word_size: 4)
+  expect texts(spread)
+    == [["copy 8..20 to 0..12"], ["copy 20..32 to 12..24"], ["copy 8..12 to 24..28"]]
+  expect touches(spread, 8, 12) == [0, 0, 2]
+}
+
 test "a long copy is cut between words, so that each is written in one tick" {
   spread = remap.spread(rotating_plan(4096), budget: 2000, overhead: 10, word_size: 4)
   expect texts(spread) == [
@@ -219,6 +235,13 @@ test "a swap through whole words of scratch leaves each word all old or all new"
   var run = spread.start(), memory = copy "aaaabbbbccccdddd".bytes, scratch = [u8(0); 4]
   expect not run.take_tick(edit memory, edit scratch) and memory == "ccccbbbbaaaadddd".bytes
   expect run.take_tick(edit memory, edit scratch) and memory == "ccccddddaaaabbbb".bytes
+}
+
+test "a swap through a word and a half of scratch leaves a word half new" {
+  spread = remap.spread(remap.plan(swap_of(0, 8, 8), 16, 6), budget: 12, word_size: 4)
+  expect costs(spread) == [12, 12] and keeps(spread) == [true, false]
+  expect texts(spread)[0] == ["save 0..6 to scratch 0..6", "copy 8..14 to 0..6"]
+  expect touches(spread, 4, 8)[..2] == [0, 1]
 }
 
 test "saves and restores are cut by the memory's words, and not the scratch's" {
