@@ -1,6 +1,8 @@
 // A set of addresses, numbered from 0 with no gaps, so that a list can hold something for each
 // however far apart they lie. The checker relies on it, so the planner mustn't use it.
 
+import ./moves { max_address }
+
 pub data Span { start: Size, end: Size }
 
 pub spec fn Span.has(self, at: Int) -> Bool { @start <= at < @end }
@@ -89,9 +91,9 @@ pub spec fn Addresses.index(self, at: Int) -> Int {
 
 pub proof fn Addresses.size_is_count(self, is_member: fn(Int) -> Bool) {
   require every at: Int { @has(at) == is_member(at) }
-  claim @size == range_list(0, 1 << 56).count(is_member)
+  claim @size == range_list(0, max_address).count(is_member)
 
-  @count_below(1 << 56, @runs.size, is_member)
+  @count_below(max_address, @runs.size, is_member)
 }
 
 // Counts the addresses below `end`, given how many runs start there.

@@ -190,7 +190,7 @@ pub fn Plan.check(self, moves: [Move], max_bytes: ByteCount = default_max_bytes)
 }
 
 fn destinations_of(moves: [Move]) -> Addresses {
-  proved require every move in moves { move.fits(1 << 56) }
+  proved require every move in moves { move.fits(max_address) }
   claim every at: Int { result.has(at) == is_covered(moves, at) }
 
   Addresses(moves.map(move => Span { start: move.start(), end: move.end() }))
@@ -217,7 +217,7 @@ fn Plan.touched_addresses(
   destinations: Addresses,
   has_strays: Bool,
 ) -> Addresses {
-  proved require every move in moves { move.fits(1 << 56) }
+  proved require every move in moves { move.fits(max_address) }
   proved require every at: Int { destinations.has(at) == is_covered(moves, at) }
   proved require has_strays or every step in @steps { destinations.has_all(step.written()) }
   claim every at: Int { result.has(at) == is_touched(@steps, moves, at) }

@@ -1,7 +1,7 @@
 // Old bytes that are read from somewhere else, so that their own place can be overwritten.
 
 import sorted { SortedMap }
-import ./moves { Shift, Transfer }
+import ./moves { Shift, Transfer, max_address }
 import ./plans { Source, Step }
 
 // The old bytes of `start..end` are to be read from another place.
@@ -13,7 +13,7 @@ pub type Place =
 
 // Returns the step that carries out a transfer whose source lies within the detour.
 pub fn Detour.step_for(self, transfer: Transfer) -> Step {
-  proved require @fits(1 << 56, 1 << 56) and @has(transfer.from)
+  proved require @fits(max_address, max_address) and @has(transfer.from)
 
   match @place {
     :duplicate(shift) => :direct(Transfer { ..transfer, from: transfer.from + shift })
@@ -51,7 +51,9 @@ spec fn is_orderly(by_end: SortedMap<Int, Detour>) -> Bool {
 
   entries = by_end.entries()
   by_end.is_valid()
-    and (every a in entries { a.key == a.value.end and a.value.fits(1 << 56, 1 << 56) })
+    and (every a in entries {
+      a.key == a.value.end and a.value.fits(max_address, max_address)
+    })
     and every a in entries {
       every b in entries { a.key >= b.key or a.key <= b.value.start }
     }
@@ -75,7 +77,7 @@ pub spec fn Detours.is_empty(self) -> Bool {
 pub spec fn Detours.location(self, at: Int) -> Source { @at(at) else :memory(at) }
 
 pub spec fn Detours.holds(self, detour: Detour) -> Bool {
-  detour.fits(1 << 56, 1 << 56)
+  detour.fits(max_address, max_address)
     and every at in detour.start..detour.end { @at(at) == detour.location(at) }
 }
 
@@ -129,7 +131,7 @@ pub fn Detours.first_from(self, address: Size) -> Detour? {
 // Neighbors that lead to one duplicate become one detour. Otherwise each of many readers would take
 // a step for each of them, and those steps would fill the memory before they were joined.
 pub fn Detours.add(edit self, detour: Detour) {
-  proved require detour.fits(1 << 56, 1 << 56)
+  proved require detour.fits(max_address, max_address)
   proved require every at in detour.start..detour.end { not @has(at) }
   claim @has_added(old self, detour)
 
@@ -151,7 +153,7 @@ pub fn Detours.add(edit self, detour: Detour) {
 }
 
 pub fn Detours.add_all(edit self, added: [Detour]) {
-  proved require every detour in added { detour.fits(1 << 56, 1 << 56) }
+  proved require every detour in added { detour.fits(max_address, max_address) }
   proved require every j in 0..added.size {
     every i in 0..j { added[j].end <= added[i].start }
   }
@@ -170,7 +172,7 @@ pub fn Detours.add_all(edit self, added: [Detour]) {
 }
 
 fn Detours.insert(edit self, detour: Detour) {
-  proved require detour.fits(1 << 56, 1 << 56)
+  proved require detour.fits(max_address, max_address)
   proved require every at in detour.start..detour.end { not @has(at) }
   claim @has_added(old self, detour)
 

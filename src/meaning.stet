@@ -204,8 +204,8 @@ pub spec fn is_scratch_used(steps: [Step], at: Int) -> Bool {
 
 // How many different bytes the steps and the moves read or write, in both areas together.
 pub spec fn bytes_touched(steps: [Step], moves: [Move]) -> Int {
-  range_list(0, 1 << 56).count(at => is_touched(steps, moves, at))
-    + range_list(0, 1 << 56).count(at => is_scratch_used(steps, at))
+  range_list(0, max_address).count(at => is_touched(steps, moves, at))
+    + range_list(0, max_address).count(at => is_scratch_used(steps, at))
 }
 
 // Whether a byte that isn't finished after these steps has to get this source's value.

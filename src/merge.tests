@@ -44,7 +44,10 @@ test "moves outside the memory are refused" {
   expect merge([Move.range(0, 1, 1), Move.range(7, 2, 2)], 8) fails :out_of_bounds(1)
   expect merge([Move.range(0, 7, 2)], 8) fails :out_of_bounds(0)
   expect merge([Move.bytes(9, [])], 8) fails :out_of_bounds(0)
-  expect merge([Move.range(1 << 56, 1 << 56, 1 << 56)], 1 << 56) fails :out_of_bounds(0)
+  expect merge(
+    [Move.range(Size.largest(), Size.largest(), Size.largest())],
+    Size.largest(),
+  ) fails :out_of_bounds(0)
 }
 
 expect "{conflict(0, 2, 7)}" == "moves 0 and 2 want different things in byte 7"

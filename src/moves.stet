@@ -1,9 +1,12 @@
 // What the caller asks for: which bytes belong at which new places.
 
+// The largest Size. No range ends above it, in the memory or in the scratch.
+internal const max_address = 1 << 56
+
 // The `size` bytes that start at `from` go to `to`. The two ranges may overlap.
 pub data Transfer { from: Size, to: Size, size: Size }
 
-internal type Shift = Int where -(1 << 56) <= it <= 1 << 56
+internal type Shift = Int where -max_address <= it <= max_address
 
 // Returns how far the bytes travel, which is negative if they go to lower addresses.
 pub fn Transfer.shift(self) -> Int { @to - @from }

@@ -7,7 +7,7 @@ import ./cells { Cell, Cells }
 import ./circles { Circles }
 import ./detours { Detour }
 import ./merge { are_tidy }
-import ./moves { Transfer }
+import ./moves { Transfer, max_address }
 import ./patience { Patience }
 import ./sweep { Sweep, reader_count }
 
@@ -39,7 +39,7 @@ pub type Pending {
   narrow_cells: Deque<Size> = Deque(),
   held_cells: Deque<Size> = Deque(),
 }
-  claim are_tidy(@transfers, 1 << 56) and @may_split.size == @transfers.size
+  claim are_tidy(@transfers, max_address) and @may_split.size == @transfers.size
   claim @waits.size == @transfers.size and @unwritten.size == @transfers.size
   claim @irreplaceable.size == @transfers.size and @may_go_early.size == @transfers.size
   claim every owner in @line { owner < @transfers.size }
@@ -102,7 +102,7 @@ pub spec fn Pending.has_true_duplicate(self, at: Int) -> Bool {
 pub spec fn Pending.is_ready(self) -> Bool { @queues_all_but(0) }
 
 pub fn Pending.new(transfers: [Transfer]) -> Pending {
-  proved require are_tidy(transfers, 1 << 56)
+  proved require are_tidy(transfers, max_address)
   claim result.transfers == transfers and result.is_ready()
   claim every at: Int {
     result.has(at) == any t in transfers { t.writes(at) }
@@ -137,7 +137,7 @@ pub fn Pending.new(transfers: [Transfer]) -> Pending {
 // Cuts the destinations into cells, in one sweep over the places where a source starts or ends.
 fn Pending.add_cells(edit self) {
   proved require @is_ready() and @is_filled_below(0) and @queues_no_transfer()
-  claim @is_ready() and @is_filled_below(1 << 56)
+  claim @is_ready() and @is_filled_below(max_address)
 
   var sweep = Sweep(@transfers)
   for owner in 0..@transfers.size {
@@ -397,14 +397,14 @@ pub fn Pending.rescue(edit self, start: Size, end: Size) {
 pub fn Pending.rescue_next_duplicate(edit self, start: Size) -> Detour? {
   proved require @is_ready()
   claim @is_ready() and @has_rescued(old self, result?.start else 0, result?.end else 0)
-  claim every at in start..(result?.start else (1 << 56)) { (old self).duplicate(at) is none }
+  claim every at in start..(result?.start else max_address) { (old self).duplicate(at) is none }
   claim if result is some(detour) {
     start <= detour.start < detour.end and (old self).leads_to_duplicates(detour)
   }
 
   cell = try @cells.first_where(
     start,
-    1 << 56,
+    max_address,
     cell => cell.duplicate is not none and not cell.is_free(),
   )
   part = cell.within(start, cell.end)
@@ -640,7 +640,7 @@ fn Pending.fuse_gap(edit self, cell: Cell) -> Cell {
   }
 
   while @cells.first_from(gap.end) is some(upper) and upper.continues(gap) {
-    decreases (1 << 56) - gap.end
+    decreases max_address - gap.end
 
     gap = @fuse(gap, upper)
   }
@@ -702,7 +702,7 @@ fn Pending.grown_up(self, take run: Cell, shift: Int, is_early: Bool) -> Cell {
   claim can_write(@cells, @transfers, result) and extends(result, run)
 
   while @cells.first_from(run.end) is some(next) {
-    decreases (1 << 56) - run.end
+    decreases max_address - run.end
 
     proof @cells.is_whole_at(next.start)
     if next.start != run.end or not can_take(run, next, next.start + shift, is_early) { break }

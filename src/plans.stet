@@ -4,7 +4,7 @@ part checker, meaning, proofs/plans
 
 import codec
 import ./addresses { Addresses, Span, is_in }
-import ./moves { Constant, Move, Origin, Transfer }
+import ./moves { Constant, Move, Origin, Transfer, max_address }
 
 // Each step reads all of its source before it writes, as memmove does.
 pub type Step =
@@ -57,7 +57,7 @@ internal fn Step.fits(self, memory_size: Int, scratch_size: Int) -> Bool {
 }
 
 // Whether the step fits in areas of the largest Size.
-internal fn Step.is_addressable(self) -> Bool { @fits(1 << 56, 1 << 56) }
+internal fn Step.is_addressable(self) -> Bool { @fits(max_address, max_address) }
 
 Step is Shown {
   fn text(self) -> Text {

@@ -31,17 +31,17 @@ test "steps that reach outside either area are refused" {
 }
 
 test "steps whose bytes can't be counted are refused" {
-  all = direct(0, 0, 1 << 56)
-  expect Plan.from_steps(List.filled(each(128, 129), all), 1 << 56, 0) fails TooManyBytes {}
+  all = direct(0, 0, Size.largest())
+  expect Plan.from_steps(List.filled(each(128, 129), all), Size.largest(), 0) fails TooManyBytes {}
 
-  most = List.filled(127, all) + [direct(0, 1, (1 << 56) - 1)]
-  expect Plan.from_steps(most, 1 << 56, 0).byte_count == Int.max_value()
+  most = List.filled(127, all) + [direct(0, 1, Size.largest() - 1)]
+  expect Plan.from_steps(most, Size.largest(), 0).byte_count == Int.max_value()
 }
 
 test "a step that's out of bounds is reported before a byte count that's too large" {
-  steps =
-    List.filled(128, direct(0, 0, 1 << 56)) + [Step.save(Transfer { from: 0, to: 0, size: 1 })]
-  expect Plan.from_steps(steps, 1 << 56, 0) fails StepOutOfBounds { index: 128 }
+  steps = List.filled(128, direct(0, 0, Size.largest()))
+    + [Step.save(Transfer { from: 0, to: 0, size: 1 })]
+  expect Plan.from_steps(steps, Size.largest(), 0) fails StepOutOfBounds { index: 128 }
 }
 
 expect "{StepOutOfBounds { index: 128 }}"

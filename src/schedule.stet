@@ -11,7 +11,7 @@ part proofs/schedule
 import ./detours { Detour, Detours }
 import ./limit { Limit, OverLimit }
 import ./merge { Merged, Refusal, are_asked_for, are_tidy, are_wanted }
-import ./moves { Constant, Transfer }
+import ./moves { Constant, Transfer, max_address }
 import ./pending { Pending, Piece }
 import ./plans {
   Cycles, Request, Source, Step, bytes_written, goal, has_closed_cycle, is_covered, is_deadlocked,
@@ -133,7 +133,7 @@ fn Scheduler.unwind_through_duplicates(edit self, edit limit: Limit) fails OverL
       }
     }
 
-    decreases (1 << 56) - next
+    decreases max_address - next
 
     next = end
   }

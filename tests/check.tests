@@ -19,7 +19,7 @@ test "a trace follows bytes through scratch" {
 }
 
 test "a trace follows bytes through scratch that's beyond the memory's size" {
-  far: Size = each(1, 2, 1 << 40, (1 << 56) - 2)
+  far: Size = each(1, 2, 1 << 40, Size.largest() - 2)
   save = Step.save(Transfer { from: 0, to: far, size: 2 })
   restores: List<Step> = [
     :restore(Transfer { from: far, to: 1, size: 1 }),
@@ -65,28 +65,28 @@ test "the checker refuses a write outside the destinations, even one that's undo
 test "the checker names the flaws of small steps in the largest memory" {
   b = 1 << 40
   moves = [Move.range(b, b + 8, 4)]
-  off_by_one = Plan.from_steps([direct(b + 1, b + 8, 4)], 1 << 56, 0)
+  off_by_one = Plan.from_steps([direct(b + 1, b + 8, 4)], Size.largest(), 0)
   expect flaw_in(off_by_one, moves) == wrong_origin(b + 8, :memory(b), :memory(b + 1))
 
-  too_long = Plan.from_steps([direct(b, b + 8, 5)], 1 << 56, 0)
+  too_long = Plan.from_steps([direct(b, b + 8, 5)], Size.largest(), 0)
   expect too_long.check(moves) fails Flaw.stray_write(b + 12)
 
   swap = [Move.range(b, b + 4, 4), Move.range(b + 4, b, 4)]
-  unsaved = Plan.from_steps([direct(b, b + 4, 4), direct(b + 4, b, 4)], 1 << 56, 0)
+  unsaved = Plan.from_steps([direct(b, b + 4, 4), direct(b + 4, b, 4)], Size.largest(), 0)
   expect flaw_in(unsaved, swap) == wrong_origin(b, :memory(b + 4), :memory(b))
 }
 
 test "the checker's limit comes after a move that's out of bounds, and before any other flaw" {
   b = 1 << 40
   moves = [Move.range(b, b + 8, 4)]
-  plan = Plan.from_steps([direct(b + 1, b + 8, 4)], 1 << 56, 0)
+  plan = Plan.from_steps([direct(b + 1, b + 8, 4)], Size.largest(), 0)
   expect flaw_in(plan, moves, 9) == wrong_origin(b + 8, :memory(b), :memory(b + 1))
   for limit in [8, 1] {
     expect plan.check(moves, limit) fails TooMuchToCheck { limit }
   }
 
-  expect plan.check(moves + [Move.range(0, (1 << 56) - 1, 2)], 0) fails :move_out_of_bounds(1)
-  expect Plan.from_steps([], 1 << 56, 0).check([], 0) succeeds
+  expect plan.check(moves + [Move.range(0, Size.largest() - 1, 2)], 0) fails :move_out_of_bounds(1)
+  expect Plan.from_steps([], Size.largest(), 0).check([], 0) succeeds
 }
 
 expect "{wrong_origin(4, :constant(7), :memory(2))}"

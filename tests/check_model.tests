@@ -117,7 +117,7 @@ pub fn Islands.moves_and_steps(edit self) -> (List<Move>, List<Step>) {
 }
 
 test "the checker names the model's flaw, however far apart the bytes lie" {
-  stride: Size = each(island_size, island_size + 1, 1 << 32, (1 << 56) / island_count)
+  stride: Size = each(island_size, island_size + 1, 1 << 32, Size.largest() / island_count)
   var islands = Islands { rng: random.new(1), stride }, flaws = List<Flaw?>()
   for _ in 0..5000 {
     (moves, steps) = islands.moves_and_steps()

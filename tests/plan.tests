@@ -102,7 +102,7 @@ test "everything that can be written directly comes before the first save" {
 }
 
 test "a swap of two words in the largest memory is planned and checked" {
-  size = 1 << 56
+  size = Size.largest()
   moves = swap_of(each(size - 8, 0), size - 4, 4)
   planned = plan(moves, size, 4)
   expect planned.steps.size == 3 and planned.byte_count == 12

@@ -89,14 +89,14 @@ fn moves_and_limit(seed: u64) -> Int {
   var rng = random.new(seed)
   moves = huge_layout(edit rng)
   limit = [0, 100, 1000, 10_000][rng.below(4)]
-  _ = remap.plan(moves, 1 << 56, 1 + rng.below(64), limit) catch :too_many_steps(_) {}
+  _ = remap.plan(moves, Size.largest(), 1 + rng.below(64), limit) catch :too_many_steps(_) {}
   moves.size + limit
 }
 
 test "most huge layouts are refused, and the others' plans are within the limit" {
   var rng = random.new(1), refused = 0
   for _ in 0..300 {
-    plan = remap.plan(huge_layout(edit rng), 1 << 56, 64, 500) catch :too_many_steps(500) {
+    plan = remap.plan(huge_layout(edit rng), Size.largest(), 64, 500) catch :too_many_steps(500) {
       refused += 1
       continue
     }
@@ -110,7 +110,7 @@ test "most huge layouts are refused, and the others' plans are within the limit"
 // Plans the moves, and adds up them and their steps, or them and the limit if they're refused.
 // test/plan_memory.sh compares the sum with the memory.
 fn moves_and_length(moves: [Move], limit: Size) -> Int {
-  plan = remap.plan(moves, 1 << 56, 64, limit) catch :too_many_steps(_) {
+  plan = remap.plan(moves, Size.largest(), 64, limit) catch :too_many_steps(_) {
     return moves.size + limit
   }
 

@@ -119,12 +119,12 @@ fn scattered_buffer(words: Size, at: Size = 0) -> List<Move> {
 
 test "many readers of the same bytes aren't each cut into many steps" {
   moves = scattered_buffer(300)
-  remap.plan(moves, 1 << 56, 0, max_steps: 4 * moves.size).check(moves)
+  remap.plan(moves, Size.largest(), 0, max_steps: 4 * moves.size).check(moves)
 }
 
 test "a table that creeps while those readers are split doesn't do so for long" {
   (at, size) = (1 << 50, 1 << 40)
   slide = [Move.range(8, 0, size), Move.range(16, size, 4)]
   moves = scattered_buffer(300, at) + slide
-  expect remap.plan(moves, 1 << 56, 0, max_steps: 12 * moves.size) succeeds
+  expect remap.plan(moves, Size.largest(), 0, max_steps: 12 * moves.size) succeeds
 }

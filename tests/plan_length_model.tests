@@ -80,7 +80,7 @@ test "moves that can be taken one at a time get a short plan, whatever their siz
 
     // Each move may have to read its bytes from a few places.
     moves = as_moves(transfers)
-    plan = remap.plan(moves, 1 << 56, [0, 64][rng.below(2)], max_steps: 3 * moves.size)
+    plan = remap.plan(moves, Size.largest(), [0, 64][rng.below(2)], max_steps: 3 * moves.size)
     expect plan.scratch_size == 0
     expect plan.byte_count == transfers.sum(t => if t.from == t.to { 0 } else { t.size })
     if table_size == 1024 { plan.check(moves) }
@@ -114,7 +114,7 @@ test "huge ranges that cross each other get a short plan too, if they can go one
     if not can_take_in_turn(transfers) { continue }
     tried += 1
     moves = as_moves(transfers)
-    expect remap.plan(moves, 1 << 56, 0, max_steps: 5 * moves.size) succeeds
+    expect remap.plan(moves, Size.largest(), 0, max_steps: 5 * moves.size) succeeds
   }
 
   expect tried > 5000

@@ -96,7 +96,7 @@ test "a budget has to be more than the overhead, and that's reported before the 
 
 test "the budget and the overhead may be as large as any Int" {
   most = Int.max_value()
-  expect costs(remap.spread(rotating_plan(1 << 56), most)) == [(1 << 56) + 4]
+  expect costs(remap.spread(rotating_plan(Size.largest()), most)) == [Size.largest() + 4]
   expect costs(remap.spread(slide_up(), most, most - 5)) == [most, most - 2]
   expect refusal(slide_up(), each(0, most), most, most)
     == "a tick needs a budget of at least 9,223,372,036,854,775,808"

@@ -138,7 +138,7 @@ proof fn tallies_follow(
   was: Cell?,
   now: Cell?,
 ) {
-  require are_tidy(transfers, 1 << 56), is_owned(part, transfers)
+  require are_tidy(transfers, max_address), is_owned(part, transfers)
   require every kind: Tallied {
     differ_by(before, after, part, kind, change_in(kind, was, now))
   }
@@ -163,7 +163,7 @@ spec fn others_reading(transfers: [Transfer], at: Int) -> Int {
 }
 
 proof fn readers_are_owner_and_others(transfers: [Transfer], owner: Size, at: Int) {
-  require are_tidy(transfers, 1 << 56), owner < transfers.size, transfers[owner].writes(at)
+  require are_tidy(transfers, max_address), owner < transfers.size, transfers[owner].writes(at)
   claim reader_count(transfers, at)
     == others_reading(transfers, at) + Int(transfers[owner].reads(at))
 }
@@ -181,7 +181,7 @@ spec fn Pending.is_filled_below(self, end: Int) -> Bool {
 }
 
 proof fn first_readers_are_true(pending: Pending) {
-  require pending.is_filled_below(1 << 56)
+  require pending.is_filled_below(max_address)
   claim every at: Int {
     if pending.has(at) { pending.has_true_readers(at) }
   } by {

@@ -353,9 +353,9 @@ proof fn piece_leaves_duplicates(before: Scheduler, taken: Scheduler, piece: Pie
     prove before.pending.has_true_duplicate(at)
   }
 
-  claim every detour in piece.detours { detour.fits(1 << 56, 1 << 56) } by {
+  claim every detour in piece.detours { detour.fits(max_address, max_address) } by {
     prove detour.location(detour.start) is :memory(first) and first >= 0
-    prove detour.location(detour.end - 1) is :memory(last) and last < 1 << 56
+    prove detour.location(detour.end - 1) is :memory(last) and last < max_address
   }
 }
 
