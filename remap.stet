@@ -7,7 +7,7 @@ import graph
 import sorted
 import ./src/cutting
 import ./src/join
-import ./src/limit { Limit, OverLimit }
+import ./src/limit { StepLimit, OverLimit }
 import ./src/merge
 import ./src/moves as requests
 import ./src/plans
@@ -98,7 +98,7 @@ pub fn plan(
 
   spec request = plans.Request { moves, memory_size, scratch_size }
   merged = merge.merge(moves, memory_size)
-  var step_limit = Limit(max_steps)
+  var step_limit = StepLimit(max_steps)
   scheduled = schedule.schedule(
     merged,
     scratch_size,

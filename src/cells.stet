@@ -251,7 +251,7 @@ pub fn Cells.fuse(edit self, lower: Cell, upper: Cell) -> Cell {
 pub fn Cells.drop_reader(edit self, first: Cell, reader: Size, end: Size) -> Size {
   proved require @holds(first) and first.outlasts(reader, first.start, end)
   claim first.start < result <= end
-  claim @lost_reader(old self, reader, first.start, result)
+  claim @has_one_reader_fewer(old self, reader, first.start, result)
 
   proof entries_are_the_cells(self)
   var reached = first.start
@@ -286,7 +286,13 @@ pub fn Cells.drop_reader(edit self, first: Cell, reader: Size, end: Size) -> Siz
 }
 
 // The cells in this range have one reader fewer than before, and the rest are the same.
-pub spec fn Cells.lost_reader(self, before: Cells, reader: Size, start: Size, end: Size) -> Bool {
+pub spec fn Cells.has_one_reader_fewer(
+  self,
+  before: Cells,
+  reader: Size,
+  start: Size,
+  end: Size,
+) -> Bool {
   every at: Int {
     if start <= at < end and before.at(at) is some(was) {
       was.outlasts(reader, start, end)

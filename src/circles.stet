@@ -1,4 +1,8 @@
 // Finds the transfers that wait for each other in a circle.
+//
+// A circle is of whole ranges, and a cycle is of single bytes. Every cycle through several
+// transfers lies on a circle, but a circle may have no cycle, and then splitting its transfers is
+// enough. Only a cycle needs a duplicate or scratch.
 
 import graph { Graph }
 import ./moves { Transfer }
@@ -7,7 +11,7 @@ import ./moves { Transfer }
 const graph_limit = 1 << 29
 const group_size = 8
 
-type Limit = Int where 0 <= it <= graph_limit
+type TransferCount = Int where 0 <= it <= graph_limit
 
 pub data Circles {
   // Whether each transfer waits for a chain of others that leads back to it. Any other transfer
@@ -19,7 +23,7 @@ pub data Circles {
 }
 
 // If there are too many to search, it lets every transfer be split, which can only cost more steps.
-pub fn find(transfers: [Transfer], limit: Limit = graph_limit) -> Circles {
+pub fn find(transfers: [Transfer], limit: TransferCount = graph_limit) -> Circles {
   claim result.may_split.size == transfers.size
   claim every owner in result.last_to_first { owner < transfers.size }
 
@@ -74,7 +78,7 @@ fn read_graph(transfers: [Transfer]) -> Graph {
 }
 
 // Adds edges that lead to the transfers in `first..end`, of which there are `count` in all.
-fn add_edges(edit reads: Graph, first: Size, end: Size, count: Limit) {
+fn add_edges(edit reads: Graph, first: Size, end: Size, count: TransferCount) {
   spec node_count = count + count / (group_size - 1)
 
   proved require end <= count and reads.targets.all(node => node < node_count)

@@ -242,7 +242,7 @@ fn piece_of(step: Step, taken: Size, size: Size) -> Step {
   proved require step.is_addressable() and taken + size <= step.size()
   claim result.size() == size
   claim (result is :save(_)) == (step is :save(_))
-  claim goes_down(result) == goes_down(step) and edge(result, 0) == edge(step, taken)
+  claim is_cut_from_top(result) == is_cut_from_top(step) and edge(result, 0) == edge(step, taken)
   claim every memory_size: Size {
     every scratch_size: Size {
       if step.fits(memory_size, scratch_size) { result.fits(memory_size, scratch_size) }

@@ -87,14 +87,14 @@ fn joined_steps(first: Step, second: Step) -> Step? {
   if first is :restore(a) and second is :restore(b) { return :restore(try joined(a, b)) }
 
   // A second step that reads a duplicate from the first would get the old bytes if they were one.
-  if first is :direct(a) and second is :direct(b) and not reads_from(b, a) {
+  if first is :direct(a) and second is :direct(b) and not reads_output_of(b, a) {
     return :direct(try joined(a, b))
   }
 
   none
 }
 
-fn reads_from(reader: Transfer, writer: Transfer) -> Bool {
+fn reads_output_of(reader: Transfer, writer: Transfer) -> Bool {
   reader.from < writer.to + writer.size and writer.to < reader.from + reader.size
 }
 

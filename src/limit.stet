@@ -5,24 +5,26 @@ import ./join { fewest_steps, leave_at_least }
 import ./merge { StepCount }
 import ./plans { Step }
 
-pub type Limit {
+pub type StepLimit {
   max_steps: StepCount,
   count_after: Int,  // The steps aren't counted until there are more than this, before joining.
 }
 
 pub data OverLimit {}
 
-pub spec fn Limit.value(self) -> Int { @max_steps }
+pub spec fn StepLimit.value(self) -> Int { @max_steps }
 
 // Whatever follows these steps, the joined plan would be too long.
-pub spec fn Limit.rules_out(self, steps: [Step]) -> Bool {
+pub spec fn StepLimit.rules_out(self, steps: [Step]) -> Bool {
   @max_steps < steps.size and leave_at_least(steps, @max_steps + 1)
 }
 
-pub fn Limit.new(max_steps: StepCount) -> Limit { Limit { max_steps, count_after: max_steps } }
+pub fn StepLimit.new(max_steps: StepCount) -> StepLimit {
+  StepLimit { max_steps, count_after: max_steps }
+}
 
 // This may let a plan run a little over, so the finished one has to be counted too.
-pub fn Limit.enforce(edit self, steps: [Step]) fails OverLimit {
+pub fn StepLimit.enforce(edit self, steps: [Step]) fails OverLimit {
   proved require every step in steps { step.is_addressable() }
   claim @value() == (old self).value()
   claim if fails { @rules_out(steps) }

@@ -314,7 +314,7 @@ pub fn Pending.release(edit self, reader: Size, start: Size, end: Size) {
   claim @is_ready()
   claim every at: Int {
     if start <= at < end {
-      @lost_reader(old self, @transfers[reader], at)
+      @is_released_at(old self, @transfers[reader], at)
     } else {
       @is_same_at(old self, at)
     }
@@ -325,7 +325,7 @@ pub fn Pending.release(edit self, reader: Size, start: Size, end: Size) {
     invariant start <= next <= end and @is_ready()
     invariant every at: Int {
       if start <= at < next {
-        @lost_reader(old self, @transfers[reader], at)
+        @is_released_at(old self, @transfers[reader], at)
       } else {
         @is_same_at(old self, at)
       }
@@ -359,7 +359,7 @@ pub spec fn Pending.counts_reader(self, t: Transfer, at: Int) -> Bool {
 }
 
 // This byte is as it was before, except that the transfer has copied it.
-pub spec fn Pending.lost_reader(self, before: Pending, t: Transfer, at: Int) -> Bool {
+pub spec fn Pending.is_released_at(self, before: Pending, t: Transfer, at: Int) -> Bool {
   @has(at) == before.has(at)
     and @other_readers(at) == before.other_readers(at) - Int(@has(at) and not t.writes(at))
     and @is_read_by_owner(at) == (before.is_read_by_owner(at) and not t.writes(at))
@@ -369,7 +369,7 @@ pub spec fn Pending.lost_reader(self, before: Pending, t: Transfer, at: Int) -> 
 fn Pending.release_shared(edit self, first: Cell, reader: Size, end: Size) -> Size {
   proved require @is_ready() and @cells.holds(first) and first.outlasts(reader, first.start, end)
   claim @is_ready() and first.start < result <= end
-  claim @cells.lost_reader(old @cells, reader, first.start, result)
+  claim @cells.has_one_reader_fewer(old @cells, reader, first.start, result)
 
   reached = @cells.drop_reader(first, reader, end)
   proof tallies_follow(old @cells, @cells, @transfers, first, none, none)

@@ -9,7 +9,7 @@
 part proofs/schedule
 
 import ./detours { Detour, Detours }
-import ./limit { Limit, OverLimit }
+import ./limit { StepLimit, OverLimit }
 import ./merge { Merged, Refusal, are_asked_for, are_tidy, are_wanted }
 import ./moves { Constant, Transfer, max_address }
 import ./pending { Pending, Piece }
@@ -28,7 +28,7 @@ type Scheduler {
 pub fn schedule(
   take merged: Merged,
   scratch_size: Size,
-  edit limit: Limit,
+  edit limit: StepLimit,
   request: ProofOnly<Request>,
 ) -> List<Step> fails Refusal | OverLimit {
   proved require merged.stands_for(request.moves, request.memory_size)
@@ -73,7 +73,7 @@ fn Scheduler.new(transfers: [Transfer], request: ProofOnly<Request>) -> Schedule
   Scheduler { request, pending: Pending(transfers) }
 }
 
-fn Scheduler.copy_all_safe_bytes(edit self, edit limit: Limit) fails OverLimit {
+fn Scheduler.copy_all_safe_bytes(edit self, edit limit: StepLimit) fails OverLimit {
   proved require @is_sound()
   claim @follows(old self) and @total_bytes() == (old self).total_bytes()
   claim if succeeds {
@@ -120,7 +120,7 @@ fn Scheduler.copy_next_piece(edit self) -> Bool {
   true
 }
 
-fn Scheduler.unwind_through_duplicates(edit self, edit limit: Limit) fails OverLimit {
+fn Scheduler.unwind_through_duplicates(edit self, edit limit: StepLimit) fails OverLimit {
   proved require @is_stuck()
   claim if succeeds { @is_stuck() and @has_no_duplicates() } else { limit.value() < @total_bytes() }
   claim @follows(old self) and @total_bytes() == (old self).total_bytes()
@@ -208,7 +208,7 @@ fn Scheduler.unwind_through_scratch(
   edit self,
   owners: [Size],
   scratch_size: Size,
-  edit limit: Limit,
+  edit limit: StepLimit,
 ) fails OverLimit {
   proved require is_order_of(owners, @pending.transfers)
   proved require @has_only_cycles_left()
@@ -243,7 +243,8 @@ fn Scheduler.unwind_through_scratch(
 }
 
 // Every cycle that a save touches unwinds completely, so the scratch is empty again for the next.
-fn Scheduler.save_and_unwind(edit self, start: Size, end: Size, edit limit: Limit) fails OverLimit {
+fn Scheduler.save_and_unwind(edit self, start: Size, end: Size, edit limit: StepLimit)
+    fails OverLimit {
   proved require @has_only_cycles_left() and start < end <= start + @request.scratch_size
   proved require every at in start..end { @pending.has(at) }
   claim if succeeds { @has_only_cycles_left() and @follows(old self) }
@@ -302,7 +303,7 @@ fn Scheduler.saving_order(self, scratch_size: Size) -> List<Size> {
   tables_first = ranked(transfers, table_size: longest.ceil_div(table_ratio))
   if tables_first == widest_first { return widest_first }
 
-  var trial = copy self, limit = Limit(@steps.size + few_steps * transfers.size)
+  var trial = copy self, limit = StepLimit(@steps.size + few_steps * transfers.size)
   trial.unwind_through_scratch(widest_first, scratch_size, edit limit) catch _ {
     return tables_first
   }

@@ -161,31 +161,31 @@ fn Model.add(edit self, t: Transfer) {
 }
 
 // Copies each byte of a transfer that's safe, in the order that memmove would. Returns how many
-// separate runs of bytes that was, since each could be one step.
-fn Model.copy_safe_runs(edit self, t: Transfer) -> Int {
-  var runs = 0, is_in_run = false
+// separate stretches of bytes that was, since each could be one step.
+fn Model.copy_safe_bytes(edit self, t: Transfer) -> Int {
+  var stretches = 0, is_in_stretch = false
   for i in 0..t.size {
     at = if t.to < t.from { t.to + i } else { t.to + t.size - 1 - i }
     if @readers[at] <= 0 and @sources[at].take() is some(from) {
       @readers[from] -= 1
       @is_copied[from] = true
-      if not is_in_run { runs += 1 }
-      is_in_run = true
+      if not is_in_stretch { stretches += 1 }
+      is_in_stretch = true
     } else {
-      is_in_run = false
+      is_in_stretch = false
     }
   }
 
-  runs
+  stretches
 }
 
 // Copies all that it can, and only moves the table when no field can move.
 fn Model.copy_all(edit self, long: Transfer, fields: [Transfer]) {
   loop {
-    while fields.any(t => @copy_safe_runs(t) > 0) {}
-    runs = @copy_safe_runs(long)
-    if runs == 0 { return }
-    @table_steps += runs
+    while fields.any(t => @copy_safe_bytes(t) > 0) {}
+    stretches = @copy_safe_bytes(long)
+    if stretches == 0 { return }
+    @table_steps += stretches
   }
 }
 

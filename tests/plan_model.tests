@@ -147,8 +147,8 @@ fn expect_nothing_left_to_join(plan: Plan) {
 }
 
 // A range may only be split if it waits for a chain of others that leads back to it.
-fn expect_splits_only_on_cycles(plan: Plan, wanted: Map<Int, Int>, size: Size) {
-  // A range is a longest run of bytes that travel together, and is named by its first address.
+fn expect_splits_only_on_circles(plan: Plan, wanted: Map<Int, Int>, size: Size) {
+  // A range is a longest stretch of bytes that travel together, and is named by its first address.
   var range_of = Map<Int, Int>()
   for to in 0..size {
     from = wanted.get(to) else continue
@@ -206,7 +206,7 @@ fn expect_agreement(moves: [Move], size: Size, scratch_size: Size) {
   expect_snapshot_result(plan, wanted, size)
   expect_sound_steps(plan, wanted, size)
   expect_nothing_left_to_join(plan)
-  expect_splits_only_on_cycles(plan, wanted, size)
+  expect_splits_only_on_circles(plan, wanted, size)
   expect_exact_limit(plan, moves, scratch_size)
   expect plan.scratch_size <= scratch_size and (plan.scratch_size > 0) == (cycles > 0)
   expect remap.plan(moves.reversed(), size, scratch_size).steps == plan.steps

@@ -59,17 +59,17 @@ spec fn low_end(step: Step) -> Int {
 
 spec fn high_end(step: Step) -> Int { low_end(step) + step.size() }
 
-spec fn goes_down(step: Step) -> Bool { step is :direct(t) and t.to > t.from }
+spec fn is_cut_from_top(step: Step) -> Bool { step is :direct(t) and t.to > t.from }
 
 // The address at which a step is cut after `taken` bytes.
 spec fn edge(step: Step, taken: Int) -> Int {
-  if goes_down(step) { high_end(step) - taken } else { low_end(step) + taken }
+  if is_cut_from_top(step) { high_end(step) - taken } else { low_end(step) + taken }
 }
 
 // How far it is from there to the next place that's between two words.
 spec fn to_boundary(step: Step, taken: Int, word_size: WordSize) -> Int {
   at = edge(step, taken)
-  if goes_down(step) { (at - 1) % word_size + 1 } else { word_size - at % word_size }
+  if is_cut_from_top(step) { (at - 1) % word_size + 1 } else { word_size - at % word_size }
 }
 
 // How many bytes a step has in the word that it gives up first.
@@ -150,9 +150,9 @@ pub proof fn no_word_has_more(step: Step, start: Size, word_size: WordSize) {
 }
 
 pub proof fn first_words_have_that_many(step: Step, word_size: WordSize) {
-  spec byte = if goes_down(step) { high_end(step) - 1 } else { low_end(step) }
+  spec byte = if is_cut_from_top(step) { high_end(step) - 1 } else { low_end(step) }
   spec first = byte / word_size * word_size
-  spec second = if goes_down(step) { first - word_size } else { first + word_size }
+  spec second = if is_cut_from_top(step) { first - word_size } else { first + word_size }
 
   claim in_first_word(step, word_size) == in_word(step, first, word_size)
   claim most_in_a_word(step, word_size)

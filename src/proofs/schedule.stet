@@ -194,7 +194,7 @@ spec fn Scheduler.has_released(self, before: Scheduler, piece: Piece, end: Int) 
   whole = before.pending.transfers.get(piece.owner) else return false
   @pending.is_ready() and @pending.transfers == before.pending.transfers and every at: Int {
     if piece.transfer.from <= at < end and not before.detours.has(at) {
-      @pending.lost_reader(before.pending, whole, at)
+      @pending.is_released_at(before.pending, whole, at)
     } else {
       @pending.is_same_at(before.pending, at)
     }
