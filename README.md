@@ -97,7 +97,7 @@ Otherwise a plan can be long. Because scratch is a last resort, a cycle that has
 Set `max_steps` to the most that you can hold. It counts the steps after they're joined, and never changes which steps a plan has. A limit of `3 * memory_size` is always large enough.
 
 ## What's proved
-These hold for all moves and sizes, as long as memory doesn't run out. The main claims are in remap.stet, proved.stet and src/spreads.stet, and src/meaning.stet and src/proofs/cutting.stet define their terms.
+These hold for all moves and sizes, as long as memory doesn't run out. The main claims are in remap.stet, proved.stet and src/spreads.stet, and src/meaning.stet and src/spread_meaning.stet define their terms.
 
 **Planning**
 - Running a plan from `remap.plan` gives the same bytes as copying from an untouched snapshot, whatever the memory and the scratch hold. None of its steps writes to memory outside the destinations. You don't have to call `check` to get this.

@@ -11,6 +11,7 @@ import ./src/limit { StepLimit, OverLimit }
 import ./src/merge
 import ./src/moves as requests
 import ./src/plans
+import ./src/request { Request }
 import ./src/schedule
 import ./src/spreads
 
@@ -96,7 +97,7 @@ pub fn plan(
     any step in result.steps { plans.uses_scratch(step, result.scratch_size - 1) }
   }
 
-  spec request = plans.Request { moves, memory_size, scratch_size }
+  spec request = Request { moves, memory_size, scratch_size }
   merged = merge.merge(moves, memory_size)
   var step_limit = StepLimit(max_steps)
   scheduled = schedule.schedule(
@@ -110,7 +111,7 @@ pub fn plan(
 
   steps = join.join_neighbors(scheduled)
   if steps.size > max_steps {
-    proof plans.each_step_writes_a_byte(request, steps)
+    proof request.each_step_writes_a_byte(steps)
     fail :too_many_steps(max_steps)
   }
 

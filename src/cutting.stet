@@ -1,7 +1,7 @@
 // Fills ticks with a plan's steps, and cuts each step that doesn't fit in what's left of its tick.
 // It only cuts between words.
 
-part proofs/cutting
+part spread_meaning, proofs/cutting
 
 import ./merge { Refusal, StepCount }
 import ./moves { Constant, Transfer }

@@ -4,9 +4,9 @@ part proofs/join
 
 import ./moves { Transfer }
 import ./plans {
-  Request, Source, Step, bytes_written, have_same_effect, is_deadlocked, source_before, source_of,
-  writes_to,
+  Source, Step, bytes_written, have_same_effect, is_deadlocked, source_before, source_of, writes_to,
 }
+import ./request { Request }
 
 pub fn join_neighbors(take steps: List<Step>) -> List<Step> {
   spec all = old steps

@@ -55,37 +55,6 @@ pub spec fn is_run_of(
   }
 }
 
-// Where a trace says that the byte at a place came from.
-spec fn Tracer.source_at(self, place: Source) -> Source {
-  match place {
-    :memory(at) if @memory.get(at) is some(origin) => as_source(origin)
-    :scratch(at) if @scratch.get(at) is some(origin) => as_source(origin)
-    else => place
-  }
-}
-
-spec fn Area.get(self, at: Int) -> Origin? {
-  if @addresses.has(at) { @origins.get(@addresses.index(at)) } else { none }
-}
-
-spec fn Area.is_filled(self) -> Bool { @origins.size == @addresses.size }
-
-// The range isn't empty, and the area has an origin for each of its bytes.
-spec fn Area.holds(self, start: Size, size: Size) -> Bool {
-  @is_filled() and size > 0 and every at in start..start + size { @addresses.has(at) }
-}
-
-spec fn Area.is_trace_of(self, steps: [Step]) -> Bool {
-  @is_filled() and every at: Int {
-    if @get(at) is some(origin) { as_source(origin) == source_of(steps, :memory(at)) }
-  }
-}
-
-// Whether these addresses include all that the step reads or writes in the memory.
-spec fn Step.stays_within(self, in_memory: Addresses) -> Bool {
-  @is_addressable() and in_memory.has_all(@read()) and in_memory.has_all(@written())
-}
-
 pub spec fn writes_to(step: Step, at: Int) -> Bool {
   match step {
     :direct(t) | :restore(t) => t.to <= at < t.to + t.size
@@ -277,34 +246,4 @@ pub spec fn do_the_same(a: [Step], b: [Step]) -> Bool {
 
 pub spec fn cost_of(steps: [Step], overhead: Int) -> Int {
   steps.sum(step => overhead + step.size())
-}
-
-// What the caller asked the planner for.
-pub spec data Request { moves: List<Move>, memory_size: Size, scratch_size: Size }
-
-pub spec fn Request.has_place(self, place: Source) -> Bool {
-  (place is :memory(at) and 0 <= at < @memory_size)
-    or (place is :scratch(at) and 0 <= at < @scratch_size)
-}
-
-// Whether a step does something, stays within both areas, and writes only to destinations.
-pub spec fn Request.allows(self, step: Step) -> Bool {
-  step.size() > 0 and step.fits(@memory_size, @scratch_size) and every at: Int {
-    if writes_to(step, at) { is_covered(@moves, at) }
-  }
-}
-
-// The rules that the planner keeps at every step.
-pub spec fn Request.is_kept_by(self, steps: [Step]) -> Bool {
-  (every step in steps { @allows(step) }) and saves_as_last_resort(steps, @moves)
-}
-
-// The steps keep the rules, and will still do so with `next` after them.
-pub spec fn Request.accepts(self, steps: [Step], next: Step) -> Bool {
-  @is_kept_by(steps) and @allows(next) and (next is not :save(_) or is_deadlocked(steps, @moves))
-}
-
-pub proof fn each_step_writes_a_byte(request: Request, steps: [Step]) {
-  require request.is_kept_by(steps)
-  claim steps.size <= bytes_written(steps)
 }

@@ -1,6 +1,6 @@
 // A fixed sequence of steps, what it costs, and how it runs.
 
-part checker, meaning, proofs/plans
+part checker, meaning, proofs/checker, proofs/plans
 
 import codec
 import ./addresses { Addresses, Span, is_in }

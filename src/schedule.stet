@@ -14,9 +14,10 @@ import ./merge { Merged, Refusal, are_asked_for, are_tidy, are_wanted }
 import ./moves { Constant, Transfer, max_address }
 import ./pending { Pending, Piece }
 import ./plans {
-  Cycles, Request, Source, Step, bytes_written, goal, has_closed_cycle, is_covered, is_deadlocked,
+  Cycles, Source, Step, bytes_written, goal, has_closed_cycle, is_covered, is_deadlocked,
   source_before, source_of, writes_to,
 }
+import ./request { Request }
 
 type Scheduler {
   request: ProofOnly<Request>,
@@ -90,7 +91,7 @@ fn Scheduler.copy_all_safe_bytes(edit self, edit limit: StepLimit) fails OverLim
     invariant @keeps_detours_of(old self)
     decreases @remaining()
 
-    proof plans.each_step_writes_a_byte(@request, @steps)
+    proof @request.each_step_writes_a_byte(@steps)
     limit.enforce(@steps)
   }
 

@@ -1,4 +1,4 @@
-// Why a plan can be run in parts, what a later part needs of the scratch, and what checking counts.
+// Why a plan can be run in parts, and what a later part needs of the scratch.
 
 part of plans
 
@@ -64,23 +64,4 @@ pub proof fn any_scratch_will_do(
   } by {
     scratch_source_is_needed(steps, :memory(at))
   }
-}
-
-proof fn sizes_are_bytes_touched(
-  steps: [Step],
-  moves: [Move],
-  in_memory: Addresses,
-  in_scratch: Addresses,
-) {
-  require every at: Int { in_memory.has(at) == is_touched(steps, moves, at) }
-  require every at: Int { in_scratch.has(at) == is_scratch_used(steps, at) }
-  claim in_memory.size + in_scratch.size == bytes_touched(steps, moves)
-
-  in_memory.size_is_count(at => is_touched(steps, moves, at))
-  in_scratch.size_is_count(at => is_scratch_used(steps, at))
-}
-
-pub proof fn as_many_are_touched(a: [Step], b: [Step], moves: [Move]) {
-  require do_the_same(a, b)
-  claim bytes_touched(a, moves) == bytes_touched(b, moves)
 }
