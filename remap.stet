@@ -21,10 +21,10 @@ pub type Constant = requests.Constant
 
 pub type Refusal = merge.Refusal
 pub type Conflict = merge.Conflict
-pub type StepCount = merge.StepCount
 
 pub type Plan = plans.Plan
 pub type Step = plans.Step
+pub type StepCount = plans.StepCount
 pub type StepOutOfBounds = plans.StepOutOfBounds
 pub type TooManyBytes = plans.TooManyBytes
 pub type TooSmall = plans.TooSmall

@@ -255,40 +255,6 @@ fn add_unless_within(edit spans: List<Span>, added: Span, destinations: Addresse
   if destinations.first_missing(added) is not none { spans.push(added) }
 }
 
-// What the step writes in the memory.
-internal fn Step.written(self) -> Span {
-  proved require @is_addressable()
-
-  match self {
-    :direct(t) | :restore(t) => Span { start: t.to, end: t.to + t.size }
-    :write(c) => Span { start: c.to, end: c.to + c.bytes.size }
-    :save(_) => no_span
-  }
-}
-
-// What the step reads in the memory.
-internal fn Step.read(self) -> Span {
-  proved require @is_addressable()
-
-  match self {
-    :direct(t) | :save(t) => Span { start: t.from, end: t.from + t.size }
-    :restore(_) | :write(_) => no_span
-  }
-}
-
-// What the step reads or writes in the scratch area.
-fn Step.scratch_span(self) -> Span {
-  proved require @is_addressable()
-
-  match self {
-    :save(t) => Span { start: t.to, end: t.to + t.size }
-    :restore(t) => Span { start: t.from, end: t.from + t.size }
-    :direct(_) | :write(_) => no_span
-  }
-}
-
-const no_span = Span { start: 0, end: 0 }
-
 fn Area.find_wrong_origin(self, move: Move) -> WrongOrigin? {
   proved require @is_filled() and every at: Int {
     if covers(move, at) { @addresses.has(at) }

@@ -3,10 +3,9 @@
 
 part spread_meaning, proofs/cutting
 
-import ./merge { Refusal, StepCount }
 import ./moves { Constant, Transfer }
 import ./plans {
-  Plan, Source, Step, bytes_written, is_read, is_scratch_used, is_written, reads_from,
+  Plan, Source, Step, StepCount, bytes_written, is_read, is_scratch_used, is_written, reads_from,
   source_before, source_of, uses_scratch, writes_to,
 }
 
@@ -67,7 +66,7 @@ SpreadRefusal is Shown {
   fn text(self) -> Text {
     match self {
       :needs_budget(least) => "a tick needs a budget of at least {least}".with_commas()
-      :too_many_steps(limit) => "{Refusal.too_many_steps(limit)}"
+      :too_many_steps(limit) => plans.too_many_steps_text(limit)
     }
   }
 }

@@ -2,8 +2,7 @@
 // that it can't affect which steps are chosen.
 
 import ./join { fewest_steps, leave_at_least }
-import ./merge { StepCount }
-import ./plans { Step }
+import ./plans { Step, StepCount }
 
 pub type StepLimit {
   max_steps: StepCount,

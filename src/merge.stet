@@ -4,7 +4,7 @@ part proofs/merge
 
 import ./moves { Constant, Move, Transfer }
 import ./plans {
-  Source, all_agree, covers, disagree_at, goal, is_covered, is_wanted, wanted_source,
+  Source, StepCount, all_agree, covers, disagree_at, goal, is_covered, is_wanted, wanted_source,
 }
 
 // Why a set of moves has no plan.
@@ -13,9 +13,6 @@ pub type Refusal =
   | conflict(Conflict)
   | needs_scratch              // The moves form a cycle, and no scratch was offered.
   | too_many_steps(StepCount)  // The plan would have more steps than this limit.
-
-// A limit may be more than a Size, since a plan can have more steps than its memory has bytes.
-pub type StepCount = Int where it >= 0
 
 // The moves at these two indexes want different things at this address.
 pub data Conflict { first: Size, second: Size, address: Int }
@@ -26,7 +23,7 @@ Refusal is Shown {
       :out_of_bounds(index) => "move {index} reaches past the end of the memory"
       :conflict(c) => "moves {c.first} and {c.second} want different things in byte {c.address}"
       :needs_scratch => "the moves form a cycle, which needs at least 1 byte of scratch"
-      :too_many_steps(limit) => "the plan needs more than {limit.with_noun("step", "steps")}"
+      :too_many_steps(limit) => plans.too_many_steps_text(limit)
     }
   }
 }

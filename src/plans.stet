@@ -59,18 +59,60 @@ internal fn Step.fits(self, memory_size: Int, scratch_size: Int) -> Bool {
 // Whether the step fits in areas of the largest Size.
 internal fn Step.is_addressable(self) -> Bool { @fits(max_address, max_address) }
 
+// What the step writes in the memory.
+internal fn Step.written(self) -> Span {
+  proved require @is_addressable()
+
+  match self {
+    :direct(t) | :restore(t) => Span { start: t.to, end: t.to + t.size }
+    :write(c) => Span { start: c.to, end: c.to + c.bytes.size }
+    :save(_) => no_span
+  }
+}
+
+// What the step reads in the memory.
+internal fn Step.read(self) -> Span {
+  proved require @is_addressable()
+
+  match self {
+    :direct(t) | :save(t) => Span { start: t.from, end: t.from + t.size }
+    :restore(_) | :write(_) => no_span
+  }
+}
+
+// What the step reads or writes in the scratch area.
+fn Step.scratch_span(self) -> Span {
+  proved require @is_addressable()
+
+  match self {
+    :save(t) => Span { start: t.to, end: t.to + t.size }
+    :restore(t) => Span { start: t.from, end: t.from + t.size }
+    :direct(_) | :write(_) => no_span
+  }
+}
+
+const no_span = Span { start: 0, end: 0 }
+
 Step is Shown {
   fn text(self) -> Text {
     match self {
-      :direct(t) => "copy {span(t.from, t.size)} to {span(t.to, t.size)}"
-      :save(t) => "save {span(t.from, t.size)} to scratch {span(t.to, t.size)}"
-      :restore(t) => "restore scratch {span(t.from, t.size)} to {span(t.to, t.size)}"
-      :write(c) => "write {codec.hex(c.bytes)} to {span(c.to, c.bytes.size)}"
+      :direct(t) => "copy {range_text(t.from, t.size)} to {range_text(t.to, t.size)}"
+      :save(t) => "save {range_text(t.from, t.size)} to scratch {range_text(t.to, t.size)}"
+      :restore(t) => "restore scratch {range_text(t.from, t.size)} to {range_text(t.to, t.size)}"
+      :write(c) => "write {codec.hex(c.bytes)} to {range_text(c.to, c.bytes.size)}"
     }
   }
 }
 
-fn span(start: Size, size: Size) -> Text { "{start}..{start + size}" }
+fn range_text(start: Size, size: Size) -> Text { "{start}..{start + size}" }
+
+// A limit may be more than a Size, since a plan can have more steps than its memory has bytes.
+pub type StepCount = Int where it >= 0
+
+// Planning and spreading both refuse in these words.
+internal fn too_many_steps_text(limit: StepCount) -> Text {
+  "the plan needs more than {limit.with_noun("step", "steps")}"
+}
 
 pub type Plan {
   pub readonly steps: List<Step>,

@@ -2,8 +2,7 @@
 
 import ./cutting { Cost, SpreadRefusal, Tick, WordSize }
 import ./live_scratch { LiveScratch }
-import ./merge { StepCount }
-import ./plans { Plan, Step, TooSmall }
+import ./plans { Plan, Step, StepCount, TooSmall }
 import ./span_index { SpanIndex }
 
 // Its parts are frozen, so that each run can share them.
