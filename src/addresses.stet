@@ -156,10 +156,11 @@ pub fn Addresses.below(end: Size) -> Addresses {
   Addresses { buckets: Buckets(segments), segments, size: end }
 }
 
-pub fn Addresses.union(self, spans: [Span]) -> Addresses {
-  claim every at: Int { result.has(at) == (@has(at) or is_in(spans, at)) }
+pub fn Addresses.union(self, take spans: List<Span>) -> Addresses {
+  claim every at: Int { result.has(at) == (@has(at) or is_in(old spans, at)) }
 
-  Addresses(@segments.map(segment => Span { start: segment.start, end: segment.end }) + spans)
+  all = @segments.map(segment => Span { start: segment.start, end: segment.end }) + take spans
+  Addresses(all)
 }
 
 fn Addresses.segment_at(self, address: Size) -> Segment? {

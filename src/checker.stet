@@ -175,14 +175,15 @@ pub fn Plan.check(self, moves: [Move], max_bytes: ByteCount = default_max_bytes)
     fail :move_out_of_bounds(index)
   }
 
+  // The limit is reported before a stray write, and has to count that write's bytes too.
   destinations = destinations_of(moves)
-  stray = @find_stray_write(destinations)
-  in_memory = @touched_addresses(moves, destinations, has_strays: stray is not none)
+  strays = @stray_writes(destinations)
+  in_memory = destinations.union(@reads_outside(moves, destinations) + strays)
   in_scratch = @scratch_addresses()
   proof sizes_are_bytes_touched(@steps, moves, in_memory, in_scratch)
   if in_memory.size + in_scratch.size > max_bytes { fail TooMuchToCheck { limit: max_bytes } }
 
-  if stray is some(address) { fail :stray_write(address) }
+  if strays.first() is some(stray) { fail :stray_write(stray.start) }
   traced = @trace_within(in_memory, in_scratch)
   for move in moves {
     if traced.find_wrong_origin(move) is some(wrong) { fail :wrong_origin(wrong) }
@@ -196,54 +197,61 @@ fn destinations_of(moves: [Move]) -> Addresses {
   Addresses(moves.map(move => Span { start: move.start(), end: move.end() }))
 }
 
-fn Plan.find_stray_write(self, destinations: Addresses) -> Size? {
-  claim if result is some(at) {
-    not destinations.has(at) and any step in @steps { writes_to(step, at) }
-  } else {
-    every step in @steps { destinations.has_all(step.written()) }
+// Returns what each step writes from its first byte outside the destinations on, if it has one.
+fn Plan.stray_writes(self, destinations: Addresses) -> List<Span> {
+  claim every stray in result {
+    not destinations.has(stray.start) and is_written(@steps, stray.start)
   }
 
-  for step in @steps {
-    if destinations.first_missing(step.written()) is some(address) { return address }
+  claim every at: Int {
+    destinations.has(at) or is_in(result, at) == is_written(@steps, at)
   }
 
-  none
-}
-
-// Returns all the addresses in the memory that a step or a move reads or writes.
-fn Plan.touched_addresses(
-  self,
-  moves: [Move],
-  destinations: Addresses,
-  has_strays: Bool,
-) -> Addresses {
-  proved require every move in moves { move.fits(max_address) }
-  proved require every at: Int { destinations.has(at) == is_covered(moves, at) }
-  proved require has_strays or every step in @steps { destinations.has_all(step.written()) }
-  claim every at: Int { result.has(at) == is_touched(@steps, moves, at) }
-
-  var others = List<Span>()
+  var strays = List<Span>()
   for done, step in @steps {
-    invariant every at: Int {
-      (destinations.has(at) or is_in(others, at))
-        == (destinations.has(at) or is_touched(@steps[..done], [], at))
+    invariant every stray in strays {
+      not destinations.has(stray.start) and is_written(@steps, stray.start)
     }
 
-    add_unless_within(edit others, step.read(), destinations)
-    if has_strays { add_unless_within(edit others, step.written(), destinations) }
+    invariant every at: Int {
+      destinations.has(at) or is_in(strays, at) == is_written(@steps[..done], at)
+    }
+
+    written = step.written()
+    start = destinations.first_missing(written) else continue
+    strays.push(Span { ..written, start })
+  }
+
+  strays
+}
+
+// Returns the spans that a step or a move reads in the memory, unless they're within destinations.
+fn Plan.reads_outside(self, moves: [Move], destinations: Addresses) -> List<Span> {
+  proved require every move in moves { move.fits(max_address) }
+  claim every at: Int {
+    destinations.has(at) or is_in(result, at) == (is_read(@steps, at) or is_source(moves, at))
+  }
+
+  var reads = List<Span>()
+  for done, step in @steps {
+    invariant every at: Int {
+      destinations.has(at) or is_in(reads, at) == is_read(@steps[..done], at)
+    }
+
+    add_unless_within(edit reads, step.read(), destinations)
   }
 
   for done, move in moves {
     invariant every at: Int {
-      (destinations.has(at) or is_in(others, at))
-        == (destinations.has(at) or is_touched(@steps, moves[..done], at))
+      destinations.has(at)
+        or is_in(reads, at) == (is_read(@steps, at) or is_source(moves[..done], at))
     }
 
     :transfer(t) = move else continue
-    add_unless_within(edit others, Span { start: t.from, end: t.from + t.size }, destinations)
+    add_unless_within(edit reads, Span { start: t.from, end: t.from + t.size }, destinations)
   }
 
-  destinations.union(others)
+  reads
 }
 
 // Most spans lie within the destinations, and leaving those out saves sorting them.

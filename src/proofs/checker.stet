@@ -33,6 +33,10 @@ spec fn Step.stays_within(self, in_memory: Addresses) -> Bool {
   @is_addressable() and in_memory.has_all(@read()) and in_memory.has_all(@written())
 }
 
+spec fn is_source(moves: [Move], at: Int) -> Bool {
+  any move in moves { move is :transfer(t) and t.reads(at) }
+}
+
 proof fn sizes_are_bytes_touched(
   steps: [Step],
   moves: [Move],
