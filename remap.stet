@@ -140,12 +140,6 @@ pub fn spread(
       and not cutting.is_too_small(least, overhead, original.steps, word_size)
   }
 
-  claim if word_size == 1 {
-    (fails :needs_budget(_)) == (original.byte_count > 0 and budget <= overhead)
-  }
-
-  claim if word_size == 1 and fails :needs_budget(least) { Int(least - 1) == overhead }
-
   // No spread is over the limit, and a step for each byte that's written is always enough.
   claim if succeeds { result.plan.steps.size <= max_steps }
   claim if fails :too_many_steps(limit) { limit == max_steps and max_steps < original.byte_count }

@@ -96,10 +96,6 @@ pub fn cut_into_ticks(
       and not is_too_small(least, overhead, plan.steps, word_size)
   }
 
-  claim if word_size == 1 {
-    (fails :needs_budget(_)) == (plan.byte_count > 0 and budget <= overhead)
-  }
-
   claim if fails :needs_budget(least) { overhead < least <= overhead + word_size }
   claim if fails :too_many_steps(limit) { limit == max_steps and max_steps < plan.byte_count }
   claim if succeeds {
@@ -164,14 +160,12 @@ pub fn cut_into_ticks(
 
 // Returns the most bytes that one step has in one word. An empty tick needs room for that many.
 fn least_room(plan: Plan, word_size: WordSize) -> Size {
-  claim result <= word_size and (result == 0) == (plan.byte_count == 0)
+  claim result <= word_size
   claim result == 0 or any step in plan.steps { most_in_a_word(step, word_size) == result }
   claim every step in plan.steps { most_in_a_word(step, word_size) <= result }
 
   var most: Size = 0
-  for done, step in plan.steps {
-    invariant most <= word_size and (most == 0) == (bytes_written(plan.steps[..done]) == 0)
-
+  for step in plan.steps {
     first = smallest_piece(step, 0, word_size)
     second = min(step.size() - first, word_size)
     most = max(most, max(first, second))

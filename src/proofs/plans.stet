@@ -2,7 +2,7 @@
 
 part of plans
 
-proof fn source_of_parts(first: [Step], second: [Step], place: Source) {
+pub proof fn source_of_parts(first: [Step], second: [Step], place: Source) {
   claim source_of(first + second, place) == source_of(first, source_of(second, place))
 
   if second.last() is some(last) {

@@ -243,14 +243,6 @@ spec fn Scheduler.has_copied(self, before: Scheduler, piece: Piece) -> Bool {
     }
 }
 
-proof fn effects_compose(first: [Step], second: [Step], place: Source) {
-  claim source_of(first + second, place) == source_of(first, source_of(second, place))
-
-  if second.last() is some(last) {
-    effects_compose(first, second[..second.size - 1], source_before(last, place))
-  }
-}
-
 proof fn batch_grows(
   scheduler: Scheduler,
   batch: [Step],
@@ -280,7 +272,7 @@ proof fn batch_grows(
   } by {
     if t.shift() > 0 {
       prove (batch + [step]).reversed() == [step] + batch.reversed()
-      effects_compose([step], batch.reversed(), place)
+      plans.source_of_parts([step], batch.reversed(), place)
     }
   }
 }
@@ -298,7 +290,7 @@ proof fn batch_copies_piece(before: Scheduler, after: Scheduler, batch: [Step], 
     source_of(after.steps, place)
       == source_of(before.steps, source_of(in_safe_order(batch, t), place))
   } by {
-    effects_compose(before.steps, in_safe_order(batch, t), place)
+    plans.source_of_parts(before.steps, in_safe_order(batch, t), place)
   }
 }
 
