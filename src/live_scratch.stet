@@ -1,23 +1,13 @@
 // Goes back through a plan's steps, and keeps track of the scratch bytes that are live: those that
 // the steps passed so far read before they write them.
 
-import sorted { SortedMap }
 import ./addresses { Span }
 import ./plans { Step, needs_scratch_byte }
+import ./range_map { Range, RangeMap }
 
-// The spans are disjoint, and none is empty.
-pub type LiveScratch { by_end: SortedMap<Int, Span> }
-  claim @by_end.is_valid()
-  claim every entry in @by_end.entries() {
-    entry.value.start < entry.value.end and entry.key == entry.value.end
-  }
-  claim every a in @by_end.entries() {
-    every b in @by_end.entries() { a.key >= b.key or a.key <= b.value.start }
-  }
+pub type LiveScratch { ranges: RangeMap<()> }
 
-spec fn LiveScratch.has(self, at: Int) -> Bool {
-  any entry in @by_end.entries() { entry.value.has(at) }
-}
+spec fn LiveScratch.has(self, at: Int) -> Bool { @ranges.has(at) }
 
 pub spec fn LiveScratch.is_before(self, steps: [Step]) -> Bool {
   every at: Int { @has(at) == needs_scratch_byte(steps, at) }
@@ -26,14 +16,13 @@ pub spec fn LiveScratch.is_before(self, steps: [Step]) -> Bool {
 pub fn LiveScratch.new() -> LiveScratch {
   claim result.is_before([])
 
-  LiveScratch { by_end: SortedMap() }
+  LiveScratch { ranges: RangeMap() }
 }
 
 pub fn LiveScratch.is_empty(self) -> Bool {
   claim result == every at: Int { not @has(at) }
 
-  prove if @by_end.entries().first() is some(entry) { @has(entry.value.start) }
-  @by_end.is_empty()
+  @ranges.is_empty()
 }
 
 // Goes from just after the steps in `start..end` to just before them.
@@ -64,14 +53,14 @@ fn LiveScratch.remove(edit self, span: Span) {
   claim every at: Int { @has(at) == ((old self).has(at) and not span.has(at)) }
 
   var rest = span
-  while @first_overlap(rest) is some(found) {
+  while @ranges.first_from(rest.start) is some(found) and rest.overlaps(found.start, found.end) {
     decreases max(rest.end - rest.start, 0)
     invariant span.start <= rest.start and rest.end == span.end
     invariant every at: Int {
       @has(at) == ((old self).has(at) and (rest.has(at) or not span.has(at)))
     }
 
-    _ = @by_end.remove(found.end)
+    _ = @ranges.remove(found.end)
     @add_disjoint(Span { start: found.start, end: span.start })
     @add_disjoint(Span { start: span.end, end: found.end })
     rest.start = found.end
@@ -82,21 +71,7 @@ fn LiveScratch.add_disjoint(edit self, span: Span) {
   proved require every at in span.start..span.end { not @has(at) }
   claim every at: Int { @has(at) == ((old self).has(at) or span.has(at)) }
 
-  prove span.start >= span.end or not @has(span.start)
-  prove every entry in @by_end.entries() { @has(entry.value.start) }
-  if span.start < span.end { _ = @by_end.put(span.end, span) }
-}
-
-fn LiveScratch.first_overlap(self, span: Span) -> Span? {
-  claim if result is some(found) {
-    found.overlaps(span.start, span.end) and @by_end.get(found.end) == found
+  if span.start < span.end {
+    @ranges.add(Range { start: span.start, end: span.end, value: () })
   }
-
-  claim every at in span.start..span.end {
-    if @has(at) { result is some(found) and found.start <= at }
-  }
-
-  var above = @by_end.iter().greater_than(span.start)
-  first = (try above.next()).value
-  if first.overlaps(span.start, span.end) { first } else { none }
 }

@@ -1,0 +1,132 @@
+// Ranges of addresses that don't overlap, each with a value. The claims are about single addresses,
+// so that callers' proofs needn't know how the ranges are stored.
+
+part proofs/range_map
+
+import sorted { Entry, Iter, SortedMap }
+
+pub data Range<V> { start: Size, end: Size, value: V }
+
+pub spec fn Range.has(self, at: Int) -> Bool { @start <= at < @end }
+
+// A range without its end, which is its key.
+data Stored<V> { start: Size, value: V }
+
+pub type RangeMap<V: Plain + Equal> { by_end: SortedMap<Size, Stored<V>> }
+  claim is_orderly(@by_end)
+
+fn range_of<V: Plain + Equal>(entry: Entry<Size, Stored<V>>) -> Range<V> {
+  Range { start: entry.value.start, end: entry.key, value: entry.value.value }
+}
+
+// The range that has this address.
+pub spec fn RangeMap.at(self, at: Int) -> Range<V>? {
+  opaque
+
+  claim if result is some(range) { range.has(at) }
+
+  index = @by_end.entries().find_where(entry => range_of(entry).has(at)) else return none
+  range_of(@by_end.entries()[index])
+}
+
+pub spec fn RangeMap.has(self, at: Int) -> Bool { @at(at) is not none }
+
+pub spec fn RangeMap.holds(self, range: Range<V>) -> Bool {
+  @at(range.start) == range
+    and @at(range.end - 1) == range
+    and every at in range.start..range.end { @at(at) == range }
+}
+
+// Whether this is the first range that has an address at or above `address`, or there's none.
+pub spec fn RangeMap.is_first_from(self, address: Int, found: Range<V>?) -> Bool {
+  (if found is some(range) { @holds(range) and address < range.end } else { true })
+    and every at: Int {
+      if address <= at and @has(at) { found is some(range) and range.start <= at }
+    }
+}
+
+pub proof fn RangeMap.is_whole_at(self, at: Int) {
+  claim if @at(at) is some(range) { @holds(range) }
+
+  @entries_are_the_ranges()
+}
+
+pub fn RangeMap.new() -> RangeMap<V> {
+  claim every at: Int { not result.has(at) }
+
+  RangeMap { by_end: SortedMap() }
+}
+
+pub fn RangeMap.clear(edit self) {
+  claim every at: Int { not @has(at) }
+
+  @by_end.clear()
+}
+
+pub fn RangeMap.is_empty(self) -> Bool {
+  claim result == every at: Int { not @has(at) }
+
+  proof @entries_are_the_ranges()
+  @by_end.is_empty()
+}
+
+pub fn RangeMap.ending_at(self, end: Size) -> Range<V>? {
+  claim if result is some(range) { @holds(range) and range.end == end }
+  claim if result is none {
+    every at: Int {
+      if @at(at) is some(range) { range.end != end }
+    }
+  }
+
+  proof @entries_are_the_ranges()
+  stored = try @by_end.get(end)
+  Range { start: stored.start, end, value: stored.value }
+}
+
+// Returns the first range that has an address at or above this one.
+pub fn RangeMap.first_from(self, address: Size) -> Range<V>? {
+  claim @is_first_from(address, result)
+
+  proof @entries_are_the_ranges()
+  var above = @by_end.iter().greater_than(address)
+  range_of(try above.next())
+}
+
+// Returns the last range that lies wholly below the address.
+pub fn RangeMap.last_below(self, address: Size) -> Range<V>? {
+  claim if result is some(range) { @holds(range) and range.end <= address }
+  claim every at: Int {
+    if @at(at) is some(other) and other.end <= address { result is some(range) and at < range.end }
+  }
+
+  proof @entries_are_the_ranges()
+  var below = @by_end.iter().at_most(address).descending()
+  proof below.is_ascending_when_valid()
+  range_of(try below.next())
+}
+
+pub fn RangeMap.add(edit self, range: Range<V>) {
+  proved require range.start < range.end and every at in range.start..range.end { not @has(at) }
+  claim every at: Int {
+    @at(at) == if range.has(at) { range } else { (old self).at(at) }
+  }
+
+  proof @entries_are_the_ranges()
+  prove not @has(range.start)
+  _ = @by_end.put(range.end, Stored { start: range.start, value: range.value })
+  proof @entries_are_the_ranges()
+}
+
+// Removes and returns the range that has this end.
+pub fn RangeMap.remove(edit self, end: Size) -> Range<V> {
+  proved require @at(end - 1) is some(range) and range.end == end
+  claim (old self).holds(result) and result.end == end
+  claim every at: Int {
+    @at(at) == if result.has(at) { none } else { (old self).at(at) }
+  }
+
+  proof @entries_are_the_ranges()
+  stored = @by_end.remove(end) else never
+  proof @entries_are_the_ranges()
+  Range { start: stored.start, end, value: stored.value }
+}
