@@ -1,8 +1,8 @@
 // Old bytes that are read from somewhere else, so that their own place can be overwritten.
 
-import sorted { SortedMap }
 import ./moves { Shift, Transfer, max_address }
 import ./plans { Source, Step }
+import ./range_map { Range, RangeMap }
 
 // The old bytes of `start..end` are to be read from another place.
 pub data Detour { start: Size, end: Size, place: Place }
@@ -42,29 +42,20 @@ fn Detour.continues(self, lower: Detour) -> Bool {
   @start == lower.end and @place == lower.place and @place is :duplicate(_)
 }
 
-pub type Detours { by_end: SortedMap<Int, Detour> }
-  claim is_orderly(@by_end)
+pub type Detours { ranges: RangeMap<Place> }
+  claim every at: Int {
+    if @ranges.at(at) is some(range) { detour_of(range).fits(max_address, max_address) }
+  }
 
-// No detour is empty, and no two overlap.
-spec fn is_orderly(by_end: SortedMap<Int, Detour>) -> Bool {
-  opaque
-
-  entries = by_end.entries()
-  by_end.is_valid()
-    and (every a in entries {
-      a.key == a.value.end and a.value.fits(max_address, max_address)
-    })
-    and every a in entries {
-      every b in entries { a.key >= b.key or a.key <= b.value.start }
-    }
+fn detour_of(range: Range<Place>) -> Detour {
+  Detour { start: range.start, end: range.end, place: range.value }
 }
 
 // Where a detour leads from this address, if one does.
 pub spec fn Detours.at(self, at: Int) -> Source? {
   opaque
 
-  index = @by_end.entries().find_where(entry => entry.value.has(at)) else return none
-  @by_end.entries()[index].value.location(at)
+  detour_of(try @ranges.at(at)).location(at)
 }
 
 pub spec fn Detours.has(self, at: Int) -> Bool { @at(at) is not none }
@@ -93,39 +84,26 @@ pub spec fn Detours.has_added_all(self, before: Detours, added: [Detour]) -> Boo
   }
 }
 
-proof fn Detours.entries_are_held(self) {
-  spec entries = @by_end.entries()
-
-  claim @by_end.is_valid()
-  claim every entry in entries { entry.key == entry.value.end and @holds(entry.value) }
-  claim every at: Int {
-    @has(at) == any entry in entries { entry.value.has(at) }
-  }
-}
-
 pub fn Detours.new() -> Detours {
   claim result.is_empty()
 
-  Detours { by_end: SortedMap() }
+  Detours { ranges: RangeMap() }
 }
 
 pub fn Detours.clear(edit self) {
   claim @is_empty()
 
-  @by_end.clear()
+  @ranges.clear()
 }
 
 // Returns the first detour that has a byte at or above the address.
 pub fn Detours.first_from(self, address: Size) -> Detour? {
   claim if result is some(detour) { @holds(detour) and address < detour.end }
-  claim if result is some(detour) { @by_end.get(detour.end) == detour }
   claim every at: Int {
     if address <= at and @has(at) { result is some(detour) and detour.start <= at }
   }
 
-  proof @entries_are_held()
-  var above = @by_end.iter().greater_than(address)
-  (try above.next()).value
+  detour_of(try @ranges.first_from(address))
 }
 
 // Neighbors that lead to one duplicate become one detour. Otherwise each of many readers would take
@@ -137,19 +115,16 @@ pub fn Detours.add(edit self, detour: Detour) {
 
   var whole = detour
   if detour.place is :duplicate(_) {
-    if @first_from(whole.end) is some(upper) and upper.continues(whole) {
-      @remove(upper)
-      whole.end = upper.end
+    if @ranges.first_from(whole.end) is some(upper) and detour_of(upper).continues(whole) {
+      whole.end = @ranges.remove(upper.end).end
     }
 
-    proof @entries_are_held()
-    if @by_end.get(whole.start) is some(lower) and whole.continues(lower) {
-      whole = Detour { ..lower, end: whole.end }
-      @remove(lower)
+    if @ranges.ending_at(whole.start) is some(lower) and whole.continues(detour_of(lower)) {
+      whole.start = @ranges.remove(lower.end).start
     }
   }
 
-  @insert(whole)
+  @ranges.add(Range { start: whole.start, end: whole.end, value: whole.place })
 }
 
 pub fn Detours.add_all(edit self, added: [Detour]) {
@@ -169,25 +144,4 @@ pub fn Detours.add_all(edit self, added: [Detour]) {
 
     @add(detour)
   }
-}
-
-fn Detours.insert(edit self, detour: Detour) {
-  proved require detour.fits(max_address, max_address)
-  proved require every at in detour.start..detour.end { not @has(at) }
-  claim @has_added(old self, detour)
-
-  proof @entries_are_held()
-  prove not @has(detour.start)
-  _ = @by_end.put(detour.end, detour)
-}
-
-fn Detours.remove(edit self, detour: Detour) {
-  proved require @by_end.is_valid() and @by_end.get(detour.end) == detour
-  claim every at: Int {
-    @at(at) == if detour.has(at) { none } else { (old self).at(at) }
-  }
-
-  proof @entries_are_held()
-  _ = @by_end.remove(detour.end)
-  proof @entries_are_held()
 }
