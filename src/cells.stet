@@ -1,10 +1,7 @@
-// The bytes that have yet to be written, as ranges in a sorted map. The claims are about single
-// bytes, so that callers' proofs needn't know about the map.
+// The bytes that have yet to be written, in cells whose bytes are all alike.
 
-part proofs/cells
-
-import sorted { Entry, SortedMap }
-import ./moves { Shift }
+import ./moves { Shift, max_address }
+import ./range_map { Range, RangeMap }
 
 // A part of one transfer's destination that hasn't been written, and whose bytes all have the same
 // readers. A reader is an unfinished copy that needs the byte's old value.
@@ -52,20 +49,49 @@ pub fn Cell.continues(self, lower: Cell) -> Bool {
 // Whether the cell lies within this range, and only its count of readers will change once `reader`
 // is done with it.
 pub fn Cell.outlasts(self, reader: Size, start: Size, end: Size) -> Bool {
-  start <= @start
-    and @end <= end
-    and @owner != reader
-    and @other_readers > 1
-    and @duplicate is not none
+  start <= @start and @end <= end and @slot().outlasts(reader)
 }
 
-// The map only has each cell's index, so that a loop can edit the cells as it walks over the map.
-// SortedMap's own `update_range` isn't proved.
-pub type Cells { by_end: SortedMap<Int, Size>, slots: List<Cell> = [] }
-  claim is_orderly(@by_end, @slots)
+// A cell without its addresses.
+data Slot { owner: Size, other_readers: Size, is_read_by_owner: Bool, duplicate: Shift? }
 
-spec fn Cells.slot_has(self, slot: Size, at: Int) -> Bool {
-  slot < @slots.size and @slots[slot].has(at)
+inline fn Slot.outlasts(self, reader: Size) -> Bool {
+  @owner != reader and @other_readers > 1 and @duplicate is not none
+}
+
+inline fn Cell.slot(self) -> Slot {
+  Slot {
+    owner: @owner,
+    other_readers: @other_readers,
+    is_read_by_owner: @is_read_by_owner,
+    duplicate: @duplicate,
+  }
+}
+
+// Each range only has the index of its slot, so that a loop can edit the slots as it walks over the
+// ranges. SortedMap's own way to do that, `update_range`, isn't proved.
+pub type Cells { ranges: RangeMap<Size>, slots: List<Slot> = [] }
+  claim have_own_slots(@ranges, @slots.size)
+
+spec fn have_own_slots(ranges: RangeMap<Size>, slot_count: Int) -> Bool {
+  every at: Int {
+    if ranges.at(at) is some(range) {
+      range.value < slot_count and every other: Int {
+        if ranges.at(other)?.value == range.value { ranges.at(other) == range }
+      }
+    }
+  }
+}
+
+inline fn cell_of(range: Range<Size>, slot: Slot) -> Cell {
+  Slot { owner, other_readers, is_read_by_owner, duplicate } = slot
+  Cell { start: range.start, end: range.end, owner, other_readers, is_read_by_owner, duplicate }
+}
+
+inline fn Cells.cell(self, range: Range<Size>) -> Cell {
+  proved require range.value < @slots.size
+
+  cell_of(range, @slots[range.value])
 }
 
 // The cell that has this byte.
@@ -74,8 +100,8 @@ pub spec fn Cells.at(self, at: Int) -> Cell? {
 
   claim if result is some(cell) { cell.has(at) }
 
-  index = @by_end.entries().find_where(entry => @slot_has(entry.value, at)) else return none
-  @slots[@by_end.entries()[index].value]
+  range = try @ranges.at(at)
+  cell_of(range, try @slots.get(range.value))
 }
 
 pub spec fn Cells.has(self, at: Int) -> Bool { @at(at) is not none }
@@ -102,14 +128,13 @@ pub proof fn Cells.is_whole_at(self, at: Int) {
 pub fn Cells.new() -> Cells {
   claim every at: Int { not result.has(at) }
 
-  Cells { by_end: SortedMap() }
+  Cells { ranges: RangeMap() }
 }
 
 pub fn Cells.is_empty(self) -> Bool {
   claim result == every at: Int { not @has(at) }
 
-  proof entries_are_the_cells(self)
-  @by_end.is_empty()
+  @ranges.is_empty()
 }
 
 pub fn Cells.ending_at(self, end: Size) -> Cell? {
@@ -120,7 +145,7 @@ pub fn Cells.ending_at(self, end: Size) -> Cell? {
     }
   }
 
-  @slots[try @by_end.get(end)]
+  @cell(try @ranges.ending_at(end))
 }
 
 // Returns the first cell that has a byte at or above the address.
@@ -130,9 +155,7 @@ pub fn Cells.first_from(self, address: Size) -> Cell? {
     if address <= at and @has(at) { result is some(cell) and cell.start <= at }
   }
 
-  proof entries_are_the_cells(self)
-  var above = @by_end.iter().greater_than(address)
-  @slots[(try above.next()).value]
+  @cell(try @ranges.first_from(address))
 }
 
 // Returns the first cell that has a byte in this range and passes the test.
@@ -145,18 +168,18 @@ pub fn Cells.first_where(self, start: Size, end: Size, passes: pure fn(Cell) -> 
     if @at(at) is some(other) and passes(other) { result is some(cell) and cell.start <= at }
   }
 
-  proof entries_are_the_cells(self)
-  above = @by_end.iter().greater_than(start)
-  spec walk = above.entries()
-  for entry in above {
-    spec done = walk.size - _rest.entries().size
+  var walk = @ranges.walk_from(start)
+  while walk.next() is some(range) and range.start < end {
+    spec reached = walk.reached
 
-    invariant _rest.is_valid() and not _rest.is_reversed()
-    invariant 0 <= done and _rest.entries() == walk[done..]
-    invariant every i in 0..done { not passes(@slots[walk[i].value]) }
+    invariant identical(walk.ranges, @ranges) and start <= reached
+    invariant every at in start..reached {
+      if @at(at) is some(other) { not passes(other) }
+    }
 
-    cell = @slots[entry.value]
-    if cell.start >= end { return none }
+    decreases max_address - reached
+
+    cell = @cell(range)
     if passes(cell) { return cell }
   }
 
@@ -170,10 +193,7 @@ pub fn Cells.last_below(self, address: Size) -> Cell? {
     if @at(at) is some(other) and other.end <= address { result is some(cell) and at < cell.end }
   }
 
-  proof entries_are_the_cells(self)
-  var below = @by_end.iter().at_most(address).descending()
-  proof below.is_ascending_when_valid()
-  @slots[(try below.next()).value]
+  @cell(try @ranges.last_below(address))
 }
 
 pub fn Cells.add(edit self, cell: Cell) {
@@ -182,11 +202,8 @@ pub fn Cells.add(edit self, cell: Cell) {
     @at(at) == if cell.has(at) { cell } else { (old self).at(at) }
   }
 
-  proof entries_are_the_cells(self)
-  prove not @has(cell.start)
-  _ = @by_end.put(cell.end, @slots.size)
-  @slots.push(cell)
-  proof entries_are_the_cells(self)
+  @ranges.add(Range { start: cell.start, end: cell.end, value: @slots.size })
+  @slots.push(cell.slot())
 }
 
 // Removes and returns the cell that has this end.
@@ -197,10 +214,8 @@ pub fn Cells.remove(edit self, end: Size) -> Cell {
     @at(at) == if result.has(at) { none } else { (old self).at(at) }
   }
 
-  proof entries_are_the_cells(self)
-  removed = @slots[@by_end.remove(end) else never]
-  proof entries_are_the_cells(self)
-  removed
+  range = @ranges.remove(end)
+  @cell(range)
 }
 
 // Puts `part` in place of those bytes of `whole`, whose other bytes stay as they were.
@@ -219,10 +234,9 @@ pub fn Cells.replace_part(edit self, whole: Cell, part: Cell) {
       }
   }
 
-  proof entries_are_the_cells(self)
   last = if part.end < whole.end { Cell { ..whole, start: part.end } } else { part }
-  @slots[@by_end.get(whole.end) else never] = last
-  proof entries_are_the_cells(self)
+  slot = @ranges.shorten(whole.end, last.start)
+  @slots[slot] = last.slot()
   prove every at: Int {
     @at(at) == if last.has(at) { last } else if whole.has(at) { none } else { (old self).at(at) }
   }
@@ -253,35 +267,30 @@ pub fn Cells.drop_reader(edit self, first: Cell, reader: Size, end: Size) -> Siz
   claim first.start < result <= end
   claim @has_one_reader_fewer(old self, reader, first.start, result)
 
-  proof entries_are_the_cells(self)
-  var reached = first.start
-  above = @by_end.iter().greater_than(reached)
-  proof above.is_ascending_when_valid()
-  spec walk = above.entries()
-  for entry in above {
-    spec done = walk.size - _rest.entries().size
-
-    invariant _rest.is_valid() and not _rest.is_reversed()
-    invariant 0 <= done and _rest.entries() == walk[done..]
-    invariant reached <= end and reached == if done == 0 { first.start } else { walk[done - 1].key }
-    invariant every e in @by_end.entries() {
-      was = (old @slots)[e.value]
-      if first.start < e.key <= reached {
-        was.outlasts(reader, first.start, end)
-          and @slots[e.value] == Cell { ..was, other_readers: was.other_readers - 1 }
-      } else {
-        @slots[e.value] == was
+  var walk = @ranges.walk_from(first.start), reached = first.start
+  while walk.next() is some(range) {
+    invariant identical(walk.ranges, @ranges) and walk.reached == reached
+    invariant first.start <= reached <= end and @slots.size == old @slots.size
+    invariant every at: Int {
+      if @ranges.at(at) is some(other) {
+        was = (old @slots)[other.value]
+        if first.start < other.end <= reached {
+          cell_of(other, was).outlasts(reader, first.start, end)
+            and @slots[other.value] == Slot { ..was, other_readers: was.other_readers - 1 }
+        } else {
+          @slots[other.value] == was
+        }
       }
     }
 
-    proof walk_misses_nothing(old self, walk, first.start, done - 1, reached)
-    edit cell = @slots[entry.value]
-    if not cell.outlasts(reader, first.start, end) { break }
-    cell.other_readers -= 1
-    reached = cell.end
+    decreases max_address - reached
+
+    edit slot = @slots[range.value]
+    if range.end > end or not slot.outlasts(reader) { break }
+    slot.other_readers -= 1
+    reached = range.end
   }
 
-  proof entries_are_the_cells(self)
   reached
 }
 

@@ -53,7 +53,9 @@ fn LiveScratch.remove(edit self, span: Span) {
   claim every at: Int { @has(at) == ((old self).has(at) and not span.has(at)) }
 
   var rest = span
-  while @ranges.first_from(rest.start) is some(found) and rest.overlaps(found.start, found.end) {
+  while rest.start < rest.end
+      and @ranges.first_from(rest.start) is some(found)
+      and found.start < rest.end {
     decreases max(rest.end - rest.start, 0)
     invariant span.start <= rest.start and rest.end == span.end
     invariant every at: Int {

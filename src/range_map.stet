@@ -15,7 +15,7 @@ data Stored<V> { start: Size, value: V }
 pub type RangeMap<V: Plain + Equal> { by_end: SortedMap<Size, Stored<V>> }
   claim is_orderly(@by_end)
 
-fn range_of<V: Plain + Equal>(entry: Entry<Size, Stored<V>>) -> Range<V> {
+inline fn range_of<V: Plain + Equal>(entry: Entry<Size, Stored<V>>) -> Range<V> {
   Range { start: entry.value.start, end: entry.key, value: entry.value.value }
 }
 
@@ -129,4 +129,56 @@ pub fn RangeMap.remove(edit self, end: Size) -> Range<V> {
   stored = @by_end.remove(end) else never
   proof @entries_are_the_ranges()
   Range { start: stored.start, end, value: stored.value }
+}
+
+// Makes the range that has this end begin later, at `start`, and returns its value.
+pub fn RangeMap.shorten(edit self, end: Size, start: Size) -> V {
+  proved require @at(end - 1) is some(range) and range.end == end and range.start <= start < end
+  claim (old self).at(end - 1)?.value == result
+  claim every at: Int {
+    was = (old self).at(at)
+    @at(at)
+      == if was?.end != end {
+        was
+      } else if at < start {
+        none
+      } else {
+        Range { start, end, value: result }
+      }
+  }
+
+  proof @entries_are_the_ranges()
+  edit stored = @by_end.get(end) else never
+  stored.start = start
+  value = stored.value
+  proof @entries_are_the_ranges()
+  value
+}
+
+// Goes up through a map's ranges. It does what calling `first_from` on each range's end would, but
+// searches the map just once.
+pub type Walk<V: Plain + Equal> {
+  rest: Iter<Size, Stored<V>>,
+  pub readonly ranges: ProofOnly<RangeMap<V>>,
+  pub readonly reached: ProofOnly<Size>,
+}
+  claim are_above(@rest, @ranges.by_end, @reached)
+
+pub fn RangeMap.walk_from(self, address: Size) -> Walk<V> {
+  claim identical(result.ranges, self) and result.reached == address
+
+  proof @entries_are_the_ranges()
+  rest = @by_end.iter().greater_than(address)
+  Walk { rest, ranges: proof_only(self), reached: proof_only(address) }
+}
+
+pub inline fn Walk.next(edit self) -> Range<V>? {
+  claim identical(@ranges, old @ranges) and @ranges.is_first_from(old @reached, result)
+  claim @reached == (result?.end else old @reached)
+
+  proof @ranges.entries_are_the_ranges()
+  proof @rest.is_ascending_when_valid()
+  range = range_of(try @rest.next())
+  @reached = proof_only(range.end)
+  range
 }

@@ -23,3 +23,15 @@ proof fn RangeMap.entries_are_the_ranges(self) {
     }
   }
 }
+
+// The iterator has just the map's entries whose keys are above the address.
+spec fn are_above<V: Plain + Equal>(
+  rest: Iter<Size, Stored<V>>,
+  by_end: SortedMap<Size, Stored<V>>,
+  address: Size,
+) -> Bool {
+  rest.is_valid()
+    and not rest.is_reversed()
+    and (every entry in rest.entries() { address < entry.key and by_end.entries().has(entry) })
+    and every entry in by_end.entries() { entry.key <= address or rest.entries().has(entry) }
+}
