@@ -1,7 +1,7 @@
 // Tracks the bytes that have yet to be copied, and chooses which can safely go next. It works on
 // ranges, so its cost depends on how often they're split and not on their sizes.
 
-part proofs/pending
+part stretches, proofs/pending
 
 import ./cells { Cell, Cells }
 import ./circles { Circles }
@@ -15,14 +15,17 @@ import ./sweep { Sweep, reader_count }
 // and that are still needed have to be read through the detours.
 pub data Piece { owner: Size, transfer: Transfer, detours: List<Detour> = [] }
 
+// Counts the bytes of one transfer's destination.
+pub data Totals {
+  unwritten: Int = 0,
+  awaited: Int = 0,        // Those of them that other transfers have yet to read.
+  irreplaceable: Int = 0,  // Those of them that would be lost if it didn't wait.
+}
+
 pub type Pending {
   pub readonly transfers: List<Transfer>,
   cells: Cells,
-
-  // For each transfer, how many bytes of its destination other transfers have yet to read.
-  waits: List<Int>,
-  irreplaceable: List<Int>,  // How many of those would be lost if it didn't wait.
-  unwritten: List<Int>,      // For each transfer, how many bytes it has left.
+  totals: List<Totals>,  // One for each transfer.
   may_split: List<Bool>,
 
   // A transfer goes early if it overwrites bytes that others have yet to read, which can split
@@ -40,15 +43,12 @@ pub type Pending {
   held_cells: Deque<Size> = Deque(),
 }
   claim are_tidy(@transfers, max_address) and @may_split.size == @transfers.size
-  claim @waits.size == @transfers.size and @unwritten.size == @transfers.size
-  claim @irreplaceable.size == @transfers.size and @may_go_early.size == @transfers.size
+  claim @totals.size == @transfers.size and @may_go_early.size == @transfers.size
   claim every owner in @line { owner < @transfers.size }
   claim are_owned(@cells, @transfers)
-  claim are_tallies(@unwritten, @cells, @transfers, :unwritten)
-    and are_tallies(@waits, @cells, @transfers, :awaited)
-    and are_tallies(@irreplaceable, @cells, @transfers, :irreplaceable)
-  claim every owner in @free_transfers.items() { @waits.get(owner) == 0 }
-  claim every owner in @early_transfers.items() { @irreplaceable.get(owner) == 0 }
+  claim are_tallies(@totals, @cells, @transfers)
+  claim every owner in @free_transfers.items() { @totals.get(owner)?.awaited == 0 }
+  claim every owner in @early_transfers.items() { @totals.get(owner)?.irreplaceable == 0 }
   claim are_free(@free_cells.items(), @cells)
   claim are_free(@narrow_cells.items(), @cells) and are_free(@held_cells.items(), @cells)
 
@@ -98,7 +98,7 @@ pub spec fn Pending.has_true_duplicate(self, at: Int) -> Bool {
   }
 }
 
-// Whether every free cell is in a queue. That's only false while a run is being taken.
+// Whether every free cell is in a queue. That's only false while a stretch is being taken.
 pub spec fn Pending.is_ready(self) -> Bool { @queues_all_but(0) }
 
 pub fn Pending.new(transfers: [Transfer]) -> Pending {
@@ -116,9 +116,7 @@ pub fn Pending.new(transfers: [Transfer]) -> Pending {
   var pending = Pending {
     transfers: copy transfers,
     cells: Cells(),
-    waits: List.filled(transfers.size, 0),
-    unwritten: List.filled(transfers.size, 0),
-    irreplaceable: List.filled(transfers.size, 0),
+    totals: List.filled(transfers.size, Totals {}),
     may_split,
     line: last_to_first,
     may_go_early: List.filled(transfers.size, false),
@@ -126,8 +124,8 @@ pub fn Pending.new(transfers: [Transfer]) -> Pending {
   }
 
   pending.add_cells()
-  for owner, wait in pending.waits {
-    if wait == 0 { pending.free_transfers.push_back(owner) }
+  for owner, totals in pending.totals {
+    if totals.awaited == 0 { pending.free_transfers.push_back(owner) }
   }
 
   proof first_readers_are_true(pending)
@@ -184,9 +182,9 @@ fn Pending.add_cell(edit self, cell: Cell) {
 
   @cells.add(cell)
   proof tallies_follow(old @cells, @cells, @transfers, cell, none, cell)
-  @unwritten[cell.owner] += cell.size()
-  if cell.other_readers > 0 { @waits[cell.owner] += cell.size() }
-  if cell.is_irreplaceable() { @irreplaceable[cell.owner] += cell.size() }
+  @totals[cell.owner].unwritten += cell.size()
+  if cell.other_readers > 0 { @totals[cell.owner].awaited += cell.size() }
+  if cell.is_irreplaceable() { @totals[cell.owner].irreplaceable += cell.size() }
   if cell.is_free() { @free_cells.push_back(cell.end) }
 }
 
@@ -207,10 +205,14 @@ pub fn Pending.take_next(edit self) -> Piece? {
 
   claim if result is some(piece) { @has_given(old self, piece) }
 
-  run = try @next_run()
-  detours = @remove(run)
-  from = run.start - @transfers[run.owner].shift()
-  Piece { owner: run.owner, transfer: Transfer { from, to: run.start, size: run.size() }, detours }
+  stretch = try @next_stretch()
+  detours = @remove(stretch)
+  from = stretch.start - @transfers[stretch.owner].shift()
+  Piece {
+    owner: stretch.owner,
+    transfer: Transfer { from, to: stretch.start, size: stretch.size() },
+    detours,
+  }
 }
 
 // The piece has been removed. Any copy that's recorded as needing its destination is within it, or
@@ -258,24 +260,24 @@ pub spec fn Pending.are_detours_for(
     }
 }
 
-// Removes a run's cells, and returns the detours that their other readers will need.
-fn Pending.remove(edit self, run: Cell) -> List<Detour> {
-  proved require can_write(@cells, @transfers, run)
+// Removes a stretch's cells, and returns the detours that their other readers will need.
+fn Pending.remove(edit self, stretch: Stretch) -> List<Detour> {
+  proved require can_write(@cells, @transfers, stretch)
   claim every at: Int {
-    @cells.at(at) == if run.has(at) { none } else { (old @cells).at(at) }
+    @cells.at(at) == if stretch.has(at) { none } else { (old @cells).at(at) }
   }
 
-  claim if (old self).is_ready_without(run) { @is_ready() }
-  claim (old self).are_detours_for(result, @transfers[run.owner], run.start, run.end)
+  claim if (old self).is_ready_without(stretch) { @is_ready() }
+  claim (old self).are_detours_for(result, @transfers[stretch.owner], stretch.start, stretch.end)
 
-  var detours = List<Detour>(), end = run.end
-  while end > run.start {
-    invariant run.start <= end <= run.end and (old @cells).is_boundary(end)
+  var detours = List<Detour>(), end = stretch.end
+  while end > stretch.start {
+    invariant stretch.start <= end <= stretch.end and (old @cells).is_boundary(end)
     invariant every at: Int {
-      @cells.at(at) == if end <= at < run.end { none } else { (old @cells).at(at) }
+      @cells.at(at) == if end <= at < stretch.end { none } else { (old @cells).at(at) }
     }
 
-    invariant (old self).are_detours_for(detours, @transfers[run.owner], end, run.end)
+    invariant (old self).are_detours_for(detours, @transfers[stretch.owner], end, stretch.end)
     decreases end
 
     proof { (old @cells).is_whole_at(end - 1) }
@@ -302,8 +304,8 @@ fn Pending.remove_cell(edit self, end: Size) -> Cell {
 
   cell = @cells.remove(end)
   proof tallies_follow(old @cells, @cells, @transfers, cell, cell, none)
-  @unwritten[cell.owner] -= cell.size()
-  if cell.other_readers > 0 { @waits[cell.owner] -= cell.size() }
+  @totals[cell.owner].unwritten -= cell.size()
+  if cell.other_readers > 0 { @totals[cell.owner].awaited -= cell.size() }
   cell
 }
 
@@ -440,10 +442,10 @@ fn Pending.drop_readers(edit self, cell: Cell, part: Cell) {
 
   @cells.replace_part(cell, part)
   proof tallies_follow(old @cells, @cells, @transfers, part, cell, part)
-  if cell.is_irreplaceable() { @irreplaceable[cell.owner] -= part.size() }
+  if cell.is_irreplaceable() { @totals[cell.owner].irreplaceable -= part.size() }
   if cell.other_readers > 0 and part.other_readers == 0 {
-    @waits[cell.owner] -= part.size()
-    if @waits[cell.owner] == 0 { @free_transfers.push_back(cell.owner) }
+    @totals[cell.owner].awaited -= part.size()
+    if @totals[cell.owner].awaited == 0 { @free_transfers.push_back(cell.owner) }
   }
 
   if part.is_free() { @free_cells.push_back(part.end) }
@@ -456,14 +458,14 @@ fn Pending.drop_readers(edit self, cell: Cell, part: Cell) {
 fn Pending.can_go_early(self, owner: Size) -> Bool {
   proved require owner < @transfers.size
 
-  @irreplaceable[owner] == 0 and @waits[owner] > 0 and @may_go_early[owner]
+  @totals[owner].irreplaceable == 0 and @totals[owner].awaited > 0 and @may_go_early[owner]
 }
 
 fn Pending.advance_line(edit self) {
   proved require @is_ready()
   claim @is_ready()
 
-  while @line.last() is some(owner) and (@may_split[owner] or @unwritten[owner] == 0) {
+  while @line.last() is some(owner) and (@may_split[owner] or @totals[owner].unwritten == 0) {
     decreases @line.size
 
     @may_go_early[owner] = true
@@ -472,46 +474,14 @@ fn Pending.advance_line(edit self) {
   }
 }
 
-// Returns the start and the end of the bytes that a transfer has to write first, up to `limit` of
-// them, or none if it's finished. It leaves out those that the transfer would then free by itself.
-pub fn Pending.leading_bytes(self, owner: Size, limit: Size) -> (Size, Size)? {
-  proved require owner < @transfers.size and limit > 0
-  claim if result is none {
-    every at: Int { not (@transfers[owner].writes(at) and @has(at)) }
-  }
-
-  claim if result is some((start, end)) {
-    start < end <= start + limit and every at in start..end { @has(at) }
-  }
-
-  var run = try @leading_cell(owner)
-  shift = @transfers[owner].shift()
-  width = min(limit, shift.abs())
-  if shift < 0 {
-    while run.size() < width and @cells.first_from(run.end) is some(next) {
-      if next.owner != owner or next.start != run.end { break }
-      run.end = next.end
-    }
-
-    (run.start, min(run.end, run.start + width))
-  } else {
-    while run.size() < width and @cells.last_below(run.start) is some(next) {
-      if next.owner != owner or next.end != run.start { break }
-      run.start = next.start
-    }
-
-    (max(run.start, run.end - width), run.end)
-  }
-}
-
-fn Pending.next_run(edit self) -> Cell? {
+fn Pending.next_stretch(edit self) -> Stretch? {
   proved require @is_ready()
   claim if result is none {
     @is_ready() and every at: Int { @has(at) == @is_blocked(at) }
   }
 
-  claim if result is some(run) {
-    can_write(@cells, @transfers, run) and @is_ready_without(run)
+  claim if result is some(stretch) {
+    can_write(@cells, @transfers, stretch) and @is_ready_without(stretch)
   }
 
   claim every at: Int { @is_same_at(old self, at) }
@@ -522,12 +492,12 @@ fn Pending.next_run(edit self) -> Cell? {
     invariant @is_ready()
     decreases @free_transfers.items().size
 
-    if @leading_cell(owner) is some(cell) { return @grown(cell) }
+    if @leading_stretch(owner) is some(stretch) { return stretch }
     _ = @free_transfers.pop_front()
   }
 
   // These come second, because their readers may then need a step for each detour.
-  if @next_early_run() is some(run) { return run }
+  if @next_early_stretch() is some(stretch) { return stretch }
   @patience.count_split()
 
   // A transfer that slides over itself can creep forward through any gap, at a step for each gap's
@@ -543,7 +513,7 @@ fn Pending.next_run(edit self) -> Cell? {
     }
 
     gap = if @is_narrow(cell) { @fuse_gap(cell) } else { cell }
-    if not @is_narrow(gap) or @is_catching_up(gap) { return @grown(gap) }
+    if not @is_narrow(gap) or @is_catching_up(gap) { return @gap_around(gap) }
     @narrow_cells.push_back(gap.end)
   }
 
@@ -551,7 +521,7 @@ fn Pending.next_run(edit self) -> Cell? {
     invariant @is_ready()
     decreases @narrow_cells.items().size
 
-    if @cells.ending_at(end) is some(cell) { return @grown(cell) }
+    if @cells.ending_at(end) is some(cell) { return @gap_around(cell) }
   }
 
   // These should all have been written by now, with the rest of their transfers. Looking anyway
@@ -559,26 +529,25 @@ fn Pending.next_run(edit self) -> Cell? {
   while @held_cells.pop_front() is some(end) {
     decreases @held_cells.items().size
 
-    if @cells.ending_at(end) is some(cell) { return @grown(cell) }
+    if @cells.ending_at(end) is some(cell) { return @gap_around(cell) }
   }
 
   none
 }
 
-fn Pending.next_early_run(edit self) -> Cell? {
+fn Pending.next_early_stretch(edit self) -> Stretch? {
   proved require @is_ready()
   claim @is_ready() and identical(@cells, old @cells)
-  claim if result is some(run) { can_write(@cells, @transfers, run) }
+  claim if result is some(stretch) { can_write(@cells, @transfers, stretch) }
 
   @advance_line()
   while not @patience.prefers_splitting() and @early_transfers.first() is some(owner) {
     invariant @is_ready()
     decreases @early_transfers.items().size
 
-    if @leading_cell(owner) is some(cell) {
-      run = @grown(cell, is_early: true)
-      @count_cuts(run)
-      return if @patience.prefers_splitting() { none } else { run }
+    if @leading_stretch(owner) is some(stretch) {
+      @count_cuts(stretch)
+      return if @patience.prefers_splitting() { none } else { stretch }
     }
 
     _ = @early_transfers.pop_front()
@@ -587,16 +556,16 @@ fn Pending.next_early_run(edit self) -> Cell? {
   none
 }
 
-// Counts the readers that may be cut at each end of the run, and where its detours part.
-fn Pending.count_cuts(edit self, run: Cell) {
-  proved require run.owner < @transfers.size
+// Counts the readers that may be cut at each end of the stretch, and where its detours part.
+fn Pending.count_cuts(edit self, stretch: Stretch) {
+  proved require stretch.owner < @transfers.size
   claim identical(self, Pending { ..old self, patience: @patience })
 
-  owner = @transfers[run.owner]
-  var lower = @cells.first_from(run.start) else return
+  owner = @transfers[stretch.owner]
+  var lower = @cells.first_from(stretch.start) else return
   @patience.count_cuts(lower.other_readers)
-  while lower.end < run.end and @cells.first_from(lower.end) is some(upper) {
-    decreases run.end - lower.end
+  while lower.end < stretch.end and @cells.first_from(lower.end) is some(upper) {
+    decreases stretch.end - lower.end
 
     if upper.refuge(owner.shift()) != lower.refuge(owner.shift()) {
       @patience.count_cuts(min(lower.other_readers, upper.other_readers))
@@ -659,78 +628,4 @@ fn Pending.fuse(edit self, lower: Cell, upper: Cell) -> Cell {
   // None of the tallies changes.
   proof tallies_follow(old @cells, @cells, @transfers, both, none, none)
   both
-}
-
-// Returns the cell that a transfer has to write first: its lowest if the bytes travel down, and its
-// highest if they travel up. No other cell of the transfer reads it.
-fn Pending.leading_cell(self, owner: Size) -> Cell? {
-  proved require owner < @transfers.size
-  claim if result is none {
-    every at: Int { not (@transfers[owner].writes(at) and @has(at)) }
-  }
-
-  claim if result is some(cell) { @cells.holds(cell) }
-  claim if result is some(cell) and (@waits[owner] == 0 or @irreplaceable[owner] == 0) {
-    is_expendable(@cells, @transfers, cell)
-  }
-
-  t = @transfers[owner]
-  if @unwritten[owner] == 0 { return none }
-  if t.shift() < 0 { @cells.first_from(t.to) } else { @cells.last_below(t.to + t.size) }
-}
-
-// Returns the longest range around a cell that can be written at once. If the owner goes early,
-// that includes bytes that still have other readers.
-fn Pending.grown(self, cell: Cell, is_early: Bool = false) -> Cell {
-  proved require @cells.holds(cell) and is_expendable(@cells, @transfers, cell)
-  claim can_write(@cells, @transfers, result) and result.has(cell.end - 1)
-
-  proof @cells.is_whole_at(cell.start)
-  if cell.size() == @unwritten[cell.owner] { return cell }
-  shift = @transfers[cell.owner].shift()
-
-  // The side that the bytes travel toward goes first, since it reads the other side.
-  if shift < 0 {
-    @grown_up(@grown_down(cell, shift, is_early), shift, is_early)
-  } else {
-    @grown_down(@grown_up(cell, shift, is_early), shift, is_early)
-  }
-}
-
-fn Pending.grown_up(self, take run: Cell, shift: Int, is_early: Bool) -> Cell {
-  proved require can_write(@cells, @transfers, run) and @transfers.get(run.owner)?.shift() == shift
-  claim can_write(@cells, @transfers, result) and extends(result, run)
-
-  while @cells.first_from(run.end) is some(next) {
-    decreases max_address - run.end
-
-    proof @cells.is_whole_at(next.start)
-    if next.start != run.end or not can_take(run, next, next.start + shift, is_early) { break }
-    run.end = next.end
-  }
-
-  run
-}
-
-fn Pending.grown_down(self, take run: Cell, shift: Int, is_early: Bool) -> Cell {
-  proved require can_write(@cells, @transfers, run) and @transfers.get(run.owner)?.shift() == shift
-  claim can_write(@cells, @transfers, result) and extends(result, run)
-
-  while @cells.ending_at(run.start) is some(next) {
-    decreases run.start
-
-    proof @cells.is_whole_at(next.start)
-    if not can_take(run, next, next.end - 1 + shift, is_early) { break }
-    run.start = next.start
-  }
-
-  run
-}
-
-// Whether a run can grow over the cell beside it, whose nearest byte the owner would copy to
-// `reader`. A step reads before it writes, so a reader that's inside the run is no obstacle.
-fn can_take(run: Cell, next: Cell, reader: Int, is_early: Bool) -> Bool {
-  next.owner == run.owner
-    and (next.other_readers == 0 or (is_early and not next.is_irreplaceable()))
-    and (not next.is_read_by_owner or run.start <= reader < run.end)
 }

@@ -6,6 +6,10 @@ spec fn is_owned(cell: Cell, transfers: [Transfer]) -> Bool {
   transfers.get(cell.owner) is some(t) and t.to <= cell.start < cell.end <= t.to + t.size
 }
 
+spec fn is_within_owner(stretch: Stretch, transfers: [Transfer]) -> Bool {
+  transfers.get(stretch.owner) is some(t) and t.to <= stretch.start < stretch.end <= t.to + t.size
+}
+
 spec fn are_owned(cells: Cells, transfers: [Transfer]) -> Bool {
   every at: Int {
     if cells.at(at) is some(cell) { is_owned(cell, transfers) }
@@ -45,30 +49,55 @@ spec fn Pending.is_only_unqueued(self, cell: Cell) -> Bool {
   @cells.holds(cell) and cell.is_free() and @queues_all_but(cell.end)
 }
 
-spec fn Pending.is_ready_without(self, run: Cell) -> Bool {
-  @is_ready() or any end: Size { @queues_all_but(end) and run.has(end - 1) }
+spec fn Pending.is_ready_without(self, stretch: Stretch) -> Bool {
+  @is_ready() or any end: Size { @queues_all_but(end) and stretch.has(end - 1) }
 }
 
-// Once the run is written, each old byte of it that's recorded as needed lies somewhere else.
-spec fn is_expendable(cells: Cells, transfers: [Transfer], run: Cell) -> Bool {
-  t = transfers.get(run.owner) else return false
-  is_owned(run, transfers) and every at in run.start..run.end {
+// Once the stretch is written, each old byte of it that's recorded as needed lies somewhere else.
+spec fn is_expendable(cells: Cells, transfers: [Transfer], stretch: Stretch) -> Bool {
+  t = transfers.get(stretch.owner) else return false
+  is_within_owner(stretch, transfers) and every at in stretch.start..stretch.end {
     reader = at + t.shift()
     cells.at(at) is some(cell)
       and not cell.is_irreplaceable()
-      and not (cell.is_read_by_owner and t.reads(at) and cells.has(reader) and not run.has(reader))
+      and not (cell.is_read_by_owner
+        and t.reads(at)
+        and cells.has(reader)
+        and not stretch.has(reader))
   }
 }
 
-// The run is made of whole cells, and can be written at once.
-spec fn can_write(cells: Cells, transfers: [Transfer], run: Cell) -> Bool {
-  is_expendable(cells, transfers, run)
-    and cells.is_boundary(run.start)
-    and cells.is_boundary(run.end)
+// The stretch is made of whole cells, and can be written at once.
+spec fn can_write(cells: Cells, transfers: [Transfer], stretch: Stretch) -> Bool {
+  is_expendable(cells, transfers, stretch)
+    and cells.is_boundary(stretch.start)
+    and cells.is_boundary(stretch.end)
 }
 
-spec fn extends(run: Cell, inner: Cell) -> Bool {
-  run.owner == inner.owner and run.start <= inner.start and inner.end <= run.end
+spec fn extends(stretch: Stretch, inner: Stretch) -> Bool {
+  stretch.owner == inner.owner and stretch.start <= inner.start and inner.end <= stretch.end
+}
+
+spec fn Pending.is_owners_cell(self, cell: Cell, owner: Size) -> Bool {
+  cell.owner == owner
+    and is_owned(cell, @transfers)
+    and @cells.holds(cell)
+    and @cells.is_boundary(cell.start)
+    and @cells.is_boundary(cell.end)
+}
+
+// The stretch is made of whole cells, and its owner has written all that comes before them.
+spec fn Pending.leads(self, stretch: Stretch) -> Bool {
+  t = @transfers.get(stretch.owner) else return false
+  is_within_owner(stretch, @transfers)
+    and @cells.is_boundary(stretch.start)
+    and @cells.is_boundary(stretch.end)
+    and (every at in stretch.start..stretch.end { @has(at) })
+    and every at: Int {
+      if t.writes(at) and @has(at) {
+        if t.shift() < 0 { stretch.start <= at } else { at < stretch.end }
+      }
+    }
 }
 
 spec type Tallied = unwritten | awaited | irreplaceable
@@ -91,13 +120,21 @@ spec fn tally(cells: Cells, start: Int, end: Int, kind: Tallied) -> Int {
   decreases end - start
   claim 0 <= result <= max(end - start, 0)
   claim (result == 0) == every at in start..end { not is_counted(cells, at, kind) }
+  claim if result == end - start {
+    every at in start..end { is_counted(cells, at, kind) }
+  }
 
   if end <= start { return 0 }
   tally(cells, start, end - 1, kind) + Int(is_counted(cells, end - 1, kind))
 }
 
-spec fn are_tallies(totals: [Int], cells: Cells, transfers: [Transfer], kind: Tallied) -> Bool {
-  every owner, t in transfers { totals.get(owner) == tally(cells, t.to, t.to + t.size, kind) }
+spec fn are_tallies(totals: [Totals], cells: Cells, transfers: [Transfer]) -> Bool {
+  every owner, t in transfers {
+    totals.get(owner) is some(total)
+      and total.unwritten == tally(cells, t.to, t.to + t.size, :unwritten)
+      and total.awaited == tally(cells, t.to, t.to + t.size, :awaited)
+      and total.irreplaceable == tally(cells, t.to, t.to + t.size, :irreplaceable)
+  }
 }
 
 // Each byte of the part adds `change` to a tally, and no other byte adds anything.
