@@ -41,6 +41,10 @@ pub fn Cell.within(self, start: Size, end: Size) -> Cell {
 
 pub spec fn Cell.has(self, at: Int) -> Bool { @start <= at < @end }
 
+pub spec fn Cell.includes(self, part: Cell) -> Bool {
+  @owner == part.owner and @start <= part.start and part.end <= @end
+}
+
 // Whether the cell starts where `lower` ends, and is otherwise the same.
 pub fn Cell.continues(self, lower: Cell) -> Bool {
   self == Cell { ..lower, start: lower.end, end: @end }
@@ -184,6 +188,37 @@ pub fn Cells.first_where(self, start: Size, end: Size, passes: pure fn(Cell) -> 
   }
 
   none
+}
+
+// Returns the end of each free cell, lowest first.
+pub fn Cells.free_ends(self) -> Deque<Size> {
+  claim @are_free(result.items())
+  claim every at: Int {
+    if @at(at) is some(cell) and cell.is_free() { result.items().has(cell.end) }
+  }
+
+  var ends = Deque<Size>(), walk = @ranges.walk_from(0)
+  while walk.next() is some(range) {
+    spec reached = walk.reached
+
+    invariant identical(walk.ranges, @ranges) and @are_free(ends.items())
+    invariant every at in 0..reached {
+      if @at(at) is some(cell) and cell.is_free() { ends.items().has(cell.end) }
+    }
+
+    decreases max_address - reached
+
+    if @cell(range).is_free() { ends.push_back(range.end) }
+  }
+
+  ends
+}
+
+// The byte below each of these ends is free, unless it has been written.
+pub spec fn Cells.are_free(self, ends: [Size]) -> Bool {
+  every end in ends {
+    if @at(end - 1) is some(cell) { cell.is_free() }
+  }
 }
 
 // Returns the last cell that lies wholly below the address.

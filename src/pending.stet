@@ -1,14 +1,14 @@
-// Tracks the bytes that have yet to be copied, and chooses which can safely go next. It works on
-// ranges, so its cost depends on how often they're split and not on their sizes.
+// The record of which bytes have yet to be written, and who still needs their old values. A plan's
+// correctness rests on it. It says what may safely go next, and src/chooser.stet picks among that.
+//
+// It works on ranges, so its cost depends on how often they're split and not on their sizes.
 
 part stretches, proofs/pending
 
 import ./cells { Cell, Cells }
-import ./circles { Circles }
 import ./detours { Detour }
 import ./merge { are_tidy }
 import ./moves { Transfer, max_address }
-import ./patience { Patience }
 import ./sweep { Sweep, reader_count }
 
 // A part of the transfer at index `owner`. Once it's copied, any old bytes that it has overwritten
@@ -24,33 +24,14 @@ pub data Totals {
 
 pub type Pending {
   pub readonly transfers: List<Transfer>,
-  cells: Cells,
-  totals: List<Totals>,  // One for each transfer.
-  may_split: List<Bool>,
-
-  // A transfer goes early if it overwrites bytes that others have yet to read, which can split
-  // those readers. So it has to wait until each transfer ahead of it in this line is finished or
-  // may be split. The line's front is the list's end.
-  line: List<Size>,
-  may_go_early: List<Bool>,
-  patience: Patience,
-
-  // These are the candidates, best first. One that has since been written is skipped.
-  free_transfers: Deque<Size> = Deque(),
-  early_transfers: Deque<Size> = Deque(),
-  free_cells: Deque<Size> = Deque(),
-  narrow_cells: Deque<Size> = Deque(),
-  held_cells: Deque<Size> = Deque(),
+  pub readonly cells: Cells,
+  pub readonly totals: List<Totals>,  // One for each transfer.
 }
-  claim are_tidy(@transfers, max_address) and @may_split.size == @transfers.size
-  claim @totals.size == @transfers.size and @may_go_early.size == @transfers.size
-  claim every owner in @line { owner < @transfers.size }
-  claim are_owned(@cells, @transfers)
-  claim are_tallies(@totals, @cells, @transfers)
-  claim every owner in @free_transfers.items() { @totals.get(owner)?.awaited == 0 }
-  claim every owner in @early_transfers.items() { @totals.get(owner)?.irreplaceable == 0 }
-  claim are_free(@free_cells.items(), @cells)
-  claim are_free(@narrow_cells.items(), @cells) and are_free(@held_cells.items(), @cells)
+  claim are_tidy(@transfers, max_address) and @totals.size == @transfers.size
+  claim are_owned(@cells, @transfers) and are_tallies(@totals, @cells, @transfers)
+
+// Some bytes have lost readers. They were part of the cell `was`, and are the cell `now`.
+pub data Change { was: Cell, now: Cell }
 
 // Whether this byte has yet to be written.
 pub spec fn Pending.has(self, at: Int) -> Bool { @cells.has(at) }
@@ -98,12 +79,9 @@ pub spec fn Pending.has_true_duplicate(self, at: Int) -> Bool {
   }
 }
 
-// Whether every free cell is in a queue. That's only false while a stretch is being taken.
-pub spec fn Pending.is_ready(self) -> Bool { @queues_all_but(0) }
-
 pub fn Pending.new(transfers: [Transfer]) -> Pending {
   proved require are_tidy(transfers, max_address)
-  claim result.transfers == transfers and result.is_ready()
+  claim result.transfers == transfers
   claim every at: Int {
     result.has(at) == any t in transfers { t.writes(at) }
   }
@@ -112,30 +90,17 @@ pub fn Pending.new(transfers: [Transfer]) -> Pending {
     if result.has(at) { result.has_true_readers(at) }
   }
 
-  Circles { may_split, last_to_first } = circles.find(transfers)
-  var pending = Pending {
-    transfers: copy transfers,
-    cells: Cells(),
-    totals: List.filled(transfers.size, Totals {}),
-    may_split,
-    line: last_to_first,
-    may_go_early: List.filled(transfers.size, false),
-    patience: Patience(transfers.size),
-  }
-
+  totals = List.filled(transfers.size, Totals {})
+  var pending = Pending { transfers: copy transfers, cells: Cells(), totals }
   pending.add_cells()
-  for owner, totals in pending.totals {
-    if totals.awaited == 0 { pending.free_transfers.push_back(owner) }
-  }
-
   proof first_readers_are_true(pending)
   pending
 }
 
 // Cuts the destinations into cells, in one sweep over the places where a source starts or ends.
 fn Pending.add_cells(edit self) {
-  proved require @is_ready() and @is_filled_below(0) and @queues_no_transfer()
-  claim @is_ready() and @is_filled_below(max_address)
+  proved require @is_filled_below(0)
+  claim @is_filled_below(max_address)
 
   var sweep = Sweep(@transfers)
   for owner in 0..@transfers.size {
@@ -145,13 +110,13 @@ fn Pending.add_cells(edit self) {
       @transfers[owner - 1].to + @transfers[owner - 1].size
     }
 
-    invariant @is_ready() and @is_filled_below(reached)
+    invariant @is_filled_below(reached)
     invariant sweep.transfers == @transfers and sweep.can_reach(reached)
 
     t = @transfers[owner]
     var start = t.to
     while start < t.to + t.size {
-      invariant t.to <= start <= t.to + t.size and @is_ready() and @is_filled_below(start)
+      invariant t.to <= start <= t.to + t.size and @is_filled_below(start)
       invariant sweep.transfers == @transfers and sweep.can_reach(start)
       decreases t.to + t.size - start
 
@@ -174,8 +139,6 @@ fn Pending.add_cells(edit self) {
 fn Pending.add_cell(edit self, cell: Cell) {
   proved require cell.start < cell.end and is_owned(cell, @transfers)
   proved require every at in cell.start..cell.end { not @has(at) }
-  proved require @is_ready() and @queues_end_by(cell.start) and @queues_no_transfer()
-  claim @is_ready() and @queues_end_by(cell.end)
   claim every at: Int {
     @cells.at(at) == if cell.has(at) { cell } else { (old @cells).at(at) }
   }
@@ -185,7 +148,6 @@ fn Pending.add_cell(edit self, cell: Cell) {
   @totals[cell.owner].unwritten += cell.size()
   if cell.other_readers > 0 { @totals[cell.owner].awaited += cell.size() }
   if cell.is_irreplaceable() { @totals[cell.owner].irreplaceable += cell.size() }
-  if cell.is_free() { @free_cells.push_back(cell.end) }
 }
 
 pub fn Pending.is_empty(self) -> Bool {
@@ -194,25 +156,25 @@ pub fn Pending.is_empty(self) -> Bool {
   @cells.is_empty()
 }
 
-// Removes and returns a piece that's safe to copy at once. If it returns none, every byte that's
-// left has a reader. The caller has to release the piece's source before it asks again.
-pub fn Pending.take_next(edit self) -> Piece? {
-  proved require @is_ready()
-  claim @is_ready()
-  claim if result is none {
-    every at: Int { @is_same_at(old self, at) and @has(at) == @is_blocked(at) }
+pub fn Pending.is_finished(self, owner: Size) -> Bool {
+  proved require owner < @transfers.size
+
+  @totals[owner].unwritten == 0
+}
+
+// Removes a stretch, and returns the piece that writes it. The caller has to copy that piece, and
+// release its source, before it takes another.
+pub fn Pending.take_piece(edit self, stretch: Stretch) -> Piece {
+  proved require @can_write(stretch)
+  claim @has_given(old self, result) and @waits_no_more_than(old self)
+  claim every at: Int {
+    @cells.at(at) == if stretch.has(at) { none } else { (old @cells).at(at) }
   }
 
-  claim if result is some(piece) { @has_given(old self, piece) }
-
-  stretch = try @next_stretch()
+  Stretch { owner, start, .. } = stretch
   detours = @remove(stretch)
-  from = stretch.start - @transfers[stretch.owner].shift()
-  Piece {
-    owner: stretch.owner,
-    transfer: Transfer { from, to: stretch.start, size: stretch.size() },
-    detours,
-  }
+  from = start - @transfers[owner].shift()
+  Piece { owner, transfer: Transfer { from, to: start, size: stretch.size() }, detours }
 }
 
 // The piece has been removed. Any copy that's recorded as needing its destination is within it, or
@@ -262,12 +224,12 @@ pub spec fn Pending.are_detours_for(
 
 // Removes a stretch's cells, and returns the detours that their other readers will need.
 fn Pending.remove(edit self, stretch: Stretch) -> List<Detour> {
-  proved require can_write(@cells, @transfers, stretch)
+  proved require @can_write(stretch)
   claim every at: Int {
     @cells.at(at) == if stretch.has(at) { none } else { (old @cells).at(at) }
   }
 
-  claim if (old self).is_ready_without(stretch) { @is_ready() }
+  claim @waits_no_more_than(old self)
   claim (old self).are_detours_for(result, @transfers[stretch.owner], stretch.start, stretch.end)
 
   var detours = List<Detour>(), end = stretch.end
@@ -277,6 +239,7 @@ fn Pending.remove(edit self, stretch: Stretch) -> List<Detour> {
       @cells.at(at) == if end <= at < stretch.end { none } else { (old @cells).at(at) }
     }
 
+    invariant @waits_no_more_than(old self)
     invariant (old self).are_detours_for(detours, @transfers[stretch.owner], end, stretch.end)
     decreases end
 
@@ -297,7 +260,7 @@ fn Pending.remove_cell(edit self, end: Size) -> Cell {
   proved require @cells.at(end - 1) is some(cell)
     and cell.end == end
     and not cell.is_irreplaceable()
-  claim (old @cells).holds(result) and result.end == end
+  claim (old @cells).holds(result) and result.end == end and @waits_no_more_than(old self)
   claim every at: Int {
     @cells.at(at) == if result.has(at) { none } else { (old @cells).at(at) }
   }
@@ -309,30 +272,19 @@ fn Pending.remove_cell(edit self, end: Size) -> Cell {
   cell
 }
 
-// Records that a transfer has copied the old bytes in this range, which weren't rescued.
-pub fn Pending.release(edit self, reader: Size, start: Size, end: Size) {
-  proved require @is_ready() and reader < @transfers.size and start <= end
+// Records that a transfer has copied the old bytes in this range, which weren't rescued. It stops
+// after the first change that may have set something free, and returns that.
+pub fn Pending.release_next(edit self, reader: Size, start: Size, end: Size) -> Change? {
+  proved require reader < @transfers.size and start <= end
   proved require every at in start..end { @counts_reader(@transfers[reader], at) }
-  claim @is_ready()
-  claim every at: Int {
-    if start <= at < end {
-      @is_released_at(old self, @transfers[reader], at)
-    } else {
-      @is_same_at(old self, at)
-    }
-  }
+  claim @frees_only(old self, result)
+  claim if result is some(change) { start < change.now.end <= end }
+  claim @has_released(old self, @transfers[reader], start, result?.now.end else end)
 
   var next = start
   while next < end and @cells.first_from(next) is some(cell) and cell.start < end {
-    invariant start <= next <= end and @is_ready()
-    invariant every at: Int {
-      if start <= at < next {
-        @is_released_at(old self, @transfers[reader], at)
-      } else {
-        @is_same_at(old self, at)
-      }
-    }
-
+    invariant start <= next <= end and @frees_only(old self, none)
+    invariant @has_released(old self, @transfers[reader], start, next)
     decreases end - next
 
     // Nothing comes free here, which is the usual case if there are many readers.
@@ -350,9 +302,10 @@ pub fn Pending.release(edit self, reader: Size, start: Size, end: Size) {
       cell.duplicate else @transfers[reader].shift()
     }
 
-    @drop_readers(cell, part)
-    next = part.end
+    return @drop_readers(cell, part)
   }
+
+  none
 }
 
 // If this byte is unwritten, its recorded readers could include the transfer.
@@ -368,9 +321,15 @@ pub spec fn Pending.is_released_at(self, before: Pending, t: Transfer, at: Int) 
     and (not @is_blocked(at) or @duplicate(at) == (before.duplicate(at) else t.shift()))
 }
 
+pub spec fn Pending.has_released(self, before: Pending, t: Transfer, start: Int, end: Int) -> Bool {
+  every at: Int {
+    if start <= at < end { @is_released_at(before, t, at) } else { @is_same_at(before, at) }
+  }
+}
+
 fn Pending.release_shared(edit self, first: Cell, reader: Size, end: Size) -> Size {
-  proved require @is_ready() and @cells.holds(first) and first.outlasts(reader, first.start, end)
-  claim @is_ready() and first.start < result <= end
+  proved require @cells.holds(first) and first.outlasts(reader, first.start, end)
+  claim @frees_only(old self, none) and first.start < result <= end
   claim @cells.has_one_reader_fewer(old @cells, reader, first.start, result)
 
   reached = @cells.drop_reader(first, reader, end)
@@ -379,28 +338,23 @@ fn Pending.release_shared(edit self, first: Cell, reader: Size, end: Size) -> Si
 }
 
 // Records that the old bytes in this range can be read somewhere else, so that they may now be
-// overwritten.
-pub fn Pending.rescue(edit self, start: Size, end: Size) {
-  proved require @is_ready() and start <= end
-  claim @is_ready() and @has_rescued(old self, start, end)
+// overwritten. It stops after the first change, and returns that.
+pub fn Pending.rescue_next(edit self, start: Size, end: Size) -> Change? {
+  proved require start < end
+  claim @frees_only(old self, result)
+  claim if result is some(change) { start < change.now.end <= end }
+  claim @has_rescued(old self, start, result?.now.end else end)
 
-  var next = start
-  while next < end and @cells.first_where(next, end, cell => not cell.is_free()) is some(cell) {
-    invariant start <= next <= end and @is_ready() and @has_rescued(old self, start, next)
-    decreases end - next
-
-    part = cell.within(next, end).rescued()
-    @drop_readers(cell, part)
-    next = part.end
-  }
+  cell = try @cells.first_where(start, end, cell => not cell.is_free())
+  @drop_readers(cell, cell.within(start, end).rescued())
 }
 
-// Rescues the first bytes from `start` on that have a duplicate, and returns the way to it.
-pub fn Pending.rescue_next_duplicate(edit self, start: Size) -> Detour? {
-  proved require @is_ready()
-  claim @is_ready() and @has_rescued(old self, result?.start else 0, result?.end else 0)
-  claim every at in start..(result?.start else max_address) { (old self).duplicate(at) is none }
-  claim if result is some(detour) {
+// Rescues the first bytes from `start` on that have a duplicate, and also returns the way to it.
+pub fn Pending.rescue_next_duplicate(edit self, start: Size) -> (Change, Detour)? {
+  claim @frees_only(old self, result?.0)
+  claim @has_rescued(old self, result?.1.start else 0, result?.1.end else 0)
+  claim every at in start..(result?.1.start else max_address) { (old self).duplicate(at) is none }
+  claim if result is some((_, detour)) {
     start <= detour.start < detour.end and (old self).leads_to_duplicates(detour)
   }
 
@@ -410,8 +364,8 @@ pub fn Pending.rescue_next_duplicate(edit self, start: Size) -> Detour? {
     cell => cell.duplicate is not none and not cell.is_free(),
   )
   part = cell.within(start, cell.end)
-  @drop_readers(cell, part.rescued())
-  Detour { start: part.start, end: part.end, place: :duplicate(cell.duplicate else never) }
+  detour = Detour { start: part.start, end: part.end, place: :duplicate(cell.duplicate else never) }
+  (@drop_readers(cell, part.rescued()), detour)
 }
 
 pub spec fn Pending.leads_to_duplicates(self, detour: Detour) -> Bool {
@@ -429,199 +383,89 @@ pub spec fn Pending.has_rescued(self, before: Pending, start: Size, end: Size) -
   }
 }
 
-// Gives a part of a cell fewer readers, and queues whatever that sets free.
-fn Pending.drop_readers(edit self, cell: Cell, part: Cell) {
-  proved require @is_ready() and @cells.holds(cell) and not cell.is_free()
+// Gives a part of a cell fewer readers.
+fn Pending.drop_readers(edit self, cell: Cell, part: Cell) -> Change {
+  proved require @cells.holds(cell) and not cell.is_free()
   proved require cell.start <= part.start < part.end <= cell.end
   proved require part.owner == cell.owner and part.other_readers <= cell.other_readers
   proved require not part.is_irreplaceable()
-  claim @is_ready()
+  claim result.now == part and @frees_only(old self, result)
   claim every at: Int {
     if part.has(at) { @cells.at(at) == part } else { @is_same_at(old self, at) }
   }
 
   @cells.replace_part(cell, part)
   proof tallies_follow(old @cells, @cells, @transfers, part, cell, part)
-  if cell.is_irreplaceable() { @totals[cell.owner].irreplaceable -= part.size() }
-  if cell.other_readers > 0 and part.other_readers == 0 {
-    @totals[cell.owner].awaited -= part.size()
-    if @totals[cell.owner].awaited == 0 { @free_transfers.push_back(cell.owner) }
-  }
+  edit totals = @totals[cell.owner]
+  if cell.is_irreplaceable() { totals.irreplaceable -= part.size() }
+  if cell.other_readers > 0 and part.other_readers == 0 { totals.awaited -= part.size() }
+  Change { was: cell, now: part }
+}
 
-  if part.is_free() { @free_cells.push_back(part.end) }
-  if cell.is_irreplaceable() and @can_go_early(cell.owner) {
-    @early_transfers.push_back(cell.owner)
+// The cell that has this byte, if nothing needs it.
+pub spec fn Pending.free_cell(self, at: Int) -> Cell? {
+  if @cells.at(at) is some(cell) and cell.is_free() { cell } else { none }
+}
+
+pub spec fn Pending.waits_no_more_than(self, before: Pending) -> Bool {
+  @transfers == before.transfers and every owner, was in before.totals {
+    @totals.get(owner) is some(now)
+      and 0 <= now.awaited <= was.awaited
+      and 0 <= now.irreplaceable <= was.irreplaceable
   }
 }
 
-// Whether a transfer still has readers, but could be finished now without losing what they need.
-fn Pending.can_go_early(self, owner: Size) -> Bool {
-  proved require owner < @transfers.size
-
-  @totals[owner].irreplaceable == 0 and @totals[owner].awaited > 0 and @may_go_early[owner]
-}
-
-fn Pending.advance_line(edit self) {
-  proved require @is_ready()
-  claim @is_ready()
-
-  while @line.last() is some(owner) and (@may_split[owner] or @totals[owner].unwritten == 0) {
-    decreases @line.size
-
-    @may_go_early[owner] = true
-    if @can_go_early(owner) { @early_transfers.push_back(owner) }
-    _ = @line.pop()
-  }
-}
-
-fn Pending.next_stretch(edit self) -> Stretch? {
-  proved require @is_ready()
-  claim if result is none {
-    @is_ready() and every at: Int { @has(at) == @is_blocked(at) }
-  }
-
-  claim if result is some(stretch) {
-    can_write(@cells, @transfers, stretch) and @is_ready_without(stretch)
-  }
-
-  claim every at: Int { @is_same_at(old self, at) }
-
-  // Finishing a transfer never holds up another. So if they can all be taken one at a time, these
-  // first two queues find an order for them.
-  while @free_transfers.first() is some(owner) {
-    invariant @is_ready()
-    decreases @free_transfers.items().size
-
-    if @leading_stretch(owner) is some(stretch) { return stretch }
-    _ = @free_transfers.pop_front()
-  }
-
-  // These come second, because their readers may then need a step for each detour.
-  if @next_early_stretch() is some(stretch) { return stretch }
-  @patience.count_split()
-
-  // A transfer that slides over itself can creep forward through any gap, at a step for each gap's
-  // width. So a gap that's narrower than the slide waits, in case other work widens it.
-  while @free_cells.pop_front() is some(end) {
-    invariant @is_ready() and every at: Int { @is_same_at(old self, at) }
-    decreases @free_cells.items().size
-
-    cell = @cells.ending_at(end) else continue
-    if not @may_split[cell.owner] {
-      @held_cells.push_back(end)
-      continue
+// All that was free before still is, and no cell has come free except by this change.
+pub spec fn Pending.frees_only(self, before: Pending, change: Change?) -> Bool {
+  @waits_no_more_than(before)
+    and (if change?.now is some(now) {
+      @cells.holds(now) and now.owner < @transfers.size
+    } else {
+      true
+    })
+    and every at: Int {
+      @has(at) == before.has(at)
+        and if change?.now is some(now) and now.has(at) {
+          before.free_cell(at) is none
+        } else {
+          @free_cell(at) == before.free_cell(at)
+        }
     }
-
-    gap = if @is_narrow(cell) { @fuse_gap(cell) } else { cell }
-    if not @is_narrow(gap) or @is_catching_up(gap) { return @gap_around(gap) }
-    @narrow_cells.push_back(gap.end)
-  }
-
-  while @narrow_cells.pop_front() is some(end) {
-    invariant @is_ready()
-    decreases @narrow_cells.items().size
-
-    if @cells.ending_at(end) is some(cell) { return @gap_around(cell) }
-  }
-
-  // These should all have been written by now, with the rest of their transfers. Looking anyway
-  // means that a plan is right whatever `may_split` says, which isn't proved.
-  while @held_cells.pop_front() is some(end) {
-    decreases @held_cells.items().size
-
-    if @cells.ending_at(end) is some(cell) { return @gap_around(cell) }
-  }
-
-  none
 }
 
-fn Pending.next_early_stretch(edit self) -> Stretch? {
-  proved require @is_ready()
-  claim @is_ready() and identical(@cells, old @cells)
-  claim if result is some(stretch) { can_write(@cells, @transfers, stretch) }
+// Makes one cell of a free cell and those around it, and returns it. No byte's record changes.
+pub fn Pending.fuse_around(edit self, cell: Cell) -> Cell {
+  proved require @cells.holds(cell) and cell.is_free()
+  claim @has_fused(old self, result) and result.includes(cell)
 
-  @advance_line()
-  while not @patience.prefers_splitting() and @early_transfers.first() is some(owner) {
-    invariant @is_ready()
-    decreases @early_transfers.items().size
+  var fused = cell
+  while @cells.ending_at(fused.start) is some(lower) and fused.continues(lower) {
+    invariant @has_fused(old self, fused) and fused.includes(cell)
+    decreases fused.start
 
-    if @leading_stretch(owner) is some(stretch) {
-      @count_cuts(stretch)
-      return if @patience.prefers_splitting() { none } else { stretch }
-    }
-
-    _ = @early_transfers.pop_front()
+    fused = @fuse(lower, fused)
   }
 
-  none
-}
+  while @cells.first_from(fused.end) is some(upper) and upper.continues(fused) {
+    invariant @has_fused(old self, fused) and fused.includes(cell)
+    decreases max_address - fused.end
 
-// Counts the readers that may be cut at each end of the stretch, and where its detours part.
-fn Pending.count_cuts(edit self, stretch: Stretch) {
-  proved require stretch.owner < @transfers.size
-  claim identical(self, Pending { ..old self, patience: @patience })
-
-  owner = @transfers[stretch.owner]
-  var lower = @cells.first_from(stretch.start) else return
-  @patience.count_cuts(lower.other_readers)
-  while lower.end < stretch.end and @cells.first_from(lower.end) is some(upper) {
-    decreases stretch.end - lower.end
-
-    if upper.refuge(owner.shift()) != lower.refuge(owner.shift()) {
-      @patience.count_cuts(min(lower.other_readers, upper.other_readers))
-    }
-
-    lower = upper
+    fused = @fuse(fused, upper)
   }
 
-  @patience.count_cuts(lower.other_readers)
+  fused
 }
 
-// Whether the cell's owner slides over itself, by more than the cell's size.
-fn Pending.is_narrow(self, cell: Cell) -> Bool {
-  proved require cell.owner < @transfers.size
-
-  transfer = @transfers[cell.owner]
-  transfer.slides() and cell.size() < transfer.shift().abs()
-}
-
-// Whether a gap's source has been cut out already, as it is behind the gap that makes up the rest
-// of the slide. If it waited its turn it would never reach that one, and both would creep on.
-fn Pending.is_catching_up(self, gap: Cell) -> Bool {
-  proved require is_owned(gap, @transfers)
-
-  source = gap.start - @transfers[gap.owner].shift()
-  @cells.first_from(source) is some(next) and next.start == source and next.size() == gap.size()
-}
-
-// Makes one cell of a free cell and those around it, and returns it. A gap that waits is measured
-// again whenever it widens, and this saves walking over all its old parts each time.
-fn Pending.fuse_gap(edit self, cell: Cell) -> Cell {
-  proved require @is_only_unqueued(cell)
-  claim @is_only_unqueued(result) and result.owner == cell.owner
-  claim every at: Int { @is_same_at(old self, at) }
-
-  var gap = cell
-  while @cells.ending_at(gap.start) is some(lower) and gap.continues(lower) {
-    decreases gap.start
-
-    gap = @fuse(lower, gap)
+pub spec fn Pending.has_fused(self, before: Pending, fused: Cell) -> Bool {
+  @cells.holds(fused) and fused.is_free() and every at: Int {
+    @is_same_at(before, at) and (fused.has(at) or @cells.at(at) == before.cells.at(at))
   }
-
-  while @cells.first_from(gap.end) is some(upper) and upper.continues(gap) {
-    decreases max_address - gap.end
-
-    gap = @fuse(gap, upper)
-  }
-
-  gap
 }
 
 fn Pending.fuse(edit self, lower: Cell, upper: Cell) -> Cell {
   proved require @cells.holds(lower) and @cells.holds(upper) and upper.continues(lower)
-  proved require @is_only_unqueued(lower) or @is_only_unqueued(upper)
-  claim result == Cell { ..lower, end: upper.end } and @is_only_unqueued(result)
-  claim every at: Int { @is_same_at(old self, at) }
+  proved require lower.is_free()
+  claim result == Cell { ..lower, end: upper.end } and @has_fused(old self, result)
 
   both = @cells.fuse(lower, upper)
 

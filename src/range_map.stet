@@ -88,6 +88,7 @@ pub fn RangeMap.first_from(self, address: Size) -> Range<V>? {
   claim @is_first_from(address, result)
 
   proof @entries_are_the_ranges()
+  if @by_end.is_empty() { return none }  // There are often no detours, and this saves a search.
   var above = @by_end.iter().greater_than(address)
   range_of(try above.next())
 }

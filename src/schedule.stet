@@ -8,6 +8,8 @@
 
 part proofs/schedule
 
+import ./chooser { Chooser }
+import ./circles
 import ./detours { Detour, Detours }
 import ./limit { StepLimit, OverLimit }
 import ./merge { Merged, Refusal, are_asked_for, are_tidy, are_wanted }
@@ -22,6 +24,7 @@ import ./request { Request }
 type Scheduler {
   request: ProofOnly<Request>,
   pending: Pending,
+  chooser: Chooser,
   detours: Detours = Detours(),
   steps: List<Step> = [],
 }
@@ -71,7 +74,10 @@ fn Scheduler.new(transfers: [Transfer], request: ProofOnly<Request>) -> Schedule
   claim result.is_sound() and result.steps.is_empty() and result.detours.is_empty()
   claim result.pending.transfers == transfers and result.request == request
 
-  Scheduler { request, pending: Pending(transfers) }
+  // The search goes first, so that its graph is freed before the record is made.
+  found = circles.find(transfers)
+  pending = Pending(transfers)
+  Scheduler { request, chooser: Chooser(pending, found), pending }
 }
 
 fn Scheduler.copy_all_safe_bytes(edit self, edit limit: StepLimit) fails OverLimit {
@@ -107,7 +113,7 @@ fn Scheduler.copy_next_piece(edit self) -> Bool {
   claim if result { @remaining() < (old self).remaining() } else { @is_all_blocked() }
   claim @keeps_detours_of(old self)
 
-  piece = @pending.take_next() else {
+  piece = @chooser.take_next(edit @pending) else {
     proof same_bytes_have_same_readers(old @pending, @pending)
     return false
   }
@@ -156,10 +162,12 @@ fn Scheduler.detour_through_duplicate(edit self, start: Size) -> Size? {
   }
 
   proof duplicates_can_be_read(self)
+  spec before = @pending
   rescued = @pending.rescue_next_duplicate(start)
   proof same_bytes_have_same_readers(old @pending, @pending)
   proof count_falls(old @pending, @pending, 0, 0, @request.memory_size)
-  detour = try rescued
+  (change, detour) = try rescued
+  @chooser.notice(change, @pending, proof_only(before))
   prove (old @pending).duplicate(detour.end - 1) is not none
   @detours.add(detour)
   detour.end
@@ -271,7 +279,7 @@ fn Scheduler.detour_through_scratch(edit self, start: Size, end: Size) {
   claim @is_sound() and @follows(old self) and @remaining() == (old self).remaining()
   claim every at in start..end { @detours.has(at) }
 
-  @pending.rescue(start, end)
+  @rescue(start, end)
   @detours.add(Detour { start, end, place: :scratch })
   proof same_bytes_have_same_readers(old @pending, @pending)
 }
@@ -345,7 +353,7 @@ fn Scheduler.copy_piece(edit self, piece: Piece) {
   while at < source_end {
     invariant t.from <= at <= source_end
     invariant @steps == old @steps + batch and (old self).is_batch(batch, t, at)
-    invariant @has_released(old self, piece, at)
+    invariant @has_released_source(old self, piece, at)
     decreases source_end - at
 
     to = at + t.shift()
@@ -364,7 +372,7 @@ fn Scheduler.copy_piece(edit self, piece: Piece) {
       proof batch_grows(old self, batch, step, t, at, end)
       spec batch = batch + [step]
       @steps.push(step)
-      @pending.release(piece.owner, at, end)
+      @release(piece.owner, at, end)
       at = end
     }
   }
@@ -372,4 +380,44 @@ fn Scheduler.copy_piece(edit self, piece: Piece) {
   // Bytes that travel up have to go highest first, in case the piece overlaps its own source.
   if t.shift() > 0 { @steps[first_step..].reverse() }
   proof batch_copies_piece(old self, self, batch, piece)
+}
+
+// Tells the record that a transfer has copied the old bytes in this range, and tells the chooser
+// what that sets free.
+fn Scheduler.release(edit self, reader: Size, start: Size, end: Size) {
+  proved require @is_ready() and reader < @pending.transfers.size and start <= end
+  proved require every at in start..end { @pending.counts_reader(@pending.transfers[reader], at) }
+  claim @is_ready() and @pending.transfers == old @pending.transfers
+  claim @pending.has_released(old @pending, @pending.transfers[reader], start, end)
+
+  var next = start
+  while next < end {
+    invariant start <= next <= end and @is_ready() and @pending.transfers == old @pending.transfers
+    invariant @pending.has_released(old @pending, @pending.transfers[reader], start, next)
+    decreases end - next
+
+    spec before = @pending
+    change = @pending.release_next(reader, next, end) else return
+    @chooser.notice(change, @pending, proof_only(before))
+    next = change.now.end
+  }
+}
+
+// Does the same for old bytes that can now be read from somewhere else.
+fn Scheduler.rescue(edit self, start: Size, end: Size) {
+  proved require @is_ready() and start <= end
+  claim @is_ready() and @pending.transfers == old @pending.transfers
+  claim @pending.has_rescued(old @pending, start, end)
+
+  var next = start
+  while next < end {
+    invariant start <= next <= end and @is_ready() and @pending.transfers == old @pending.transfers
+    invariant @pending.has_rescued(old @pending, start, next)
+    decreases end - next
+
+    spec before = @pending
+    change = @pending.rescue_next(next, end) else return
+    @chooser.notice(change, @pending, proof_only(before))
+    next = change.now.end
+  }
 }

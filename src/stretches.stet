@@ -9,6 +9,13 @@ pub fn Stretch.size(self) -> Int { @end - @start }
 
 pub spec fn Stretch.has(self, at: Int) -> Bool { @start <= at < @end }
 
+// The stretch is made of whole cells, and can be written at once without losing a needed byte.
+pub spec fn Pending.can_write(self, stretch: Stretch) -> Bool {
+  is_expendable(@cells, @transfers, stretch)
+    and @cells.is_boundary(stretch.start)
+    and @cells.is_boundary(stretch.end)
+}
+
 inline fn stretch_of(cell: Cell) -> Stretch {
   Stretch { owner: cell.owner, start: cell.start, end: cell.end }
 }
@@ -25,7 +32,7 @@ pub fn Pending.leading_stretch(self, owner: Size, enough: Size = max_address) ->
   claim if result is some(stretch) { stretch.owner == owner and @leads(stretch) }
   claim if result is some(stretch)
       and (@totals[owner].awaited == 0 or @totals[owner].irreplaceable == 0) {
-    can_write(@cells, @transfers, stretch)
+    @can_write(stretch)
   }
 
   t = @transfers[owner]
@@ -71,11 +78,12 @@ pub fn Pending.leading_bytes(self, owner: Size, limit: Size) -> (Size, Size)? {
 // transfer needs.
 pub fn Pending.gap_around(self, cell: Cell) -> Stretch {
   proved require @cells.holds(cell) and cell.is_free()
-  claim can_write(@cells, @transfers, result) and result.has(cell.end - 1)
+  claim @can_write(result) and result.has(cell.end - 1)
 
   proof @cells.is_whole_at(cell.start)
   gap = stretch_of(cell)
-  if gap.size() == @totals[cell.owner].unwritten { return gap }
+  Totals { unwritten, awaited, .. } = @totals[cell.owner]
+  if gap.size() == unwritten - awaited { return gap }
   shift = @transfers[cell.owner].shift()
 
   // The side that the bytes travel toward goes first, since it reads the other side.
@@ -87,8 +95,8 @@ pub fn Pending.gap_around(self, cell: Cell) -> Stretch {
 }
 
 fn Pending.grown_up(self, take gap: Stretch, shift: Int) -> Stretch {
-  proved require can_write(@cells, @transfers, gap) and @transfers.get(gap.owner)?.shift() == shift
-  claim can_write(@cells, @transfers, result) and extends(result, gap)
+  proved require @can_write(gap) and @transfers.get(gap.owner)?.shift() == shift
+  claim @can_write(result) and extends(result, gap)
 
   while @cell_after(gap) is some(next) and gap.can_take(next, next.start + shift) {
     decreases max_address - gap.end
@@ -100,8 +108,8 @@ fn Pending.grown_up(self, take gap: Stretch, shift: Int) -> Stretch {
 }
 
 fn Pending.grown_down(self, take gap: Stretch, shift: Int) -> Stretch {
-  proved require can_write(@cells, @transfers, gap) and @transfers.get(gap.owner)?.shift() == shift
-  claim can_write(@cells, @transfers, result) and extends(result, gap)
+  proved require @can_write(gap) and @transfers.get(gap.owner)?.shift() == shift
+  claim @can_write(result) and extends(result, gap)
 
   while @cell_before(gap) is some(next) and gap.can_take(next, next.end - 1 + shift) {
     decreases gap.start

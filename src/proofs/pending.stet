@@ -1,4 +1,4 @@
-// The terms and lemmas that show that a Pending's totals and queues agree with its cells.
+// The terms and lemmas that show that a Pending's totals agree with its cells.
 
 part of pending
 
@@ -16,43 +16,6 @@ spec fn are_owned(cells: Cells, transfers: [Transfer]) -> Bool {
   }
 }
 
-// Each cell in the queue is free, unless it has been written.
-spec fn are_free(ends: [Size], cells: Cells) -> Bool {
-  every end in ends {
-    if cells.at(end - 1) is some(cell) { cell.is_free() }
-  }
-}
-
-spec fn Pending.is_queued(self, end: Size) -> Bool {
-  @free_cells.items().has(end) or @narrow_cells.items().has(end) or @held_cells.items().has(end)
-}
-
-spec fn Pending.queues_no_transfer(self) -> Bool {
-  @free_transfers.items().is_empty() and @early_transfers.items().is_empty()
-}
-
-spec fn Pending.queues_end_by(self, limit: Int) -> Bool {
-  every end: Size { end <= limit or not @is_queued(end) }
-}
-
-// Every free cell is in a queue, except perhaps the one that has this end.
-spec fn Pending.queues_all_but(self, end: Size) -> Bool {
-  opaque
-
-  every at: Int {
-    if @cells.at(at) is some(cell) and cell.is_free() { cell.end == end or @is_queued(cell.end) }
-  }
-}
-
-// This cell is free, and every other free cell is in a queue.
-spec fn Pending.is_only_unqueued(self, cell: Cell) -> Bool {
-  @cells.holds(cell) and cell.is_free() and @queues_all_but(cell.end)
-}
-
-spec fn Pending.is_ready_without(self, stretch: Stretch) -> Bool {
-  @is_ready() or any end: Size { @queues_all_but(end) and stretch.has(end - 1) }
-}
-
 // Once the stretch is written, each old byte of it that's recorded as needed lies somewhere else.
 spec fn is_expendable(cells: Cells, transfers: [Transfer], stretch: Stretch) -> Bool {
   t = transfers.get(stretch.owner) else return false
@@ -65,13 +28,6 @@ spec fn is_expendable(cells: Cells, transfers: [Transfer], stretch: Stretch) -> 
         and cells.has(reader)
         and not stretch.has(reader))
   }
-}
-
-// The stretch is made of whole cells, and can be written at once.
-spec fn can_write(cells: Cells, transfers: [Transfer], stretch: Stretch) -> Bool {
-  is_expendable(cells, transfers, stretch)
-    and cells.is_boundary(stretch.start)
-    and cells.is_boundary(stretch.end)
 }
 
 spec fn extends(stretch: Stretch, inner: Stretch) -> Bool {
@@ -207,7 +163,7 @@ proof fn readers_are_owner_and_others(transfers: [Transfer], owner: Size, at: In
 
 // The cells are the destinations below this address, with all the readers that they start with.
 spec fn Pending.is_filled_below(self, end: Int) -> Bool {
-  @queues_end_by(end) and every at: Int {
+  every at: Int {
     @has(at) == (at < end and any t in @transfers { t.writes(at) })
       and if @has(at) {
         @other_readers(at) == others_reading(@transfers, at)

@@ -10,8 +10,10 @@ spec fn Scheduler.is_copied_to(self, at: Int) -> Bool {
   any t in @pending.transfers { t.writes(at) }
 }
 
+spec fn Scheduler.is_ready(self) -> Bool { @chooser.is_ready_for(@pending) }
+
 spec fn Scheduler.is_sound(self) -> Bool {
-  @pending.is_ready()
+  @is_ready()
     and are_tidy(@pending.transfers, @request.memory_size)
     and are_asked_for(@pending.transfers, @request.moves)
     and @request.is_kept_by(@steps)
@@ -184,15 +186,15 @@ spec fn Scheduler.has_room_for(self, t: Transfer) -> Bool {
 
 spec fn Scheduler.can_copy(self, piece: Piece) -> Bool {
   whole = @pending.transfers.get(piece.owner) else return false
-  @pending.is_ready() and @has_room_for(piece.transfer) and every at: Int {
+  @is_ready() and @has_room_for(piece.transfer) and every at: Int {
     if piece.transfer.reads(at) and not @detours.has(at) { @pending.counts_reader(whole, at) }
   }
 }
 
 // The piece no longer counts as a reader of its source, up to `end`.
-spec fn Scheduler.has_released(self, before: Scheduler, piece: Piece, end: Int) -> Bool {
+spec fn Scheduler.has_released_source(self, before: Scheduler, piece: Piece, end: Int) -> Bool {
   whole = before.pending.transfers.get(piece.owner) else return false
-  @pending.is_ready() and @pending.transfers == before.pending.transfers and every at: Int {
+  @is_ready() and @pending.transfers == before.pending.transfers and every at: Int {
     if piece.transfer.from <= at < end and not before.detours.has(at) {
       @pending.is_released_at(before.pending, whole, at)
     } else {
@@ -233,7 +235,7 @@ spec fn Scheduler.has_copied(self, before: Scheduler, piece: Piece) -> Bool {
   opaque
 
   t = piece.transfer
-  @has_released(before, piece, t.from + t.size)
+  @has_released_source(before, piece, t.from + t.size)
     and bytes_written(@steps) == bytes_written(before.steps) + t.size
     and before.steps.is_prefix_of(@steps)
     and (every i in before.steps.size..@steps.size { before.may_copy_by(@steps[i]) })
@@ -281,7 +283,7 @@ proof fn batch_copies_piece(before: Scheduler, after: Scheduler, batch: [Step], 
   spec t = piece.transfer
 
   require before.is_batch(batch, t, t.from + t.size),
-    after.has_released(before, piece, t.from + t.size)
+    after.has_released_source(before, piece, t.from + t.size)
   require after.steps == before.steps + in_safe_order(batch, t)
 
   claim after.has_copied(before, piece)
@@ -299,7 +301,7 @@ spec fn Scheduler.has_taken(self, before: Scheduler, piece: Piece) -> Bool {
     and identical(@detours, before.detours)
     and @steps == before.steps
     and @pending.transfers == before.pending.transfers
-    and @pending.is_ready()
+    and @is_ready()
     and @pending.has_given(before.pending, piece)
 }
 
