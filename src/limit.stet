@@ -1,5 +1,6 @@
-// Stops the scheduler once its plan is sure to be too long. The limit is private to this module, so
-// that it can't affect which steps are chosen.
+// Stops the scheduler once its plan is sure to be too long. The scheduler can't read a limit, and
+// only learns that it's over one. For the caller's limit, that ends the planning, so it can't
+// affect which steps a plan has. `Scheduler.is_short_in` makes a limit of its own, to end a trial.
 
 import ./join { fewest_steps, leave_at_least }
 import ./plans { Step, StepCount }

@@ -20,6 +20,7 @@ import ./plans {
   source_before, source_of, writes_to,
 }
 import ./request { Request }
+import ./save_order { is_order_of }
 
 type Scheduler {
   request: ProofOnly<Request>,
@@ -284,60 +285,35 @@ fn Scheduler.detour_through_scratch(edit self, start: Size, end: Size) {
   proof same_bytes_have_same_readers(old @pending, @pending)
 }
 
-// A transfer that slides over itself is a table unless another is over this many times as long.
-const table_ratio = 8
-
-// A plan is short if it has no more than this many steps for each transfer.
+// An order of saves is short if it takes no more than about this many steps for each transfer.
 const few_steps = 2
 
-// Returns the transfers' indexes, in the order in which room is made for them.
-//
-// A transfer that slides over itself takes one step if it gets a gap as wide as its slide, and very
-// many if it gets a narrower one. The widest slide's gap often does for all the others, but a small
-// field's may leave a table to creep. So tables go first, unless a trial shows that they needn't.
+// Returns the transfers' indexes, in the order in which room is made for them. Tables go first,
+// unless a trial shows that they needn't.
 fn Scheduler.saving_order(self, scratch_size: Size) -> List<Size> {
   proved require @has_only_cycles_left() and 0 < scratch_size
   proved require scratch_size == @request.scratch_size
   claim is_order_of(result, @pending.transfers)
 
-  transfers = @pending.transfers
-  var longest: Size = 0
-  for owner, t in transfers {
-    if t.slides() and @pending.leading_bytes(owner, 1) is not none {
-      longest = max(longest, t.size)
-    }
+  widest_first = save_order.widest_first(@pending.transfers)
+  tables_first = save_order.tables_first(widest_first, @pending)
+  if tables_first == widest_first or @is_short_in(widest_first, scratch_size) {
+    widest_first
+  } else {
+    tables_first
   }
-
-  widest_first = ranked(transfers, table_size: 0)
-  tables_first = ranked(transfers, table_size: longest.ceil_div(table_ratio))
-  if tables_first == widest_first { return widest_first }
-
-  var trial = copy self, limit = StepLimit(@steps.size + few_steps * transfers.size)
-  trial.unwind_through_scratch(widest_first, scratch_size, edit limit) catch _ {
-    return tables_first
-  }
-
-  widest_first
 }
 
-fn ranked(transfers: [Transfer], table_size: Size) -> List<Size> {
-  claim is_order_of(result, transfers)
+// Tries an order on a copy of the scheduler, and gives up once it isn't short. That's measured
+// by the moves alone. The caller's limit isn't passed in, since it mustn't affect the steps.
+fn Scheduler.is_short_in(self, order: [Size], scratch_size: Size) -> Bool {
+  proved require is_order_of(order, @pending.transfers) and @has_only_cycles_left()
+  proved require 0 < scratch_size and scratch_size == @request.scratch_size
 
-  var owners = List.filled_by(transfers.size, owner => {
-    (Size(owner), saving_priority(transfers[owner], table_size))
-  })
-
-  owners.sort_by_int(((_, priority)) => -priority)
-  owners.map(((owner, _)) => owner)
-}
-
-type Priority = Int where 0 <= it <= 3 << 56
-
-// Slides of at least `table_size` bytes come first and then the other slides, each beginning with
-// the widest. The rest follow, longest first.
-fn saving_priority(transfer: Transfer, table_size: Size) -> Priority {
-  if not transfer.slides() { return transfer.size }
-  transfer.shift().abs() + if transfer.size >= table_size { 2 << 56 } else { 1 << 56 }
+  var trial = copy self
+  var short = StepLimit(@steps.size + few_steps * @pending.transfers.size)
+  trial.unwind_through_scratch(order, scratch_size, edit short) catch OverLimit(_) { return false }
+  true
 }
 
 // Adds the steps for a piece: one, unless its source meets a detour.

@@ -114,11 +114,6 @@ spec fn Scheduler.has_only_cycles_left(self) -> Bool {
   }
 }
 
-spec fn is_order_of(owners: [Size], transfers: [Transfer]) -> Bool {
-  (every owner in owners { owner < transfers.size })
-    and every owner, _ in transfers { owners.has(owner) }
-}
-
 // Counting bytes.
 
 spec fn count_below(pending: Pending, end: Int) -> Int {
