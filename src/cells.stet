@@ -231,6 +231,26 @@ pub fn Cells.last_below(self, address: Size) -> Cell? {
   @cell(try @ranges.last_below(address))
 }
 
+// Returns the cell that ends where this one starts, and the next one above it, from one search.
+pub fn Cells.neighbors(self, cell: Cell) -> (Cell?, Cell?) {
+  claim if result.0 is some(lower) { @holds(lower) }
+  claim if result.1 is some(upper) { @holds(upper) }
+
+  var walk = @ranges.walk_from(max(cell.start - 1, 0)), lower: Cell? = none
+  while walk.next() is some(range) {
+    spec reached = walk.reached
+
+    invariant identical(walk.ranges, @ranges)
+    invariant if lower is some(found) { @holds(found) }
+    decreases max_address - reached
+
+    if range.end > cell.end { return (lower, @cell(range)) }
+    if range.end == cell.start { lower = @cell(range) }
+  }
+
+  (lower, none)
+}
+
 pub fn Cells.add(edit self, cell: Cell) {
   proved require cell.start < cell.end and every at in cell.start..cell.end { not @has(at) }
   claim every at: Int {

@@ -22,6 +22,14 @@ test "replacing the middle of a cell leaves its two ends" {
     == [cell(0, 3), cell(3, 5, other_readers: 0), cell(5, 9)]
 }
 
+test "a cell's lower neighbor has to touch it, but its upper one needn't" {
+  var cells = Cells()
+  for added in [cell(0, 1), cell(1, 3), cell(4, 6)] { cells.add(added) }
+  expect cells.neighbors(cell(0, 1)) == (none, cell(1, 3))
+  expect cells.neighbors(cell(1, 3)) == (cell(0, 1), cell(4, 6))
+  expect cells.neighbors(cell(4, 6)) == (none, none)
+}
+
 test "two cells that touch and are alike can be fused" {
   expect not cell(4, 9).continues(cell(0, 3))
   expect not cell(3, 9, other_readers: 2).continues(cell(0, 3))

@@ -394,6 +394,8 @@ fn Pending.drop_readers(edit self, cell: Cell, part: Cell) -> Change {
     if part.has(at) { @cells.at(at) == part } else { @is_same_at(old self, at) }
   }
 
+  // The owner often goes next, and its transfer is seldom in the cache.
+  @transfers.prefetch(cell.owner)
   @cells.replace_part(cell, part)
   proof tallies_follow(old @cells, @cells, @transfers, part, cell, part)
   edit totals = @totals[cell.owner]
@@ -439,21 +441,19 @@ pub fn Pending.fuse_around(edit self, cell: Cell) -> Cell {
   claim @has_fused(old self, result) and result.includes(cell)
 
   var fused = cell
-  while @cells.ending_at(fused.start) is some(lower) and fused.continues(lower) {
+  loop {
     invariant @has_fused(old self, fused) and fused.includes(cell)
-    decreases fused.start
+    decreases max_address - fused.size()
 
-    fused = @fuse(lower, fused)
+    (below, above) = @cells.neighbors(fused)
+    if below is some(lower) and fused.continues(lower) {
+      fused = @fuse(lower, fused)
+    } else if above is some(upper) and upper.continues(fused) {
+      fused = @fuse(fused, upper)
+    } else {
+      return fused
+    }
   }
-
-  while @cells.first_from(fused.end) is some(upper) and upper.continues(fused) {
-    invariant @has_fused(old self, fused) and fused.includes(cell)
-    decreases max_address - fused.end
-
-    fused = @fuse(fused, upper)
-  }
-
-  fused
 }
 
 pub spec fn Pending.has_fused(self, before: Pending, fused: Cell) -> Bool {
