@@ -159,8 +159,8 @@ pub fn Addresses.below(end: Size) -> Addresses {
 pub fn Addresses.union(self, take spans: List<Span>) -> Addresses {
   claim every at: Int { result.has(at) == (@has(at) or is_in(old spans, at)) }
 
-  all = @segments.map(segment => Span { start: segment.start, end: segment.end }) + take spans
-  Addresses(all)
+  own = @segments.map(segment => Span { start: segment.start, end: segment.end })
+  Addresses(own + take spans)
 }
 
 fn Addresses.segment_at(self, address: Size) -> Segment? {

@@ -8,13 +8,13 @@ pub type EarlyTransfers {
   // Going early can split a transfer's readers. So it has to wait until each transfer ahead of it
   // in this line is finished or may be split. The line's front is the list's end.
   line: List<Size>,
-  has_had_turn: List<Bool>,      // Whether each transfer has left the line.
+  may_go_early: List<Bool>,      // Whether each transfer has left the line.
   ready: Deque<Size> = Deque(),  // Those that can go early, oldest first, unless they're finished.
   patience: Patience,
 }
 
 pub spec fn EarlyTransfers.is_true_of(self, pending: Pending) -> Bool {
-  @has_had_turn.size == pending.transfers.size
+  @may_go_early.size == pending.transfers.size
     and (every owner in @line { owner < pending.transfers.size })
     and every owner in @ready.items() { pending.totals.get(owner)?.irreplaceable == 0 }
 }
@@ -24,7 +24,7 @@ pub fn EarlyTransfers.new(pending: Pending, take line: List<Size>) -> EarlyTrans
   claim result.is_true_of(pending)
 
   count = pending.transfers.size
-  EarlyTransfers { line, has_had_turn: List.filled(count, false), patience: Patience(count) }
+  EarlyTransfers { line, may_go_early: List.filled(count, false), patience: Patience(count) }
 }
 
 // Queues a transfer if it still has readers, but could be finished without losing what they need.
@@ -33,7 +33,7 @@ pub fn EarlyTransfers.offer(edit self, owner: Size, pending: Pending) {
   claim @is_true_of(pending)
 
   totals = pending.totals[owner]
-  if totals.irreplaceable == 0 and totals.awaited > 0 and @has_had_turn[owner] {
+  if totals.irreplaceable == 0 and totals.awaited > 0 and @may_go_early[owner] {
     @ready.push_back(owner)
   }
 }
@@ -72,7 +72,7 @@ fn EarlyTransfers.advance_line(edit self, pending: Pending, may_split: [Bool]) {
     invariant @is_true_of(pending)
     decreases @line.size
 
-    @has_had_turn[owner] = true
+    @may_go_early[owner] = true
     @offer(owner, pending)
     _ = @line.pop()
   }

@@ -1,6 +1,10 @@
 // The record of which bytes have yet to be written, and who still needs their old values. A plan's
 // correctness rests on it. It says what may safely go next, and src/chooser.stet picks among that.
 //
+// An unwritten byte loses a reader when that reader has copied it, which is called a release. It
+// loses them all when it can be read from somewhere else, which is called a rescue. With none left,
+// it's free.
+//
 // It works on ranges, so its cost depends on how often they're split and not on their sizes.
 
 part stretches, proofs/pending
@@ -18,8 +22,8 @@ pub data Piece { owner: Size, transfer: Transfer, detours: List<Detour> = [] }
 // Counts the bytes of one transfer's destination.
 pub data Totals {
   unwritten: Int = 0,
-  awaited: Int = 0,        // Those of them that other transfers have yet to read.
-  irreplaceable: Int = 0,  // Those of them that would be lost if it didn't wait.
+  awaited: Int = 0,        // The unwritten ones that other transfers have yet to read.
+  irreplaceable: Int = 0,  // The awaited ones that would be lost if it didn't wait.
 }
 
 pub type Pending {
@@ -420,11 +424,7 @@ pub spec fn Pending.waits_no_more_than(self, before: Pending) -> Bool {
 // All that was free before still is, and no cell has come free except by this change.
 pub spec fn Pending.frees_only(self, before: Pending, change: Change?) -> Bool {
   @waits_no_more_than(before)
-    and (if change?.now is some(now) {
-      @cells.holds(now) and now.owner < @transfers.size
-    } else {
-      true
-    })
+    and (if change?.now is some(now) { @cells.holds(now) and now.owner < @transfers.size })
     and every at: Int {
       @has(at) == before.has(at)
         and if change?.now is some(now) and now.has(at) {

@@ -39,10 +39,9 @@ pub spec fn RangeMap.holds(self, range: Range<V>) -> Bool {
 
 // Whether this is the first range that has an address at or above `address`, or there's none.
 pub spec fn RangeMap.is_first_from(self, address: Int, found: Range<V>?) -> Bool {
-  (if found is some(range) { @holds(range) and address < range.end } else { true })
-    and every at: Int {
-      if address <= at and @has(at) { found is some(range) and range.start <= at }
-    }
+  (if found is some(range) { @holds(range) and address < range.end }) and every at: Int {
+    if address <= at and @has(at) { found is some(range) and range.start <= at }
+  }
 }
 
 pub proof fn RangeMap.is_whole_at(self, at: Int) {
@@ -63,7 +62,7 @@ pub fn RangeMap.clear(edit self) {
   @by_end.clear()
 }
 
-pub fn RangeMap.is_empty(self) -> Bool {
+pub inline fn RangeMap.is_empty(self) -> Bool {
   claim result == every at: Int { not @has(at) }
 
   proof @entries_are_the_ranges()
