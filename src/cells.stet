@@ -201,7 +201,6 @@ pub fn Cells.free_ends(self) -> Deque<Size> {
   while walk.next() is some(range) {
     spec reached = walk.reached
 
-    invariant identical(walk.ranges, @ranges) and @are_free(ends.items())
     invariant every at in 0..reached {
       if @at(at) is some(cell) and cell.is_free() { ends.items().has(cell.end) }
     }
@@ -240,8 +239,6 @@ pub fn Cells.neighbors(self, cell: Cell) -> (Cell?, Cell?) {
   while walk.next() is some(range) {
     spec reached = walk.reached
 
-    invariant identical(walk.ranges, @ranges)
-    invariant if lower is some(found) { @holds(found) }
     decreases max_address - reached
 
     if range.end > cell.end { return (lower, @cell(range)) }

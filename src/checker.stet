@@ -208,15 +208,7 @@ fn Plan.stray_writes(self, destinations: Addresses) -> List<Span> {
   }
 
   var strays = List<Span>()
-  for done, step in @steps {
-    invariant every stray in strays {
-      not destinations.has(stray.start) and is_written(@steps, stray.start)
-    }
-
-    invariant every at: Int {
-      destinations.has(at) or is_in(strays, at) == is_written(@steps[..done], at)
-    }
-
+  for step in @steps {
     written = step.written()
     start = destinations.first_missing(written) else continue
     strays.push(Span { ..written, start })

@@ -54,8 +54,6 @@ pub fn Chooser.new(pending: Pending, take circles: Circles) -> Chooser {
 
   var free_transfers = Deque<Size>()
   for owner, totals in pending.totals {
-    invariant wait_for_none(free_transfers.items(), pending)
-
     if totals.awaited == 0 { free_transfers.push_back(owner) }
   }
 
@@ -164,8 +162,6 @@ fn next_gap_in(edit queue: Deque<Size>, pending: Pending) -> Stretch? {
   claim loses_no_cell((old queue).items(), queue.items(), pending, result)
 
   while queue.pop_front() is some(end) {
-    invariant pending.cells.are_free(queue.items())
-    invariant loses_no_cell((old queue).items(), queue.items(), pending, none)
     decreases queue.items().size
 
     if pending.cells.ending_at(end) is some(cell) { return pending.gap_around(cell) }

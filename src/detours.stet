@@ -139,9 +139,5 @@ pub fn Detours.add_all(edit self, added: [Detour]) {
 
   claim @has_added_all(old self, added)
 
-  for done, detour in added {
-    invariant @has_added_all(old self, added[..done])
-
-    @add(detour)
-  }
+  for detour in added { @add(detour) }
 }

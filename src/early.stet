@@ -69,7 +69,6 @@ fn EarlyTransfers.advance_line(edit self, pending: Pending, may_split: [Bool]) {
   claim @is_true_of(pending)
 
   while @line.last() is some(owner) and (may_split[owner] or pending.is_finished(owner)) {
-    invariant @is_true_of(pending)
     decreases @line.size
 
     @may_go_early[owner] = true

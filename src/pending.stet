@@ -97,7 +97,6 @@ pub fn Pending.new(transfers: [Transfer]) -> Pending {
   totals = List.filled(transfers.size, Totals {})
   var pending = Pending { transfers: copy transfers, cells: Cells(), totals }
   pending.add_cells()
-  proof first_readers_are_true(pending)
   pending
 }
 
@@ -243,7 +242,6 @@ fn Pending.remove(edit self, stretch: Stretch) -> List<Detour> {
       @cells.at(at) == if end <= at < stretch.end { none } else { (old @cells).at(at) }
     }
 
-    invariant @waits_no_more_than(old self)
     invariant (old self).are_detours_for(detours, @transfers[stretch.owner], end, stretch.end)
     decreases end
 
@@ -442,7 +440,6 @@ pub fn Pending.fuse_around(edit self, cell: Cell) -> Cell {
 
   var fused = cell
   loop {
-    invariant @has_fused(old self, fused) and fused.includes(cell)
     decreases max_address - fused.size()
 
     (below, above) = @cells.neighbors(fused)

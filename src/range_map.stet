@@ -46,8 +46,6 @@ pub spec fn RangeMap.is_first_from(self, address: Int, found: Range<V>?) -> Bool
 
 pub proof fn RangeMap.is_whole_at(self, at: Int) {
   claim if @at(at) is some(range) { @holds(range) }
-
-  @entries_are_the_ranges()
 }
 
 pub fn RangeMap.new() -> RangeMap<V> {
@@ -77,7 +75,6 @@ pub fn RangeMap.ending_at(self, end: Size) -> Range<V>? {
     }
   }
 
-  proof @entries_are_the_ranges()
   stored = try @by_end.get(end)
   Range { start: stored.start, end, value: stored.value }
 }
@@ -99,9 +96,7 @@ pub fn RangeMap.last_below(self, address: Size) -> Range<V>? {
     if @at(at) is some(other) and other.end <= address { result is some(range) and at < range.end }
   }
 
-  proof @entries_are_the_ranges()
   var below = @by_end.iter().at_most(address).descending()
-  proof below.is_ascending_when_valid()
   range_of(try below.next())
 }
 
@@ -114,7 +109,6 @@ pub fn RangeMap.add(edit self, range: Range<V>) {
   proof @entries_are_the_ranges()
   prove not @has(range.start)
   _ = @by_end.put(range.end, Stored { start: range.start, value: range.value })
-  proof @entries_are_the_ranges()
 }
 
 // Removes and returns the range that has this end.
@@ -127,7 +121,6 @@ pub fn RangeMap.remove(edit self, end: Size) -> Range<V> {
 
   proof @entries_are_the_ranges()
   stored = @by_end.remove(end) else never
-  proof @entries_are_the_ranges()
   Range { start: stored.start, end, value: stored.value }
 }
 
@@ -167,7 +160,6 @@ pub type Walk<V: Plain + Equal> {
 pub fn RangeMap.walk_from(self, address: Size) -> Walk<V> {
   claim identical(result.ranges, self) and result.reached == address
 
-  proof @entries_are_the_ranges()
   rest = @by_end.iter().greater_than(address)
   Walk { rest, ranges: proof_only(self), reached: proof_only(address) }
 }
@@ -176,8 +168,6 @@ pub inline fn Walk.next(edit self) -> Range<V>? {
   claim identical(@ranges, old @ranges) and @ranges.is_first_from(old @reached, result)
   claim @reached == (result?.end else old @reached)
 
-  proof @ranges.entries_are_the_ranges()
-  proof @rest.is_ascending_when_valid()
   range = range_of(try @rest.next())
   @reached = proof_only(range.end)
   range

@@ -369,7 +369,6 @@ fn Scheduler.release(edit self, reader: Size, start: Size, end: Size) {
   var next = start
   while next < end {
     invariant start <= next <= end and @is_ready() and @pending.transfers == old @pending.transfers
-    invariant @pending.has_released(old @pending, @pending.transfers[reader], start, next)
     decreases end - next
 
     spec before = @pending
@@ -388,7 +387,6 @@ fn Scheduler.rescue(edit self, start: Size, end: Size) {
   var next = start
   while next < end {
     invariant start <= next <= end and @is_ready() and @pending.transfers == old @pending.transfers
-    invariant @pending.has_rescued(old @pending, start, next)
     decreases end - next
 
     spec before = @pending

@@ -49,6 +49,7 @@ fn mark_kept_scratch(edit ticks: [Tick], steps: [Step]) {
 
   var live = LiveScratch()
   for number, edit tick in reverse ticks {
+    // `live` has the scratch bytes that the ticks which have been passed still need.
     invariant live.is_before(steps[cutting.steps_before(old ticks, number)..])
 
     tick.must_keep_scratch = not live.is_empty()

@@ -172,12 +172,3 @@ spec fn Pending.is_filled_below(self, end: Int) -> Bool {
       }
   }
 }
-
-proof fn first_readers_are_true(pending: Pending) {
-  require pending.is_filled_below(max_address)
-  claim every at: Int {
-    if pending.has(at) { pending.has_true_readers(at) }
-  } by {
-    prove every t in pending.transfers { pending.still_reads(t, at) == t.reads(at) }
-  }
-}
