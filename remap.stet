@@ -7,7 +7,7 @@ import graph
 import sorted
 import ./src/cutting
 import ./src/join
-import ./src/limit { StepLimit, OverLimit }
+import ./src/limit { OverLimit, StepLimit }
 import ./src/merge
 import ./src/moves as requests
 import ./src/plans

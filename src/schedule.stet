@@ -11,7 +11,7 @@ part proofs/schedule
 import ./chooser { Chooser }
 import ./circles
 import ./detours { Detour, Detours }
-import ./limit { StepLimit, OverLimit }
+import ./limit { OverLimit, StepLimit }
 import ./merge { Merged, Refusal, are_asked_for, are_tidy, are_wanted }
 import ./moves { Constant, Transfer, max_address }
 import ./pending { Pending, Piece }
